@@ -1,0 +1,63 @@
+// Words as people and the text reader write them, and the terms that they're indexed under.
+import unicode
+
+// A place along a line, in whatever unit the text reader uses.
+pub type Position = Int where it >= 0
+
+// How sure the text reader is of a word.
+pub const certain = 100
+pub type Score = Int where 0 <= it <= certain
+
+// A term that was read from `start` up to `end`, where the next word would start.
+pub data Word { term: Text, start: Position, end: Position } where start < end
+
+pub type BadPath = wrong_shape | not_a_position(Text) | not_rising(Int, Int) | control_character
+
+pub BadPath is Shown {
+  fn text(self) -> LogLine {
+    match self {
+      :wrong_shape => "expected words with positions around them, as in: 0 harvest 8 fair 13"
+      :not_a_position(field) => "expected a position, which is a whole number, but found {field}"
+      :not_rising(start, end) => "positions have to rise, but {start} is followed by {end}"
+      :control_character => "a word has a control character in it"
+    }
+  }
+}
+
+// Returns the term for a word, which ignores its case and the punctuation around it. A word that's
+// all punctuation, such as "&", is kept whole.
+//
+// Terms are saved, so a change here makes words in existing stores impossible to find.
+pub fn term(word: Str) -> Text {
+  bare = unicode.trim_where(word, c => unicode.is_punctuation_or_symbol(c))
+  unicode.name_key(if bare.is_empty() { word } else { bare }).replace("’", "'")
+}
+
+pub fn terms(phrase: Str) -> List<Text> { unicode.words(phrase).map(word => term(word)) }
+
+pub fn has_control_character(text: Str) -> Bool {
+  text.chars.any(c => c is '\0'..='\u{1f}' | '\u{7f}'..='\u{9f}')
+}
+
+pub fn whole_number(field: Str) -> Int? { Int.of(try field.to_u64()) }
+
+fn parse_position(field: Str) -> Position {
+  whole_number(field) else fail BadPath.not_a_position(field)
+}
+
+// Reads the fields of a path such as "0 harvest 8 fair 13". Neighbors share the position between
+// them, so a path can't have a gap or an overlap.
+pub fn parse_path(fields: [Str]) -> List<Word> {
+  if fields.size < 3 or fields.size % 2 == 0 { fail BadPath.wrong_shape }
+
+  var path = List<Word>(), start = parse_position(fields[0])
+  for at in 1..fields.size by 2 {
+    end = parse_position(fields[at + 1])
+    if end <= start { fail BadPath.not_rising(start, end) }
+    if has_control_character(fields[at]) { fail BadPath.control_character }
+    path.push(Word { term: term(fields[at]), start, end })
+    start = end
+  }
+
+  path
+}
