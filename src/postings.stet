@@ -1,0 +1,32 @@
+// The entries of a term's list, and the stretches of a line that they cover.
+import ./words { Position, Score }
+
+// Pages are numbered from 0, in the order that they were added to the store.
+pub type PageId = Size
+pub type LineNumber = Int where it >= 1
+
+// The part of a line from `start` up to `end`, which isn't included.
+pub data Span { page: PageId, line: LineNumber, start: Position, end: Position } where start < end
+
+// One guess that a term was printed at some span. Its fields aren't nested in a Span, because a
+// list of flat records is saved without repeating their names.
+pub data Posting { page: PageId, line: LineNumber, start: Position, end: Position, score: Score }
+  where start < end
+
+pub fn Posting.span(self) -> Span { Span { page: @page, line: @line, start: @start, end: @end } }
+
+// Spans that only touch don't overlap: they're neighbors.
+pub fn Span.overlaps(self, other: Span) -> Bool {
+  @page == other.page and @line == other.line and @start < other.end and other.start < @end
+}
+
+test "spans overlap if they share a position" {
+  span = Span { page: 0, line: 1, start: 4, end: 8 }
+  for (start, end) in [(4, 8), (0, 5), (7, 12), (5, 6), (0, 12)] {
+    expect span.overlaps(Span { ..span, start, end })
+  }
+
+  for (start, end) in [(0, 4), (8, 12)] { expect not span.overlaps(Span { ..span, start, end }) }
+  expect not span.overlaps(Span { ..span, line: 2 })
+  expect not span.overlaps(Span { ..span, page: 1 })
+}
