@@ -1,0 +1,26 @@
+// Checked reads of part of a file. An extent's checksum is kept by whatever refers to it, and not
+// beside its bytes, so a file that was cut short or swapped for another is noticed too.
+import crc
+import io
+
+pub data Extent { at: Size, size: Size, checksum: u32 }
+
+pub data Damaged { file: Text }
+
+pub Damaged is Shown {
+  fn text(self) -> LogLine { "{@file} is damaged; restore the store from a backup" }
+}
+
+pub fn damaged(path: Path) -> Damaged { Damaged { file: "{path}" } }
+
+pub fn Extent.of(contents: [u8], at: Size) -> Extent {
+  Extent { at, size: contents.size, checksum: crc.crc32c(0, contents) }
+}
+
+pub fn Extent.end(self) -> Size { @at + @size }
+
+pub fn Extent.read(self, path: Path) -> List<u8> {
+  contents = io.open(path).read_exact(@at, @size) else fail damaged(path)
+  if crc.crc32c(0, contents) != @checksum { fail damaged(path) }
+  contents
+}

@@ -1,0 +1,42 @@
+import system { FakeDisk }
+
+with Fs, Disk, FileInfo, FileControl = FakeDisk.new()
+
+fn term_list(term: Str, size: Size) -> TermList {
+  postings =
+    List.filled_by(size, i => Posting { page: i, line: 1, start: 0, end: term.size, score: 7 })
+  TermList { term, postings }
+}
+
+fn sealed(lists: [TermList]) -> Segment {
+  var rest = lists.reversed()
+  open("segment", write("segment", [Page { name: "p1", line_count: 3 }], () => rest.pop()))
+}
+
+// Mixes lists that share a block with ones that are too long for any.
+table ListSize | size: Size {
+  single       | 1
+  half         | postings_per_block / 2
+  over         | postings_per_block + 1
+}
+
+test "each term's list reads back, wherever the blocks end" (sizes: [ListSize; 6]) {
+  lists = List.filled_by(6, i => term_list("t{i}", sizes[i].size))
+  segment = sealed(lists)
+  expect segment.pages == [Page { name: "p1", line_count: 3 }]
+  for list in lists {
+    expect segment.postings(list.term) == list.postings
+    expect segment.postings("{list.term}x").is_empty()
+  }
+
+  expect segment.postings("a").is_empty()
+}
+
+test "a segment may have no terms" { expect sealed([]).postings("fair").is_empty() }
+
+test "a block that's changed or cut short is reported" {
+  segment = sealed([term_list("fair", 2)])
+  at = each(0..segment.blocks[0].extent.size)
+  if each(true, false) { Fs.files["segment"][at] ^= 1 } else { Fs.files["segment"].truncate(at) }
+  expect segment.postings("fair") fails Damaged { file: "segment" }
+}
