@@ -1,0 +1,37 @@
+// The manifest says which files make up a store. Saving it is what commits a change, so whatever it
+// doesn't refer to is ignored.
+import bytes { Bytes }
+import crc
+import io
+import ./extents { Extent }
+
+pub const file_name = "manifest"
+
+pub data SegmentEntry { number: Size, directory: Extent }
+
+pub fn segment_name(number: Size) -> Text { "segment-{number}" }
+
+// The segments are in the order of their pages' ids.
+pub data Manifest { segments: List<SegmentEntry> = [] }
+
+Manifest is Bytes { is_saved = true }
+
+// A new segment is always the last, so no number that has been committed is used again.
+pub fn Manifest.next_segment_number(self) -> Size { (@segments.last()?.number else 0) + 1 }
+
+// The file is a checksum, followed by the bytes that it covers.
+pub fn Manifest.save(self, folder: Path) {
+  body = bytes.encode(self)
+  io.save("{folder}/{file_name}", concat([crc.crc32c(0, body).le_bytes(), body]))
+}
+
+pub fn load(folder: Path) -> Manifest {
+  path: Path = "{folder}/{file_name}"
+  decode(io.read(path)) else fail extents.damaged(path)
+}
+
+fn decode(contents: [u8]) -> Manifest? {
+  checksum = try contents.le32(0)
+  if checksum != crc.crc32c(0, contents[4..]) { return none }
+  bytes.try_decode<Manifest>(contents[4..])
+}

@@ -1,0 +1,121 @@
+// A store is a folder of segments, and a manifest that lists them. Each public function here is one
+// whole operation, which holds the folder's lock from start to end.
+import file_trees
+import io
+import ./manifests { Manifest, SegmentEntry }
+import ./phrases
+import ./postings { LineNumber, PageId, Posting }
+import ./scans { Batch, Page }
+import ./segments { Segment, TermList }
+
+// A request that was turned down, and changed nothing.
+pub type Refusal = not_empty(Text) | not_a_store(Text) | page_exists(Text) | empty_phrase
+
+pub Refusal is Shown {
+  fn text(self) -> LogLine {
+    match self {
+      :not_empty(folder) => "{folder} isn't empty"
+      :not_a_store(folder) => "{folder} isn't a store; make one with init"
+      :page_exists(name) => "page {name} is already in the store"
+      :empty_phrase => "the phrase has no words"
+    }
+  }
+}
+
+// `pages` has every segment's pages, indexed by their ids.
+type Store {
+  folder: Path,
+  lock: io.Lock,
+  manifest: Manifest,
+  segments: List<Segment>,
+  pages: List<Page>,
+}
+
+fn open(folder: Path, shared: Bool) -> Store {
+  if not io.exists("{folder}/{manifests.file_name}") { fail Refusal.not_a_store("{folder}") }
+  lock = io.lock("{folder}/", shared: shared)
+  manifest = manifests.load(folder)
+  opened = manifest.segments.map(
+    entry => segments.open("{folder}/{manifests.segment_name(entry.number)}", entry.directory)
+  )
+  Store {
+    folder,
+    lock,
+    manifest,
+    pages: opened.flat_map(segment => copy segment.pages),
+    segments: opened,
+  }
+}
+
+fn open_to_read(folder: Path) -> Store { open(folder, shared: true) }
+
+fn open_to_change(folder: Path) -> Store {
+  store = open(folder, shared: false)
+
+  // A run that was killed may have left a manifest that's visible but not yet durable. Nothing may
+  // be refused or removed on its word until it is.
+  io.sync(folder)
+  store
+}
+
+// Writes a segment, which isn't part of the store until a manifest lists it.
+fn Store.write_segment<E>(
+  self,
+  pages: [Page],
+  next_list: fn() -> TermList? fails E,
+) -> SegmentEntry {
+  number = @manifest.next_segment_number()
+  directory = segments.write("{@folder}/{manifests.segment_name(number)}", pages, next_list)
+  SegmentEntry { number, directory }
+}
+
+fn Store.postings(self, term: Str) -> List<Posting> {
+  @segments.flat_map(segment => segment.postings(term))
+}
+
+pub fn create(folder: Path) {
+  io.make_folders(folder)
+  _lock = io.lock("{folder}/")
+  if not io.list_names(folder).all(name => file_trees.is_unfinished(name)) {
+    fail Refusal.not_empty("{folder}")
+  }
+
+  Manifest {}.save(folder)
+}
+
+// Seals a batch of new pages into a segment.
+pub fn add(folder: Path, take batch: Batch) {
+  var store = open_to_change(folder)
+  known = Set.of(store.pages.map(page => page.name))
+  if batch.pages.first_where(page => known.has(page.name)) is some(page) {
+    fail Refusal.page_exists(page.name)
+  }
+
+  if batch.pages.is_empty() { return }
+
+  var terms = batch.lists.keys().sorted().reversed()
+  entry = store.write_segment(batch.pages, () => {
+    term = try terms.pop()
+    var list = batch.lists[term].take()
+    for edit posting in list { posting.page += store.pages.size }
+    TermList { term, postings: list }
+  })
+
+  store.manifest.segments.push(entry)
+  store.manifest.save(folder)
+}
+
+pub data Found { page: Text, score: Int, line: LineNumber }
+
+// Returns the pages that have these terms in a row, best first. Ties are in the order of their
+// names.
+pub fn search(folder: Path, terms: [Text]) -> List<Found> {
+  if terms.is_empty() { fail Refusal.empty_phrase }
+
+  store = open_to_read(folder)
+  lists = Map.of(Set.of(terms).keys(), term => (term, store.postings(term)))
+  hits = phrases.find(terms.map(term => lists[term][..]))
+  hits
+    .map((page, hit) => Found { page: store.pages[page].name, score: hit.score, line: hit.line })
+    .sorted_by(found => (-found.score, found.page[..]))
+}
