@@ -2,16 +2,22 @@
 import cli
 import io
 import system
+import unicode
 import ./extents
+import ./postings { LineNumber }
 import ./scans
 import ./store
-import ./words
+import ./words { BadPath, Position }
 
 // Searches scanned pages through every reading of their words.
 type Command =
   | init(store: cli.File)                        // make an empty store
   | add(store: cli.File, scans: cli.FileOrDash)  // add the pages in a scan file
   | search(store: cli.File, phrase: Words)       // list the pages that have a phrase, best first
+  // replace part of a line with a path, as in: 4 harvest 12 fair 17
+  | correct(store: cli.File, page: Text, line: LineNumber, path: Words)
+  // hide the guesses in part of a line
+  | erase(store: cli.File, page: Text, line: LineNumber, start: Position, end: Position)
 
 type Words = List<Text> where it.size > 0
 
@@ -45,16 +51,27 @@ fn search(folder: Path, phrase: Str) -> Text {
   found.map(hit => "{hit.score}\t{hit.page}\tline {hit.line}\n").join("")
 }
 
+fn correct(folder: Path, page: Str, line: LineNumber, path_text: Str) {
+  path = words.parse_path(unicode.words(path_text))
+  store.correct(folder, page, line, path[0].start, path[path.size - 1].end, path)
+}
+
+fn erase(folder: Path, page: Str, line: LineNumber, start: Position, end: Position) {
+  if end <= start { fail BadPath.not_rising(start, end) }
+  store.correct(folder, page, line, start, end, [])
+}
+
 // Returns what to print. That's left until the store is unlocked, so that a pager holds nobody up.
 fn run(command: Command) -> Text {
   match command {
-    :init(folder) => {
-      store.create(folder.path())
-      ""
-    }
-    :add(folder, source) => add(folder.path(), source.path())
-    :search(folder, phrase) => search(folder.path(), phrase.join(" "))
+    :init(folder) => store.create(folder.path())
+    :add(folder, source) => return add(folder.path(), source.path())
+    :search(folder, phrase) => return search(folder.path(), phrase.join(" "))
+    :correct(folder, page, line, path) => correct(folder.path(), page, line, path.join(" "))
+    :erase(folder, page, line, start, end) => erase(folder.path(), page, line, start, end)
   }
+
+  ""
 }
 
 fn main() -> u8 {
@@ -66,6 +83,7 @@ fn main() -> u8 {
     return match e {
       BadRow(row) =>
         io.report(exit_refused, "gazette: row {row.number}: {system.unquoted_line(row.message)}")
+      BadPath(mistake) => io.report(exit_refused, "gazette: {mistake}")
       store.Refusal(refusal) => io.report(exit_refused, "gazette: {refusal}")
       extents.Damaged(damage) => io.report(exit_storage_failed, "gazette: {damage}")
       io.Error(failure) => io.report(exit_storage_failed, "gazette: {failure}")

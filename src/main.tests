@@ -55,6 +55,36 @@ test "a phrase follows connected alternatives, and never rivals" with scenarios 
   })
 }
 
+test "a correction replaces every guess that it overlaps, and joins its neighbors" with scenarios {
+  with_store(() => {
+    expect output("correct s sep-1 1 4 Village 10 May 12") == ""
+    expect output("search s the village may fair") == "380\tsep-1\tline 1\n"
+    expect output("search s harvest") == "30\tsep-2\tline 3\n"
+    expect output("search s {each("harv", "est")}") == ""
+  })
+}
+
+test "an erasure leaves a gap, which a later correction can fill" with scenarios {
+  with_store(() => {
+    expect output("erase s sep-2 3 9 10") == ""
+    expect output("search s {each("fair again", "harvest again")}") == ""
+    expect output("correct s sep-2 3 '8 home 13'") == ""
+    expect output("search s harvest home again") == "160\tsep-2\tline 3\n"
+  })
+}
+
+test "a correction that makes no sense is refused" with scenarios {
+  with_store(() => {
+    expect run_command("correct s sep-9 1 0 a 1") == refused("there's no page sep-9")
+    expect run_command("correct s sep-2 4 0 a 1") == refused("page sep-2 ends at line 3")
+    expect run_command("correct s sep-2 3 0 a b 1").exit_code == 1
+    expect run_command("erase s sep-2 3 5 5")
+      == refused("positions have to rise, but 5 is followed by 5")
+    expect run_command("erase s sep-2 {each("0 0 5", "3 -1 5")}").exit_code == 2
+    expect output("search s harvest fair again") == "90\tsep-2\tline 3\n"
+  })
+}
+
 test "a scan file with a mistake or a known page adds nothing" with scenarios {
   with_store(() => {
     expect run_command("add s -", input: "{october}\npath 5 3 x 2")

@@ -6,13 +6,15 @@ import io
 import ./extents { Extent }
 
 pub const file_name = "manifest"
+pub const log_name = "overlays"
 
 pub data SegmentEntry { number: Size, directory: Extent }
 
 pub fn segment_name(number: Size) -> Text { "segment-{number}" }
 
-// The segments are in the order of their pages' ids.
-pub data Manifest { segments: List<SegmentEntry> = [] }
+// The segments are in the order of their pages' ids. `log` is the committed part of the overlay
+// log.
+pub data Manifest { segments: List<SegmentEntry> = [], log: Extent = extents.empty }
 
 Manifest is Bytes { is_saved = true }
 

@@ -1,11 +1,14 @@
 // Lays volunteers' corrections over sealed term lists. Searches and merges both get their postings
 // from `Overlays.apply`, which is why a merge changes no search.
+import bytes { Bytes }
 import ./postings { LineNumber, PageId, Posting, Span }
 import ./words { Word, certain }
 
 // Replaces whatever overlaps `span` with `words`. With no words, it only erases.
 pub data Correction { span: Span, words: List<Word> }
   where words.all(word => span.start <= word.start and word.end <= span.end)
+
+pub Correction is Bytes { is_saved = true }
 
 fn Correction.posting(self, word: Word) -> Posting {
   Posting { page: @span.page, line: @span.line, start: word.start, end: word.end, score: certain }

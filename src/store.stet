@@ -1,15 +1,24 @@
-// A store is a folder of segments, and a manifest that lists them. Each public function here is one
-// whole operation, which holds the folder's lock from start to end.
+// A store is a folder of segments, a log of corrections, and a manifest. Each public function here
+// is one whole operation, which holds the folder's lock from start to end.
 import file_trees
 import io
 import ./manifests { Manifest, SegmentEntry }
+import ./overlay_log
+import ./overlays { Correction, Overlays }
 import ./phrases
-import ./postings { LineNumber, PageId, Posting }
+import ./postings { LineNumber, PageId, Posting, Span }
 import ./scans { Batch, Page }
 import ./segments { Segment, TermList }
+import ./words { Position, Word }
 
 // A request that was turned down, and changed nothing.
-pub type Refusal = not_empty(Text) | not_a_store(Text) | page_exists(Text) | empty_phrase
+pub type Refusal =
+  | not_empty(Text)
+  | not_a_store(Text)
+  | page_exists(Text)
+  | no_such_page(Text)
+  | no_such_line(Page)
+  | empty_phrase
 
 pub Refusal is Shown {
   fn text(self) -> LogLine {
@@ -17,6 +26,8 @@ pub Refusal is Shown {
       :not_empty(folder) => "{folder} isn't empty"
       :not_a_store(folder) => "{folder} isn't a store; make one with init"
       :page_exists(name) => "page {name} is already in the store"
+      :no_such_page(name) => "there's no page {name}"
+      :no_such_line(page) => "page {page.name} ends at line {page.line_count}"
       :empty_phrase => "the phrase has no words"
     }
   }
@@ -29,6 +40,7 @@ type Store {
   manifest: Manifest,
   segments: List<Segment>,
   pages: List<Page>,
+  corrections: List<Correction>,
 }
 
 fn open(folder: Path, shared: Bool) -> Store {
@@ -38,13 +50,9 @@ fn open(folder: Path, shared: Bool) -> Store {
   opened = manifest.segments.map(
     entry => segments.open("{folder}/{manifests.segment_name(entry.number)}", entry.directory)
   )
-  Store {
-    folder,
-    lock,
-    manifest,
-    pages: opened.flat_map(segment => copy segment.pages),
-    segments: opened,
-  }
+  pages = opened.flat_map(segment => copy segment.pages)
+  corrections = overlay_log.read("{folder}/{manifests.log_name}", manifest.log)
+  Store { folder, lock, manifest, segments: opened, pages, corrections }
 }
 
 fn open_to_read(folder: Path) -> Store { open(folder, shared: true) }
@@ -69,7 +77,11 @@ fn Store.write_segment<E>(
   SegmentEntry { number, directory }
 }
 
-fn Store.postings(self, term: Str) -> List<Posting> {
+fn Store.page_id(self, name: Str) -> PageId {
+  @pages.find_where(page => page.name == name) else fail Refusal.no_such_page(name)
+}
+
+fn Store.sealed_postings(self, term: Str) -> List<Posting> {
   @segments.flat_map(segment => segment.postings(term))
 }
 
@@ -105,6 +117,27 @@ pub fn add(folder: Path, take batch: Batch) {
   store.manifest.save(folder)
 }
 
+// Replaces whatever overlaps `start` up to `end` of a line with `new_words`, which lie within that.
+pub fn correct(
+  folder: Path,
+  page_name: Str,
+  line: LineNumber,
+  start: Position,
+  end: Position,
+  new_words: [Word],
+) {
+  require start < end
+
+  var store = open_to_change(folder)
+  page = store.page_id(page_name)
+  if line > store.pages[page].line_count { fail Refusal.no_such_line(store.pages[page]) }
+
+  correction = Correction { span: Span { page, line, start, end }, words: new_words }
+  store.manifest.log =
+    overlay_log.append("{folder}/{manifests.log_name}", store.manifest.log, correction)
+  store.manifest.save(folder)
+}
+
 pub data Found { page: Text, score: Int, line: LineNumber }
 
 // Returns the pages that have these terms in a row, best first. Ties are in the order of their
@@ -113,7 +146,9 @@ pub fn search(folder: Path, terms: [Text]) -> List<Found> {
   if terms.is_empty() { fail Refusal.empty_phrase }
 
   store = open_to_read(folder)
-  lists = Map.of(Set.of(terms).keys(), term => (term, store.postings(term)))
+  corrected = Overlays.of(store.corrections)
+  lists =
+    Map.of(Set.of(terms).keys(), term => (term, corrected.apply(term, store.sealed_postings(term))))
   hits = phrases.find(terms.map(term => lists[term][..]))
   hits
     .map((page, hit) => Found { page: store.pages[page].name, score: hit.score, line: hit.line })

@@ -1,0 +1,31 @@
+// The file that corrections are appended to. The manifest has the extent of the committed ones, so
+// there's no guessing whether its end was torn by a crash or damaged later.
+import bytes
+import io
+import ./extents { Extent }
+import ./overlays { Correction }
+
+// Returns the committed corrections, oldest first. Until there is one, the file needn't exist.
+pub fn read(path: Path, committed: Extent) -> List<Correction> {
+  if committed.size == 0 { return [] }
+
+  contents = committed.read(path)
+  var corrections = List<Correction>(), at = 0
+  while at < contents.size {
+    corrections.push(
+      bytes.try_decode_at<Correction>(contents, edit at) else fail extents.damaged(path)
+    )
+  }
+
+  corrections
+}
+
+// Writes a correction durably after the committed ones, over anything that a crash left there.
+// Returns the extent that would commit it.
+pub fn append(path: Path, committed: Extent, correction: Correction) -> Extent {
+  record = bytes.encode(correction)
+  file = io.open_to_write(path)
+  file.write_at(committed.end(), record)
+  file.sync()
+  committed.followed_by(record)
+}
