@@ -18,6 +18,7 @@ type Command =
   | correct(store: cli.File, page: Text, line: LineNumber, path: Words)
   // hide the guesses in part of a line
   | erase(store: cli.File, page: Text, line: LineNumber, start: Position, end: Position)
+  | merge(store: cli.File)  // fold the segments and corrections into one segment
 
 type Words = List<Text> where it.size > 0
 
@@ -69,6 +70,7 @@ fn run(command: Command) -> Text {
     :search(folder, phrase) => return search(folder.path(), phrase.join(" "))
     :correct(folder, page, line, path) => correct(folder.path(), page, line, path.join(" "))
     :erase(folder, page, line, start, end) => erase(folder.path(), page, line, start, end)
+    :merge(folder) => store.merge(folder.path())
   }
 
   ""

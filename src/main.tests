@@ -1,5 +1,7 @@
 // These tests run the real main on a simulated machine.
-import server/scenarios { CommandResult, run_command, start_command }
+import server/scenarios {
+  CommandResult, read_file, read_file_bytes, run_command, start_command, write_file,
+}
 
 const september = """
   page sep-1
@@ -82,6 +84,29 @@ test "a correction that makes no sense is refused" with scenarios {
       == refused("positions have to rise, but 5 is followed by 5")
     expect run_command("erase s sep-2 {each("0 0 5", "3 -1 5")}").exit_code == 2
     expect output("search s harvest fair again") == "90\tsep-2\tline 3\n"
+  })
+}
+
+test "a merge changes no search, and removes only the files that it replaced" with scenarios {
+  with_store(() => {
+    phrases = ["harvest", "harvest fair", "the village", "village pair", "harv", "again", "zoo"]
+    _ = output("add s oct")
+    _ = output("correct s sep-1 1 4 village 12")
+    _ = output("correct s oct-1 2 8 zoo 13")
+    _ = output("erase s sep-2 3 13 19")
+    write_file("s/segment-notes", "mine")
+    before = phrases.map(phrase => output("search s {phrase}"))
+
+    for _ in 0..2 {
+      expect output("merge s") == ""
+      expect phrases.map(phrase => output("search s {phrase}")) == before
+    }
+
+    for name in ["segment-1", "segment-2", "overlays"] {
+      expect read_file_bytes("s/{name}") is none
+    }
+
+    expect read_file("s/segment-notes") == "mine"
   })
 }
 

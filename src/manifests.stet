@@ -7,10 +7,11 @@ import ./extents { Extent }
 
 pub const file_name = "manifest"
 pub const log_name = "overlays"
+const segment_prefix = "segment-"
 
 pub data SegmentEntry { number: Size, directory: Extent }
 
-pub fn segment_name(number: Size) -> Text { "segment-{number}" }
+pub fn segment_name(number: Size) -> Text { "{segment_prefix}{number}" }
 
 // The segments are in the order of their pages' ids. `log` is the committed part of the overlay
 // log.
@@ -20,6 +21,14 @@ Manifest is Bytes { is_saved = true }
 
 // A new segment is always the last, so no number that has been committed is used again.
 pub fn Manifest.next_segment_number(self) -> Size { (@segments.last()?.number else 0) + 1 }
+
+// Returns whether a file has one of the store's names, but nothing that this manifest refers to.
+pub fn Manifest.is_unused(self, name: Str) -> Bool {
+  if name == log_name { return @log.size == 0 }
+
+  number = (name.strip_prefix(segment_prefix) else return false).parse_digits(10) else return false
+  not @segments.any(entry => entry.number == number)
+}
 
 // The file is a checksum, followed by the bytes that it covers.
 pub fn Manifest.save(self, folder: Path) {

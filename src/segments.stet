@@ -84,3 +84,19 @@ pub fn Segment.postings(self, term: Str) -> List<Posting> {
 
   []
 }
+
+// Goes through a segment's lists in order, with one block in memory. `unread` is the rest of that
+// block, last first.
+pub type Cursor { segment: read Segment, next_block: Size, unread: List<TermList> }
+
+pub fn Segment.cursor(self) -> Cursor { Cursor { segment: self, next_block: 0, unread: [] } }
+
+pub fn Cursor.next(edit self) -> TermList? {
+  if @unread.is_empty() and @next_block < @segment.blocks.size {
+    @unread = @segment.read_block(@next_block).lists
+    @unread.reverse()
+    @next_block += 1
+  }
+
+  @unread.pop()
+}

@@ -30,6 +30,10 @@ test "each term's list reads back, wherever the blocks end" (sizes: [ListSize; 6
   }
 
   expect segment.postings("a").is_empty()
+
+  var cursor = segment.cursor()
+  for list in lists { expect cursor.next() == list }
+  expect cursor.next() is none
 }
 
 test "a segment may have no terms" { expect sealed([]).postings("fair").is_empty() }

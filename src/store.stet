@@ -2,7 +2,9 @@
 // is one whole operation, which holds the folder's lock from start to end.
 import file_trees
 import io
+import ./extents
 import ./manifests { Manifest, SegmentEntry }
+import ./merges { Merge }
 import ./overlay_log
 import ./overlays { Correction, Overlays }
 import ./phrases
@@ -153,4 +155,28 @@ pub fn search(folder: Path, terms: [Text]) -> List<Found> {
   hits
     .map((page, hit) => Found { page: store.pages[page].name, score: hit.score, line: hit.line })
     .sorted_by(found => (-found.score, found.page[..]))
+}
+
+// Folds all the segments and corrections into one segment.
+pub fn merge(folder: Path) {
+  var store = open_to_change(folder)
+  if store.segments.size > 1 or not store.corrections.is_empty() {
+    var lists = Merge(store.segments, Overlays.of(store.corrections))
+    entry = store.write_segment(store.pages, () => lists.next())
+    store.manifest = Manifest { segments: [entry], log: extents.empty }
+    store.manifest.save(folder)
+  }
+
+  // This is done even with nothing to merge, since an earlier merge may have stopped here.
+  remove_unused_files(folder, store.manifest)
+}
+
+fn remove_unused_files(folder: Path, manifest: Manifest) {
+  for name in io.list_names(folder) {
+    if manifest.is_unused(name) or file_trees.is_unfinished(name) {
+      io.remove("{folder}/{name}", durable: false)
+    }
+  }
+
+  io.sync(folder)
 }
