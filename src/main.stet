@@ -14,11 +14,13 @@ type Command =
   | init(store: cli.File)                        // make an empty store
   | add(store: cli.File, scans: cli.FileOrDash)  // add the pages in a scan file
   | search(store: cli.File, phrase: Words)       // list the pages that have a phrase, best first
+  | show(store: cli.File, page: Text)            // list the guesses on a page, with their positions
   // replace part of a line with a path, as in: 4 harvest 12 fair 17
   | correct(store: cli.File, page: Text, line: LineNumber, path: Words)
   // hide the guesses in part of a line
   | erase(store: cli.File, page: Text, line: LineNumber, start: Position, end: Position)
   | merge(store: cli.File)  // fold the segments and corrections into one segment
+  | check(store: cli.File)  // look for damage, and count what the store holds
 
 type Words = List<Text> where it.size > 0
 
@@ -52,6 +54,32 @@ fn search(folder: Path, phrase: Str) -> Text {
   found.map(hit => "{hit.score}\t{hit.page}\tline {hit.line}\n").join("")
 }
 
+// The output is in the form of a scan file, with a path for each guess.
+fn show(folder: Path, page: Str) -> Text {
+  var text = "page {page}\n"
+  guesses = store.guesses(folder, page)
+  for on_line in guesses.chunks_by(guess => guess.posting.line) {
+    text.add("line {on_line[0].posting.line}\n")
+    for guess in on_line {
+      posting = guess.posting
+      text.add("path {posting.score} {posting.start} {guess.term} {posting.end}\n")
+    }
+  }
+
+  text
+}
+
+fn check(folder: Path) -> Text {
+  summary = store.check(folder)
+  counts = [
+    summary.pages.with_noun("page", "pages"),
+    summary.guesses.with_noun("guess", "guesses"),
+    summary.segments.with_noun("segment", "segments"),
+    summary.corrections.with_noun("unmerged correction", "unmerged corrections"),
+  ]
+  "sound: {counts.join(", ")}\n"
+}
+
 fn correct(folder: Path, page: Str, line: LineNumber, path_text: Str) {
   path = words.parse_path(unicode.words(path_text))
   store.correct(folder, page, line, path[0].start, path[path.size - 1].end, path)
@@ -68,9 +96,11 @@ fn run(command: Command) -> Text {
     :init(folder) => store.create(folder.path())
     :add(folder, source) => return add(folder.path(), source.path())
     :search(folder, phrase) => return search(folder.path(), phrase.join(" "))
+    :show(folder, page) => return show(folder.path(), page)
     :correct(folder, page, line, path) => correct(folder.path(), page, line, path.join(" "))
     :erase(folder, page, line, start, end) => erase(folder.path(), page, line, start, end)
     :merge(folder) => store.merge(folder.path())
+    :check(folder) => return check(folder.path())
   }
 
   ""

@@ -110,6 +110,32 @@ test "a merge changes no search, and removes only the files that it replaced" wi
   })
 }
 
+test "show lists what's visible on a page, and check counts it" with scenarios {
+  with_store(() => {
+    _ = output("add s oct")
+    _ = output("correct s sep-1 1 0 Our 4")
+    _ = output("correct s oct-1 1 0 October 8")
+    expect output("show s sep-1") == """
+      page sep-1
+      line 1
+      path 100 0 our 4
+      path 90 4 harvest 12
+      path 40 4 harv 8
+      path 40 8 est 12
+      path 90 12 fair 17
+      path 55 12 pair 17
+
+      """
+    expect output("show s oct-1")
+      == "page oct-1\nline 1\npath 100 0 october 8\nline 2\npath 70 0 harvest 8\npath 70 8 fair 13\n"
+    expect run_command("show s nov-1") == refused("there's no page nov-1")
+
+    expect output("check s") == "sound: 3 pages, 12 guesses, 2 segments, 2 unmerged corrections\n"
+    _ = output("merge s")
+    expect output("check s") == "sound: 3 pages, 12 guesses, 1 segment, 0 unmerged corrections\n"
+  })
+}
+
 test "a scan file with a mistake or a known page adds nothing" with scenarios {
   with_store(() => {
     expect run_command("add s -", input: "{october}\npath 5 3 x 2")

@@ -157,6 +157,45 @@ pub fn search(folder: Path, terms: [Text]) -> List<Found> {
     .sorted_by(found => (-found.score, found.page[..]))
 }
 
+pub data Guess { term: Text, posting: Posting }
+
+// Returns the guesses that a search can match on a page, in reading order, with rivals best first.
+// Pages have no index of their own, so this reads all of the page's segment.
+pub fn guesses(folder: Path, page_name: Str) -> List<Guess> {
+  store = open_to_read(folder)
+  page = store.page_id(page_name)
+  at = store.segments.find_where(segment => segment.pages.has(store.pages[page]))
+    else panic("each page came from a segment")
+
+  var lists = Merge(store.segments[at..at + 1], Overlays.of(store.corrections))
+  var found = List<Guess>()
+  while lists.next() is some(list) {
+    for posting in list.postings {
+      if posting.page == page { found.push(Guess { term: list.term, posting }) }
+    }
+  }
+
+  found.sorted_by(
+    guess => (guess.posting.line, guess.posting.start, -guess.posting.score, guess.posting.end)
+  )
+}
+
+pub data Summary { pages: Int, guesses: Int, segments: Int, corrections: Int }
+
+// Reads everything in the store, so it fails if any of that is damaged.
+pub fn check(folder: Path) -> Summary {
+  store = open_to_read(folder)
+  var lists = Merge(store.segments, Overlays.of(store.corrections)), guess_count = 0
+  while lists.next() is some(list) { guess_count += list.postings.size }
+
+  Summary {
+    pages: store.pages.size,
+    guesses: guess_count,
+    segments: store.segments.size,
+    corrections: store.corrections.size,
+  }
+}
+
 // Folds all the segments and corrections into one segment.
 pub fn merge(folder: Path) {
   var store = open_to_change(folder)
