@@ -1,0 +1,137 @@
+// Compares the program with a slow model of SPEC.md, which keeps a plain list of guesses and tries
+// every sequence of them. It calls nothing of the program's, and a merge does nothing to it.
+import random
+import server/scenarios { CommandResult, run_command }
+import ./main
+
+data Guess { page: Text, line: Int, start: Int, end: Int, word: Text, score: Int }
+
+type Model { pages: List<Text> = [], guesses: List<Guess> = [] }
+
+// The world is small, so that paths often cross and corrections often overlap.
+const vocabulary: List<Text> = ["a", "b", "c"]
+const line_count = 2
+const width = 6
+
+fn Model.hide(edit self, page: Str, line: Int, start: Int, end: Int) {
+  for position in start..end {
+    @guesses.retain(
+      guess => not (guess.page == page
+        and guess.line == line
+        and guess.start <= position < guess.end)
+    )
+  }
+}
+
+fn Model.readings(self, phrase: [Text]) -> List<List<Guess>> {
+  var readings: List<List<Guess>> = [[]]
+  for word in phrase {
+    readings = readings.flat_map(reading => @guesses.filter_map(guess => {
+      connects = if reading.last() is some(last) {
+        (last.page, last.line, last.end) == (guess.page, guess.line, guess.start)
+      } else {
+        true
+      }
+
+      if connects and guess.word == word { reading + [guess] } else { none }
+    }))
+  }
+
+  readings
+}
+
+fn Model.search(self, phrase: [Text]) -> Text {
+  ranked = @readings(phrase)
+    .map(reading => (-reading.sum(guess => guess.score), reading[0].page, reading[0].line))
+    .sorted()
+  var seen = Set<Text>(), text = ""
+  for (negated, page, line) in ranked {
+    if seen.add(page) { text.add("{-negated}\t{page}\tline {line}\n") }
+  }
+
+  text
+}
+
+fn random_path(
+  edit rng: random.Rng,
+  page: Str,
+  line: Int,
+  score: Int,
+  max_words: Int,
+) -> List<Guess> {
+  var path = List<Guess>(), start = rng.below(width)
+  while start < width and path.size < max_words {
+    end = start + 1 + rng.below(2)
+    path.push(Guess { page, line, start, end, word: vocabulary[rng.below(vocabulary.size)], score })
+    start = end
+  }
+
+  path
+}
+
+fn path_text(path: [Guess]) -> Text {
+  "{path[0].start} {path.map(guess => "{guess.word} {guess.end}").join(" ")}"
+}
+
+fn run(arguments: Str, input: Str = "") {
+  expect run_command(arguments, input: input).exit_code == 0
+}
+
+fn Model.add(edit self, edit rng: random.Rng) {
+  var scan = ""
+  for _ in 0..1 + rng.below(2) {
+    page = "p{rng.below(9)}-{@pages.size}"
+    @pages.push(page)
+    scan.add("page {page}\n")
+    for line in 1..=line_count {
+      scan.add("line {line}\n")
+      for _ in 0..rng.below(5) {
+        score = 25 * rng.below(5)
+        path = random_path(edit rng, page, line, score, width)
+        scan.add("path {score} {path_text(path)}\n")
+        @guesses.append(path)
+      }
+    }
+  }
+
+  run("add s -", scan)
+}
+
+fn Model.correct(edit self, edit rng: random.Rng, only_erases: Bool) {
+  page = copy @pages[rng.below(@pages.size)]
+  line = 1 + rng.below(line_count)
+  path = random_path(edit rng, page, line, 100, 2)
+  (start, end) = (path[0].start, path[path.size - 1].end)
+  @hide(page, line, start, end)
+  if only_erases {
+    run("erase s {page} {line} {start} {end}")
+  } else {
+    run("correct s {page} {line} {path_text(path)}")
+    @guesses.append(path)
+  }
+}
+
+type Step = add | correct | erase | merge
+
+test "every search agrees with the model" (steps: [Step; 8], seed: u16) with scenarios {
+  set_time_limit(120s)
+  scenarios.run(main.main, autostart: false, () => {
+    var model = Model {}, rng = random.new(seed)
+    run("init s")
+    model.add(edit rng)
+    for step in steps {
+      match step {
+        :add => model.add(edit rng)
+        :correct => model.correct(edit rng, only_erases: false)
+        :erase => model.correct(edit rng, only_erases: true)
+        :merge => run("merge s")
+      }
+
+      for size in 1..=3 {
+        phrase = List.filled_by(size, _ => copy vocabulary[rng.below(vocabulary.size)])
+        expect run_command("search s {phrase.join(" ")}")
+          == CommandResult { stdout: model.search(phrase) }
+      }
+    }
+  })
+}
