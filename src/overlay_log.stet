@@ -20,11 +20,15 @@ pub fn read(path: Path, committed: Extent) -> List<Correction> {
   corrections
 }
 
-// Writes a correction durably after the committed ones, over anything that a crash left there.
-// Returns the extent that would commit it.
+// Writes a correction durably after the committed ones, in place of anything that a crash left
+// there. Returns the extent that would commit it.
 pub fn append(path: Path, committed: Extent, correction: Correction) -> Extent {
   record = bytes.encode(correction)
   file = io.open_to_write(path)
+
+  // Writing over what's left isn't enough. Space that was gained before a failed sync may never
+  // reach the disk unless it's cut off first.
+  file.resize(committed.end())
   file.write_at(committed.end(), record)
   file.sync()
   committed.followed_by(record)

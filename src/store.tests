@@ -1,0 +1,116 @@
+// Crashes, failing disks, other volunteers and damage, on a simulated machine.
+import server/scenarios {
+  CommandResult, check_all_or_nothing, check_concurrent, power_loss, read_file_bytes, remove_file,
+  run_command, write_file,
+}
+import ./main
+
+fn scan(page: Str) -> Text {
+  "page {page}\nline 1\npath 80 0 harvest 8 fair 13\npath 30 8 pair 13\n"
+}
+
+// Runs a scene where the store s has two segments and one correction.
+fn with_store(scene: fn()) {
+  files = [("one", scan("p1")), ("two", scan("p2")), ("three", scan("p3"))]
+  scenarios.run(
+    main.main,
+    autostart: false,
+    files: files.map(((name, text)) => (name, text[..])),
+    () => {
+      for command in ["init s", "add s one", "add s two", "correct s p2 1 0 village 8"] {
+        expect run_command(command).exit_code == 0
+      }
+
+      scene()
+    },
+  )
+}
+
+const reads: List<Text> = ["check s", "search s fair", "show s p1", "show s p2"]
+
+table Command | arguments: Str {
+  add         | "add s three"
+  correct     | "correct s p1 1 8 home 13"
+  erase       | "erase s p1 1 7 9"
+  merge       | "merge s"
+  search      | "search s harvest fair"
+}
+
+test "whatever fails, a change is whole or absent" with scenarios {
+  set_time_limit(120s)
+  command = each(Command.add, Command.correct, Command.erase, Command.merge)
+  with_store(() => check_all_or_nothing(command.arguments, reads: reads))
+}
+
+test "a correction that's retried after a failed sync survives a power loss" with scenarios {
+  faults = "error(Disk.sync_yielding, 3, failed(other)), late_power_loss(after_failed_sync, 1)"
+  with_store(() => check_all_or_nothing(Command.erase.arguments, reads: reads, replay: faults))
+}
+
+test "whatever fails, init makes a whole store or can be run again" with scenarios {
+  scenarios.run(main.main, autostart: false, () => check_all_or_nothing("init s", reads: [
+    "check s",
+  ]))
+}
+
+test "two commands at once act as if one ran after the other" with scenarios {
+  set_time_limit(120s)
+  (first, second) = (each(Command.all), each(Command.all))
+  with_store(() => check_concurrent(first.arguments, second.arguments, reads: reads))
+}
+
+// A merge starts the log again, so the next correction overwrites what the old manifest refers to.
+test "no saved correction is lost around a merge that fails" with scenarios {
+  set_time_limit(120s)
+  with_store(() => {
+    is_saved = simulate(() => {
+      _ = run_command("merge s")
+      run_command("correct s p1 1 8 home 13").exit_code == 0
+    })
+
+    power_loss()
+    expect run_command("search s village fair") == CommandResult { stdout: "180\tp2\tline 1\n" }
+    if is_saved {
+      expect run_command("search s harvest home").stdout == "180\tp1\tline 1\n"
+    }
+  })
+}
+
+test "a file that's changed or cut anywhere is reported, and isn't merged" with scenarios {
+  set_time_limit(120s)
+  path = "s/{each("manifest", "overlays", "segment-1")}"
+  with_store(() => {
+    sound = read_file_bytes(path) else panic("the store has this file")
+    answer = run_command("search s harvest fair")
+    report = CommandResult {
+      exit_code: 3,
+      stderr: "gazette: \"{path}\" is damaged; restore the store from a backup\n",
+    }
+
+    for at in 0..sound.size {
+      var changed = copy sound
+      changed[at] ^= 1
+      for contents in [changed[..], sound[..at]] {
+        write_file(path, contents)
+        for command in ["check s", "merge s", "search s harvest fair"] {
+          expect run_command(command) == report
+        }
+      }
+    }
+
+    write_file(path, sound)
+    expect run_command("search s harvest fair") == answer
+  })
+}
+
+test "a file that's missing or swapped isn't taken for an empty or a sound one" with scenarios {
+  with_store(() => {
+    match each("overlays", "segment-1", "swap") {
+      "swap" => write_file("s/segment-1", read_file_bytes("s/segment-2") else panic("it was added"))
+      name => remove_file("s/{name}")
+    }
+
+    expect run_command("search s fair").exit_code == 3
+    expect run_command("merge s").exit_code == 3
+  })
+}
