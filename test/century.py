@@ -1,0 +1,108 @@
+#!/usr/bin/env python3
+"""Runs a century of monthly newsletters through the built program, $PROGRAM.
+
+That's 9,600 pages and about 6 million guesses. The first 90 years are added at once, and the rest
+an issue at a time. Each search is compared with an answer that's worked out here, before and after
+a merge, and the time that each command takes is printed.
+"""
+import itertools
+import os
+import random
+import resource
+import subprocess
+import time
+
+ISSUES, ISSUES_AT_ONCE = 1200, 1080
+PAGES_PER_ISSUE, LINES_PER_PAGE, WORDS_PER_LINE = 8, 50, 10
+PHRASES = [["w0"], ["w0", "w1"], ["w1", "w0", "w2"], ["w900"], ["w0", "mended"], ["missing"]]
+WATCHED = {word for phrase in PHRASES for word in phrase}
+
+# As in real text, a few words are very common, and most are rare.
+VOCABULARY = [f"w{rank}" for rank in range(300_000)]
+WEIGHTS = list(itertools.accumulate(1 / (rank + 1) for rank in range(len(VOCABULARY))))
+
+rng = random.Random(1923)
+model = {}  # For each (page, line), the (start, end, word, score) of each watched guess.
+
+
+def run(*arguments, scan=None, label=None):
+    began = time.monotonic()
+    command = [os.environ["PROGRAM"], *map(str, arguments)]
+    output = subprocess.run(command, input=scan, stdout=subprocess.PIPE, text=True, check=True).stdout
+    if label:
+        print(f"{time.monotonic() - began:7.3f} s  {label}")
+    return output
+
+
+def path(page, line, start, step, words):
+    score = rng.randrange(101)
+    fields = [f"path {score} {start}"]
+    for word in words:
+        if word in WATCHED:
+            model.setdefault((page, line), []).append((start, start + step, word, score))
+        start += step
+        fields.append(f"{word} {start}")
+    return " ".join(fields)
+
+
+def issue(number):
+    """Each line has a whole path, a rival for one word, and another word read as two."""
+    rows = []
+    for page in (f"{number:04}-{n}" for n in range(PAGES_PER_ISSUE)):
+        rows.append(f"page {page}")
+        for line in range(1, LINES_PER_PAGE + 1):
+            words = rng.choices(VOCABULARY, cum_weights=WEIGHTS, k=WORDS_PER_LINE + 3)
+            rows.append(f"line {line}")
+            rows.append(path(page, line, 0, 100, words[3:]))
+            rows.append(path(page, line, 100 * rng.randrange(WORDS_PER_LINE), 100, words[:1]))
+            rows.append(path(page, line, 100 * rng.randrange(WORDS_PER_LINE), 50, words[1:3]))
+    return "\n".join(rows) + "\n"
+
+
+def expected(phrase):
+    best = {}
+    for (page, line), guesses in model.items():
+        readings = [(end, score) for _, end, word, score in guesses if word == phrase[0]]
+        for wanted in phrase[1:]:
+            readings = [
+                (end, total + score)
+                for reached, total in readings
+                for start, end, word, score in guesses
+                if word == wanted and start == reached
+            ]
+        for _, total in readings:
+            best[page] = min(best.get(page, (1,)), (-total, page, line))
+    return "".join(f"{-negated}\t{page}\tline {line}\n" for negated, page, line in sorted(best.values()))
+
+
+def compare(answers):
+    for phrase, answer in zip(PHRASES, answers):
+        label = f"search {' '.join(phrase)}"
+        assert run("search", "store", *phrase, label=label) == answer, label
+
+
+# There will be more segments than the program may have open files.
+resource.setrlimit(resource.RLIMIT_NOFILE, (64, 64))
+
+run("init", "store")
+run("add", "store", "-", scan="".join(map(issue, range(ISSUES_AT_ONCE))), label="add 90 years")
+for number in range(ISSUES_AT_ONCE, ISSUES):
+    run("add", "store", "-", scan=issue(number), label=number == ISSUES - 1 and "add an issue")
+
+for count, (page, line) in enumerate(rng.sample(list(model), 100)):
+    start = 50 * rng.randrange(2 * WORDS_PER_LINE)
+    end = start + 100
+    run("correct", "store", page, line, start, "mended", end, label=count == 0 and "correct")
+    kept = [guess for guess in model[page, line] if guess[1] <= start or guess[0] >= end]
+    model[page, line] = kept + [(start, end, "mended", 100)]
+
+answers = [expected(phrase) for phrase in PHRASES]
+assert all(answers[:-1])
+compare(answers)
+shown = run("show", "store", page, label="show")
+
+run("merge", "store", label="merge")
+compare(answers)
+assert run("show", "store", page, label="show") == shown
+print(run("check", "store", label="check"), end="")
+assert len(os.listdir("store")) == 2
