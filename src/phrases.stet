@@ -21,6 +21,25 @@ fn Hit.beats(self, other: Hit) -> Bool {
   @score > other.score or (@score == other.score and @line < other.line)
 }
 
+spec fn Hit.is_at_least(self, score: Int, line: Int) -> Bool {
+  @score >= score and if @score == score { @line <= line }
+}
+
+// Whether a reading of the first `count` terms ends at `end` with this score.
+spec fn has_reading(lists: [[Posting]], count: Int, end: Point, score: Int) -> Bool {
+  claim if result { score >= 0 }
+
+  if not (1 <= count <= lists.size) { return false }
+  any last in lists[count - 1] {
+    (last.page, last.line, last.end) == (end.page, end.line, end.position)
+      and if count == 1 {
+        score == last.score
+      } else {
+        has_reading(lists, count - 1, Point { ..end, position: last.start }, score - last.score)
+      }
+  }
+}
+
 // Readings that end at the same point go on in the same ways, so only the best of them matters.
 // That keeps the work linear in the postings, though readings multiply at each word.
 fn keep_best(edit best: Map<Point, Int>, end: Point, score: Int) {
@@ -29,12 +48,38 @@ fn keep_best(edit best: Map<Point, Int>, end: Point, score: Int) {
 }
 
 fn begin_readings(list: [Posting]) -> Map<Point, Int> {
+  claim every end, score in result {
+    any last in list { end_of(last) == end and score == last.score }
+  }
+
+  claim every last in list {
+    result.get(end_of(last)) is some(score) and score >= last.score
+  }
+
   var best = Map<Point, Int>()
   for posting in list { keep_best(edit best, end_of(posting), posting.score) }
   best
 }
 
+spec fn keeps_extensions(best: Map<Point, Int>, so_far: Map<Point, Int>, list: [Posting]) -> Bool {
+  every last in list {
+    if so_far.get(start_of(last)) is some(earlier) {
+      best.get(end_of(last)) is some(score) and score >= earlier + last.score
+    }
+  }
+}
+
 fn extend_readings(so_far: Map<Point, Int>, list: [Posting]) -> Map<Point, Int> {
+  claim every end, score in result {
+    any last in list {
+      end_of(last) == end
+        and so_far.get(start_of(last)) is some(earlier)
+        and score == earlier + last.score
+    }
+  }
+
+  claim keeps_extensions(result, so_far, list)
+
   var best = Map<Point, Int>()
   for posting in list {
     if so_far.get(start_of(posting)) is some(score) {
@@ -45,16 +90,73 @@ fn extend_readings(so_far: Map<Point, Int>, list: [Posting]) -> Map<Point, Int> 
   best
 }
 
+spec fn are_best(best: Map<Point, Int>, lists: [[Posting]], count: Int) -> Bool {
+  (every end, score in best { has_reading(lists, count, end, score) })
+    and every end: Point, score: Int {
+      if has_reading(lists, count, end, score) { best.get(end) is some(kept) and kept >= score }
+    }
+}
+
+// A longer reading goes on from a shorter one, and the best of those was extended in the same way.
+proof fn extension_is_kept(
+  lists: [[Posting]],
+  count: Int,
+  shorter: Map<Point, Int>,
+  best: Map<Point, Int>,
+  end: Point,
+  score: Int,
+) {
+  require 1 <= count < lists.size, score <= Int.max_value()
+  require are_best(shorter, lists, count), keeps_extensions(best, shorter, lists[count])
+
+  claim if has_reading(lists, count + 1, end, score) {
+    best.get(end) is some(kept) and kept >= score
+  }
+
+  prove every last in lists[count] {
+    if end_of(last) == end
+        and has_reading(lists, count, Point { ..end, position: last.start }, score - last.score) {
+      shorter.get(start_of(last)) is some(earlier)
+        and earlier >= score - last.score
+        and best.get(end) is some(kept)
+        and kept >= score
+    }
+  }
+}
+
 // Returns each point where a reading ends, with the best score of those that end there.
 fn best_readings(lists: [[Posting]]) -> Map<Point, Int> {
   require not lists.is_empty()
 
+  claim are_best(result, lists, lists.size)
+
   var best = begin_readings(lists[0])
-  for at in 1..lists.size { best = extend_readings(best, lists[at]) }
+  for at in 1..lists.size {
+    invariant are_best(best, lists, at)
+
+    spec shorter = best
+    best = extend_readings(best, lists[at])
+    prove every end: Point, score: Int {
+      if has_reading(lists, at + 1, end, score) { best.get(end) is some(kept) and kept >= score }
+    } by {
+      extension_is_kept(lists, at, shorter, best, end, score)
+    }
+  }
+
   best
 }
 
 fn best_of_each_page(readings: Map<Point, Int>) -> Map<PageId, Hit> {
+  claim every page, hit in result {
+    any end, score in readings {
+      end.page == page and end.line == hit.line and score == hit.score
+    }
+  }
+
+  claim every end, score in readings {
+    result.get(end.page) is some(hit) and hit.is_at_least(score, end.line)
+  }
+
   var hits = Map<PageId, Hit>()
   for end, score in readings {
     hit = Hit { score, line: end.line }
@@ -69,6 +171,29 @@ fn best_of_each_page(readings: Map<Point, Int>) -> Map<PageId, Hit> {
 // phrase's terms in turn. A list can be in any order.
 pub fn find(lists: [[Posting]]) -> Map<PageId, Hit> {
   require not lists.is_empty()
+
+  // Each hit is a real reading, with its true score.
+  claim every page, hit in result {
+    any end: Point {
+      end.page == page and end.line == hit.line and has_reading(lists, lists.size, end, hit.score)
+    }
+  }
+
+  // No reading is missed, or is better than its page's hit.
+  claim every end: Point, score: Int {
+    if has_reading(lists, lists.size, end, score) {
+      result.get(end.page) is some(hit) and hit.is_at_least(score, end.line)
+    }
+  }
+
+  // Two guesses that overlap are never what makes a page match a pair of words.
+  claim if lists.size == 2 {
+    every page, _ in result {
+      any first in lists[0], second in lists[1] {
+        first.page == page and second.page == page and not first.span().overlaps(second.span())
+      }
+    }
+  }
 
   best_of_each_page(best_readings(lists))
 }

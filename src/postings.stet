@@ -15,8 +15,17 @@ pub data Posting { page: PageId, line: LineNumber, start: Position, end: Positio
 
 pub fn Posting.span(self) -> Span { Span { page: @page, line: @line, start: @start, end: @end } }
 
+spec fn Span.covers(self, position: Int) -> Bool { @start <= position < @end }
+
 // Spans that only touch don't overlap: they're neighbors.
 pub fn Span.overlaps(self, other: Span) -> Bool {
+  claim result
+    == (@page == other.page
+      and @line == other.line
+      and any at: Int { @covers(at) and other.covers(at) })
+
+  spec first = max(@start, other.start)
+  prove if @start < other.end and other.start < @end { @covers(first) and other.covers(first) }
   @page == other.page and @line == other.line and @start < other.end and other.start < @end
 }
 
