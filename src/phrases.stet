@@ -197,3 +197,41 @@ pub fn find(lists: [[Posting]]) -> Map<PageId, Hit> {
 
   best_of_each_page(best_readings(lists))
 }
+
+spec fn have_same_postings(a: [[Posting]], b: [[Posting]]) -> Bool {
+  a.size == b.size and every at in 0..a.size {
+    (every posting in a[at] { b[at].has(posting) })
+      and (every posting in b[at] { a[at].has(posting) })
+  }
+}
+
+proof fn same_readings(a: [[Posting]], b: [[Posting]], count: Int, end: Point, score: Int) {
+  require have_same_postings(a, b)
+
+  claim if has_reading(a, count, end, score) { has_reading(b, count, end, score) }
+  decreases count
+
+  if 1 < count <= a.size {
+    prove every last in a[count - 1] {
+      if has_reading(a, count - 1, Point { ..end, position: last.start }, score - last.score) {
+        has_reading(b, count - 1, Point { ..end, position: last.start }, score - last.score)
+      }
+    } by {
+      same_readings(a, b, count - 1, Point { ..end, position: last.start }, score - last.score)
+    }
+  }
+}
+
+// A merge may put a list's postings in another order, which changes no page, score or line.
+pub proof fn order_is_ignored(a: [[Posting]], b: [[Posting]]) {
+  require not a.is_empty(), have_same_postings(a, b)
+
+  claim every page: PageId { find(a).get(page) == find(b).get(page) }
+
+  prove every end: Point, score: Int {
+    has_reading(a, a.size, end, score) == has_reading(b, b.size, end, score)
+  } by {
+    same_readings(a, b, a.size, end, score)
+    same_readings(b, a, a.size, end, score)
+  }
+}
