@@ -22,3 +22,17 @@
 5. Once I'm told that a scan or a correction is saved, it's never lost. A crash, a full disk or
    another volunteer's command leaves each change whole or absent.
 6. A damaged file is reported. It never gives a wrong answer, and is never merged into a new file.
+
+## Other rules
+- Pages with equal scores are listed in the order of their names, and a page's best line is the first
+  that has its best score. A search that finds nothing prints nothing, and exits with 0.
+- A word that's on several paths at the same span counts once, with the best of their scores.
+- A guess that a correction overlaps only in part is hidden whole. It stays hidden even if that
+  correction is itself corrected, and there's no undo.
+- A correction may name any line up to the page's last, even one that the scan skipped.
+- Accents count, so "fête" isn't "fete". A curly apostrophe equals a straight one, and a word that's
+  all punctuation, such as "&", is a word. `show` prints words in the form that they're indexed in.
+- A page's name has to be given exactly as it was in the scan file.
+- A scan file with any mistake adds nothing, and the first mistake is reported with its row.
+- A command that's killed or exits with 3 may still have made its whole change. It's safe to run it
+  again, though `add` is then refused.
