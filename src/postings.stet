@@ -13,7 +13,13 @@ pub data Span { page: PageId, line: LineNumber, start: Position, end: Position }
 pub data Posting { page: PageId, line: LineNumber, start: Position, end: Position, score: Score }
   where start < end
 
-pub fn Posting.span(self) -> Span { Span { page: @page, line: @line, start: @start, end: @end } }
+pub fn Posting.span(self) -> Span {
+  // The claims about corrections call this too, so they couldn't notice a slip in it.
+  claim (result.page, result.line) == (@page, @line)
+  claim every at: Int { result.covers(at) == (@start <= at < @end) }
+
+  Span { page: @page, line: @line, start: @start, end: @end }
+}
 
 spec fn Span.covers(self, position: Int) -> Bool { @start <= position < @end }
 
