@@ -97,33 +97,6 @@ spec fn are_best(best: Map<Point, Int>, lists: [[Posting]], count: Int) -> Bool 
     }
 }
 
-// A longer reading goes on from a shorter one, and the best of those was extended in the same way.
-proof fn extension_is_kept(
-  lists: [[Posting]],
-  count: Int,
-  shorter: Map<Point, Int>,
-  best: Map<Point, Int>,
-  end: Point,
-  score: Int,
-) {
-  require 1 <= count < lists.size, score <= Int.max_value()
-  require are_best(shorter, lists, count), keeps_extensions(best, shorter, lists[count])
-
-  claim if has_reading(lists, count + 1, end, score) {
-    best.get(end) is some(kept) and kept >= score
-  }
-
-  prove every last in lists[count] {
-    if end_of(last) == end
-        and has_reading(lists, count, Point { ..end, position: last.start }, score - last.score) {
-      shorter.get(start_of(last)) is some(earlier)
-        and earlier >= score - last.score
-        and best.get(end) is some(kept)
-        and kept >= score
-    }
-  }
-}
-
 // Returns each point where a reading ends, with the best score of those that end there.
 fn best_readings(lists: [[Posting]]) -> Map<Point, Int> {
   require not lists.is_empty()
@@ -134,13 +107,7 @@ fn best_readings(lists: [[Posting]]) -> Map<Point, Int> {
   for at in 1..lists.size {
     invariant are_best(best, lists, at)
 
-    spec shorter = best
     best = extend_readings(best, lists[at])
-    prove every end: Point, score: Int {
-      if has_reading(lists, at + 1, end, score) { best.get(end) is some(kept) and kept >= score }
-    } by {
-      extension_is_kept(lists, at, shorter, best, end, score)
-    }
   }
 
   best
@@ -231,6 +198,7 @@ pub proof fn order_is_ignored(a: [[Posting]], b: [[Posting]]) {
   prove every end: Point, score: Int {
     has_reading(a, a.size, end, score) == has_reading(b, b.size, end, score)
   } by {
+    // The lemma goes one way, so it's used in each direction.
     same_readings(a, b, a.size, end, score)
     same_readings(b, a, a.size, end, score)
   }
