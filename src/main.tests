@@ -110,6 +110,26 @@ test "a merge changes no search, and removes only the files that it replaced" wi
   })
 }
 
+test "a merge folds corrections into a lone segment, and then has nothing to do" with scenarios {
+  with_store(() => {
+    _ = output("correct s sep-1 1 4 village 12")
+    for _ in 0..2 {
+      _ = output("merge s")
+      expect output("check s") == "sound: 2 pages, 7 guesses, 1 segment, 0 unmerged corrections\n"
+      expect output("search s the village") == "190\tsep-1\tline 1\n"
+      expect read_file_bytes("s/segment-2") is not none
+      expect read_file_bytes("s/segment-1") is none and read_file_bytes("s/overlays") is none
+    }
+  })
+}
+
+test "show finds a page whose line count is that of a page in an earlier segment" with scenarios {
+  with_store(() => {
+    expect run_command("add s -", input: "page nov-1\nline 1\npath 60 0 bonfire 8").exit_code == 0
+    expect output("show s nov-1") == "page nov-1\nline 1\npath 60 0 bonfire 8\n"
+  })
+}
+
 test "show lists what's visible on a page, and check counts it" with scenarios {
   with_store(() => {
     _ = output("add s oct")
@@ -144,6 +164,32 @@ test "a scan file with a mistake or a known page adds nothing" with scenarios {
       == refused("page sep-2 is already in the store")
     expect output("add s -") == "added 0 pages\n"
     expect not output("search s fair").contains("oct-1")
+  })
+}
+
+test "a known page is refused wherever it is, in the scan file or in the store" with scenarios {
+  with_store(() => {
+    _ = output("add s oct")
+    before = output("check s")
+    for known in ["sep-1", "sep-2", "oct-1"] {
+      for at in [0, 1, 2, 3, 50, 99] {
+        names = List.filled_by(100, i => if i == at { "{known}" } else { "new-{i}" })
+        expect run_command("add s -", input: names.map(name => "page {name}\n").join(""))
+          == refused("page {known} is already in the store")
+      }
+    }
+
+    expect output("check s") == before
+  })
+}
+
+test "a page's name has to be given exactly" with scenarios {
+  with_store(() => {
+    name = each("SEP-1", "sep", "sep-10")
+    expect run_command("show s {name}") == refused("there's no page {name}")
+    expect run_command("add s -", input: "page {name}")
+      == CommandResult { stdout: "added 1 page\n" }
+    expect output("show s {name}") == "page {name}\n"
   })
 }
 

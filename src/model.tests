@@ -1,12 +1,18 @@
 // Compares the program with a slow model of SPEC.md, which keeps a plain list of guesses and tries
-// every sequence of them. It calls nothing of the program's, and a merge does nothing to it.
+// every sequence of them. It calls nothing of the program's, and a merge does nothing to its
+// guesses.
 import random
 import server/scenarios { CommandResult, run_command }
 import ./main
 
 data Guess { page: Text, line: Int, start: Int, end: Int, word: Text, score: Int }
 
-type Model { pages: List<Text> = [], guesses: List<Guess> = [] }
+type Model {
+  pages: List<Text> = [],
+  guesses: List<Guess> = [],
+  segment_count: Int = 0,
+  correction_count: Int = 0,
+}
 
 // The world is small, so that paths often cross and corrections often overlap.
 const vocabulary: List<Text> = ["a", "b", "c"]
@@ -52,6 +58,33 @@ fn Model.search(self, phrase: [Text]) -> Text {
   text
 }
 
+// A word that's on several paths at the same span counts once, with its best score.
+fn Model.distinct_guesses(self) -> List<Guess> {
+  var seen = Set<Guess>()
+  @guesses.sorted_by(guess => -guess.score).filter(guess => seen.add(Guess { ..guess, score: 0 }))
+}
+
+fn Model.show(self, page: Str) -> Text {
+  var text = "page {page}\n"
+  for line in 1..=line_count {
+    on_line = @distinct_guesses()
+      .filter(guess => guess.page == page and guess.line == line)
+      .sorted_by(guess => (guess.start, -guess.score, guess.end, guess.word[..]))
+    if not on_line.is_empty() { text.add("line {line}\n") }
+    for guess in on_line { text.add("path {guess.score} {path_text([guess])}\n") }
+  }
+
+  text
+}
+
+fn Model.check(self) -> Text {
+  pages = @pages.size.with_noun("page", "pages")
+  guesses = @distinct_guesses().size.with_noun("guess", "guesses")
+  segments = @segment_count.with_noun("segment", "segments")
+  corrections = @correction_count.with_noun("unmerged correction", "unmerged corrections")
+  "sound: {pages}, {guesses}, {segments}, {corrections}\n"
+}
+
 fn random_path(
   edit rng: random.Rng,
   page: Str,
@@ -95,6 +128,7 @@ fn Model.add(edit self, edit rng: random.Rng) {
   }
 
   run("add s -", scan)
+  @segment_count += 1
 }
 
 fn Model.correct(edit self, edit rng: random.Rng, only_erases: Bool) {
@@ -103,6 +137,7 @@ fn Model.correct(edit self, edit rng: random.Rng, only_erases: Bool) {
   path = random_path(edit rng, page, line, 100, 2)
   (start, end) = (path[0].start, path[path.size - 1].end)
   @hide(page, line, start, end)
+  @correction_count += 1
   if only_erases {
     run("erase s {page} {line} {start} {end}")
   } else {
@@ -111,9 +146,14 @@ fn Model.correct(edit self, edit rng: random.Rng, only_erases: Bool) {
   }
 }
 
+fn Model.merge(edit self) {
+  run("merge s")
+  (@segment_count, @correction_count) = (1, 0)
+}
+
 type Step = add | correct | erase | merge
 
-test "every search agrees with the model" (steps: [Step; 8], seed: u16) with scenarios {
+test "search, show and check agree with the model" (steps: [Step; 8], seed: u16) with scenarios {
   set_time_limit(120s)
   scenarios.run(main.main, autostart: false, () => {
     var model = Model {}, rng = random.new(seed)
@@ -124,7 +164,7 @@ test "every search agrees with the model" (steps: [Step; 8], seed: u16) with sce
         :add => model.add(edit rng)
         :correct => model.correct(edit rng, only_erases: false)
         :erase => model.correct(edit rng, only_erases: true)
-        :merge => run("merge s")
+        :merge => model.merge()
       }
 
       for size in 1..=3 {
@@ -132,6 +172,10 @@ test "every search agrees with the model" (steps: [Step; 8], seed: u16) with sce
         expect run_command("search s {phrase.join(" ")}")
           == CommandResult { stdout: model.search(phrase) }
       }
+
+      page = model.pages[rng.below(model.pages.size)]
+      expect run_command("show s {page}") == CommandResult { stdout: model.show(page) }
+      expect run_command("check s") == CommandResult { stdout: model.check() }
     }
   })
 }
