@@ -3,6 +3,7 @@ import server/scenarios {
   CommandResult, check_all_or_nothing, check_concurrent, power_loss, read_file_bytes, remove_file,
   run_command, write_file,
 }
+import tasks
 import ./main
 
 fn scan(page: Str) -> Text {
@@ -47,6 +48,30 @@ test "a correction that's retried after a failed sync survives a power loss" wit
   with_store(() => check_all_or_nothing(Command.erase.arguments, reads: reads, replay: faults))
 }
 
+// The first run may stop with its manifest visible but not yet durable. The second one's refusal
+// tells the volunteer that the page is stored, and so it has to be.
+test "a page that's refused as already stored survives a power loss" with scenarios {
+  set_time_limit(120s)
+  with_store(() => {
+    _ = simulate(() => run_command("add s three"))
+    again = run_command("add s three")
+    expect again == CommandResult { stdout: "added 1 page\n" }
+      or again
+        == CommandResult { exit_code: 1, stderr: "gazette: page p3 is already in the store\n" }
+
+    power_loss()
+    expect run_command("search s harvest fair").stdout == "160\tp1\tline 1\n160\tp3\tline 1\n"
+  })
+}
+
+test "whatever fails, the correction that makes the log is whole or absent" with scenarios {
+  set_time_limit(120s)
+  with_store(() => {
+    expect run_command("merge s").exit_code == 0
+    check_all_or_nothing(Command.correct.arguments, reads: reads)
+  })
+}
+
 test "whatever fails, init makes a whole store or can be run again" with scenarios {
   scenarios.run(main.main, autostart: false, () => check_all_or_nothing("init s", reads: [
     "check s",
@@ -57,6 +82,33 @@ test "two commands at once act as if one ran after the other" with scenarios {
   set_time_limit(120s)
   (first, second) = (each(Command.all), each(Command.all))
   with_store(() => check_concurrent(first.arguments, second.arguments, reads: reads))
+}
+
+test "a merge removes no file from under show or check" with scenarios {
+  reader = each("show s p2", "check s")
+  (first, second) = each((reader, "merge s"), ("merge s", reader))
+  with_store(() => check_concurrent(first, second, reads: reads))
+}
+
+test "of two inits at once, just one succeeds" with scenarios {
+  scenarios.run(main.main, autostart: false, () => {
+    check_concurrent("init s", "init s", reads: ["check s"])
+  })
+}
+
+// An init that's held up mustn't save its empty manifest over the others' work.
+test "three volunteers who each start the same store lose no page" with scenarios {
+  set_time_limit(120s)
+  scenarios.run(main.main, autostart: false, () => {
+    init_codes = simulate(only: [], () => tasks.map_index(3, i => {
+      code = run_command("init s").exit_code
+      expect run_command("add s -", input: scan("p{i}")).exit_code == 0
+      code
+    }))
+
+    expect init_codes.sorted() == [0, 1, 1]
+    expect run_command("search s pair").stdout == "30\tp0\tline 1\n30\tp1\tline 1\n30\tp2\tline 1\n"
+  })
 }
 
 // A merge starts the log again, so the next correction overwrites what the old manifest refers to.
