@@ -1,0 +1,26 @@
+`store-1` was written by the build of commit 6341778, and stands for the stores that people already
+have. Never write it again to make a test pass. If the format gains something, add another store.
+
+It was made by these commands:
+
+```sh
+gazette init store-1
+gazette add store-1 - <<'END'
+page 1923-09 p1
+line 1
+path 90 0 The 4 harvest 12 pair 17
+path 40 4 harv 8 est 12
+line 4
+path 70 0 Tickets 8 £5 11 or 14 2/6 18 at 21 St. 25 Mary’s 32 Fête! 38
+END
+gazette correct store-1 '1923-09 p1' 1 12 fair 17
+gazette merge store-1
+gazette add store-1 type-case.scan
+gazette add store-1 - <<'END'
+page 1923-10 p1
+line 2
+path 80 0 Harvest 8 Fair, 14 Saturday 22 next 27
+END
+gazette correct store-1 '1923-10 p1' 2 14 Sunday 22
+gazette erase store-1 '1923-09 p1' 1 0 4
+```

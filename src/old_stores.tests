@@ -1,0 +1,64 @@
+// Opens a store that an earlier build wrote. A change to the files' format or to `words.term` would
+// pass any test that reads only what the same build has written.
+import shlex
+import server/scenarios { CommandResult, run_command, write_file }
+import ./main
+
+const old_files = embed "golden/store-1/"
+const type_case: [u8] = embed "golden/type-case.scan"
+
+fn output(arguments: Str, input: [u8] = []) -> Text {
+  outcome = run_command(arguments, input: input)
+  expect outcome.exit_code == 0 and outcome.stderr == ""
+  outcome.stdout
+}
+
+// Runs a scene twice, where s is the old store as it was left, and then that store once merged.
+fn with_old_store(scene: fn()) {
+  is_merged = each(false, true)
+  scenarios.run(main.main, autostart: false, () => {
+    for (name, contents) in old_files { write_file("s/{name}", contents) }
+    expect output("check s")
+      == "sound: 3 pages, 1,241 guesses, 3 segments, 2 unmerged corrections\n"
+    if is_merged { _ = output("merge s") }
+    scene()
+  })
+}
+
+test "an old store's scans and corrections are found" with scenarios {
+  with_old_store(() => {
+    expect output("search s harvest fair") == "190\t1923-09 p1\tline 1\n160\t1923-10 p1\tline 2\n"
+    expect output("search s fair sunday next") == "260\t1923-10 p1\tline 2\n"
+    for phrase in ["tickets £5 or 2/6 at St. Mary’s Fête!", "TICKETS 5 or 2/6 at st mary's fête"] {
+      expect output("search s {shlex.join([phrase])}") == "560\t1923-09 p1\tline 4\n"
+    }
+
+    for hidden in ["pair", "saturday", "the"] { expect output("search s {hidden}") == "" }
+  })
+}
+
+test "an old store takes new pages and corrections" with scenarios {
+  with_old_store(() => {
+    _ = output("add s -", "page 1923-11 p1\nline 1\npath 10 0 harvest 8 supper 15")
+    _ = output("correct s '1923-10 p1' 2 8 supper 14")
+    expect output("search s harvest supper") == "180\t1923-10 p1\tline 2\n20\t1923-11 p1\tline 1\n"
+    expect output("search s supper sunday") == "200\t1923-10 p1\tline 2\n"
+  })
+}
+
+test "every word in an old store is found as it was printed" with scenarios {
+  with_old_store(() => {
+    paths = type_case.utf8_lossy().lines().filter(row => row.starts_with("path"))
+    expect paths.size == 49
+    for at, path in paths {
+      fields = path.words().list()
+      printed = List.filled_by((fields.size - 3) / 2, i => fields[3 + 2 * i])
+      expect output("search s -- {shlex.join(printed)}")
+        == "{printed.size}\ttype-case\tline {at + 1}\n"
+    }
+
+    _ = output("init new")
+    _ = output("add new -", type_case)
+    expect output("show new type-case") == output("show s type-case")
+  })
+}
