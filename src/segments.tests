@@ -44,3 +44,24 @@ test "a block that's changed or cut short is reported" {
   if each(true, false) { Fs.files["segment"][at] ^= 1 } else { Fs.files["segment"].truncate(at) }
   expect segment.postings("fair") fails Damaged { file: "segment" }
 }
+
+test "a cursor stops at a damaged block, whichever it is, and skips nothing" {
+  lists = List.filled_by(3, i => term_list("t{i}", ListSize.over.size))
+  segment = sealed(lists)
+  damaged = each(0..3)
+  extent = segment.blocks[damaged].extent
+  at = each(extent.at, extent.end() - 1)
+  Fs.files["segment"][at] ^= 1
+
+  var cursor = segment.cursor()
+  for list in lists[..damaged] { expect cursor.next() == list }
+  for _ in 0..2 { expect cursor.next() fails Damaged { file: "segment" } }
+}
+
+test "a sound block that's in another's place is reported" {
+  segment = sealed([term_list("a", ListSize.over.size), term_list("b", ListSize.over.size)])
+  (first, second) = (segment.blocks[0].extent, segment.blocks[1].extent)
+  expect first.size == second.size
+  for at in 0..first.size { Fs.files["segment"].swap(first.at + at, second.at + at) }
+  expect segment.postings(each("a", "b")) fails Damaged { file: "segment" }
+}

@@ -1,0 +1,142 @@
+// Runs every command on a store that's damaged in one place, and whose first segment has several
+// blocks. store.tests tries each byte of a smaller store.
+import server/scenarios {
+  CommandResult, main_host, read_file_bytes, remove_file, run_command, write_file,
+}
+import ./main
+
+// The three terms have lists of one size, which is too long for two to share a block.
+fn long_scan() -> Text {
+  lines = List.filled_by(600, i => "line {i + 1}\npath 50 0 ant 3 bee 6 cow 9\n")
+  "page long\n{lines.join("")}"
+}
+
+fn with_store(scene: fn()) {
+  scenarios.run(main.main, autostart: false, () => {
+    write_file("long", long_scan())
+    write_file("short", "page short\nline 1\npath 70 0 ant 3 bee 6 cow 9")
+    write_file("new", "page new\nline 1\npath 90 0 ant 3 bee 6 cow 9")
+    for command in ["init s", "add s long", "add s short", "erase s long 1 0 3"] {
+      expect run_command(command).exit_code == 0
+    }
+
+    scene()
+  })
+}
+
+// Where a byte is changed, and which terms' searches have to read it.
+table Place     | file: Str     | percent: Int | terms: Str {
+  first_block   | "s/segment-1" | 15           | "ant"
+  middle_block  | "s/segment-1" | 50           | "bee"
+  last_block    | "s/segment-1" | 85           | "cow"
+  later_segment | "s/segment-2" | 20           | "ant bee cow"
+}
+
+fn contents(path: Str) -> List<u8> { read_file_bytes(path) else panic("the store has this file") }
+
+// Flips a bit of a file. Doing it again mends it.
+fn flip(path: Str, percent: Int) {
+  var changed = contents(path)
+  changed[(changed.size - 1) * percent / 100] ^= 1
+  write_file(path, changed)
+}
+
+fn all_files() -> Map<Text, List<u8>> { main_host().edit_disk(disk => copy disk.files) }
+
+fn expect_report(command: Str, path: Str) {
+  before = all_files()
+  expect run_command(command) == CommandResult {
+    exit_code: 3,
+    stderr: "gazette: \"{path}\" is damaged; restore the store from a backup\n",
+  }
+
+  expect all_files() == before
+}
+
+const commands: List<Text> = [
+  "search s bee",
+  "show s long",
+  "show s short",
+  "check s",
+  "merge s",
+  "add s new",
+  "correct s long 2 3 wasp 6",
+  "erase s short 1 6 9",
+]
+
+test "every command reports a damaged manifest, log or directory, and changes nothing"
+    with scenarios {
+  path = "s/{each("manifest", "overlays", "segment-1", "segment-2")}"
+  with_store(() => {
+    sound = contents(path)
+    flip(path, 100)
+    for command in commands { expect_report(command, path) }
+
+    write_file(path, sound[..sound.size - 1])
+    for command in commands { expect_report(command, path) }
+  })
+}
+
+test "a damaged block is reported by the commands that read it, and by no others" with scenarios {
+  place = each(Place.all)
+  with_store(() => {
+    readers = [
+      ("search s ant", place.terms.contains("ant")),
+      ("search s bee", place.terms.contains("bee")),
+      ("search s cow", place.terms.contains("cow")),
+      ("show s long", place.file == "s/segment-1"),
+      ("show s short", place.file == "s/segment-2"),
+    ]
+    answers = readers.map(((command, _)) => run_command(command))
+    expect answers.all(answer => answer.exit_code == 0 and answer.stdout != "")
+
+    flip(place.file, place.percent)
+    for command in ["search s ant bee cow", "check s", "merge s"] {
+      expect_report(command, place.file)
+    }
+
+    for at, (command, reads_it) in readers {
+      if reads_it {
+        expect_report(command, place.file)
+      } else {
+        expect run_command(command) == answers[at]
+      }
+    }
+  })
+}
+
+test "a change beside a damaged block neither hides the damage nor is spoiled by it"
+    with scenarios {
+  place = each(Place.all)
+  with_store(() => {
+    flip(place.file, place.percent)
+    for command in ["add s new", "correct s long 2 3 wasp 6", "erase s short 1 6 9"] {
+      expect run_command(command).exit_code == 0
+      expect_report("check s", place.file)
+      expect_report("merge s", place.file)
+    }
+
+    flip(place.file, place.percent)
+    expect run_command("merge s").exit_code == 0
+    expect run_command("search s ant bee cow").stdout == "270\tnew\tline 1\n150\tlong\tline 3\n"
+    expect run_command("search s ant wasp cow").stdout == "200\tlong\tline 2\n"
+  })
+}
+
+test "no command carries on, or changes anything, once a file is missing" with scenarios {
+  path = "s/{each("manifest", "overlays", "segment-1", "segment-2")}"
+  with_store(() => {
+    remove_file(path)
+    before = all_files()
+    expected = if path == "s/manifest" {
+      CommandResult { exit_code: 1, stderr: "gazette: \"s\" isn't a store; make one with init\n" }
+    } else {
+      CommandResult { exit_code: 3, stderr: "gazette: \"{path}\": no such file or folder\n" }
+    }
+
+    for command in commands { expect run_command(command) == expected }
+    expect run_command("init s")
+      == CommandResult { exit_code: 1, stderr: "gazette: \"s\" isn't empty\n" }
+    expect all_files() == before
+  })
+}
