@@ -22,6 +22,54 @@ data Directory { pages: List<Page>, blocks: List<BlockEntry> }
 Block is Bytes { is_saved = true }
 Directory is Bytes { is_saved = true }
 
+pub spec fn are_rising(lists: [TermList]) -> Bool {
+  every i in 0..lists.size, j in 0..lists.size {
+    if i < j { lists[i].term < lists[j].term }
+  }
+}
+
+pub spec fn has_posting(lists: [TermList], term: Str, posting: Posting) -> Bool {
+  any list in lists { list.term == term and list.postings.has(posting) }
+}
+
+// What a segment's file holds, for proofs. Block i has the lists from `starts[i]` up to
+// `starts[i + 1]`.
+pub spec data Contents { lists: List<TermList> = [], starts: List<Int> = [0] }
+
+// Whether `entries` are the directory of the blocks, none of which is empty.
+spec fn Contents.is_indexed_by(self, entries: [BlockEntry]) -> Bool {
+  @starts.size == entries.size + 1
+    and @starts[0] == 0
+    and (every start in @starts { 0 <= start <= @lists.size })
+    and (every i in 0..@starts.size, j in 0..@starts.size {
+      if i < j { @starts[i] < @starts[j] }
+    })
+    and every i, entry in entries {
+      @lists.get(@starts[i]) is some(first) and first.term == entry.first_term
+    }
+}
+
+spec fn Contents.is_block(self, index: Int, lists: [TermList]) -> Bool {
+  @starts.get(index) is some(start)
+    and @starts.get(index + 1) is some(end)
+    and 0 <= start <= end <= @lists.size
+    and lists == @lists[start..end]
+}
+
+// What the segment files hold, by their paths. A proof can't see into a file, so the claims about
+// reading are made for any Files that the reads agree with.
+pub spec data Files { contents: SpecMap<Text, Contents> }
+
+pub spec fn Files.of(self, segment: Segment) -> Contents {
+  @contents.get(segment.path.display()) else Contents {}
+}
+
+pub spec fn reads_agree(files: Files) -> Bool {
+  every Segment.read_block(segment, index) returned block {
+    files.of(segment).is_block(index, block.lists)
+  }
+}
+
 // `block` is the one that's being filled, and `size` is how many bytes come before it.
 type Writer {
   entries: List<BlockEntry> = [],
@@ -70,11 +118,27 @@ pub fn open(path: Path, directory: Extent) -> Segment {
   Segment { path, pages, blocks }
 }
 
+// Whether the segment's file is laid out as `write` leaves one.
+pub spec fn Segment.is_sound(self, files: Files) -> Bool {
+  contents = files.of(self)
+  are_rising(contents.lists)
+    and contents.is_indexed_by(@blocks)
+    and contents.starts.last() == contents.lists.size
+}
+
 fn Segment.read_block(self, index: Int) -> Block {
   bytes.try_decode<Block>(@blocks[index].extent.read(@path)) else fail extents.damaged(@path)
 }
 
 pub fn Segment.postings(self, term: Str) -> List<Posting> {
+  claim every files: Files {
+    if succeeds and reads_agree(files) and @is_sound(files) {
+      every posting: Posting {
+        result.has(posting) == has_posting(files.of(self).lists, term, posting)
+      }
+    }
+  }
+
   blocks_up_to_term = @blocks.partition_point(entry => entry.first_term <= term)
   if blocks_up_to_term == 0 { return [] }
 
@@ -89,9 +153,52 @@ pub fn Segment.postings(self, term: Str) -> List<Posting> {
 // block, last first.
 pub type Cursor { segment: read Segment, next_block: Size, unread: List<TermList> }
 
-pub fn Segment.cursor(self) -> Cursor { Cursor { segment: self, next_block: 0, unread: [] } }
+// How many lists the cursor has returned.
+spec fn Cursor.position(self, files: Files) -> Int {
+  (files.of(@segment).starts.get(@next_block) else 0) - @unread.size
+}
+
+pub spec fn Cursor.is_sound(self, files: Files) -> Bool {
+  lists = files.of(@segment).lists
+  at = @position(files)
+  @segment.is_sound(files)
+    and @next_block <= @segment.blocks.size
+    and at >= 0
+    and every i, list in @unread { lists.get(at + @unread.size - 1 - i) == list }
+}
+
+// The lists that the cursor has yet to return.
+pub spec fn Cursor.remaining(self, files: Files) -> [TermList] {
+  claim if @is_sound(files) { are_rising(result) }
+
+  lists = files.of(@segment).lists
+  at = @position(files)
+  if 0 <= at <= lists.size { lists[at..] } else { [] }
+}
+
+pub fn Segment.cursor(self) -> Cursor {
+  claim every files: Files {
+    if @is_sound(files) {
+      result.is_sound(files) and result.remaining(files) == files.of(self).lists
+    }
+  }
+
+  Cursor { segment: self, next_block: 0, unread: [] }
+}
 
 pub fn Cursor.next(edit self) -> TermList? {
+  claim every files: Files {
+    if succeeds and reads_agree(files) and (old self).is_sound(files) {
+      before = (old self).remaining(files)
+      @is_sound(files)
+        and if result is some(list) {
+          before == [list] + @remaining(files)
+        } else {
+          before.is_empty() and @remaining(files).is_empty()
+        }
+    }
+  }
+
   if @unread.is_empty() and @next_block < @segment.blocks.size {
     @unread = @segment.read_block(@next_block).lists
     @unread.reverse()
