@@ -1,7 +1,10 @@
 // Streams the term lists of several segments as one, with the corrections folded in.
 import ./overlays { Overlays }
 import ./postings { Posting }
-import ./segments { Cursor, Segment, TermList }
+import ./segments { Cursor, Files, Segment, TermList, has_posting, reads_agree }
+import ./visibility { is_visible }
+
+part proofs/merges
 
 // The next list from one of the cursors. One with no cursor stands for a term of the corrections',
 // which has to be visited even if no segment has it.
@@ -11,7 +14,34 @@ fn comes_first(a: Head, b: Head) -> Bool { a.list.term < b.list.term }
 
 pub type Merge { overlays: Overlays, cursors: List<Cursor>, heads: Heap<Head> }
 
+// The heap is in order, and has a head for each of the corrections' terms that it hasn't passed.
+pub spec fn Merge.is_sound(self, files: Files) -> Bool {
+  @is_in_order(files) and every term: Text, posting: Posting {
+    if overlays.adds(@overlays.corrections, term, posting) { @has_head(term) or @is_past(term) }
+  }
+}
+
+// Whether every list that's still to come has a later term than this.
+pub spec fn Merge.is_past(self, term: Str) -> Bool {
+  every head in @heads.items() { term < head.list.term }
+}
+
+// Whether `next` has yet to return this posting.
+pub spec fn Merge.owes(self, files: Files, term: Str, posting: Posting) -> Bool {
+  (@has_sealed(files, term, posting) and not overlays.hides(@overlays.corrections, posting))
+    or (overlays.adds(@overlays.corrections, term, posting) and @has_head(term))
+}
+
 pub fn Merge.new(sources: [Segment], take corrected: Overlays) -> Merge {
+  claim every files: Files {
+    if succeeds and reads_agree(files) and segments.are_sound(sources, files) {
+      result.is_sound(files) and every term: Text, posting: Posting {
+        result.owes(files, term, posting)
+          == is_visible(sources, corrected.corrections, files, term, posting)
+      }
+    }
+  }
+
   heads =
     corrected.terms().map(term => Head { list: TermList { term, postings: [] }, cursor: none })
   var merge = Merge {
@@ -20,18 +50,74 @@ pub fn Merge.new(sources: [Segment], take corrected: Overlays) -> Merge {
     heads: Heap.of(heads, comes_first),
   }
 
-  for cursor in 0..sources.size { merge.advance(cursor) }
+  for cursor in 0..sources.size {
+    invariant identical(merge.overlays, old corrected), merge.cursors.size == sources.size
+    invariant every term: Text, posting: Posting {
+      if overlays.adds(merge.overlays.corrections, term, posting) { merge.has_head(term) }
+    }
+
+    invariant every files: Files {
+      if reads_agree(files) and segments.are_sound(sources, files) {
+        merge.has_sound_parts(files)
+          and (every started in 0..cursor { merge.is_led(files, started) })
+          and every term: Text, posting: Posting {
+            merge.has_sealed(files, term, posting)
+              == segments.is_sealed(sources, files, term, posting)
+          }
+      }
+    }
+
+    merge.advance(cursor)
+  }
+
   merge
 }
 
+// Moves a cursor's next list, if it has one, to the heap.
 fn Merge.advance(edit self, cursor: Int) {
+  claim identical(@overlays, old @overlays), @cursors.size == old @cursors.size
+  claim every head in old @heads.items() { @heads.items().has(head) }
+  claim every files: Files {
+    if succeeds and reads_agree(files) and (old self).has_sound_parts(files) {
+      @has_sound_parts(files)
+        and @is_led(files, cursor)
+        and (every other in 0..@cursors.size {
+          if (old self).is_led(files, other) { @is_led(files, other) }
+        })
+        and (every head in @heads.items() {
+          (old @heads.items()).has(head)
+            or (old @cursors)[cursor].remaining(files).first() == head.list
+        })
+        and every term: Text, posting: Posting {
+          @has_sealed(files, term, posting) == (old self).has_sealed(files, term, posting)
+        }
+    }
+  }
+
   if @cursors[cursor].next() is some(list) { @heads.push(Head { list, cursor }, comes_first) }
 }
 
 // Removes a term's lists from the front of the heap, and returns them as one.
 fn Merge.gather(edit self, term: Str) -> List<Posting> {
+  claim identical(@overlays, old @overlays)
+  claim every files: Files {
+    if succeeds
+        and reads_agree(files)
+        and (old self).is_in_order(files)
+        and (old self).starts_at(term) {
+      @has_moved(files, old self, term, result) and @is_past(term)
+    }
+  }
+
   var sealed = List<Posting>()
   while @heads.peek() is some(first) and first.list.term == term {
+    invariant identical(@overlays, old @overlays)
+    invariant every files: Files {
+      if reads_agree(files) and (old self).is_in_order(files) and (old self).starts_at(term) {
+        @has_moved(files, old self, term, sealed)
+      }
+    }
+
     head = @heads.pop(comes_first) else panic("the heap has a first item")
     if head.cursor is some(cursor) { @advance(cursor) }
     sealed.append(head.list.postings)
@@ -42,7 +128,40 @@ fn Merge.gather(edit self, term: Str) -> List<Posting> {
 
 // Returns the lists in rising order of their terms, leaving out any that's wholly hidden.
 pub fn Merge.next(edit self) -> TermList? {
+  // Each posting that was owed is in the list or is still owed, and there are no others.
+  claim every files: Files {
+    if succeeds and reads_agree(files) and (old self).is_sound(files) {
+      @is_sound(files) and every term: Text, posting: Posting {
+        (old self).owes(files, term, posting)
+          == if result is some(list) {
+            @owes(files, term, posting) or (list.term == term and list.postings.has(posting))
+          } else {
+            false
+          }
+      }
+    }
+  }
+
+  // No term comes twice, or out of order.
+  claim every files: Files {
+    if succeeds and reads_agree(files) and (old self).is_sound(files) and result is some(list) {
+      @is_past(list.term) and not (old self).is_past(list.term)
+    }
+  }
+
   loop {
+    invariant every files: Files {
+      if reads_agree(files) and (old self).is_sound(files) {
+        @is_sound(files)
+          and (every term: Text {
+            if (old self).is_past(term) { @is_past(term) }
+          })
+          and every term: Text, posting: Posting {
+            @owes(files, term, posting) == (old self).owes(files, term, posting)
+          }
+      }
+    }
+
     term = copy (try @heads.peek()).list.term
     sealed = @gather(term)
     visible = @overlays.apply(term, sealed)

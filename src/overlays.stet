@@ -35,6 +35,16 @@ spec fn is_written(corrections: [Correction], first: Int, term: Str, posting: Po
   }
 }
 
+// Whether a correction overlaps this posting, which hides it if it's a sealed one.
+pub spec fn hides(corrections: [Correction], posting: Posting) -> Bool {
+  is_overlapped(corrections, 0, posting.span())
+}
+
+// Whether this posting is a correction's own word, and no later correction overlaps it.
+pub spec fn adds(corrections: [Correction], term: Str, posting: Posting) -> Bool {
+  is_written(corrections, 0, term, posting)
+}
+
 spec fn lists(added: Map<Text, List<Posting>>, term: Str, posting: Posting) -> Bool {
   added.get(term) is some(list) and list.has(posting)
 }
@@ -81,7 +91,7 @@ fn add_words(edit added: Map<Text, List<Posting>>, correction: Correction, mask:
 pub type Overlays {
   mask: Mask,
   added: Map<Text, List<Posting>>,
-  corrections: ProofOnly<List<Correction>>,
+  pub readonly corrections: ProofOnly<List<Correction>>,
 }
   claim every span: Span { @mask.hides(span) == is_overlapped(@corrections, 0, span) }
   claim every term: Text, posting: Posting {

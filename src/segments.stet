@@ -126,6 +126,14 @@ pub spec fn Segment.is_sound(self, files: Files) -> Bool {
     and contents.starts.last() == contents.lists.size
 }
 
+pub spec fn are_sound(all: [Segment], files: Files) -> Bool {
+  every segment in all { segment.is_sound(files) }
+}
+
+pub spec fn is_sealed(all: [Segment], files: Files, term: Str, posting: Posting) -> Bool {
+  any segment in all { has_posting(files.of(segment).lists, term, posting) }
+}
+
 fn Segment.read_block(self, index: Int) -> Block {
   bytes.try_decode<Block>(@blocks[index].extent.read(@path)) else fail extents.damaged(@path)
 }
