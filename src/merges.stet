@@ -1,7 +1,9 @@
 // Streams the term lists of several segments as one, with the corrections folded in.
-import ./overlays { Overlays }
+import io
+import ./overlays { Correction, Overlays }
 import ./postings { Posting }
-import ./segments { Cursor, Files, Segment, TermList, has_posting, reads_agree }
+import ./scans { Page }
+import ./segments { Cursor, Files, Saved, Segment, TermList, Writer, has_posting, reads_agree }
 import ./visibility { is_visible }
 
 part proofs/merges
@@ -167,4 +169,61 @@ pub fn Merge.next(edit self) -> TermList? {
     visible = @overlays.apply(term, sealed)
     if not visible.is_empty() { return TermList { term, postings: visible } }
   }
+}
+
+// Whether `merged` has just the postings that are visible in these segments and corrections.
+pub spec fn is_merged(
+  merged: [TermList],
+  sources: [Segment],
+  corrections: [Correction],
+  files: Files,
+) -> Bool {
+  every term: Text, posting: Posting {
+    has_posting(merged, term, posting) == is_visible(sources, corrections, files, term, posting)
+  }
+}
+
+fn push_merged(
+  edit writer: Writer,
+  add: fn([u8]) fails io.Error,
+  sources: [Segment],
+  corrections: [Correction],
+) {
+  spec was_empty = (old writer).contents.lists.is_empty()
+  claim every files: Files {
+    if succeeds and was_empty and reads_agree(files) and segments.are_sound(sources, files) {
+      is_merged(writer.contents.lists, sources, corrections, files)
+    }
+  }
+
+  var lists = Merge(sources, Overlays.of(corrections))
+  while lists.next() is some(list) {
+    invariant every files: Files {
+      if was_empty and reads_agree(files) and segments.are_sound(sources, files) {
+        lists.is_sound(files) and every term: Text, posting: Posting {
+          is_visible(sources, corrections, files, term, posting)
+            == (has_posting(writer.contents.lists, term, posting)
+              or lists.owes(files, term, posting))
+        }
+      }
+    }
+
+    writer.push(list, add)  // allow(slow-guard): it compares two terms
+  }
+}
+
+// Saves one segment that can take the place of these segments and corrections.
+pub fn write(path: Path, pages: [Page], sources: [Segment], corrections: [Correction]) -> Saved {
+  claim if succeeds { result.pages == pages }
+  claim every files: Files {
+    if succeeds and reads_agree(files) and segments.are_sound(sources, files) {
+      is_merged(result.contents.lists, sources, corrections, files)
+    }
+  }
+
+  segments.write(
+    path,
+    pages,
+    (edit writer, add) => push_merged(edit writer, add, sources, corrections),
+  )
 }

@@ -49,6 +49,11 @@ spec fn Contents.is_indexed_by(self, entries: [BlockEntry]) -> Bool {
     }
 }
 
+// Whether the lists are in order, and each is in one of the blocks.
+spec fn Contents.is_laid_out(self, entries: [BlockEntry]) -> Bool {
+  are_rising(@lists) and @is_indexed_by(entries) and @starts.last() == @lists.size
+}
+
 spec fn Contents.is_block(self, index: Int, lists: [TermList]) -> Bool {
   @starts.get(index) is some(start)
     and @starts.get(index + 1) is some(end)
@@ -70,21 +75,37 @@ pub spec fn reads_agree(files: Files) -> Bool {
   }
 }
 
-// `block` is the one that's being filled, and `size` is how many bytes come before it.
-type Writer {
+// `block` is the one that's being filled, and `size` is how many bytes come before it. `contents`
+// has every list so far, including that block's.
+pub type Writer {
   entries: List<BlockEntry> = [],
   size: Size = 0,
   block: Block = Block {},
   posting_count: Int = 0,
+  last_term: Text? = none,
+  pub readonly contents: ProofOnly<Contents> = proof_only(Contents {}),
 }
+  claim are_rising(@contents.lists) and @contents.is_indexed_by(@entries)
+  claim @block.lists == @contents.lists[@contents.starts[@entries.size]..]
+  claim @last_term == @contents.lists.last()?.term
 
-fn Writer.push(edit self, take list: TermList, add: fn([u8]) fails io.Error) {
+pub fn Writer.push(edit self, take list: TermList, add: fn([u8]) fails io.Error) {
+  // A lookup couldn't find a list that was out of order, so no such file may be saved.
+  require if @last_term is some(last) { last < list.term }
+
+  claim if succeeds { @contents.lists == (old @contents).lists + [list] }
+
   if @posting_count + list.postings.size > postings_per_block { @end_block(add) }
   @posting_count += list.postings.size
+  @last_term = list.term
+  @contents = proof_only(Contents { ..@contents, lists: @contents.lists + [list] })
   @block.lists.push(list)
 }
 
 fn Writer.end_block(edit self, add: fn([u8]) fails io.Error) {
+  claim @contents.lists == (old @contents).lists
+  claim if succeeds { @block.lists.is_empty() }
+
   first = @block.lists.first() else return
   encoded = bytes.encode(@block)
   add(encoded)
@@ -92,20 +113,39 @@ fn Writer.end_block(edit self, add: fn([u8]) fails io.Error) {
   @size += encoded.size
   @block.lists.clear()
   @posting_count = 0
+  @contents =
+    proof_only(Contents { ..@contents, starts: @contents.starts + [@contents.lists.size] })
 }
 
-// Saves a segment durably, and returns where its directory is. `next_list` gives the term lists in
-// rising order of their terms, and then none.
-pub fn write<E>(path: Path, pages: [Page], next_list: fn() -> TermList? fails E) -> Extent {
+// A segment that has been saved. Only proofs read what it holds.
+pub type Saved {
+  pub readonly directory: Extent,
+  pub readonly pages: ProofOnly<List<Page>>,
+  pub readonly contents: ProofOnly<Contents>,
+  blocks: ProofOnly<List<BlockEntry>>,
+}
+  claim @contents.is_laid_out(@blocks)
+
+// Saves a segment durably. `fill` pushes its term lists, and passes `add` on to `push`.
+pub fn write<E>(
+  path: Path,
+  pages: [Page],
+  fill: fn(edit Writer, fn([u8]) fails io.Error) fails E,
+) -> Saved {
   var writer = Writer {}, directory = List<u8>()
   io.save_with(path, add => {
-    while next_list() is some(list) { writer.push(list, add) }
+    fill(edit writer, add)
     writer.end_block(add)
     directory = bytes.encode(Directory { pages, blocks: writer.entries })
     add(directory)
   })
 
-  Extent.of(directory, writer.size)
+  Saved {
+    directory: Extent.of(directory, writer.size),
+    pages: proof_only(pages),
+    contents: writer.contents,
+    blocks: proof_only(writer.entries),
+  }
 }
 
 // The file isn't held open, since a store may have more segments than a program may have open
@@ -119,12 +159,7 @@ pub fn open(path: Path, directory: Extent) -> Segment {
 }
 
 // Whether the segment's file is laid out as `write` leaves one.
-pub spec fn Segment.is_sound(self, files: Files) -> Bool {
-  contents = files.of(self)
-  are_rising(contents.lists)
-    and contents.is_indexed_by(@blocks)
-    and contents.starts.last() == contents.lists.size
-}
+pub spec fn Segment.is_sound(self, files: Files) -> Bool { files.of(self).is_laid_out(@blocks) }
 
 pub spec fn are_sound(all: [Segment], files: Files) -> Bool {
   every segment in all { segment.is_sound(files) }

@@ -9,8 +9,11 @@ fn term_list(term: Str, size: Size) -> TermList {
 }
 
 fn sealed(lists: [TermList]) -> Segment {
-  var rest = lists.reversed()
-  open("segment", write("segment", [Page { name: "p1", line_count: 3 }], () => rest.pop()))
+  saved = write("segment", [Page { name: "p1", line_count: 3 }], (edit writer, add) => {
+    for list in lists { writer.push(list, add) }
+  })
+
+  open("segment", saved.directory)
 }
 
 // Mixes lists that share a block with ones that are too long for any.

@@ -10,7 +10,7 @@ import ./overlays { Correction, Overlays }
 import ./phrases
 import ./postings { LineNumber, PageId, Posting, Span }
 import ./scans { Batch, Page }
-import ./segments { Segment, TermList }
+import ./segments { Saved, Segment, TermList }
 import ./words { Position, Word }
 
 // A request that was turned down, and changed nothing.
@@ -68,15 +68,13 @@ fn open_to_change(folder: Path) -> Store {
   store
 }
 
-// Writes a segment, which isn't part of the store until a manifest lists it.
-fn Store.write_segment<E>(
-  self,
-  pages: [Page],
-  next_list: fn() -> TermList? fails E,
-) -> SegmentEntry {
-  number = @manifest.next_segment_number()
-  directory = segments.write("{@folder}/{manifests.segment_name(number)}", pages, next_list)
-  SegmentEntry { number, directory }
+// Where to write a new segment, which isn't part of the store until a manifest lists it.
+fn Store.next_segment_path(self) -> Path {
+  "{@folder}/{manifests.segment_name(@manifest.next_segment_number())}"
+}
+
+fn Store.next_entry(self, saved: Saved) -> SegmentEntry {
+  SegmentEntry { number: @manifest.next_segment_number(), directory: saved.directory }
 }
 
 fn Store.page_id(self, name: Str) -> PageId {
@@ -107,15 +105,17 @@ pub fn add(folder: Path, take batch: Batch) {
 
   if batch.pages.is_empty() { return }
 
-  var terms = batch.lists.keys().sorted().reversed()
-  entry = store.write_segment(batch.pages, () => {
-    term = try terms.pop()
-    var list = batch.lists[term].take()
-    for edit posting in list { posting.page += store.pages.size }
-    TermList { term, postings: list }
+  saved = segments.write(store.next_segment_path(), batch.pages, (edit writer, add_bytes) => {
+    for term in batch.lists.keys().sorted() {
+      var list = batch.lists[term].take()
+      for edit posting in list { posting.page += store.pages.size }
+
+      // allow(slow-guard): it compares two terms
+      writer.push(TermList { term, postings: list }, add_bytes)
+    }
   })
 
-  store.manifest.segments.push(entry)
+  store.manifest.segments.push(store.next_entry(saved))
   store.manifest.save(folder)
 }
 
@@ -200,9 +200,8 @@ pub fn check(folder: Path) -> Summary {
 pub fn merge(folder: Path) {
   var store = open_to_change(folder)
   if store.segments.size > 1 or not store.corrections.is_empty() {
-    var lists = Merge(store.segments, Overlays.of(store.corrections))
-    entry = store.write_segment(store.pages, () => lists.next())
-    store.manifest = Manifest { segments: [entry], log: extents.empty }
+    saved = merges.write(store.next_segment_path(), store.pages, store.segments, store.corrections)
+    store.manifest = Manifest { segments: [store.next_entry(saved)], log: extents.empty }
     store.manifest.save(folder)
   }
 
