@@ -134,6 +134,18 @@ fn best_of_each_page(readings: Map<Point, Int>) -> Map<PageId, Hit> {
   hits
 }
 
+// Whether `hit` is a reading of the whole phrase on this page, and the page has no better one.
+pub spec fn is_best(lists: [[Posting]], page: Int, hit: Hit) -> Bool {
+  (any end: Point {
+    end.page == page and end.line == hit.line and has_reading(lists, lists.size, end, hit.score)
+  })
+    and every end: Point, score: Int {
+      if end.page == page and has_reading(lists, lists.size, end, score) {
+        hit.is_at_least(score, end.line)
+      }
+    }
+}
+
 // Returns the pages that have a reading of a phrase. `lists` has the postings for each of the
 // phrase's terms in turn. A list can be in any order.
 pub fn find(lists: [[Posting]]) -> Map<PageId, Hit> {
@@ -152,6 +164,8 @@ pub fn find(lists: [[Posting]]) -> Map<PageId, Hit> {
       result.get(end.page) is some(hit) and hit.is_at_least(score, end.line)
     }
   }
+
+  claim every page: PageId, hit: Hit { (result.get(page) == hit) == is_best(lists, page, hit) }
 
   // Two guesses that overlap are never what makes a page match a pair of words.
   claim if lists.size == 2 {

@@ -7,10 +7,10 @@ import ./manifests { Manifest, SegmentEntry }
 import ./merges { Merge }
 import ./overlay_log
 import ./overlays { Correction, Overlays }
-import ./phrases
 import ./postings { LineNumber, PageId, Posting, Span }
 import ./scans { Batch, Page }
-import ./segments { Saved, Segment, TermList }
+import ./searches { Found }
+import ./segments { Files, Saved, Segment, TermList }
 import ./words { Position, Word }
 
 // A request that was turned down, and changed nothing.
@@ -43,6 +43,12 @@ type Store {
   segments: List<Segment>,
   pages: List<Page>,
   corrections: List<Correction>,
+}
+
+// Whether the store's segments are laid out as they're written, and each block that has been read
+// is the one that `files` has. The claims here suppose that.
+spec fn Store.is_read_from(self, files: Files) -> Bool {
+  segments.are_sound(@segments, files) and segments.reads_agree(files)
 }
 
 fn open(folder: Path, shared: Bool) -> Store {
@@ -79,10 +85,6 @@ fn Store.next_entry(self, saved: Saved) -> SegmentEntry {
 
 fn Store.page_id(self, name: Str) -> PageId {
   @pages.find_where(page => page.name == name) else fail Refusal.no_such_page(name)
-}
-
-fn Store.sealed_postings(self, term: Str) -> List<Posting> {
-  @segments.flat_map(segment => segment.postings(term))
 }
 
 pub fn create(folder: Path) {
@@ -140,21 +142,23 @@ pub fn correct(
   store.manifest.save(folder)
 }
 
-pub data Found { page: Text, score: Int, line: LineNumber }
-
 // Returns the pages that have these terms in a row, best first. Ties are in the order of their
 // names.
 pub fn search(folder: Path, terms: [Text]) -> List<Found> {
+  claim if succeeds {
+    any open_to_read(opened) returned store {
+      opened == folder and every files: Files {
+        if store.is_read_from(files) {
+          searches.is_answer(result, store.segments, store.pages, store.corrections, files, terms)
+        }
+      }
+    }
+  }
+
   if terms.is_empty() { fail Refusal.empty_phrase }
 
   store = open_to_read(folder)
-  corrected = Overlays.of(store.corrections)
-  lists =
-    Map.of(Set.of(terms).keys(), term => (term, corrected.apply(term, store.sealed_postings(term))))
-  hits = phrases.find(terms.map(term => lists[term][..]))
-  hits
-    .map((page, hit) => Found { page: store.pages[page].name, score: hit.score, line: hit.line })
-    .sorted_by(found => (-found.score, found.page[..]))
+  searches.search(store.segments, store.pages, store.corrections, terms)
 }
 
 pub data Guess { term: Text, posting: Posting }
