@@ -179,7 +179,7 @@ pub fn find(lists: [[Posting]]) -> Map<PageId, Hit> {
   best_of_each_page(best_readings(lists))
 }
 
-spec fn have_same_postings(a: [[Posting]], b: [[Posting]]) -> Bool {
+pub spec fn have_same_postings(a: [[Posting]], b: [[Posting]]) -> Bool {
   a.size == b.size and every at in 0..a.size {
     (every posting in a[at] { b[at].has(posting) })
       and (every posting in b[at] { a[at].has(posting) })
@@ -203,11 +203,10 @@ proof fn same_readings(a: [[Posting]], b: [[Posting]], count: Int, end: Point, s
   }
 }
 
-// A merge may put a list's postings in another order, which changes no page, score or line.
-pub proof fn order_is_ignored(a: [[Posting]], b: [[Posting]]) {
-  require not a.is_empty(), have_same_postings(a, b)
+pub proof fn same_best(a: [[Posting]], b: [[Posting]]) {
+  require have_same_postings(a, b)
 
-  claim every page: PageId { find(a).get(page) == find(b).get(page) }
+  claim every page: Int, hit: Hit { is_best(a, page, hit) == is_best(b, page, hit) }
 
   prove every end: Point, score: Int {
     has_reading(a, a.size, end, score) == has_reading(b, b.size, end, score)
@@ -216,4 +215,13 @@ pub proof fn order_is_ignored(a: [[Posting]], b: [[Posting]]) {
     same_readings(a, b, a.size, end, score)
     same_readings(b, a, a.size, end, score)
   }
+}
+
+// A merge may put a list's postings in another order, which changes no page, score or line.
+pub proof fn order_is_ignored(a: [[Posting]], b: [[Posting]]) {
+  require not a.is_empty(), have_same_postings(a, b)
+
+  claim every page: PageId { find(a).get(page) == find(b).get(page) }
+
+  same_best(a, b)
 }

@@ -1,9 +1,10 @@
 // Answers a search from a store's segments, pages and corrections.
+import ./merges
 import ./overlays { Correction, Overlays }
 import ./phrases { Hit }
 import ./postings { LineNumber, PageId, Posting }
 import ./scans { Page }
-import ./segments { Files, Segment, reads_agree }
+import ./segments { Files, Saved, Segment, reads_agree }
 import ./visibility { is_visible }
 
 pub data Found { page: Text, score: Int, line: LineNumber }
@@ -150,4 +151,51 @@ pub fn search(
   }
 
   found
+}
+
+// A search of the merged segment alone returns just what it did before: the same pages, with the
+// same scores and lines, in the same order.
+pub proof fn merging_changes_no_search(
+  sources: [Segment],
+  pages: [Page],
+  corrections: [Correction],
+  files: Files,
+  saved: Saved,
+  merged: Segment,
+  later_files: Files,
+  terms: [Text],
+  before: [Found],
+  after: [Found],
+) {
+  require have_distinct_names(pages)
+
+  // This is what `merges.write` claims.
+  require saved.pages == pages, merges.is_merged(saved.contents.lists, sources, corrections, files)
+  require merged.is_read_back(saved, later_files)
+
+  // This is what `search` claims, of the store before and after.
+  require is_answer(before, sources, pages, corrections, files, terms)
+  require is_answer(after, [merged], merged.pages, [], later_files, terms)
+
+  claim after == before
+
+  prove every term: Text, posting: Posting {
+    is_visible([merged], [], later_files, term, posting)
+      == is_visible(sources, corrections, files, term, posting)
+  }
+
+  prove every a: Phrase, b: Phrase {
+    if a.is_of(terms, sources, corrections, files)
+        and b.is_of(terms, [merged], [], later_files)
+        and has_best_readings(before, pages, a.lists)
+        and has_best_readings(after, pages, b.lists) {
+      every entry: Found { before.has(entry) == after.has(entry) }
+    }
+  } by {
+    phrases.same_best(a.lists, b.lists)
+  }
+
+  prove every entry: Found { before.has(entry) == after.has(entry) }
+
+  same_members_sorted(before, after, (a, b) => ranks_above(a, b))
 }

@@ -161,6 +161,13 @@ pub fn open(path: Path, directory: Extent) -> Segment {
 // Whether the segment's file is laid out as `write` leaves one.
 pub spec fn Segment.is_sound(self, files: Files) -> Bool { files.of(self).is_laid_out(@blocks) }
 
+// Whether this segment is the one that was saved, read back with nothing changed.
+pub spec fn Segment.is_read_back(self, saved: Saved, files: Files) -> Bool {
+  claim if result { @is_sound(files) }
+
+  @pages == saved.pages and @blocks == saved.blocks and files.of(self) == saved.contents
+}
+
 pub spec fn are_sound(all: [Segment], files: Files) -> Bool {
   every segment in all { segment.is_sound(files) }
 }

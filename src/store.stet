@@ -202,6 +202,30 @@ pub fn check(folder: Path) -> Summary {
 
 // Folds all the segments and corrections into one segment.
 pub fn merge(folder: Path) {
+  // The new manifest lists just a segment that has the store's pages and visible postings.
+  claim before Manifest.save(manifest, _) {
+    any open_to_change(opened) returned store {
+      opened == folder and any merges.write returned saved {
+        manifest.segments.size == 1
+          and manifest.segments[0].directory == saved.directory
+          and manifest.log.size == 0
+          and saved.pages == store.pages
+          and every files: Files {
+            if store.is_read_from(files) {
+              merges.is_merged(saved.contents.lists, store.segments, store.corrections, files)
+            }
+          }
+      }
+    }
+  }
+
+  // It's skipped only if there's nothing to fold.
+  claim if succeeds {
+    Manifest.save returned _ or every open_to_change(_) returned store {
+      store.segments.size <= 1 and store.corrections.is_empty()
+    }
+  }
+
   var store = open_to_change(folder)
   if store.segments.size > 1 or not store.corrections.is_empty() {
     saved = merges.write(store.next_segment_path(), store.pages, store.segments, store.corrections)
