@@ -2,6 +2,7 @@
 // is one whole operation, which holds the folder's lock from start to end.
 import file_trees
 import io
+import ./batches
 import ./extents
 import ./manifests { Manifest, SegmentEntry }
 import ./merges { Merge }
@@ -10,7 +11,7 @@ import ./overlays { Correction, Overlays }
 import ./postings { LineNumber, PageId, Posting, Span }
 import ./scans { Batch, Page }
 import ./searches { Found }
-import ./segments { Files, Saved, Segment, TermList }
+import ./segments { Files, Saved, Segment }
 import ./words { Position, Word }
 
 // A request that was turned down, and changed nothing.
@@ -99,6 +100,24 @@ pub fn create(folder: Path) {
 
 // Seals a batch of new pages into a segment.
 pub fn add(folder: Path, take batch: Batch) {
+  // The new manifest keeps all that the old one had, and gains a segment of just the batch, whose
+  // pages are all new and are numbered after the store's.
+  claim before Manifest.save(manifest, _) {
+    any open_to_change(opened) returned store {
+      opened == folder and any batches.write returned saved {
+        manifest.log == store.manifest.log
+          and manifest.segments.size == store.manifest.segments.size + 1
+          and store.manifest.segments.is_prefix_of(manifest.segments)
+          and manifest.segments.last()?.directory == saved.directory
+          and saved.pages == batch.pages
+          and batches.is_sealed_in(saved.contents.lists, batch.lists, store.pages.size)
+          and every page in batch.pages, known in store.pages { page.name != known.name }
+      }
+    }
+  }
+
+  claim if succeeds { batch.pages.is_empty() or Manifest.save returned _ }
+
   var store = open_to_change(folder)
   known = Set.of(store.pages.map(page => page.name))
   if batch.pages.first_where(page => known.has(page.name)) is some(page) {
@@ -107,16 +126,7 @@ pub fn add(folder: Path, take batch: Batch) {
 
   if batch.pages.is_empty() { return }
 
-  saved = segments.write(store.next_segment_path(), batch.pages, (edit writer, add_bytes) => {
-    for term in batch.lists.keys().sorted() {
-      var list = batch.lists[term].take()
-      for edit posting in list { posting.page += store.pages.size }
-
-      // allow(slow-guard): it compares two terms
-      writer.push(TermList { term, postings: list }, add_bytes)
-    }
-  })
-
+  saved = batches.write(store.next_segment_path(), batch, store.pages.size)
   store.manifest.segments.push(store.next_entry(saved))
   store.manifest.save(folder)
 }

@@ -1,0 +1,75 @@
+// Seals a batch of newly scanned pages into a segment.
+import io
+import ./postings { PageId, Posting }
+import ./scans { Batch }
+import ./segments { Saved, TermList, Writer, has_posting }
+
+// Whether a list has this posting, once the store has numbered its pages from `first_page`.
+spec fn has_renumbered(list: [Posting], first_page: Int, posting: Posting) -> Bool {
+  any given in list {
+    given.page + first_page == posting.page
+      and (given.line, given.start, given.end, given.score)
+        == (posting.line, posting.start, posting.end, posting.score)
+  }
+}
+
+// Whether `sealed` has just a batch's postings.
+pub spec fn is_sealed_in(
+  sealed: [TermList],
+  lists: Map<Text, List<Posting>>,
+  first_page: Int,
+) -> Bool {
+  every term: Text, posting: Posting {
+    has_posting(sealed, term, posting)
+      == (lists.get(term) is some(list) and has_renumbered(list, first_page, posting))
+  }
+}
+
+fn renumbered(take list: List<Posting>, first_page: PageId) -> List<Posting> {
+  claim every posting: Posting {
+    result.has(posting) == has_renumbered(old list, first_page, posting)
+  }
+
+  for edit posting in list { posting.page += first_page }
+  list
+}
+
+fn push_all(
+  edit writer: Writer,
+  add: fn([u8]) fails io.Error,
+  edit lists: Map<Text, List<Posting>>,
+  first_page: PageId,
+) {
+  spec was_empty = (old writer).contents.lists.is_empty()
+  claim if succeeds and was_empty { is_sealed_in(writer.contents.lists, old lists, first_page) }
+
+  terms = lists.keys().sorted()
+  for at, term in terms {
+    invariant every later in terms[at..] { lists.get(later) == (old lists).get(later) }
+    invariant if was_empty {
+      every other: Text, posting: Posting {
+        has_posting(writer.contents.lists, other, posting)
+          == (terms[..at].has(other)
+            and (old lists).get(other) is some(list)
+            and has_renumbered(list, first_page, posting))
+      }
+    }
+
+    list = TermList { term, postings: renumbered(lists[term].take(), first_page) }
+    writer.push(list, add)  // allow(slow-guard): it compares two terms
+  }
+}
+
+// Saves a segment of the batch's pages, which get the ids from `first_page` up.
+pub fn write(path: Path, take batch: Batch, first_page: PageId) -> Saved {
+  claim if succeeds {
+    result.pages == (old batch).pages
+      and is_sealed_in(result.contents.lists, (old batch).lists, first_page)
+  }
+
+  segments.write(
+    path,
+    batch.pages,
+    (edit writer, add) => push_all(edit writer, add, edit batch.lists, first_page),
+  )
+}
