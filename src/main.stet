@@ -4,8 +4,11 @@ import io
 import system
 import unicode
 import ./extents
+import ./manifests { Manifest }
+import ./overlay_log
 import ./postings { LineNumber }
 import ./scans
+import ./segments
 import ./store
 import ./words { BadPath, Position }
 
@@ -28,6 +31,45 @@ Command is cli.Cli
 
 const exit_refused = 1
 const exit_storage_failed = 3
+
+// These are the only ways to change a file, so the rules below cover any command that's added.
+claim never uses files except [
+  files.read,
+  io.lock,
+  io.make_folders,
+  io.sync,
+  io.remove,
+  Manifest.save,
+  segments.write,
+  overlay_log.append,
+]
+
+spec fn has_locked_alone() -> Bool {
+  any io.lock(_, _, shared) returned _ { not shared }
+}
+
+// Whether the manifest was read under that lock, and then made durable.
+spec fn is_ready_to_change() -> Bool {
+  has_locked_alone()
+    and manifests.load returned _
+    and after manifests.load returned _ { io.sync returned _ }
+}
+
+claim before manifests.load(_) { io.lock returned _ }
+claim before segments.write(_, _, _) { is_ready_to_change() }
+claim before overlay_log.append(_, _, _) { is_ready_to_change() }
+claim before io.remove(_, _) { is_ready_to_change() }
+
+// A command commits once, and not if any of its writes failed.
+claim before Manifest.save(_, _) {
+  has_locked_alone()
+    and Manifest.save never called
+    and segments.write never failed
+    and overlay_log.append never failed
+}
+
+// Nothing is removed while a new segment is still waiting to be committed.
+claim before io.remove(_, _) { segments.write never called or Manifest.save returned _ }
 
 // A mistake in a scan file.
 type BadRow { number: Int, message: Text }
@@ -92,6 +134,14 @@ fn erase(folder: Path, page: Str, line: LineNumber, start: Position, end: Positi
 
 // Returns what to print. That's left until the store is unlocked, so that a pager holds nobody up.
 fn run(command: Command) -> Text {
+  // A request that's refused writes no file.
+  claim if fails store.Refusal | BadRow | BadPath {
+    Manifest.save never called
+      and segments.write never called
+      and overlay_log.append never called
+      and io.remove never called
+  }
+
   match command {
     :init(folder) => store.create(folder.path())
     :add(folder, source) => return add(folder.path(), source.path())

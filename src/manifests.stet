@@ -24,6 +24,13 @@ pub fn Manifest.next_segment_number(self) -> Size { (@segments.last()?.number el
 
 // Returns whether a file has one of the store's names, but nothing that this manifest refers to.
 pub fn Manifest.is_unused(self, name: Str) -> Bool {
+  // A merge removes such files, so this must never be true of one that the store needs.
+  claim if result {
+    name != file_name
+      and (name != log_name or @log.size == 0)
+      and every entry in @segments { name != segment_name(entry.number) }
+  }
+
   if name == log_name { return @log.size == 0 }
 
   number = (name.strip_prefix(segment_prefix) else return false).parse_digits(10) else return false
@@ -32,6 +39,10 @@ pub fn Manifest.is_unused(self, name: Str) -> Bool {
 
 // The file is a checksum, followed by the bytes that it covers.
 pub fn Manifest.save(self, folder: Path) {
+  claim if succeeds {
+    any io.save(_, _, durable) returned _ { durable }
+  }
+
   body = bytes.encode(self)
   io.save("{folder}/{file_name}", concat([crc.crc32c(0, body).le_bytes(), body]))
 }

@@ -23,6 +23,13 @@ pub fn read(path: Path, committed: Extent) -> List<Correction> {
 // Writes a correction durably after the committed ones, in place of anything that a crash left
 // there. Returns the extent that would commit it.
 pub fn append(path: Path, committed: Extent, correction: Correction) -> Extent {
+  // The committed corrections are never cut off or written over.
+  claim before io.File.resize(_, size) { size >= committed.at + committed.size }
+  claim before io.File.write_at(_, at, _) { at == committed.at + committed.size }
+  claim if succeeds {
+    io.File.write_at returned _ and after io.File.write_at returned _ { io.File.sync returned _ }
+  }
+
   record = bytes.encode(correction)
   file = io.open_to_write(path)
 

@@ -132,6 +132,10 @@ pub fn write<E>(
   pages: [Page],
   fill: fn(edit Writer, fn([u8]) fails io.Error) fails E,
 ) -> Saved {
+  claim if succeeds {
+    any io.save_with(_, durable, _) returned _ { durable }
+  }
+
   var writer = Writer {}, directory = List<u8>()
   io.save_with(path, add => {
     fill(edit writer, add)

@@ -142,6 +142,22 @@ pub fn correct(
 ) {
   require start < end
 
+  // The new manifest has the same segments, and a log that has gained just this correction.
+  claim before Manifest.save(manifest, _) {
+    any open_to_change(opened) returned store {
+      opened == folder and any overlay_log.append(_, committed, correction) returned log {
+        span = correction.span
+        manifest == Manifest { segments: store.manifest.segments, log }
+          and committed == store.manifest.log
+          and store.pages.get(span.page)?.name == page_name
+          and (span.line, span.start, span.end) == (line, start, end)
+          and correction.words == new_words
+      }
+    }
+  }
+
+  claim if succeeds { Manifest.save returned _ }
+
   var store = open_to_change(folder)
   page = store.page_id(page_name)
   if line > store.pages[page].line_count { fail Refusal.no_such_line(store.pages[page]) }
@@ -155,6 +171,7 @@ pub fn correct(
 // Returns the pages that have these terms in a row, best first. Ties are in the order of their
 // names.
 pub fn search(folder: Path, terms: [Text]) -> List<Found> {
+  claim never uses files except [files.read, io.lock]
   claim if succeeds {
     any open_to_read(opened) returned store {
       opened == folder and every files: Files {
@@ -176,6 +193,8 @@ pub data Guess { term: Text, posting: Posting }
 // Returns the guesses that a search can match on a page, in reading order, with rivals best first.
 // Pages have no index of their own, so this reads all of the page's segment.
 pub fn guesses(folder: Path, page_name: Str) -> List<Guess> {
+  claim never uses files except [files.read, io.lock]
+
   store = open_to_read(folder)
   page = store.page_id(page_name)
   at = store.segments.find_where(segment => segment.pages.has(store.pages[page]))
@@ -198,6 +217,8 @@ pub data Summary { pages: Int, guesses: Int, segments: Int, corrections: Int }
 
 // Reads everything in the store, so it fails if any of that is damaged.
 pub fn check(folder: Path) -> Summary {
+  claim never uses files except [files.read, io.lock]
+
   store = open_to_read(folder)
   var lists = Merge(store.segments, Overlays.of(store.corrections)), guess_count = 0
   while lists.next() is some(list) { guess_count += list.postings.size }
