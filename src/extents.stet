@@ -26,6 +26,8 @@ pub fn Extent.followed_by(self, more: [u8]) -> Extent {
 pub fn Extent.end(self) -> Size { @at + @size }
 
 pub fn Extent.read(self, path: Path) -> List<u8> {
+  claim if succeeds { result.size == @size and crc.crc32c(0, result) == @checksum }
+
   contents = io.open(path).read_exact(@at, @size) else fail damaged(path)
   if crc.crc32c(0, contents) != @checksum { fail damaged(path) }
   contents

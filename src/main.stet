@@ -3,7 +3,7 @@ import cli
 import io
 import system
 import unicode
-import ./extents
+import ./extents { Extent }
 import ./manifests { Manifest }
 import ./overlay_log
 import ./postings { LineNumber }
@@ -71,6 +71,27 @@ claim before Manifest.save(_, _) {
 // Nothing is removed while a new segment is still waiting to be committed.
 claim before io.remove(_, _) { segments.write never called or Manifest.save returned _ }
 
+// A store's bytes are only read through the two functions that test their checksums.
+claim never uses files.read except [
+  Extent.read,
+  manifests.load,
+  read_scans,
+  io.exists,
+  io.list_names,
+  io.lock,
+  io.make_folders,
+  io.sync,
+  io.remove,
+  Manifest.save,
+  segments.write,
+  overlay_log.append,
+]
+
+spec fn has_met_no_damage() -> Bool { Extent.read never failed and manifests.load never failed }
+
+claim before Manifest.save(_, _) { has_met_no_damage() }
+claim before io.remove(_, _) { has_met_no_damage() }
+
 // A mistake in a scan file.
 type BadRow { number: Int, message: Text }
 
@@ -134,6 +155,8 @@ fn erase(folder: Path, page: Str, line: LineNumber, start: Position, end: Positi
 
 // Returns what to print. That's left until the store is unlocked, so that a pager holds nobody up.
 fn run(command: Command) -> Text {
+  claim if succeeds { has_met_no_damage() }
+
   // A request that's refused writes no file.
   claim if fails store.Refusal | BadRow | BadPath {
     Manifest.save never called

@@ -48,6 +48,12 @@ pub fn Manifest.save(self, folder: Path) {
 }
 
 pub fn load(folder: Path) -> Manifest {
+  claim if succeeds {
+    any io.read(_, _) returned contents {
+      contents.size >= 4 and contents.le32(0) == crc.crc32c(0, contents[4..])
+    }
+  }
+
   path: Path = "{folder}/{file_name}"
   decode(io.read(path)) else fail extents.damaged(path)
 }

@@ -1,5 +1,6 @@
 // Streams the term lists of several segments as one, with the corrections folded in.
 import io
+import ./extents { Extent }
 import ./overlays { Correction, Overlays }
 import ./postings { Posting }
 import ./scans { Page }
@@ -101,6 +102,7 @@ fn Merge.advance(edit self, cursor: Int) {
 
 // Removes a term's lists from the front of the heap, and returns them as one.
 fn Merge.gather(edit self, term: Str) -> List<Posting> {
+  claim if succeeds { Extent.read never failed }
   claim identical(@overlays, old @overlays)
   claim every files: Files {
     if succeeds
@@ -130,6 +132,8 @@ fn Merge.gather(edit self, term: Str) -> List<Posting> {
 
 // Returns the lists in rising order of their terms, leaving out any that's wholly hidden.
 pub fn Merge.next(edit self) -> TermList? {
+  claim if succeeds { Extent.read never failed }
+
   // Each posting that was owed is in the list or is still owed, and there are no others.
   claim every files: Files {
     if succeeds and reads_agree(files) and (old self).is_sound(files) {
@@ -214,6 +218,7 @@ fn push_merged(
 
 // Saves one segment that can take the place of these segments and corrections.
 pub fn write(path: Path, pages: [Page], sources: [Segment], corrections: [Correction]) -> Saved {
+  claim if succeeds { Extent.read never failed }
   claim if succeeds { result.pages == pages }
   claim every files: Files {
     if succeeds and reads_agree(files) and segments.are_sound(sources, files) {
