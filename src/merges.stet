@@ -122,7 +122,15 @@ fn Merge.gather(edit self, term: Str) -> List<Posting> {
       }
     }
 
+    spec before = self
     head = @heads.pop(comes_first) else panic("the heap has a first item")
+
+    // Until it's advanced, the head's own cursor is the only one without a head. Saying so saves a
+    // long search.
+    prove every files: Files {
+      if before.is_in_order(files) and before.starts_at(term) { @has_popped(files, before, head) }
+    }
+
     if head.cursor is some(cursor) { @advance(cursor) }
     sealed.append(head.list.postings)
   }

@@ -43,3 +43,19 @@ spec fn Merge.has_moved(self, files: Files, before: Merge, term: Str, sealed: [P
         == (@has_sealed(files, other, posting) or (other == term and sealed.has(posting)))
     }
 }
+
+// Whether this is `before`, which was in order, without its first head.
+spec fn Merge.has_popped(self, files: Files, before: Merge, first: Head) -> Bool {
+  @has_sound_parts(files)
+    and @starts_at(first.list.term)
+    and (every cursor in 0..@cursors.size { first.cursor == cursor or @is_led(files, cursor) })
+    and (every cursor in @cursors {
+      if cursor.remaining(files).first() is some(list) { first.list.term < list.term }
+    })
+    and (every head in before.heads.items() { head == first or @heads.items().has(head) })
+    and every term: Text, posting: Posting {
+      before.has_sealed(files, term, posting)
+        == (@has_sealed(files, term, posting)
+          or (term == first.list.term and first.list.postings.has(posting)))
+    }
+}
