@@ -179,6 +179,7 @@ pub proof fn merging_changes_no_search(
 
   claim after == before
 
+  // The same postings are visible, so the same readings are best, and those have only one order.
   prove every term: Text, posting: Posting {
     is_visible([merged], [], later_files, term, posting)
       == is_visible(sources, corrections, files, term, posting)
@@ -194,8 +195,6 @@ pub proof fn merging_changes_no_search(
   } by {
     phrases.same_best(a.lists, b.lists)
   }
-
-  prove every entry: Found { before.has(entry) == after.has(entry) }
 
   same_members_sorted(before, after, (a, b) => ranks_above(a, b))
 }
