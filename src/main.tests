@@ -123,6 +123,23 @@ test "a merge folds corrections into a lone segment, and then has nothing to do"
   })
 }
 
+test "a store with no pages, or with no guesses left, can be merged and added to" with scenarios {
+  with_store(() => {
+    _ = output("init t")
+    _ = output("merge t")
+    expect output("search t fair") == ""
+    expect output("check t") == "sound: 0 pages, 0 guesses, 0 segments, 0 unmerged corrections\n"
+
+    _ = output("erase s sep-1 1 0 99")
+    _ = output("erase s sep-2 3 0 99")
+    _ = output("merge s")
+    expect output("check s") == "sound: 2 pages, 0 guesses, 1 segment, 0 unmerged corrections\n"
+    _ = output("add s oct")
+    _ = output("correct s sep-2 3 0 fair 5")
+    expect output("search s fair") == "100\tsep-2\tline 3\n70\toct-1\tline 2\n"
+  })
+}
+
 test "show finds a page whose line count is that of a page in an earlier segment" with scenarios {
   with_store(() => {
     expect run_command("add s -", input: "page nov-1\nline 1\npath 60 0 bonfire 8").exit_code == 0
@@ -199,6 +216,10 @@ test "other mistakes have their messages and exit codes" with scenarios {
     expect run_command("add t oct") == refused("\"t\" isn't a store; make one with init")
     expect run_command("search s ' '") == refused("the phrase has no words")
     expect run_command("search s").exit_code == 2
+    expect run_command("add s -", input: "# A note\nline 1")
+      == refused("row 2: a line has to come after a page")
+    expect run_command("correct s sep-1 1 x fair 5")
+      == refused("expected a position, which is a whole number, but found x")
     expect run_command("add s nov")
       == CommandResult { exit_code: 3, stderr: "gazette: \"nov\": no such file or folder\n" }
     expect output("--help").contains("usage")

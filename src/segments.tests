@@ -68,3 +68,12 @@ test "a sound block that's in another's place is reported" {
   for at in 0..first.size { Fs.files["segment"].swap(first.at + at, second.at + at) }
   expect segment.postings(each("a", "b")) fails Damaged { file: "segment" }
 }
+
+test "bytes that match their checksum but can't be decoded are reported" {
+  io.save("segment", "nonsense")
+  extent = Extent.of("nonsense", 0)
+  expect open("segment", extent) fails Damaged { file: "segment" }
+
+  segment = Segment { path: "segment", pages: [], blocks: [BlockEntry { first_term: "a", extent }] }
+  expect segment.postings("a") fails Damaged { file: "segment" }
+}
