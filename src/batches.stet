@@ -44,19 +44,20 @@ fn push_all(
   claim if succeeds and was_empty { is_sealed_in(writer.contents.lists, old lists, first_page) }
 
   terms = lists.keys().sorted()
-  for at, term in terms {
-    invariant every later in terms[at..] { lists.get(later) == (old lists).get(later) }
+  spec in_order = terms
+  for at, term in take terms {
+    invariant every later in in_order[at..] { lists.get(later) == (old lists).get(later) }
     invariant if was_empty {
       every other: Text, posting: Posting {
         has_posting(writer.contents.lists, other, posting)
-          == (terms[..at].has(other)
+          == (in_order[..at].has(other)
             and (old lists).get(other) is some(list)
             and has_renumbered(list, first_page, posting))
       }
     }
 
-    list = TermList { term, postings: renumbered(lists[term].take(), first_page) }
-    writer.push(list, add)  // allow(slow-guard): it compares two terms
+    list = renumbered(lists[term].take(), first_page)
+    writer.push(TermList { term, postings: list }, add)  // allow(slow-guard): it compares two terms
   }
 }
 
