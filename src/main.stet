@@ -45,14 +45,14 @@ claim never uses files except [
 ]
 
 spec fn has_locked_alone() -> Bool {
-  any io.lock(_, _, shared) returned _ { not shared }
+  io.lock returned _ and every io.lock(_, _, shared) returned _ { not shared }
 }
 
 // Whether the manifest was read under that lock, and then made durable.
 spec fn is_ready_to_change() -> Bool {
   has_locked_alone()
     and manifests.load returned _
-    and after manifests.load returned _ { io.sync returned _ }
+    and after manifests.load(folder) returned _ { io.sync(folder) returned _ }
 }
 
 claim before manifests.load(_) { io.lock returned _ }
