@@ -22,6 +22,7 @@
 5. Once I'm told that a scan or a correction is saved, it's never lost. A crash, a full disk or
    another volunteer's command leaves each change whole or absent.
 6. A damaged file is reported. It never gives a wrong answer, and is never merged into a new file.
+7. A store that an earlier build wrote still opens, and its words are still found.
 
 ## Other rules
 - Pages with equal scores are listed in the order of their names, and a page's best line is the first
@@ -36,3 +37,7 @@
 - A scan file with any mistake adds nothing, and the first mistake is reported with its row.
 - A command that's killed or exits with 3 may still have made its whole change. It's safe to run it
   again, though `add` is then refused.
+- `add`, `correct` and `erase` read no term lists, so they succeed even if one is damaged. Nor does a
+  merge that has nothing to fold.
+- A folder that has lost its manifest is refused as not a store, with exit code 1, and `init` won't
+  write over it.

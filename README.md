@@ -77,22 +77,57 @@ takes about 80 MB. Adding it took under 3 s, merging it 0.6 s, and a search at m
 
 ## What's proved, and what's tested
 
-These are proved, of term lists and corrections that are in memory:
+### Searches and merges
 
-- Each page that a search finds has a connected reading of the phrase with the score and line that
-  are given. No page with a reading is missed, and none has a better reading. Two guesses that
-  overlap never make a match for a pair of words.
-- Once corrections are applied, a term has exactly its sealed guesses that no correction overlaps,
-  and the corrections' own words that no later one overlaps.
-- Folding the corrections into a term's list and then dropping them leaves the same guesses, and the
-  order of a list changes no page, score or line.
+These are proved:
 
-The rest is only tested:
+- A search returns each page that has a connected reading of the phrase, with the score and line of
+  its best one, and no other page. It looks in every segment. Pages come best first, and those that
+  tie are in the order of their names. Two guesses that overlap never make a match for a pair of
+  words.
+- The guesses that a search can match are exactly the sealed ones that no correction overlaps, and
+  the corrections' own words that no later one overlaps.
+- The segment that a merge writes has the same pages and exactly those guesses. The new manifest has
+  just that segment and an empty log. A merge is skipped only if there's nothing to fold.
+- So a search of the merged segment returns the same pages, scores and lines, in the same order.
+- `add` seals exactly the guesses that were parsed, never stores a page whose name is already there,
+  and keeps the other segments and the log. `correct` and `erase` append the span and words that
+  the store was given, on the page that was named, and keep the segments.
 
-- Parsing, the order of the results, reading and writing the files, and a merge's gathering of every
-  list. The whole program is compared with a slow model through random additions, corrections and
-  merges, and with another on the century above.
+Those proofs stop at the bytes. They begin with the segments, pages and corrections that opening the
+store gave, and with a phrase's terms. They suppose that a segment's blocks and directory read back
+as they were written, and the order of the results supposes that no two pages share a name. They're
+about commands that succeed, so they don't show that a sound request is accepted. That a segment's
+terms rise, as a lookup needs, is checked each time one is written, before the file is saved.
+
+### The steps of a change
+
+These are proved of every command:
+
+- It takes a lock before it reads the manifest, and an exclusive one before it writes or removes a
+  file. Except in `init`, it also syncs the folder between reading the manifest and any such change.
+- It saves the manifest at most once, and not if it failed to write a segment or the log. Each of
+  those writes is synced before it counts as done, and the log is never cut or written before its
+  committed end.
+- It removes nothing while a new segment is waiting to be committed. The test that picks the files
+  to remove never picks the manifest, a segment that it lists or a log that has corrections.
+- A refused request writes and removes no file, and nor does `search`, `show` or `check`.
+- Whatever it reads of a store has its checksum tested. Once a test has failed, it commits nothing,
+  removes nothing and doesn't succeed.
+
+Those are about the order of the calls, and not about what a disk then does. They don't say which
+path is locked, or for how long.
+
+### Only tested
+
+- Parsing, the making of terms, the printing of results, and what `show` and `check` list. The whole
+  program is compared with a slow model through random additions, corrections and merges, and with
+  another on the century above.
+- Naming the files, encoding them, reading them back and opening a store from them.
+- That a store from an earlier build still opens, and that each of its words is found. One is kept
+  in src/golden, with about 400 letters, signs and punctuation marks.
 - That a change is whole or absent, and lasts once it has succeeded. Kills, power cuts, failing
-  disks and pairs of commands at once are simulated.
-- That damage is reported. Checksums are checked on every read, so a search notices only damage in
+  disks and two or three commands at once are simulated.
+- That damage is reported. Each byte of a small store is changed in turn, and every command is run
+  on a larger one with a damaged manifest, log, directory or block. A command notices only damage in
   what it reads, whereas `check` reads everything.
