@@ -109,14 +109,15 @@ These are proved of every command:
 - It saves the manifest at most once, and not if it failed to write a segment or the log. Each of
   those writes is synced before it counts as done, and the log is never cut or written before its
   committed end.
-- It removes nothing while a new segment is waiting to be committed. The test that picks the files
-  to remove never picks the manifest, a segment that it lists or a log that has corrections.
+- It removes nothing while a new segment is waiting to be committed. A manifest never counts
+  itself, a segment that it lists or a log that has corrections as unused.
 - A refused request writes and removes no file, and nor does `search`, `show` or `check`.
 - Whatever it reads of a store has its checksum tested. Once a test has failed, it commits nothing,
   removes nothing and doesn't succeed.
 
 Those are about the order of the calls, and not about what a disk then does. They don't say which
-path is locked, or for how long.
+path is locked, or for how long. That a merge removes only unused and half-saved files is only
+tested.
 
 ### Only tested
 
@@ -128,6 +129,6 @@ path is locked, or for how long.
   in src/golden, with about 400 letters, signs and punctuation marks.
 - That a change is whole or absent, and lasts once it has succeeded. Kills, power cuts, failing
   disks and two or three commands at once are simulated.
-- That damage is reported. Each byte of a small store is changed in turn, and every command is run
-  on a larger one with a damaged manifest, log, directory or block. A command notices only damage in
-  what it reads, whereas `check` reads everything.
+- That damage is reported. Each byte of a small manifest, log and segment is changed in turn, and
+  every command that opens a store is run on a larger one with a damaged manifest, log, directory or
+  block. A command notices only damage in what it reads, whereas `check` reads everything.
