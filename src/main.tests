@@ -110,6 +110,17 @@ test "a merge changes no search, and removes only the files that it replaced" wi
   })
 }
 
+test "a merge leaves people's own files and folders, however they're named" with scenarios {
+  path = "s/{each("segment-1923", "segment-001", "segment-1923/notes", ".partial-tree-of-a/notes")}"
+  with_store(() => {
+    _ = output("add s oct")
+    write_file(path, "mine")
+    expect output("merge s") == ""
+    expect read_file(path) == "mine"
+    expect read_file_bytes("s/segment-2") is none
+  })
+}
+
 test "a merge folds corrections into a lone segment, and then has nothing to do" with scenarios {
   with_store(() => {
     _ = output("correct s sep-1 1 4 village 12")
