@@ -121,6 +121,26 @@ test "a merge leaves people's own files and folders, however they're named" with
   })
 }
 
+test "of all that's named like a segment, a merge removes just the files that it could have made"
+    with scenarios {
+  is_folder = each(false, true)
+  with_store(() => {
+    _ = output("add s oct")
+    _ = output("merge s")
+
+    // The store now has segment-3, and a crash could have left 1, 2 or 4.
+    suffixes = ["", "0", "+", "-"]
+      .flat_map(prefix => List.filled_by(12, number => "{prefix}{number}"))
+      .filter(suffix => suffix != "3")
+    inside = if is_folder { "/notes" } else { "" }
+    for suffix in suffixes { write_file("s/segment-{suffix}{inside}", "mine") }
+
+    expect output("merge s") == ""
+    removed = suffixes.filter(suffix => read_file("s/segment-{suffix}{inside}") is none)
+    expect removed.join(" ") == if is_folder { "" } else { "1 2 4" }
+  })
+}
+
 test "a merge folds corrections into a lone segment, and then has nothing to do" with scenarios {
   with_store(() => {
     _ = output("correct s sep-1 1 4 village 12")

@@ -31,6 +31,11 @@ pub fn Manifest.is_unused(self, name: Str) -> Bool {
       and every entry in @segments { name != segment_name(entry.number) }
   }
 
+  // Nor of anyone else's. A run that stopped before it committed may have written the next segment.
+  claim if result and name != log_name {
+    any number in 1..=@next_segment_number() { name == segment_name(number) }
+  }
+
   if name == log_name { return @log.size == 0 }
 
   number = (name.strip_prefix(segment_prefix) else return false).parse_digits(10) else return false
