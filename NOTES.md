@@ -41,3 +41,5 @@
   merge that has nothing to fold.
 - A folder that has lost its manifest is refused as not a store, with exit code 1, and `init` won't
   write over it.
+- In a store's folder, the names from `segment-1` up to the next segment's are the store's own. A
+  merge removes the unused files among them, and half-saved ones. It removes no folder.

@@ -77,7 +77,7 @@ claim never uses files.read except [
   manifests.load,
   read_scans,
   io.exists,
-  io.list_names,
+  io.list,
   io.lock,
   io.make_folders,
   io.sync,

@@ -13,6 +13,13 @@ pub data SegmentEntry { number: Size, directory: Extent }
 
 pub fn segment_name(number: Size) -> Text { "{segment_prefix}{number}" }
 
+// Returns none unless a segment could have just this name.
+fn segment_number(name: Str) -> Size? {
+  digits = try name.strip_prefix(segment_prefix)
+  number = try Size.of(try digits.parse_digits(10))
+  if number >= 1 and name == segment_name(number) { number } else { none }
+}
+
 // The segments are in the order of their pages' ids. `log` is the committed part of the overlay
 // log.
 pub data Manifest { segments: List<SegmentEntry> = [], log: Extent = extents.empty }
@@ -38,8 +45,8 @@ pub fn Manifest.is_unused(self, name: Str) -> Bool {
 
   if name == log_name { return @log.size == 0 }
 
-  number = (name.strip_prefix(segment_prefix) else return false).parse_digits(10) else return false
-  not @segments.any(entry => entry.number == number)
+  number = segment_number(name) else return false
+  number <= @next_segment_number() and not @segments.any(entry => entry.number == number)
 }
 
 // The file is a checksum, followed by the bytes that it covers.

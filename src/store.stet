@@ -91,7 +91,7 @@ fn Store.page_id(self, name: Str) -> PageId {
 pub fn create(folder: Path) {
   io.make_folders(folder)
   _lock = io.lock("{folder}/")
-  if not io.list_names(folder).all(name => file_trees.is_unfinished(name)) {
+  if not io.list(folder).all(entry => file_trees.is_unfinished(entry.name)) {
     fail Refusal.not_empty("{folder}")
   }
 
@@ -269,8 +269,9 @@ pub fn merge(folder: Path) {
 }
 
 fn remove_unused_files(folder: Path, manifest: Manifest) {
-  for name in io.list_names(folder) {
-    if manifest.is_unused(name) or file_trees.is_unfinished(name) {
+  for entry in io.list(folder) {
+    name = entry.name
+    if entry.stat.kind is :file and (manifest.is_unused(name) or file_trees.is_unfinished(name)) {
       io.remove("{folder}/{name}", durable: false)
     }
   }
