@@ -87,6 +87,14 @@ test "a correction that makes no sense is refused" with scenarios {
   })
 }
 
+test "a correction that isn't UTF-8 is refused, and hides nothing" with scenarios {
+  with_store(() => {
+    latin_1 = system.decode_file_name(['f', 0xea, 't', 'e'])
+    expect run_command("correct s sep-1 1 12 {latin_1} 17").exit_code == 2
+    expect output("search s harvest pair") == "145\tsep-1\tline 1\n"
+  })
+}
+
 test "a merge changes no search, and removes only the files that it replaced" with scenarios {
   with_store(() => {
     phrases = ["harvest", "harvest fair", "the village", "village pair", "harv", "again", "zoo"]
