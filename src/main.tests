@@ -1,4 +1,5 @@
 // These tests run the real main on a simulated machine.
+import codec
 import server/scenarios {
   CommandResult, read_file, read_file_bytes, run_command, start_command, write_file,
 }
@@ -92,6 +93,38 @@ test "a correction that isn't UTF-8 is refused, and hides nothing" with scenario
     latin_1 = system.decode_file_name(['f', 0xea, 't', 'e'])
     expect run_command("correct s sep-1 1 12 {latin_1} 17").exit_code == 2
     expect output("search s harvest pair") == "145\tsep-1\tline 1\n"
+  })
+}
+
+// Some of these make a character only together. The last is one that std escapes stray bytes with.
+table Piece | hex: Str {
+  letter    | "61"
+  latin_1   | "e9"
+  lead      | "c3"
+  trail     | "a9"
+  escape    | "f48fbbaa"
+}
+
+test "an argument means what the same bytes do in a scan file" with scenarios {
+  raw = codec.from_hex(each(Piece.all).hex + each(Piece.all).hex) else panic("the pieces are hex")
+  typed = system.decode_file_name(raw)
+  with_store(() => {
+    scan = concat(["page ", raw, "\nline 1\npath 10 0 ", raw, " 1"])
+    is_text = run_command("add s -", input: scan).exit_code == 0
+    expect is_text == (raw.utf8() is not none)
+
+    text = raw.utf8_lossy()
+    for (command, answer) in [
+      ("show s {typed}", "page {text}\nline 1\npath 10 0 {text} 1\n"),
+      ("correct s {typed} 1 1 fair 2", ""),
+      ("erase s {typed} 1 1 2", ""),
+      ("correct s sep-1 1 0 {typed} 4", ""),
+      ("search s {typed}", "100\tsep-1\tline 1\n10\t{text}\tline 1\n"),
+    ] {
+      outcome = run_command(command)
+      expect outcome.exit_code == if is_text { 0 } else { 2 }
+      expect outcome.stdout == if is_text { answer } else { "" }
+    }
   })
 }
 
