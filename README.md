@@ -61,7 +61,7 @@ score of its best match. Case, and the punctuation around a word, are ignored.
 
 For a correction to connect with its neighbors, start and end it at their positions, which `show`
 lists. To drop a stray word and join those around it, correct a neighbor so that it covers both. Put
-`--` before the words if one begins with a dash.
+`--` before a page's name or the words if one begins with a dash. They have to be UTF-8.
 
 Several people may use a store at once, and changes take turns. The exit code is 1 if a request is
 refused, 2 for a wrong command line, and 3 if a file is damaged or can't be read or written.

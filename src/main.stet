@@ -3,6 +3,7 @@ import cli
 import io
 import system
 import unicode
+import ./arguments { Argument }
 import ./extents { Extent }
 import ./manifests { Manifest }
 import ./overlay_log
@@ -17,15 +18,15 @@ type Command =
   | init(store: cli.File)                        // make an empty store
   | add(store: cli.File, scans: cli.FileOrDash)  // add the pages in a scan file
   | search(store: cli.File, phrase: Words)       // list the pages that have a phrase, best first
-  | show(store: cli.File, page: Text)            // list the guesses on a page, with their positions
+  | show(store: cli.File, page: Argument)        // list the guesses on a page, with their positions
   // replace part of a line with a path, as in: 4 harvest 12 fair 17
-  | correct(store: cli.File, page: Text, line: LineNumber, path: Words)
+  | correct(store: cli.File, page: Argument, line: LineNumber, path: Words)
   // hide the guesses in part of a line
-  | erase(store: cli.File, page: Text, line: LineNumber, start: Position, end: Position)
+  | erase(store: cli.File, page: Argument, line: LineNumber, start: Position, end: Position)
   | merge(store: cli.File)  // fold the segments and corrections into one segment
   | check(store: cli.File)  // look for damage, and count what the store holds
 
-type Words = List<Text> where it.size > 0
+type Words = List<Argument> where it.size > 0
 
 Command is cli.Cli
 
@@ -168,10 +169,11 @@ fn run(command: Command) -> Text {
   match command {
     :init(folder) => store.create(folder.path())
     :add(folder, source) => return add(folder.path(), source.path())
-    :search(folder, phrase) => return search(folder.path(), phrase.join(" "))
-    :show(folder, page) => return show(folder.path(), page)
-    :correct(folder, page, line, path) => correct(folder.path(), page, line, path.join(" "))
-    :erase(folder, page, line, start, end) => erase(folder.path(), page, line, start, end)
+    :search(folder, phrase) => return search(folder.path(), arguments.join(phrase))
+    :show(folder, page) => return show(folder.path(), page.typed)
+    :correct(folder, page, line, path) =>
+      correct(folder.path(), page.typed, line, arguments.join(path))
+    :erase(folder, page, line, start, end) => erase(folder.path(), page.typed, line, start, end)
     :merge(folder) => store.merge(folder.path())
     :check(folder) => return check(folder.path())
   }
