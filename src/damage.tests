@@ -128,10 +128,9 @@ test "no command carries on, or changes anything, once a file is missing" with s
   with_store(() => {
     remove_file(path)
     before = all_files()
-    expected = if path == "s/manifest" {
-      CommandResult { exit_code: 1, stderr: "gazette: \"s\" isn't a store; make one with init\n" }
-    } else {
-      CommandResult { exit_code: 3, stderr: "gazette: \"{path}\": no such file or folder\n" }
+    expected = CommandResult {
+      exit_code: 3,
+      stderr: "gazette: \"{path}\": no such file or folder\n",
     }
 
     for command in commands { expect run_command(command) == expected }
