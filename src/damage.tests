@@ -139,3 +139,19 @@ test "no command carries on, or changes anything, once a file is missing" with s
     expect all_files() == before
   })
 }
+
+test "a folder is a damaged store for as long as any of a store's files is left" with scenarios {
+  names = ["manifest", "segment-1", "segment-2", "overlays"]
+  lost = names.filter(_ => each(true, false))
+  with_store(() => {
+    for name in lost { remove_file("s/{name}") }
+    for name in ["notes", "segment-01", "segment-9/notes"] { write_file("s/{name}", "mine") }
+
+    outcome = run_command("check s")
+    expect (outcome.exit_code, outcome.stderr) == match lost.size {
+      0 => (0, "")
+      4 => (1, "gazette: \"s\" isn't a store; make one with init\n")
+      else => (3, "gazette: \"s/{lost[0]}\": no such file or folder\n")
+    }
+  })
+}
