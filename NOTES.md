@@ -39,7 +39,7 @@
   again, though `add` is then refused.
 - `add`, `correct` and `erase` read no term lists, so they succeed even if one is damaged. Nor does a
   merge that has nothing to fold.
-- A folder that has lost its manifest is refused as not a store, with exit code 1, and `init` won't
-  write over it.
+- A folder that has a segment or a log, and no manifest, is reported as missing that file, with exit
+  code 3. `init` won't write over it.
 - In a store's folder, the names from `segment-1` up to the next segment's are the store's own. A
   merge removes the unused files among them, and half-saved ones. It removes no folder.

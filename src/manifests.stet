@@ -20,6 +20,8 @@ fn segment_number(name: Str) -> Size? {
   if number >= 1 and name == segment_name(number) { number } else { none }
 }
 
+pub fn is_data_name(name: Str) -> Bool { name == log_name or segment_number(name) is not none }
+
 // The segments are in the order of their pages' ids. `log` is the committed part of the overlay
 // log.
 pub data Manifest { segments: List<SegmentEntry> = [], log: Extent = extents.empty }

@@ -52,8 +52,16 @@ spec fn Store.is_read_from(self, files: Files) -> Bool {
   segments.are_sound(@segments, files) and segments.reads_agree(files)
 }
 
+// A store that has lost its manifest is still one, and opening it reports the loss.
+fn is_store(folder: Path) -> Bool {
+  if io.exists("{folder}/{manifests.file_name}") { return true }
+
+  entries = io.list(folder) catch io.Error { reason: :missing | :not_folder, .. } { return false }
+  entries.any(entry => entry.stat.kind is :file and manifests.is_data_name(entry.name))
+}
+
 fn open(folder: Path, shared: Bool) -> Store {
-  if not io.exists("{folder}/{manifests.file_name}") { fail Refusal.not_a_store("{folder}") }
+  if not is_store(folder) { fail Refusal.not_a_store("{folder}") }
   lock = io.lock("{folder}/", shared: shared)
   manifest = manifests.load(folder)
   opened = manifest.segments.map(
