@@ -282,6 +282,18 @@ test "a page's name has to be given exactly" with scenarios {
   })
 }
 
+test "a store's path may be spelled in any of the usual ways" with scenarios {
+  path = each("t/", "./t", "t/.", "t/./", "t//")
+  with_store(() => {
+    expect output("init {path}") == ""
+    expect output("add {path} oct") == "added 1 page\n"
+    expect output("correct {path} oct-1 2 8 home 13") == ""
+    expect output("merge {path}") == ""
+    expect output("search {path} harvest home") == "170\toct-1\tline 2\n"
+    expect output("check t") == "sound: 1 page, 2 guesses, 1 segment, 0 unmerged corrections\n"
+  })
+}
+
 test "other mistakes have their messages and exit codes" with scenarios {
   with_store(() => {
     expect run_command("init s") == refused("\"s\" isn't empty")

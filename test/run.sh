@@ -24,6 +24,8 @@ expect_exit 0 "$PROGRAM" add store scans
 expect_exit 0 "$PROGRAM" search store harvest pair
 printf '110\tp1\tline 1\n' | diff - out
 
+expect_exit 0 "$PROGRAM" check store/.
+
 expect_exit 2 "$PROGRAM" correct store p1 1 8 "$(printf 'f\352te')" 13
 expect_text err UTF-8
 
