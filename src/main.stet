@@ -36,7 +36,8 @@ const exit_storage_failed = 3
 // These are the only ways to change a file, so the rules below cover any command that's added.
 claim never uses files except [
   files.read,
-  io.lock,
+  io.Folder.open_to_edit,
+  io.Folder.lock,
   io.make_folders,
   io.sync,
   io.remove,
@@ -46,7 +47,7 @@ claim never uses files except [
 ]
 
 spec fn has_locked_alone() -> Bool {
-  io.lock returned _ and every io.lock(_, _, shared) returned _ { not shared }
+  io.Folder.lock returned _ and every io.Folder.lock(_, _, shared) returned _ { not shared }
 }
 
 // Whether the manifest was read under that lock, and then made durable.
@@ -56,7 +57,7 @@ spec fn is_ready_to_change() -> Bool {
     and after manifests.load(folder) returned _ { io.sync(folder) returned _ }
 }
 
-claim before manifests.load(_) { io.lock returned _ }
+claim before manifests.load(_) { io.Folder.lock returned _ }
 claim before segments.write(_, _, _) { is_ready_to_change() }
 claim before overlay_log.append(_, _, _) { is_ready_to_change() }
 claim before io.remove(_, _) { is_ready_to_change() }
@@ -79,7 +80,9 @@ claim never uses files.read except [
   read_scans,
   io.exists,
   io.list,
-  io.lock,
+  io.Folder.open_to_read,
+  io.Folder.open_to_edit,
+  io.Folder.lock,
   io.make_folders,
   io.sync,
   io.remove,

@@ -4,6 +4,7 @@ import file_trees
 import io
 import ./batches
 import ./extents
+import ./locks
 import ./manifests { Manifest, SegmentEntry }
 import ./merges { Merge }
 import ./overlay_log
@@ -60,9 +61,9 @@ fn is_store(folder: Path) -> Bool {
   entries.any(entry => entry.stat.kind is :file and manifests.is_data_name(entry.name))
 }
 
-fn open(folder: Path, shared: Bool) -> Store {
+fn open(folder: Path, take_lock: fn(Path) -> io.Lock fails io.Error) -> Store {
   if not is_store(folder) { fail Refusal.not_a_store("{folder}") }
-  lock = io.lock("{folder}/", shared: shared)
+  lock = take_lock(folder)
   manifest = manifests.load(folder)
   opened = manifest.segments.map(
     entry => segments.open("{folder}/{manifests.segment_name(entry.number)}", entry.directory)
@@ -72,10 +73,10 @@ fn open(folder: Path, shared: Bool) -> Store {
   Store { folder, lock, manifest, segments: opened, pages, corrections }
 }
 
-fn open_to_read(folder: Path) -> Store { open(folder, shared: true) }
+fn open_to_read(folder: Path) -> Store { open(folder, locks.to_read) }
 
 fn open_to_change(folder: Path) -> Store {
-  store = open(folder, shared: false)
+  store = open(folder, locks.to_change)
 
   // A run that was killed may have left a manifest that's visible but not yet durable. Nothing may
   // be refused or removed on its word until it is.
@@ -98,7 +99,7 @@ fn Store.page_id(self, name: Str) -> PageId {
 
 pub fn create(folder: Path) {
   io.make_folders(folder)
-  _lock = io.lock("{folder}/")
+  _lock = locks.to_change(folder)
   if not io.list(folder).all(entry => file_trees.is_unfinished(entry.name)) {
     fail Refusal.not_empty("{folder}")
   }
@@ -179,7 +180,7 @@ pub fn correct(
 // Returns the pages that have these terms in a row, best first. Ties are in the order of their
 // names.
 pub fn search(folder: Path, terms: [Text]) -> List<Found> {
-  claim never uses files except [files.read, io.lock]
+  claim never uses files except [files.read, io.Folder.lock]
   claim if succeeds {
     any open_to_read(opened) returned store {
       opened == folder and every files: Files {
@@ -201,7 +202,7 @@ pub data Guess { term: Text, posting: Posting }
 // Returns the guesses that a search can match on a page, in reading order, with rivals best first.
 // Pages have no index of their own, so this reads all of the page's segment.
 pub fn guesses(folder: Path, page_name: Str) -> List<Guess> {
-  claim never uses files except [files.read, io.lock]
+  claim never uses files except [files.read, io.Folder.lock]
 
   store = open_to_read(folder)
   page = store.page_id(page_name)
@@ -225,7 +226,7 @@ pub data Summary { pages: Int, guesses: Int, segments: Int, corrections: Int }
 
 // Reads everything in the store, so it fails if any of that is damaged.
 pub fn check(folder: Path) -> Summary {
-  claim never uses files except [files.read, io.lock]
+  claim never uses files except [files.read, io.Folder.lock]
 
   store = open_to_read(folder)
   var lists = Merge(store.segments, Overlays.of(store.corrections)), guess_count = 0
