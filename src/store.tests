@@ -1,7 +1,7 @@
 // Crashes, failing disks, other volunteers and damage, on a simulated machine.
 import server/scenarios {
   CommandResult, check_all_or_nothing, check_concurrent, power_loss, read_file_bytes, remove_file,
-  run_command, write_file,
+  run_command, start_command, wait, write_file,
 }
 import tasks
 import ./main
@@ -88,6 +88,33 @@ test "a merge removes no file from under show or check" with scenarios {
   reader = each("show s p2", "check s")
   (first, second) = each((reader, "merge s"), ("merge s", reader))
   with_store(() => check_concurrent(first, second, reads: reads))
+}
+
+// Keeps six readers busy, out of step with each other, until a change has had its turn.
+fn expect_turn(change: Str, reader: Str) {
+  var readers = List.filled_by(6, _ => {
+    wait(3ms)
+    start_command(reader)
+  })
+
+  volunteer = start_command(change)
+  for _ in 0..500 {
+    if volunteer.exit_code() is not none { break }
+    wait(1ms)
+    for edit process in readers {
+      if process.exit_code() is some(code) {
+        expect code == 0
+        process = start_command(reader)
+      }
+    }
+  }
+
+  expect volunteer.exit_code() == 0
+  for process in readers { expect process.wait_for_exit(1s) == 0 }
+}
+
+test "a correction gets its turn while others keep searching" with scenarios {
+  with_store(() => expect_turn(Command.correct.arguments, "search s fair"))
 }
 
 test "of two inits at once, just one succeeds" with scenarios {
