@@ -113,8 +113,13 @@ fn expect_turn(change: Str, reader: Str) {
   for process in readers { expect process.wait_for_exit(1s) == 0 }
 }
 
-test "a correction gets its turn while others keep searching" with scenarios {
-  with_store(() => expect_turn(Command.correct.arguments, "search s fair"))
+test "every change gets its turn, whatever others keep reading" with scenarios {
+  reader = each("search s fair", "show s p1", "check s")
+  with_store(() => {
+    for change in [Command.correct, Command.merge, Command.add, Command.erase] {
+      expect_turn(change.arguments, reader)
+    }
+  })
 }
 
 test "of two inits at once, just one succeeds" with scenarios {
