@@ -63,16 +63,18 @@ For a correction to connect with its neighbors, start and end it at their positi
 lists. To drop a stray word and join those around it, correct a neighbor so that it covers both. Put
 `--` before a page's name or the words if one begins with a dash. They have to be UTF-8.
 
-Several people may use a store at once, and changes take turns. The exit code is 1 if a request is
-refused, 2 for a wrong command line, and 3 if a file is damaged or can't be read or written.
+Several people may use a store at once. Changes take turns, and new searches queue behind one that's
+waiting. The exit code is 1 if a request is refused, 2 for a wrong command line, and 3 if a file is
+damaged or can't be read or written.
 
 ## The files
 
 - `segment-N` has sealed term lists in blocks, and a directory of the blocks and pages.
 - `overlays` has the corrections since the last merge, in the order that they were appended.
 - `manifest` lists the segments and the log's length. Replacing it commits a change.
+- `queue` is an empty file, which is made the first time that a change has to wait for its turn.
 
-All of them are covered by checksums. A century of monthly issues (9,600 pages, 6 million guesses)
+All the data is covered by checksums. A century of monthly issues (9,600 pages, 6 million guesses)
 takes about 80 MB. Adding it took under 3 s, merging it 0.6 s, and a search at most 0.1 s.
 
 ## What's proved, and what's tested
@@ -102,7 +104,7 @@ terms rise, as a lookup needs, is checked each time one is written, before the f
 
 ### The steps of a change
 
-These are proved of every command:
+These are proved of every command, and of every file but the empty `queue`:
 
 - It takes a lock before it reads the manifest, and an exclusive one before it writes or removes a
   file. Except in `init`, it also syncs the folder between reading the manifest and any such change.

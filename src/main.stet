@@ -5,12 +5,13 @@ import system
 import unicode
 import ./arguments { Argument }
 import ./extents { Extent }
+import ./locks
 import ./manifests { Manifest }
 import ./overlay_log
 import ./postings { LineNumber }
 import ./scans
 import ./segments
-import ./store
+import ./store { has_met_no_damage }
 import ./words { BadPath, Position }
 
 // Searches scanned pages through every reading of their words.
@@ -36,8 +37,8 @@ const exit_storage_failed = 3
 // These are the only ways to change a file, so the rules below cover any command that's added.
 claim never uses files except [
   files.read,
-  io.Folder.open_to_edit,
-  io.Folder.lock,
+  locks.to_read,
+  locks.to_change,
   io.make_folders,
   io.sync,
   io.remove,
@@ -46,9 +47,7 @@ claim never uses files except [
   overlay_log.append,
 ]
 
-spec fn has_locked_alone() -> Bool {
-  io.Folder.lock returned _ and every io.Folder.lock(_, _, shared) returned _ { not shared }
-}
+spec fn has_locked_alone() -> Bool { locks.to_change returned _ and locks.to_read never called }
 
 // Whether the manifest was read under that lock, and then made durable.
 spec fn is_ready_to_change() -> Bool {
@@ -57,7 +56,10 @@ spec fn is_ready_to_change() -> Bool {
     and after manifests.load(folder) returned _ { io.sync(folder) returned _ }
 }
 
-claim before manifests.load(_) { io.Folder.lock returned _ }
+claim before manifests.load(folder) {
+  locks.to_read(folder) returned _ or locks.to_change(folder) returned _
+}
+
 claim before segments.write(_, _, _) { is_ready_to_change() }
 claim before overlay_log.append(_, _, _) { is_ready_to_change() }
 claim before io.remove(_, _) { is_ready_to_change() }
@@ -80,9 +82,8 @@ claim never uses files.read except [
   read_scans,
   io.exists,
   io.list,
-  io.Folder.open_to_read,
-  io.Folder.open_to_edit,
-  io.Folder.lock,
+  locks.to_read,
+  locks.to_change,
   io.make_folders,
   io.sync,
   io.remove,
@@ -90,8 +91,6 @@ claim never uses files.read except [
   segments.write,
   overlay_log.append,
 ]
-
-spec fn has_met_no_damage() -> Bool { Extent.read never failed and manifests.load never failed }
 
 claim before Manifest.save(_, _) { has_met_no_damage() }
 claim before io.remove(_, _) { has_met_no_damage() }

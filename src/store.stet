@@ -3,7 +3,7 @@
 import file_trees
 import io
 import ./batches
-import ./extents
+import ./extents { Extent }
 import ./locks
 import ./manifests { Manifest, SegmentEntry }
 import ./merges { Merge }
@@ -52,6 +52,8 @@ type Store {
 spec fn Store.is_read_from(self, files: Files) -> Bool {
   segments.are_sound(@segments, files) and segments.reads_agree(files)
 }
+
+pub spec fn has_met_no_damage() -> Bool { Extent.read never failed and manifests.load never failed }
 
 // A store that has lost its manifest is still one, and opening it reports the loss.
 fn is_store(folder: Path) -> Bool {
@@ -180,7 +182,8 @@ pub fn correct(
 // Returns the pages that have these terms in a row, best first. Ties are in the order of their
 // names.
 pub fn search(folder: Path, terms: [Text]) -> List<Found> {
-  claim never uses files except [files.read, io.Folder.lock]
+  claim never uses files except [files.read, locks.to_read]
+  claim if succeeds { has_met_no_damage() }
   claim if succeeds {
     any open_to_read(opened) returned store {
       opened == folder and every files: Files {
@@ -202,7 +205,8 @@ pub data Guess { term: Text, posting: Posting }
 // Returns the guesses that a search can match on a page, in reading order, with rivals best first.
 // Pages have no index of their own, so this reads all of the page's segment.
 pub fn guesses(folder: Path, page_name: Str) -> List<Guess> {
-  claim never uses files except [files.read, io.Folder.lock]
+  claim never uses files except [files.read, locks.to_read]
+  claim if succeeds { has_met_no_damage() }
 
   store = open_to_read(folder)
   page = store.page_id(page_name)
@@ -226,7 +230,8 @@ pub data Summary { pages: Int, guesses: Int, segments: Int, corrections: Int }
 
 // Reads everything in the store, so it fails if any of that is damaged.
 pub fn check(folder: Path) -> Summary {
-  claim never uses files except [files.read, io.Folder.lock]
+  claim never uses files except [files.read, locks.to_read]
+  claim if succeeds { has_met_no_damage() }
 
   store = open_to_read(folder)
   var lists = Merge(store.segments, Overlays.of(store.corrections)), guess_count = 0

@@ -122,6 +122,19 @@ test "every change gets its turn, whatever others keep reading" with scenarios {
   })
 }
 
+test "volunteers who queue behind one another all finish, and lose nothing" with scenarios {
+  set_time_limit(120s)
+  with_store(() => {
+    _ = simulate(only: [], () => tasks.map_index(3, i => {
+      expect run_command("correct s p1 1 {13 + i} w{i} {14 + i}").exit_code == 0
+      expect run_command("search s w{i}").stdout == "100\tp1\tline 1\n"
+      expect run_command("merge s").exit_code == 0
+    }))
+
+    expect run_command("search s fair w0 w1 w2").stdout == "380\tp1\tline 1\n"
+  })
+}
+
 test "of two inits at once, just one succeeds" with scenarios {
   scenarios.run(main.main, autostart: false, () => {
     check_concurrent("init s", "init s", reads: ["check s"])
