@@ -94,7 +94,8 @@ These are proved:
 - So a search of the merged segment returns the same pages, scores and lines, in the same order.
 - `add` seals exactly the guesses that were parsed, never stores a page whose name is already there,
   and keeps the other segments and the log. `correct` and `erase` append the span and words that
-  the store was given, on the page that was named, and keep the segments.
+  the store was given, on the page that was named, and keep the segments. The span of `correct`
+  reaches no further than its words, and that of `erase` is the one that was asked for.
 
 Those proofs stop at the bytes. They begin with the segments, pages and corrections that opening the
 store gave, and with a phrase's terms. They suppose that a segment's blocks and directory read back
@@ -106,20 +107,24 @@ terms rise, as a lookup needs, is checked each time one is written, before the f
 
 These are proved of every command, and of every file but the empty `queue`:
 
-- It takes a lock before it reads the manifest, and an exclusive one before it writes or removes a
-  file. Except in `init`, it also syncs the folder between reading the manifest and any such change.
+- It locks the store's folder before it reads the manifest, and exclusively before it writes or
+  removes a file. Except in `init`, it also syncs the folder between reading the manifest and any
+  such change.
+- `init` saves a manifest only if the folder, once locked, has nothing but what's half-saved.
+- A new segment is saved under a number that the manifest didn't list, and is listed by that number.
 - It saves the manifest at most once, and not if it failed to write a segment or the log. Each of
   those writes is synced before it counts as done, and the log is never cut or written before its
   committed end.
-- It removes nothing while a new segment is waiting to be committed. A manifest never counts
-  itself, a segment that it lists or a log that has corrections as unused.
+- It removes nothing while a new segment is waiting to be committed. A merge removes only what's
+  half-saved, or is unused by the manifest that's in force. That's a log with no corrections, or an
+  unlisted segment under a name that the store could have given.
 - A refused request writes and removes no file, and nor does `search`, `show` or `check`.
 - Whatever it reads of a store has its checksum tested. Once a test has failed, it commits nothing,
   removes nothing and doesn't succeed.
 
-Those are about the order of the calls, and not about what a disk then does. They don't say which
-path is locked, or for how long. That a merge removes only unused and half-saved files is only
-tested.
+Those are about the order of the calls, and not about what a disk then does. They don't say how long
+a lock is held, or that it's ever granted. What's half-saved is told by its name, as Stet's library
+gives them.
 
 ### Only tested
 
@@ -131,6 +136,7 @@ tested.
   in src/golden, with about 400 letters, signs and punctuation marks.
 - That a change is whole or absent, and lasts once it has succeeded. Kills, power cuts, failing
   disks and two or three commands at once are simulated.
+- That a change gets its turn among readers, and that a merge does remove the old files.
 - That damage is reported. Each byte of a small manifest, log and segment is changed in turn, and
   every command that opens a store is run on a larger one with a damaged manifest, log, directory or
   block. A command notices only damage in what it reads, whereas `check` reads everything.

@@ -147,11 +147,20 @@ fn check(folder: Path) -> Text {
 }
 
 fn correct(folder: Path, page: Str, line: LineNumber, path_text: Str) {
+  // It hides nothing beyond its own words.
+  claim before store.correct(_, _, _, start, end, new_words) {
+    (any word in new_words { word.start == start }) and (any word in new_words { word.end == end })
+  }
+
   path = words.parse_path(unicode.words(path_text))
   store.correct(folder, page, line, path[0].start, path[path.size - 1].end, path)
 }
 
 fn erase(folder: Path, page: Str, line: LineNumber, start: Position, end: Position) {
+  claim before store.correct(_, _, _, from, to, new_words) {
+    (from, to) == (start, end) and new_words.is_empty()
+  }
+
   if end <= start { fail BadPath.not_rising(start, end) }
   store.correct(folder, page, line, start, end, [])
 }

@@ -28,8 +28,12 @@ pub data Manifest { segments: List<SegmentEntry> = [], log: Extent = extents.emp
 
 Manifest is Bytes { is_saved = true }
 
-// A new segment is always the last, so no number that has been committed is used again.
-pub fn Manifest.next_segment_number(self) -> Size { (@segments.last()?.number else 0) + 1 }
+// The newest segment is always listed, so no number that has been committed is used again.
+pub fn Manifest.next_segment_number(self) -> Size {
+  claim every entry in @segments { entry.number < result }
+
+  (@segments.map(entry => entry.number).max() else 0) + 1
+}
 
 // Returns whether a file has one of the store's names, but nothing that this manifest refers to.
 pub fn Manifest.is_unused(self, name: Str) -> Bool {

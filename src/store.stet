@@ -55,9 +55,15 @@ spec fn Store.is_read_from(self, files: Files) -> Bool {
 
 pub spec fn has_met_no_damage() -> Bool { Extent.read never failed and manifests.load never failed }
 
+fn file_path(folder: Path, name: Str) -> Path { "{folder}/{name}" }
+
+fn segment_path(folder: Path, number: Size) -> Path {
+  file_path(folder, manifests.segment_name(number))
+}
+
 // A store that has lost its manifest is still one, and opening it reports the loss.
 fn is_store(folder: Path) -> Bool {
-  if io.exists("{folder}/{manifests.file_name}") { return true }
+  if io.exists(file_path(folder, manifests.file_name)) { return true }
 
   entries = io.list(folder) catch io.Error { reason: :missing | :not_folder, .. } { return false }
   entries.any(entry => entry.stat.kind is :file and manifests.is_data_name(entry.name))
@@ -68,10 +74,10 @@ fn open(folder: Path, take_lock: fn(Path) -> io.Lock fails io.Error) -> Store {
   lock = take_lock(folder)
   manifest = manifests.load(folder)
   opened = manifest.segments.map(
-    entry => segments.open("{folder}/{manifests.segment_name(entry.number)}", entry.directory)
+    entry => segments.open(segment_path(folder, entry.number), entry.directory)
   )
   pages = opened.flat_map(segment => copy segment.pages)
-  corrections = overlay_log.read("{folder}/{manifests.log_name}", manifest.log)
+  corrections = overlay_log.read(file_path(folder, manifests.log_name), manifest.log)
   Store { folder, lock, manifest, segments: opened, pages, corrections }
 }
 
@@ -87,8 +93,13 @@ fn open_to_change(folder: Path) -> Store {
 }
 
 // Where to write a new segment, which isn't part of the store until a manifest lists it.
-fn Store.next_segment_path(self) -> Path {
-  "{@folder}/{manifests.segment_name(@manifest.next_segment_number())}"
+fn Store.next_segment_path(self) -> Path { segment_path(@folder, @manifest.next_segment_number()) }
+
+// Whether `entry` lists the segment that was saved at `path`, under a number that wasn't in use.
+spec fn Store.is_new_entry(self, entry: SegmentEntry, path: Path, saved: Saved) -> Bool {
+  entry.directory == saved.directory
+    and path == segment_path(@folder, entry.number)
+    and every listed in @manifest.segments { listed.number != entry.number }
 }
 
 fn Store.next_entry(self, saved: Saved) -> SegmentEntry {
@@ -100,6 +111,15 @@ fn Store.page_id(self, name: Str) -> PageId {
 }
 
 pub fn create(folder: Path) {
+  // An empty manifest would lose a whole store, so the folder is looked at once it's locked.
+  claim before Manifest.save(_, saved_in) {
+    saved_in == folder and after locks.to_change(_) returned _ {
+      any io.list(listed) returned entries {
+        listed == folder and every entry in entries { file_trees.is_unfinished(entry.name) }
+      }
+    }
+  }
+
   io.make_folders(folder)
   _lock = locks.to_change(folder)
   if not io.list(folder).all(entry => file_trees.is_unfinished(entry.name)) {
@@ -115,11 +135,11 @@ pub fn add(folder: Path, take batch: Batch) {
   // pages are all new and are numbered after the store's.
   claim before Manifest.save(manifest, _) {
     any open_to_change(opened) returned store {
-      opened == folder and any batches.write returned saved {
+      opened == folder and any batches.write(path, _, _) returned saved {
         manifest.log == store.manifest.log
           and manifest.segments.size == store.manifest.segments.size + 1
           and store.manifest.segments.is_prefix_of(manifest.segments)
-          and manifest.segments.last()?.directory == saved.directory
+          and store.is_new_entry(manifest.segments[manifest.segments.size - 1], path, saved)
           and saved.pages == batch.pages
           and batches.is_sealed_in(saved.contents.lists, batch.lists, store.pages.size)
           and every page in batch.pages, known in store.pages { page.name != known.name }
@@ -175,7 +195,7 @@ pub fn correct(
 
   correction = Correction { span: Span { page, line, start, end }, words: new_words }
   store.manifest.log =
-    overlay_log.append("{folder}/{manifests.log_name}", store.manifest.log, correction)
+    overlay_log.append(file_path(folder, manifests.log_name), store.manifest.log, correction)
   store.manifest.save(folder)
 }
 
@@ -250,9 +270,9 @@ pub fn merge(folder: Path) {
   // The new manifest lists just a segment that has the store's pages and visible postings.
   claim before Manifest.save(manifest, _) {
     any open_to_change(opened) returned store {
-      opened == folder and any merges.write returned saved {
+      opened == folder and any merges.write(path, _, _, _) returned saved {
         manifest.segments.size == 1
-          and manifest.segments[0].directory == saved.directory
+          and store.is_new_entry(manifest.segments[0], path, saved)
           and manifest.log.size == 0
           and saved.pages == store.pages
           and every files: Files {
@@ -262,6 +282,13 @@ pub fn merge(folder: Path) {
           }
       }
     }
+  }
+
+  // What's removed is half-saved, or is unused by the manifest that's in force by then.
+  claim before io.remove(path, _) {
+    (any Manifest.save(manifest, _) returned _ { is_left_over(path, folder, manifest) })
+      or (Manifest.save never called
+        and any open_to_change(_) returned store { is_left_over(path, folder, store.manifest) })
   }
 
   // It's skipped only if there's nothing to fold.
@@ -282,11 +309,17 @@ pub fn merge(folder: Path) {
   remove_unused_files(folder, store.manifest)
 }
 
+spec fn is_left_over(path: Path, folder: Path, manifest: Manifest) -> Bool {
+  any name: Text {
+    path == file_path(folder, name) and (manifest.is_unused(name) or file_trees.is_unfinished(name))
+  }
+}
+
 fn remove_unused_files(folder: Path, manifest: Manifest) {
   for entry in io.list(folder) {
     name = entry.name
     if entry.stat.kind is :file and (manifest.is_unused(name) or file_trees.is_unfinished(name)) {
-      io.remove("{folder}/{name}", durable: false)
+      io.remove(file_path(folder, name), durable: false)
     }
   }
 
