@@ -96,8 +96,9 @@ These are proved:
   and keeps the other segments and the log. `correct` and `erase` append the span and words that
   the store was given, on the page that was named, and keep the segments. The span of `correct`
   reaches no further than its words, and that of `erase` is the one that was asked for.
+- A manifest, a block and a directory each decode to just what was encoded.
 
-Those proofs stop at the bytes. They begin with the segments, pages and corrections that opening the
+Those proofs stop at the files. They begin with the segments, pages and corrections that opening the
 store gave, and with a phrase's terms. They suppose that a segment's blocks and directory read back
 as they were written, and the order of the results supposes that no two pages share a name. They're
 about commands that succeed, so they don't show that a sound request is accepted. That a segment's
@@ -131,7 +132,7 @@ gives them.
 - Parsing, the making of terms, the printing of results, and what `show` and `check` list. The whole
   program is compared with a slow model through random additions, corrections and merges, and with
   another on the century above.
-- Naming the files, encoding them, reading them back and opening a store from them.
+- Encoding the log, finding each part of a file again, and opening a store from those parts.
 - That a store from an earlier build still opens, and that each of its words is found. One is kept
   in src/golden, with about 400 letters, signs and punctuation marks.
 - That a change is whole or absent, and lasts once it has succeeded. Kills, power cuts, failing

@@ -28,6 +28,10 @@ pub data Manifest { segments: List<SegmentEntry> = [], log: Extent = extents.emp
 
 Manifest is Bytes { is_saved = true }
 
+claim every manifest: Manifest {
+  bytes.try_decode<Manifest>(bytes.encode(manifest)) == manifest
+}
+
 // The newest segment is always listed, so no number that has been committed is used again.
 pub fn Manifest.next_segment_number(self) -> Size {
   claim every entry in @segments { entry.number < result }

@@ -22,6 +22,9 @@ data Directory { pages: List<Page>, blocks: List<BlockEntry> }
 Block is Bytes { is_saved = true }
 Directory is Bytes { is_saved = true }
 
+claim every block: Block { bytes.try_decode<Block>(bytes.encode(block)) == block }
+claim every listed: Directory { bytes.try_decode<Directory>(bytes.encode(listed)) == listed }
+
 pub spec fn are_rising(lists: [TermList]) -> Bool {
   every i in 0..lists.size, j in 0..lists.size {
     if i < j { lists[i].term < lists[j].term }
