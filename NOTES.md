@@ -10,7 +10,24 @@
 - **How is a reading scored?** Here a path's score, from 0 to 100, goes to each of its words, a
   corrected word scores 100, and a match scores the sum of its words.
 - **May a page be scanned again?** Here a page that's already in the store is refused, since a new
-  scan's positions wouldn't fit the corrections that were made to the old one.
+  scan's positions wouldn't fit the corrections that were made to the old one. So if a scan file
+  was cut short and still parses, its last page can never be completed.
+- **May a volunteer add a line that the reader missed?** Here only up to the page's last scanned
+  line, which catches mistyped numbers, but means that a page that was read as blank stays blank.
+- **Which spellings are one word?** Here signs around a word go with its punctuation, so "£5" finds
+  "5%". Whatever is inside a word stays, so "fair" doesn't find "fair—Saturday", "harvest" doesn't
+  find it with a soft hyphen, and "M'Donald" doesn't find "M‘Donald". A word that's all punctuation
+  is kept whole, so "&" doesn't find "&,". Terms are saved, so any other rule needs a way to keep
+  rule 7.
+- **Should a change check the whole store first?** Here `add`, `correct`, `erase` and a merge with
+  nothing to fold read no term lists, so they succeed even if one is damaged, and restoring a backup
+  then loses their work. Checking would take a correction from 0.01 s to 0.2 s on a century.
+- **Should `check` report files that the manifest doesn't list?** Here they're taken for what a
+  crash left. So if just an older manifest is put back, the store is called sound, and what was
+  added since is removed or written over.
+- **Will several machines or accounts share a store?** Here the lock is on the folder, which on a
+  network drive may keep out only the same machine's commands. Files get the permissions of whoever
+  makes them, so several accounts need a umask that lets them write each other's.
 
 ## Rules that must always hold
 1. A phrase matches only along one connected reading. Two rival guesses for the same spot never
@@ -35,10 +52,11 @@
   all punctuation, such as "&", is a word. `show` prints words in the form that they're indexed in.
 - A page's name has to be given exactly as it was in the scan file.
 - A scan file with any mistake adds nothing, and the first mistake is reported with its row.
+- A scan file's rows end with LF or CR LF. A CR by itself ends no row, not even a comment.
 - A command that's killed or exits with 3 may still have made its whole change. It's safe to run it
-  again, though `add` is then refused.
-- `add`, `correct` and `erase` read no term lists, so they succeed even if one is damaged. Nor does a
-  merge that has nothing to fold.
+  again, though `add` is then refused. Until then a power cut may undo it, even if `show` lists it.
+- A command waits for its turn without limit. One that's suspended holds up every change, and the
+  searches that queue behind those.
 - A folder that has a segment or a log, and no manifest, is reported as missing that file, with exit
   code 3. `init` won't write over it.
 - In a store's folder, the names from `segment-1` up to the next segment's are the store's own. A

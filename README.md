@@ -63,9 +63,11 @@ For a correction to connect with its neighbors, start and end it at their positi
 lists. To drop a stray word and join those around it, correct a neighbor so that it covers both. Put
 `--` before a page's name or the words if one begins with a dash. They have to be UTF-8.
 
-Several people may use a store at once. Changes take turns, and new searches queue behind one that's
-waiting. The exit code is 1 if a request is refused, 2 for a wrong command line, and 3 if a file is
-damaged or can't be read or written.
+Several people on one machine may use a store at once. Changes take turns, and new searches queue
+behind one that's waiting.
+
+The exit code is 1 if a request is refused, 2 for a wrong command line, and 3 if a file is damaged,
+missing or can't be read or written. To restore a store from a backup, replace its whole folder.
 
 ## The files
 
