@@ -148,8 +148,11 @@ fn check(folder: Path) -> Text {
 
 fn correct(folder: Path, page: Str, line: LineNumber, path_text: Str) {
   // It hides nothing beyond its own words.
-  claim before store.correct(_, _, _, start, end, new_words) {
-    (any word in new_words { word.start == start }) and (any word in new_words { word.end == end })
+  claim before store.correct(_, on_page, on_line, start, end, new_words) {
+    on_page == page
+      and on_line == line
+      and (any word in new_words { word.start == start })
+      and (any word in new_words { word.end == end })
   }
 
   path = words.parse_path(unicode.words(path_text))
@@ -157,8 +160,8 @@ fn correct(folder: Path, page: Str, line: LineNumber, path_text: Str) {
 }
 
 fn erase(folder: Path, page: Str, line: LineNumber, start: Position, end: Position) {
-  claim before store.correct(_, _, _, from, to, new_words) {
-    (from, to) == (start, end) and new_words.is_empty()
+  claim before store.correct(_, on_page, on_line, from, to, new_words) {
+    on_page == page and (on_line, from, to) == (line, start, end) and new_words.is_empty()
   }
 
   if end <= start { fail BadPath.not_rising(start, end) }

@@ -113,11 +113,13 @@ fn Store.page_id(self, name: Str) -> PageId {
 pub fn create(folder: Path) {
   // An empty manifest would lose a whole store, so the folder is looked at once it's locked.
   claim before Manifest.save(_, saved_in) {
-    saved_in == folder and after locks.to_change(_) returned _ {
-      any io.list(listed) returned entries {
-        listed == folder and every entry in entries { file_trees.is_unfinished(entry.name) }
+    saved_in == folder
+      and locks.to_change(folder) returned _
+      and after locks.to_change(_) returned _ {
+        any io.list(listed) returned entries {
+          listed == folder and every entry in entries { file_trees.is_unfinished(entry.name) }
+        }
       }
-    }
   }
 
   io.make_folders(folder)
