@@ -1,45 +1,20 @@
 # Notes
 
 ## Open questions about the spec
-- **May a phrase change paths?** Here it may, wherever one word ends at the very position where the
-  next starts. So the reader can offer two guesses for one word without repeating the whole line.
-  The other reading of "one connected reading" would keep a phrase inside one given path.
-- **May a phrase run on into the next line?** Here it may not, since the spec's paths go "through
-  each line", and nothing says which line follows which in a page of columns. To search across line
-  ends, give a whole paragraph as one line.
-- **How is a reading scored?** Here a path's score, from 0 to 100, goes to each of its words, a
-  corrected word scores 100, and a match scores the sum of its words.
-- **May a page be scanned again?** Here a page that's already in the store is refused, since a new
-  scan's positions wouldn't fit the corrections that were made to the old one. So if a scan file
-  was cut short and still parses, its last page can never be completed.
-- **May a volunteer add a line that the reader missed?** Here only up to the page's last scanned
-  line, which catches mistyped numbers, but means that a page that was read as blank stays blank.
-- **Which spellings are one word?** Here signs around a word go with its punctuation, so "£5" finds
-  "5%". Whatever is inside a word stays, so "fair" doesn't find "fair—Saturday", "harvest" doesn't
-  find it with a soft hyphen, and "M'Donald" doesn't find "M‘Donald". A word that's all punctuation
-  is kept whole, so "&" doesn't find "&,". Terms are saved, so any other rule needs a way to keep
-  rule 7.
-- **Should a change check the whole store first?** Here `add`, `correct`, `erase` and a merge with
-  nothing to fold read no term lists, so they succeed even if one is damaged, and restoring a backup
-  then loses their work. Checking would take a correction from 0.01 s to 0.2 s on a century.
-- **Should `check` report files that the manifest doesn't list?** Here they're taken for what a
-  crash left. So if just an older manifest is put back, the store is called sound, and what was
-  added since is removed or written over.
-- **Will several machines or accounts share a store?** Here the lock is on the folder, which on a
-  network drive may keep out only the same machine's commands. Files get the permissions of whoever
-  makes them, so several accounts need a umask that lets them write each other's.
+None.
 
 ## Rules that must always hold
-1. A phrase matches only along one connected reading. Two rival guesses for the same spot never
-   count as neighbors.
+1. A phrase matches only along one connected reading, also inside guesses with dashes. The words of
+   rival guesses for the same spot never count as neighbors.
 2. Every page that has such a reading is found, and is ranked by its best one.
 3. A correction hides every guess that it overlaps, and no other. That includes the words of earlier
    corrections.
-4. Merging never changes a search's pages or their scores.
+4. A merge changes no search's answer, and no correction from accepted to refused or back.
 5. Once I'm told that a scan or a correction is saved, it's never lost. A crash, a full disk or
    another volunteer's command leaves each change whole or absent.
 6. A damaged file is reported. It never gives a wrong answer, and is never merged into a new file.
-7. A store that an earlier build wrote still opens, and its words are still found.
+7. A store that an earlier build wrote still opens, and every page that a search of it found is
+   still found.
 
 ## Other rules
 - Pages with equal scores are listed in the order of their names, and a page's best line is the first
@@ -47,9 +22,14 @@
 - A word that's on several paths at the same span counts once, with the best of their scores.
 - A guess that a correction overlaps only in part is hidden whole. It stays hidden even if that
   correction is itself corrected, and there's no undo.
-- A correction may name any line up to the page's last, even one that the scan skipped.
+- `correct` and `erase` may name any line up to the page's last, even one that the scan skipped.
+  `correct` may also name the next, which then stays the page's own, even if its words are erased.
+  Any other line is refused, with the page's present last line, which is 0 if it has none.
 - Accents count, so "fête" isn't "fete". A curly apostrophe equals a straight one, and a word that's
   all punctuation, such as "&", is a word. `show` prints words in the form that they're indexed in.
+- Apart from dashes, whatever is inside a word counts. So "harvest" doesn't find it with a soft
+  hyphen, and "M'Donald" doesn't find "M‘Donald". Nor does "&" find "&,".
+- A stored page can't be added again, since a new scan's positions wouldn't fit its corrections.
 - A page's name has to be given exactly as it was in the scan file.
 - A scan file with any mistake adds nothing, and the first mistake is reported with its row.
 - A scan file's rows end with LF or CR LF. A CR by itself ends no row, not even a comment.
@@ -61,3 +41,9 @@
   code 3. `init` won't write over it.
 - In a store's folder, the names from `segment-1` up to the next segment's are the store's own. A
   merge removes the unused files among them, and half-saved ones. It removes no folder.
+- A change doesn't check the whole store first. `add`, `correct`, `erase` and a merge with nothing
+  to fold read no term lists, so they succeed even if one is damaged.
+- `check` doesn't report files that the manifest doesn't list. They're taken for what a crash left,
+  so if just an older manifest is put back, what was added since is removed or written over.
+- Files get the permissions of whoever makes them, so several accounts need a umask that lets them
+  write each other's.

@@ -43,8 +43,9 @@ A scan file is UTF-8 text. Blank rows, and rows that begin with `#`, are skipped
   0 to 100. Positions are rising whole numbers in any unit, such as columns or pixels.
 
 Two guesses are connected if one ends at the very position where the other starts, on the same line,
-whichever paths they came from. A match scores the sum of its words' scores, and a page gets the
-score of its best match. Case, and the punctuation around a word, are ignored.
+whichever paths they came from. So a phrase stops at a line's end. Each word has its path's score, a
+match scores the sum of its words' scores, and a page gets the score of its best match. Case is
+ignored, and so are the punctuation and signs around a word, so "£5" also finds "5%".
 
 ## Commands
 
@@ -63,11 +64,14 @@ For a correction to connect with its neighbors, start and end it at their positi
 lists. To drop a stray word and join those around it, correct a neighbor so that it covers both. Put
 `--` before a page's name or the words if one begins with a dash. They have to be UTF-8.
 
-Several people on one machine may use a store at once. Changes take turns, and new searches queue
-behind one that's waiting.
+A store is for one machine, where several people may use it at once. Changes take turns, and new
+searches queue behind one that's waiting.
 
 The exit code is 1 if a request is refused, 2 for a wrong command line, and 3 if a file is damaged,
-missing or can't be read or written. To restore a store from a backup, replace its whole folder.
+missing or can't be read or written.
+
+Run `check` before you back a store up, since other commands can succeed beside damage that they
+don't read. To restore a store from a backup, replace its whole folder.
 
 ## The files
 
