@@ -64,6 +64,10 @@ For a correction to connect with its neighbors, start and end it at their positi
 lists. To drop a stray word and join those around it, correct a neighbor so that it covers both. Put
 `--` before a page's name or the words if one begins with a dash. They have to be UTF-8.
 
+To fill in a line that the reader missed, `correct` the one just after the page's last, which is line
+1 on a blank page. That becomes its last line, so the next can then be added. A later line is refused
+as a likely slip, and `erase` never adds one.
+
 A store is for one machine, where several people may use it at once. Changes take turns, and new
 searches queue behind one that's waiting.
 

@@ -20,7 +20,7 @@ type Command =
   | add(store: cli.File, scans: cli.FileOrDash)  // add the pages in a scan file
   | search(store: cli.File, phrase: Words)       // list the pages that have a phrase, best first
   | show(store: cli.File, page: Argument)        // list the guesses on a page, with their positions
-  // replace part of a line with a path, as in: 4 harvest 12 fair 17
+  // replace part of a line, or add the next, with a path such as: 4 harvest 12 fair 17
   | correct(store: cli.File, page: Argument, line: LineNumber, path: Words)
   // hide the guesses in part of a line
   | erase(store: cli.File, page: Argument, line: LineNumber, start: Position, end: Position)

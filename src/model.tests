@@ -9,6 +9,7 @@ data Guess { page: Text, line: Int, start: Int, end: Int, word: Text, score: Int
 
 type Model {
   pages: List<Text> = [],
+  last_lines: Map<Text, Int> = Map(),
   guesses: List<Guess> = [],
   segment_count: Int = 0,
   correction_count: Int = 0,
@@ -16,7 +17,7 @@ type Model {
 
 // The world is small, so that paths often cross and corrections often overlap.
 const vocabulary: List<Text> = ["a", "b", "c"]
-const line_count = 2
+const scanned_lines = [0, 1, 2, 2, 2, 2]
 const width = 6
 
 fn Model.hide(edit self, page: Str, line: Int, start: Int, end: Int) {
@@ -66,7 +67,7 @@ fn Model.distinct_guesses(self) -> List<Guess> {
 
 fn Model.show(self, page: Str) -> Text {
   var text = "page {page}\n"
-  for line in 1..=line_count {
+  for line in 1..=@last_lines[page] {
     on_line = @distinct_guesses()
       .filter(guess => guess.page == page and guess.line == line)
       .sorted_by(guess => (guess.start, -guess.score, guess.end, guess.word[..]))
@@ -116,7 +117,8 @@ fn Model.add(edit self, edit rng: random.Rng) {
     page = "p{rng.below(9)}-{@pages.size}"
     @pages.push(page)
     scan.add("page {page}\n")
-    for line in 1..=line_count {
+    @last_lines[page] = scanned_lines[rng.below(scanned_lines.size)]
+    for line in 1..=@last_lines[page] {
       scan.add("line {line}\n")
       for _ in 0..rng.below(5) {
         score = 25 * rng.below(5)
@@ -133,17 +135,27 @@ fn Model.add(edit self, edit rng: random.Rng) {
 
 fn Model.correct(edit self, edit rng: random.Rng, only_erases: Bool) {
   page = copy @pages[rng.below(@pages.size)]
-  line = 1 + rng.below(line_count)
+  last = @last_lines[page]
+  line = if last > 0 and rng.below(3) > 0 { 1 + rng.below(last) } else { last + 1 + rng.below(2) }
   path = random_path(edit rng, page, line, 100, 2)
   (start, end) = (path[0].start, path[path.size - 1].end)
+  command = if only_erases {
+    "erase s {page} {line} {start} {end}"
+  } else {
+    "correct s {page} {line} {path_text(path)}"
+  }
+
+  if line == last + 1 and not only_erases { @last_lines[page] = line }
+  if line > @last_lines[page] {
+    expect run_command(command)
+      == CommandResult { exit_code: 1, stderr: "gazette: page {page} ends at line {last}\n" }
+    return
+  }
+
+  run(command)
   @hide(page, line, start, end)
   @correction_count += 1
-  if only_erases {
-    run("erase s {page} {line} {start} {end}")
-  } else {
-    run("correct s {page} {line} {path_text(path)}")
-    @guesses.append(path)
-  }
+  if not only_erases { @guesses.append(path) }
 }
 
 fn Model.merge(edit self) {

@@ -4,6 +4,7 @@ import file_trees
 import io
 import ./batches
 import ./extents { Extent }
+import ./lines
 import ./locks
 import ./manifests { Manifest, SegmentEntry }
 import ./merges { Merge }
@@ -37,7 +38,7 @@ pub Refusal is Shown {
   }
 }
 
-// `pages` has every segment's pages, indexed by their ids.
+// `pages` has every segment's pages, indexed by their ids, with the lines that corrections added.
 type Store {
   folder: Path,
   lock: io.Lock,
@@ -69,15 +70,23 @@ fn is_store(folder: Path) -> Bool {
   entries.any(entry => entry.stat.kind is :file and manifests.is_data_name(entry.name))
 }
 
+fn sealed_pages(sources: [Segment]) -> List<Page> {
+  sources.flat_map(segment => copy segment.pages)
+}
+
 fn open(folder: Path, take_lock: fn(Path) -> io.Lock fails io.Error) -> Store {
+  claim if succeeds {
+    lines.are_extended(result.pages, sealed_pages(result.segments), result.corrections)
+  }
+
   if not is_store(folder) { fail Refusal.not_a_store("{folder}") }
   lock = take_lock(folder)
   manifest = manifests.load(folder)
   opened = manifest.segments.map(
     entry => segments.open(segment_path(folder, entry.number), entry.directory)
   )
-  pages = opened.flat_map(segment => copy segment.pages)
   corrections = overlay_log.read(file_path(folder, manifests.log_name), manifest.log)
+  pages = lines.extended(sealed_pages(opened), corrections)
   Store { folder, lock, manifest, segments: opened, pages, corrections }
 }
 
@@ -191,9 +200,26 @@ pub fn correct(
 
   claim if succeeds { Manifest.save returned _ }
 
+  // A page never gains more than one line, and gains none by an erasure.
+  claim before overlay_log.append(_, _, correction) {
+    any open_to_change(_) returned store {
+      store.pages.get(correction.span.page) is some(page)
+        and correction.span.line <= page.line_count + min(correction.words.size, 1)
+    }
+  }
+
+  // No other line is refused, and a refusal gives the page as it stands.
+  claim if fails Refusal.no_such_line(page) {
+    page.name == page_name
+      and line > page.line_count + min(new_words.size, 1)
+      and any open_to_change(_) returned store { store.pages.has(page) }
+  }
+
   var store = open_to_change(folder)
   page = store.page_id(page_name)
-  if line > store.pages[page].line_count { fail Refusal.no_such_line(store.pages[page]) }
+  if not lines.may_correct(store.pages[page], line, new_words) {
+    fail Refusal.no_such_line(store.pages[page])
+  }
 
   correction = Correction { span: Span { page, line, start, end }, words: new_words }
   store.manifest.log =
@@ -232,7 +258,7 @@ pub fn guesses(folder: Path, page_name: Str) -> List<Guess> {
 
   store = open_to_read(folder)
   page = store.page_id(page_name)
-  at = store.segments.find_where(segment => segment.pages.has(store.pages[page]))
+  at = store.segments.find_where(segment => segment.pages.any(sealed => sealed.name == page_name))
     else panic("each page came from a segment")
 
   var lists = Merge(store.segments[at..at + 1], Overlays.of(store.corrections))

@@ -84,6 +84,11 @@ test "two commands at once act as if one ran after the other" with scenarios {
   with_store(() => check_concurrent(first.arguments, second.arguments, reads: reads))
 }
 
+test "a line is added before or after another command, and never during it" with scenarios {
+  other = each("correct s p1 3 0 fair 5", "erase s p1 2 0 5", "merge s")
+  with_store(() => check_concurrent("correct s p1 2 0 fair 5", other, reads: reads))
+}
+
 test "a merge removes no file from under show or check" with scenarios {
   reader = each("show s p2", "check s")
   (first, second) = each((reader, "merge s"), ("merge s", reader))
