@@ -5,6 +5,7 @@ import server/scenarios { CommandResult, run_command, write_file }
 import ./main
 
 const old_files = embed "golden/store-1/"
+const undivided_files = embed "golden/store-2/"
 const type_case: [u8] = embed "golden/type-case.scan"
 
 fn output(arguments: Str, input: [u8] = []) -> Text {
@@ -60,5 +61,27 @@ test "every word in an old store is found as it was printed" with scenarios {
     _ = output("init new")
     _ = output("add new -", type_case)
     expect output("show new type-case") == output("show s type-case")
+  })
+}
+
+test "the words beside a dash are found in an old store, with or without a merge" with scenarios {
+  is_merged = each(false, true)
+  scenarios.run(main.main, autostart: false, () => {
+    for (name, contents) in undivided_files { write_file("s/{name}", contents) }
+    if is_merged { _ = output("merge s") }
+
+    for (phrase, score, line) in [
+      ("harvest fair", 180, 1),
+      ("on", 90, 1),
+      ("in", 60, 1),
+      ("FAIR.—On Saturday", 270, 1),
+      ("whist", 70, 2),
+      ("whist drive tonight", 210, 2),
+      ("thursday", 100, 3),
+    ] {
+      expect output("search s {phrase}") == "{score}\tp1\tline {line}\n"
+    }
+
+    for phrase in ["fair in", "annual drive", "bazaar"] { expect output("search s {phrase}") == "" }
   })
 }

@@ -24,3 +24,26 @@ END
 gazette correct store-1 '1923-10 p1' 2 14 Sunday 22
 gazette erase store-1 '1923-09 p1' 1 0 4
 ```
+
+`store-2` has guesses with dashes, and was written by the build of commit a245a78, which didn't
+divide them. Its filler puts those guesses in other blocks than their words would be in.
+
+```sh
+gazette init $STORE
+{
+  cat <<'END'
+page p1
+line 1
+path 90 0 HARVEST 8 FAIR.—On 17 Saturday 26
+path 60 8 PAIR.—In 17
+line 2
+path 70 0 Annual--whist–“drive” 20 tonight 28
+line 3
+path 50 0 Bazaar—postponed 17
+page filler
+line 1
+END
+  for i in $(seq 1025); do echo "path 1 $i m $((i + 1))"; done
+} | gazette add $STORE -
+gazette correct $STORE p1 3 7 Tea—Thursday 17
+```
