@@ -5,7 +5,19 @@ import random
 import server/scenarios { CommandResult, run_command }
 import ./main
 
-data Guess { page: Text, line: Int, start: Int, end: Int, word: Text, score: Int }
+// `printed` is made by joining `words` with dashes, so the model never has to divide one.
+data Guess {
+  page: Text,
+  line: Int,
+  start: Int,
+  end: Int,
+  printed: Text,
+  words: List<Text>,
+  score: Int,
+}
+
+// One word of one of the model's guesses, by their indexes.
+data Pick { guess: Int, word: Int }
 
 type Model {
   pages: List<Text> = [],
@@ -17,6 +29,7 @@ type Model {
 
 // The world is small, so that paths often cross and corrections often overlap.
 const vocabulary: List<Text> = ["a", "b", "c"]
+const dashes: List<Text> = ["—", "–", "--", "---", ".—“", "—&–", "-—"]
 const scanned_lines = [0, 1, 2, 2, 2, 2]
 const width = 6
 
@@ -30,17 +43,29 @@ fn Model.hide(edit self, page: Str, line: Int, start: Int, end: Int) {
   }
 }
 
-fn Model.readings(self, phrase: [Text]) -> List<List<Guess>> {
-  var readings: List<List<Guess>> = [[]]
-  for word in phrase {
-    readings = readings.flat_map(reading => @guesses.filter_map(guess => {
-      connects = if reading.last() is some(last) {
-        (last.page, last.line, last.end) == (guess.page, guess.line, guess.start)
-      } else {
-        true
-      }
+fn Model.connects(self, last: Pick, next: Pick) -> Bool {
+  if last.guess == next.guess { return next.word == last.word + 1 }
 
-      if connects and guess.word == word { reading + [guess] } else { none }
+  before = @guesses[last.guess]
+  after = @guesses[next.guess]
+  last.word == before.words.size - 1
+    and next.word == 0
+    and (before.page, before.line, before.end) == (after.page, after.line, after.start)
+}
+
+fn Model.readings(self, phrase: [Text]) -> List<List<Pick>> {
+  var readings: List<List<Pick>> = [[]]
+  for wanted in phrase {
+    var picks = List<Pick>()
+    for guess in 0..@guesses.size {
+      for word, text in @guesses[guess].words {
+        if text == wanted { picks.push(Pick { guess, word }) }
+      }
+    }
+
+    readings = readings.flat_map(reading => picks.filter_map(pick => {
+      connects = if reading.last() is some(last) { @connects(last, pick) } else { true }
+      if connects { reading + [pick] } else { none }
     }))
   }
 
@@ -49,7 +74,10 @@ fn Model.readings(self, phrase: [Text]) -> List<List<Guess>> {
 
 fn Model.search(self, phrase: [Text]) -> Text {
   ranked = @readings(phrase)
-    .map(reading => (-reading.sum(guess => guess.score), reading[0].page, reading[0].line))
+    .map(reading => {
+      first = @guesses[reading[0].guess]
+      (-reading.sum(pick => @guesses[pick.guess].score), copy first.page, first.line)
+    })
     .sorted()
   var seen = Set<Text>(), text = ""
   for (negated, page, line) in ranked {
@@ -70,7 +98,7 @@ fn Model.show(self, page: Str) -> Text {
   for line in 1..=@last_lines[page] {
     on_line = @distinct_guesses()
       .filter(guess => guess.page == page and guess.line == line)
-      .sorted_by(guess => (guess.start, -guess.score, guess.end, guess.word[..]))
+      .sorted_by(guess => (guess.start, -guess.score, guess.end, guess.printed[..]))
     if not on_line.is_empty() { text.add("line {line}\n") }
     for guess in on_line { text.add("path {guess.score} {path_text([guess])}\n") }
   }
@@ -86,6 +114,16 @@ fn Model.check(self) -> Text {
   "sound: {pages}, {guesses}, {segments}, {corrections}\n"
 }
 
+fn random_words(edit rng: random.Rng, size: Size) -> List<Text> {
+  List.filled_by(size, _ => copy vocabulary[rng.below(vocabulary.size)])
+}
+
+fn join_at_random(edit rng: random.Rng, words: [Text], separators: [Text]) -> Text {
+  var text = copy words[0]
+  for word in words[1..] { text.add("{separators[rng.below(separators.size)]}{word}") }
+  text
+}
+
 fn random_path(
   edit rng: random.Rng,
   page: Str,
@@ -96,7 +134,10 @@ fn random_path(
   var path = List<Guess>(), start = rng.below(width)
   while start < width and path.size < max_words {
     end = start + 1 + rng.below(2)
-    path.push(Guess { page, line, start, end, word: vocabulary[rng.below(vocabulary.size)], score })
+    size = if rng.below(3) > 0 { 1 } else { 2 + rng.below(3) }
+    words = random_words(edit rng, size)
+    printed = join_at_random(edit rng, words, dashes)
+    path.push(Guess { page, line, start, end, printed, words, score })
     start = end
   }
 
@@ -104,7 +145,7 @@ fn random_path(
 }
 
 fn path_text(path: [Guess]) -> Text {
-  "{path[0].start} {path.map(guess => "{guess.word} {guess.end}").join(" ")}"
+  "{path[0].start} {path.map(guess => "{guess.printed} {guess.end}").join(" ")}"
 }
 
 fn run(arguments: Str, input: Str = "") {
@@ -179,10 +220,10 @@ test "search, show and check agree with the model" (steps: [Step; 8], seed: u16)
         :merge => model.merge()
       }
 
-      for size in 1..=3 {
-        phrase = List.filled_by(size, _ => copy vocabulary[rng.below(vocabulary.size)])
-        expect run_command("search s {phrase.join(" ")}")
-          == CommandResult { stdout: model.search(phrase) }
+      for size in 1..=4 {
+        phrase = random_words(edit rng, size)
+        typed = join_at_random(edit rng, phrase, [" ", " ", "—", ",--"])
+        expect run_command("search s {typed}") == CommandResult { stdout: model.search(phrase) }
       }
 
       page = model.pages[rng.below(model.pages.size)]
