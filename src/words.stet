@@ -24,13 +24,39 @@ pub BadPath is Shown {
   }
 }
 
+fn without_punctuation(word: Str) -> Str {
+  unicode.trim_where(word, c => unicode.is_punctuation_or_symbol(c))
+}
+
 // Returns the term for a word, which ignores its case and the punctuation around it. A word that's
 // all punctuation, such as "&", is kept whole.
 //
 // Terms are saved, so a change here makes words in existing stores impossible to find.
 pub fn term(word: Str) -> Text {
-  bare = unicode.trim_where(word, c => unicode.is_punctuation_or_symbol(c))
+  bare = without_punctuation(word)
   unicode.name_key(if bare.is_empty() { word } else { bare }).replace("’", "'")
+}
+
+pub fn has_dash(term: Str) -> Bool {
+  term.contains("—") or term.contains("–") or term.contains("--")
+}
+
+// Returns the words that a term holds, in order. It's the term that's divided, and not the word as
+// it was printed, since that's all that a store keeps.
+pub fn divide(term: Str) -> List<Text> {
+  claim not result.is_empty()
+  claim has_dash(term) or result == [term]
+
+  if not has_dash(term) { return [term] }
+
+  // An odd hyphen that's left of a longer dash goes with the punctuation.
+  pieces = term
+    .replace("--", "—")
+    .replace("–", "—")
+    .split_text("—")
+    .map(piece => Text(without_punctuation(piece)))
+    .filter(piece => not piece.is_empty())
+  if pieces.is_empty() { [term] } else { pieces }
 }
 
 pub fn terms(phrase: Str) -> List<Text> { unicode.words(phrase).map(word => term(word)) }

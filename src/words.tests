@@ -13,6 +13,19 @@ test "old type and accents match however they were written" {
   expect term("fête") != term("fete")
 }
 
+test "a dash divides a term, and each word loses the punctuation around it" {
+  dash = each("—", "–", "--", "---", "----", "——", "-–-", ".—“", "—&—", "--£")
+  expect divide(term("(FAIR{dash}On{dash}Mary’s)")) == ["fair", "on", "mary's"]
+  expect divide(term("{dash}fair{dash}")) == ["fair"]
+  expect divide(term(dash)) == [dash]
+}
+
+test "nothing but a dash divides a term" {
+  word = each("well-known", "a-.-b", "2/6", "a‒b", "a―b", "a−b")
+  expect divide(term(word)) == [word]
+  expect divide(term("{word}—{word}")) == [word, word]
+}
+
 test "a path's words share their positions" {
   expect path("4 Fair, 10 1923 15")
     == [Word { term: "fair", start: 4, end: 10 }, Word { term: "1923", start: 10, end: 15 }]
