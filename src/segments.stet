@@ -3,12 +3,13 @@
 //     block  block  …  directory
 //
 // A block is a run of term lists, in the order of their terms. The directory names the pages, and
-// has each block's first term, so that looking up a term reads just one block.
+// says enough of each block that looking up a word reads just those that hold it.
 import bytes { Bytes }
 import io
 import ./extents { Damaged, Extent }
 import ./postings { Posting }
 import ./scans { Page }
+import ./words
 
 // About 10 KB. A longer list has a block to itself.
 const postings_per_block = 1024
@@ -16,7 +17,11 @@ const postings_per_block = 1024
 pub data TermList { term: Text, postings: List<Posting> }
 
 data Block { lists: List<TermList> = [] }
-data BlockEntry { first_term: Text, extent: Extent }
+
+// `joined_words` are the words of the block's terms that have dashes, which the order of the terms
+// doesn't lead to. It's none if an earlier build wrote the block, which may then hold any word.
+data BlockEntry { first_term: Text, extent: Extent, joined_words: List<Text>? = none }
+
 data Directory { pages: List<Page>, blocks: List<BlockEntry> }
 
 Block is Bytes { is_saved = true }
@@ -35,6 +40,28 @@ pub spec fn has_posting(lists: [TermList], term: Str, posting: Posting) -> Bool 
   any list in lists { list.term == term and list.postings.has(posting) }
 }
 
+fn BlockEntry.may_join(self, word: Str) -> Bool {
+  listed = @joined_words else return true
+  listed.any(joined => joined == word)
+}
+
+spec fn is_joined_in(word: Text, term: Str) -> Bool {
+  words.has_dash(term) and words.divide(term).has(word)
+}
+
+fn Block.joined_words(self) -> List<Text> {
+  claim every list in @lists, word: Text {
+    if is_joined_in(word, list.term) { result.has(word) }
+  }
+
+  var joined = Set<Text>()
+  for list in @lists {
+    if words.has_dash(list.term) { joined.extend(words.divide(list.term)) }
+  }
+
+  joined.keys()
+}
+
 // What a segment's file holds, for proofs. Block i has the lists from `starts[i]` up to
 // `starts[i + 1]`.
 pub spec data Contents { lists: List<TermList> = [], starts: List<Int> = [0] }
@@ -47,8 +74,13 @@ spec fn Contents.is_indexed_by(self, entries: [BlockEntry]) -> Bool {
     and (every i in 0..@starts.size, j in 0..@starts.size {
       if i < j { @starts[i] < @starts[j] }
     })
-    and every i, entry in entries {
+    and (every i, entry in entries {
       @lists.get(@starts[i]) is some(first) and first.term == entry.first_term
+    })
+    and every i in 0..entries.size, at in 0..@lists.size, word: Text {
+      if @starts[i] <= at < @starts[i + 1] and is_joined_in(word, @lists[at].term) {
+        entries[i].may_join(word)
+      }
     }
 }
 
@@ -112,7 +144,12 @@ fn Writer.end_block(edit self, add: fn([u8]) fails io.Error) {
   first = @block.lists.first() else return
   encoded = bytes.encode(@block)
   add(encoded)
-  @entries.push(BlockEntry { first_term: first.term, extent: Extent.of(encoded, @size) })
+  @entries.push(BlockEntry {
+    first_term: first.term,
+    extent: Extent.of(encoded, @size),
+    joined_words: @block.joined_words(),
+  })
+
   @size += encoded.size
   @block.lists.clear()
   @posting_count = 0
@@ -204,6 +241,35 @@ pub fn Segment.postings(self, term: Str) -> List<Posting> {
   }
 
   []
+}
+
+fn Segment.may_hold(self, index: Int, word: Str) -> Bool {
+  is_in_range = @blocks[index].first_term <= word
+    and (index + 1 == @blocks.size or word < @blocks[index + 1].first_term)
+  is_in_range or @blocks[index].may_join(word)
+}
+
+// Returns the lists of the terms that hold any of a phrase's words.
+pub fn Segment.lists_for(self, phrase: [Text]) -> List<TermList> {
+  claim every files: Files {
+    if succeeds and reads_agree(files) and @is_sound(files) {
+      every term: Text, posting: Posting {
+        has_posting(result, term, posting)
+          == (words.holds_any(term, phrase) and has_posting(files.of(self).lists, term, posting))
+      }
+    }
+  }
+
+  var found = List<TermList>()
+  for index in 0..@blocks.size {
+    if not phrase.any(word => @may_hold(index, word)) { continue }
+
+    for list in take @read_block(index).lists {
+      if words.holds_any(list.term, phrase) { found.push(list) }
+    }
+  }
+
+  found
 }
 
 // Goes through a segment's lists in order, with one block in memory. `unread` is the rest of that

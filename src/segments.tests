@@ -39,6 +39,29 @@ test "each term's list reads back, wherever the blocks end" (sizes: [ListSize; 6
   expect cursor.next() is none
 }
 
+test "a word leads to each term that holds it, wherever the blocks end" (sizes: [ListSize; 6]) {
+  terms = ["a", "a—c", "b--a–d", "b-c", "c", "d—c—c"]
+  lists = List.filled_by(6, i => term_list(terms[i], sizes[i].size))
+  var segment = sealed(lists)
+  is_from_earlier_build = each(false, true)
+  if is_from_earlier_build {
+    for edit entry in segment.blocks { entry.joined_words = none }
+  }
+
+  expect segment.lists_for(["a"]) == lists[..3]
+  expect segment.lists_for(["c"]) == [lists[1], lists[4], lists[5]]
+  expect segment.lists_for(["d", "b", "d"]) == [lists[2], lists[5]]
+  expect segment.lists_for(["e"]).is_empty()
+}
+
+test "a block whose dashes join only other words isn't read" {
+  lists = [term_list("a—b", ListSize.over.size), term_list("c", 1)]
+  segment = sealed(lists)
+  Fs.files["segment"][0] ^= 1
+  expect segment.lists_for(["c"]) == [lists[1]]
+  expect segment.lists_for(["b"]) fails Damaged { file: "segment" }
+}
+
 test "a segment may have no terms" { expect sealed([]).postings("fair").is_empty() }
 
 test "a block that's changed or cut short is reported" {

@@ -43,6 +43,8 @@ pub fn has_dash(term: Str) -> Bool {
 
 // Returns the words that a term holds, in order. It's the term that's divided, and not the word as
 // it was printed, since that's all that a store keeps.
+//
+// A segment's directory saves these words, so a change here can hide them too.
 pub fn divide(term: Str) -> List<Text> {
   claim not result.is_empty()
   claim has_dash(term) or result == [term]
@@ -57,6 +59,14 @@ pub fn divide(term: Str) -> List<Text> {
     .map(piece => Text(without_punctuation(piece)))
     .filter(piece => not piece.is_empty())
   if pieces.is_empty() { [term] } else { pieces }
+}
+
+// Whether a term holds any of a phrase's words.
+pub fn holds_any(term: Str, phrase: [Text]) -> Bool {
+  claim result == any word in divide(term) { phrase.has(word) }
+
+  // A search of an old store asks this of every term, so those with no dash aren't copied.
+  if has_dash(term) { divide(term).any(word => phrase.has(word)) } else { phrase.any(word => word == term) }
 }
 
 pub fn terms(phrase: Str) -> List<Text> { unicode.words(phrase).map(word => term(word)) }
