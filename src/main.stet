@@ -116,7 +116,7 @@ fn add(folder: Path, source: Path?) -> Text {
 }
 
 fn search(folder: Path, phrase: Str) -> Text {
-  found = store.search(folder, words.terms(phrase))
+  found = store.search(folder, words.parse_phrase(phrase))
   found.map(hit => "{hit.score}\t{hit.page}\tline {hit.line}\n").join("")
 }
 

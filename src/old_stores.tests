@@ -54,8 +54,9 @@ test "every word in an old store is found as it was printed" with scenarios {
     for at, path in paths {
       fields = path.words().list()
       printed = List.filled_by((fields.size - 3) / 2, i => fields[3 + 2 * i])
+      word_count = printed.size + printed.count(word => word == "a–b" or word == "a—b")
       expect output("search s -- {shlex.join(printed)}")
-        == "{printed.size}\ttype-case\tline {at + 1}\n"
+        == "{word_count}\ttype-case\tline {at + 1}\n"
     }
 
     _ = output("init new")

@@ -1,9 +1,15 @@
-// Matches a phrase through rival guesses. A *reading* of a phrase has one posting from each of its
-// terms' lists, each starting just where the one before it ends. It scores the sum of their scores.
+// Matches a phrase through rival guesses. A *reading* of a phrase is a row of guesses that spell
+// it, each starting just where the one before it ends. Each matched word scores what its guess
+// does.
+//
+// A guess with several words is crossed in one step, so there's no way from one of them to a rival.
 import ./postings { LineNumber, PageId, Posting }
 import ./words { Position }
 
-// A boundary between words, where one posting can connect to another.
+// Where the same words were guessed. There are several words if dashes joined them.
+pub data Guesses { words: List<Text>, postings: List<Posting> }
+
+// A boundary between guesses, where one posting can connect to another.
 data Point { page: PageId, line: LineNumber, position: Position }
 
 fn start_of(posting: Posting) -> Point {
@@ -25,17 +31,44 @@ spec fn Hit.is_at_least(self, score: Int, line: Int) -> Bool {
   @score >= score and if @score == score { @line <= line }
 }
 
-// Whether a reading of the first `count` terms ends at `end` with this score.
-spec fn has_reading(lists: [[Posting]], count: Int, end: Point, score: Int) -> Bool {
-  claim if result { score >= 0 }
+// Whether a guess's words can stand for the phrase from `from` up to `to`. Words may be left over
+// only before the phrase begins, or after it ends.
+spec fn spells(words: [Text], phrase: [Text], from: Int, to: Int) -> Bool {
+  0 <= from < to <= phrase.size and any first in 0..words.size {
+    past = first + to - from
+    past <= words.size
+      and words[first..past] == phrase[from..to]
+      and (first == 0 or from == 0)
+      and (past == words.size or to == phrase.size)
+  }
+}
 
-  if not (1 <= count <= lists.size) { return false }
-  any last in lists[count - 1] {
-    (last.page, last.line, last.end) == (end.page, end.line, end.position)
-      and if count == 1 {
-        score == last.score
+fn fits(words: [Text], phrase: [Text], from: Int, to: Int) -> Bool {
+  require 0 <= from < to <= phrase.size
+
+  claim result == spells(words, phrase, from, to)
+
+  part = phrase[from..to]
+  match (from == 0, to == phrase.size) {
+    (false, false) => words == part
+    (false, true) => words.starts_with(part)
+    (true, false) => words.ends_with(part)
+    (true, true) => any first in 0..words.size { words[first..].starts_with(part) }
+  }
+}
+
+// Whether a reading of the phrase's first `count` words ends at `end` with this score.
+spec fn has_reading(lists: [Guesses], phrase: [Text], count: Int, end: Point, score: Int) -> Bool {
+  decreases count
+
+  any list in lists, last in list.postings, from in 0..count {
+    rest = score - (count - from) * last.score
+    spells(list.words, phrase, from, count)
+      and (last.page, last.line, last.end) == (end.page, end.line, end.position)
+      and if from == 0 {
+        rest == 0
       } else {
-        has_reading(lists, count - 1, Point { ..end, position: last.start }, score - last.score)
+        has_reading(lists, phrase, from, Point { ..end, position: last.start }, rest)
       }
   }
 }
@@ -47,70 +80,49 @@ fn keep_best(edit best: Map<Point, Int>, end: Point, score: Int) {
   kept = max(kept, score)
 }
 
-fn begin_readings(list: [Posting]) -> Map<Point, Int> {
-  claim every end, score in result {
-    any last in list { end_of(last) == end and score == last.score }
-  }
-
-  claim every last in list {
-    result.get(end_of(last)) is some(score) and score >= last.score
-  }
-
-  var best = Map<Point, Int>()
-  for posting in list { keep_best(edit best, end_of(posting), posting.score) }
-  best
+// Returns the best score of the first `count` words that end at a point. With no words, a reading
+// can begin anywhere.
+fn score_up_to(so_far: [Map<Point, Int>], count: Int, point: Point) -> Int? {
+  if count == 0 { 0 } else { copy so_far[count - 1].get(point) }
 }
 
-spec fn keeps_extensions(best: Map<Point, Int>, so_far: Map<Point, Int>, list: [Posting]) -> Bool {
-  every last in list {
-    if so_far.get(start_of(last)) is some(earlier) {
-      best.get(end_of(last)) is some(score) and score >= earlier + last.score
-    }
-  }
-}
-
-fn extend_readings(so_far: Map<Point, Int>, list: [Posting]) -> Map<Point, Int> {
-  claim every end, score in result {
-    any last in list {
-      end_of(last) == end
-        and so_far.get(start_of(last)) is some(earlier)
-        and score == earlier + last.score
-    }
-  }
-
-  claim keeps_extensions(result, so_far, list)
-
+// Given the best readings of the phrase's first word, its first two and so on, returns the next.
+fn extend_readings(so_far: [Map<Point, Int>], lists: [Guesses], phrase: [Text]) -> Map<Point, Int> {
+  count = so_far.size + 1
   var best = Map<Point, Int>()
-  for posting in list {
-    if so_far.get(start_of(posting)) is some(score) {
-      keep_best(edit best, end_of(posting), score + posting.score)
+  for list in lists {
+    for from in max(count - list.words.size, 0)..count {
+      if not fits(list.words, phrase, from, count) { continue }
+
+      for posting in list.postings {
+        if score_up_to(so_far, from, start_of(posting)) is some(score) {
+          keep_best(edit best, end_of(posting), score + (count - from) * posting.score)
+        }
+      }
     }
   }
 
   best
 }
 
-spec fn are_best(best: Map<Point, Int>, lists: [[Posting]], count: Int) -> Bool {
-  (every end, score in best { has_reading(lists, count, end, score) })
+spec fn are_best(best: Map<Point, Int>, lists: [Guesses], phrase: [Text], count: Int) -> Bool {
+  (every end, score in best { has_reading(lists, phrase, count, end, score) })
     and every end: Point, score: Int {
-      if has_reading(lists, count, end, score) { best.get(end) is some(kept) and kept >= score }
+      if has_reading(lists, phrase, count, end, score) {
+        best.get(end) is some(kept) and kept >= score
+      }
     }
 }
 
 // Returns each point where a reading ends, with the best score of those that end there.
-fn best_readings(lists: [[Posting]]) -> Map<Point, Int> {
-  require not lists.is_empty()
+fn best_readings(lists: [Guesses], phrase: [Text]) -> Map<Point, Int> {
+  require not phrase.is_empty()
 
-  claim are_best(result, lists, lists.size)
+  claim are_best(result, lists, phrase, phrase.size)
 
-  var best = begin_readings(lists[0])
-  for at in 1..lists.size {
-    invariant are_best(best, lists, at)
-
-    best = extend_readings(best, lists[at])
-  }
-
-  best
+  var so_far = List<Map<Point, Int>>()
+  for _ in 1..phrase.size { so_far.push(extend_readings(so_far, lists, phrase)) }
+  extend_readings(so_far, lists, phrase)
 }
 
 fn best_of_each_page(readings: Map<Point, Int>) -> Map<PageId, Hit> {
@@ -135,93 +147,92 @@ fn best_of_each_page(readings: Map<Point, Int>) -> Map<PageId, Hit> {
 }
 
 // Whether `hit` is a reading of the whole phrase on this page, and the page has no better one.
-pub spec fn is_best(lists: [[Posting]], page: Int, hit: Hit) -> Bool {
+pub spec fn is_best(lists: [Guesses], phrase: [Text], page: Int, hit: Hit) -> Bool {
   (any end: Point {
-    end.page == page and end.line == hit.line and has_reading(lists, lists.size, end, hit.score)
+    end.page == page
+      and end.line == hit.line
+      and has_reading(lists, phrase, phrase.size, end, hit.score)
   })
     and every end: Point, score: Int {
-      if end.page == page and has_reading(lists, lists.size, end, score) {
+      if end.page == page and has_reading(lists, phrase, phrase.size, end, score) {
         hit.is_at_least(score, end.line)
       }
     }
 }
 
-// Returns the pages that have a reading of a phrase. `lists` has the postings for each of the
-// phrase's terms in turn. A list can be in any order.
-pub fn find(lists: [[Posting]]) -> Map<PageId, Hit> {
-  require not lists.is_empty()
+// Returns the pages that have a reading of a phrase. The lists and their postings can be in any
+// order.
+pub fn find(lists: [Guesses], phrase: [Text]) -> Map<PageId, Hit> {
+  require not phrase.is_empty()
 
   // Each hit is a real reading, with its true score.
   claim every page, hit in result {
     any end: Point {
-      end.page == page and end.line == hit.line and has_reading(lists, lists.size, end, hit.score)
+      end.page == page
+        and end.line == hit.line
+        and has_reading(lists, phrase, phrase.size, end, hit.score)
     }
   }
 
   // No reading is missed, or is better than its page's hit.
   claim every end: Point, score: Int {
-    if has_reading(lists, lists.size, end, score) {
+    if has_reading(lists, phrase, phrase.size, end, score) {
       result.get(end.page) is some(hit) and hit.is_at_least(score, end.line)
     }
   }
 
-  claim every page: PageId, hit: Hit { (result.get(page) == hit) == is_best(lists, page, hit) }
+  claim every page: PageId, hit: Hit {
+    (result.get(page) == hit) == is_best(lists, phrase, page, hit)
+  }
 
   // Two guesses that overlap are never what makes a page match a pair of words.
-  claim if lists.size == 2 {
-    every page, _ in result {
-      any first in lists[0], second in lists[1] {
-        first.page == page and second.page == page and not first.span().overlaps(second.span())
-      }
-    }
+  claim if phrase.size == 2 {
+    every page, _ in result { has_pair(lists, page, phrase[0], phrase[1]) }
   }
 
-  best_of_each_page(best_readings(lists))
+  best_of_each_page(best_readings(lists, phrase))
 }
 
-pub spec fn have_same_postings(a: [[Posting]], b: [[Posting]]) -> Bool {
-  a.size == b.size and every at in 0..a.size {
-    (every posting in a[at] { b[at].has(posting) })
-      and (every posting in b[at] { a[at].has(posting) })
-  }
-}
-
-proof fn same_readings(a: [[Posting]], b: [[Posting]], count: Int, end: Point, score: Int) {
-  require have_same_postings(a, b)
-
-  claim if has_reading(a, count, end, score) { has_reading(b, count, end, score) }
-  decreases count
-
-  if 1 < count <= a.size {
-    prove every last in a[count - 1] {
-      if has_reading(a, count - 1, Point { ..end, position: last.start }, score - last.score) {
-        has_reading(b, count - 1, Point { ..end, position: last.start }, score - last.score)
-      }
-    } by {
-      same_readings(a, b, count - 1, Point { ..end, position: last.start }, score - last.score)
-    }
+// Whether a page has two words side by side in one guess, or at the edges of two that don't
+// overlap.
+spec fn has_pair(lists: [Guesses], page: Int, left: Text, right: Text) -> Bool {
+  any list in lists, first in list.postings {
+    first.page == page
+      and ((any at in 1..list.words.size { list.words[at - 1] == left and list.words[at] == right })
+        or any next in lists, second in next.postings {
+          list.words.last() == left
+            and next.words.first() == right
+            and second.page == page
+            and not first.span().overlaps(second.span())
+        })
   }
 }
 
-pub proof fn same_best(a: [[Posting]], b: [[Posting]]) {
-  require have_same_postings(a, b)
+pub spec fn has_guess(lists: [Guesses], words: [Text], posting: Posting) -> Bool {
+  any list in lists { list.words == words and list.postings.has(posting) }
+}
 
-  claim every page: Int, hit: Hit { is_best(a, page, hit) == is_best(b, page, hit) }
-
-  prove every end: Point, score: Int {
-    has_reading(a, a.size, end, score) == has_reading(b, b.size, end, score)
-  } by {
-    // The lemma goes one way, so it's used in each direction.
-    same_readings(a, b, a.size, end, score)
-    same_readings(b, a, a.size, end, score)
+// Whether `b` has each of the guesses in `a` that holds a word of the phrase.
+pub spec fn are_among(a: [Guesses], b: [Guesses], phrase: [Text]) -> Bool {
+  every list in a, posting in list.postings {
+    if any word in list.words { phrase.has(word) } { has_guess(b, list.words, posting) }
   }
 }
 
-// A merge may put a list's postings in another order, which changes no page, score or line.
-pub proof fn order_is_ignored(a: [[Posting]], b: [[Posting]]) {
-  require not a.is_empty(), have_same_postings(a, b)
+pub proof fn same_best(a: [Guesses], b: [Guesses], phrase: [Text]) {
+  require are_among(a, b, phrase), are_among(b, a, phrase)
 
-  claim every page: PageId { find(a).get(page) == find(b).get(page) }
+  claim every page: Int, hit: Hit {
+    is_best(a, phrase, page, hit) == is_best(b, phrase, page, hit)
+  }
+}
 
-  same_best(a, b)
+// A merge may put the guesses in another order, and a search leaves out those that hold none of its
+// words. Neither changes a page, score or line.
+pub proof fn order_is_ignored(a: [Guesses], b: [Guesses], phrase: [Text]) {
+  require not phrase.is_empty(), are_among(a, b, phrase), are_among(b, a, phrase)
+
+  claim every page: PageId { find(a, phrase).get(page) == find(b, phrase).get(page) }
+
+  same_best(a, b, phrase)
 }

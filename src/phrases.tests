@@ -4,7 +4,14 @@ fn guess(start: Int, end: Int, score: Score, page: PageId = 0, line: LineNumber 
   Posting { page, line, start, end, score }
 }
 
-fn hits(lists: List<List<Posting>>) -> Map<PageId, Hit> { find(lists.map(list => list[..])) }
+// Searches for a phrase whose words have these postings in turn.
+fn hits(lists: List<List<Posting>>) -> Map<PageId, Hit> {
+  phrase = List.filled_by(lists.size, at => "w{at}")
+  find(
+    List.filled_by(lists.size, at => Guesses { words: [phrase[at]], postings: lists[at] }),
+    phrase,
+  )
+}
 
 test "neighbors match, and score their sum" {
   expect hits([[guess(0, 4, 90)], [guess(4, 9, 70)]])
@@ -37,4 +44,33 @@ test "a page gets its best reading, on the first line that has it" {
 test "a line with 2^200 readings is matched" {
   list = List.filled_by(400, i => guess(i / 2, i / 2 + 1, 1 + i % 2))
   expect hits(List.filled(200, list))[0].score == 400
+}
+
+test "a phrase may begin or end inside a guess, and goes through it in order" {
+  line = [
+    Guesses { words: ["x"], postings: [guess(0, 1, 1)] },
+    Guesses { words: ["a", "b", "c", "d"], postings: [guess(1, 2, 10)] },
+    Guesses { words: ["y"], postings: [guess(2, 3, 100)] },
+  ]
+  for (phrase, score) in [
+    ("b", 10),
+    ("b c", 20),
+    ("x a b", 21),
+    ("d y", 110),
+    ("x a b c d y", 141),
+  ] {
+    expect find(line, words.parse_phrase(phrase))[0].score == score
+  }
+
+  for phrase in ["a c", "b a", "b b", "d a", "x b", "c y", "x a y", "x d y"] {
+    expect find(line, words.parse_phrase(phrase)).is_empty()
+  }
+}
+
+test "a phrase doesn't cross between rivals, even at a word that they share" {
+  rivals = [
+    Guesses { words: ["a", "b", "c"], postings: [guess(0, 4, 90)] },
+    Guesses { words: ["x", "b", "z"], postings: [guess(0, 4, 90)] },
+  ]
+  expect find(rivals, words.parse_phrase(each("a b z", "x b c", "c x"))).is_empty()
 }

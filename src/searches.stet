@@ -1,47 +1,59 @@
 // Answers a search from a store's segments, pages and corrections.
 import ./merges
 import ./overlays { Correction, Overlays }
-import ./phrases { Hit }
+import ./phrases { Guesses, Hit }
 import ./postings { LineNumber, PageId, Posting }
 import ./scans { Page }
 import ./segments { Files, Saved, Segment, reads_agree }
 import ./visibility { is_visible }
+import ./words
 
 pub data Found { page: Text, score: Int, line: LineNumber }
 
-spec fn is_visible_list(
-  list: [Posting],
+// Whether `lists` have only visible guesses, and all those that hold a word of the phrase.
+spec fn are_visible(
+  lists: [Guesses],
   sources: [Segment],
   corrections: [Correction],
   files: Files,
-  term: Str,
+  phrase: [Text],
 ) -> Bool {
-  every posting: Posting {
-    list.has(posting) == is_visible(sources, corrections, files, term, posting)
-  }
-}
-
-fn visible_postings(sources: [Segment], corrected: Overlays, term: Str) -> List<Posting> {
-  claim every files: Files {
-    if succeeds and reads_agree(files) and segments.are_sound(sources, files) {
-      is_visible_list(result, sources, corrected.corrections, files, term)
+  (every list in lists, posting in list.postings {
+    any term: Text {
+      words.divide(term) == list.words and is_visible(sources, corrections, files, term, posting)
     }
-  }
-
-  var sealed = List<Posting>()
-  for at, segment in sources {
-    invariant every files: Files {
-      if reads_agree(files) and segments.are_sound(sources, files) {
-        every posting: Posting {
-          sealed.has(posting) == segments.is_sealed(sources[..at], files, term, posting)
-        }
+  })
+    and every term: Text, posting: Posting {
+      if words.holds_any(term, phrase) and is_visible(sources, corrections, files, term, posting) {
+        phrases.has_guess(lists, words.divide(term), posting)
       }
     }
+}
 
-    sealed.append(segment.postings(term))
+fn visible_guesses(sources: [Segment], corrected: Overlays, phrase: [Text]) -> List<Guesses> {
+  claim every files: Files {
+    if succeeds and reads_agree(files) and segments.are_sound(sources, files) {
+      are_visible(result, sources, corrected.corrections, files, phrase)
+    }
   }
 
-  corrected.apply(term, sealed)
+  var sealed = Map<Text, List<Posting>>()
+  for term in corrected.terms() {
+    if words.holds_any(term, phrase) { sealed[term] = [] }
+  }
+
+  for segment in sources {
+    for list in take segment.lists_for(phrase) {
+      sealed.get_or_insert(list.term, []).append(list.postings)
+    }
+  }
+
+  var lists = List<Guesses>()
+  for term, postings in take sealed {
+    lists.push(Guesses { words: words.divide(term), postings: corrected.apply(term, postings) })
+  }
+
+  lists
 }
 
 pub spec fn have_distinct_names(pages: [Page]) -> Bool {
@@ -75,42 +87,30 @@ fn rank(hits: Map<PageId, Hit>, pages: [Page]) -> List<Found> {
 }
 
 // Whether `found` has each page that has a reading through these lists, with its best one.
-spec fn has_best_readings(found: [Found], pages: [Page], lists: [[Posting]]) -> Bool {
+spec fn has_best_readings(found: [Found], pages: [Page], lists: [Guesses], phrase: [Text]) -> Bool {
   every entry: Found {
     found.has(entry) == any id, page in pages {
       page.name == entry.page
-        and phrases.is_best(lists, id, Hit { score: entry.score, line: entry.line })
+        and phrases.is_best(lists, phrase, id, Hit { score: entry.score, line: entry.line })
     }
   }
 }
 
-// The postings for each of a phrase's terms in turn.
-spec data Phrase { lists: List<List<Posting>> }
+// The guesses that a search goes through.
+spec data Candidates { lists: List<Guesses> }
 
-spec fn Phrase.is_of(
-  self,
-  terms: [Text],
-  sources: [Segment],
-  corrections: [Correction],
-  files: Files,
-) -> Bool {
-  @lists.size == terms.size and every at, term in terms {
-    is_visible_list(@lists[at], sources, corrections, files, term)
-  }
-}
-
-// Whether `found` is what a search for these terms has to return.
+// Whether `found` is what a search for this phrase has to return.
 pub spec fn is_answer(
   found: [Found],
   sources: [Segment],
   pages: [Page],
   corrections: [Correction],
   files: Files,
-  terms: [Text],
+  phrase: [Text],
 ) -> Bool {
-  (if have_distinct_names(pages) { is_ranked(found) }) and any phrase: Phrase {
-    phrase.is_of(terms, sources, corrections, files)
-      and has_best_readings(found, pages, phrase.lists)
+  (if have_distinct_names(pages) { is_ranked(found) }) and any candidates: Candidates {
+    are_visible(candidates.lists, sources, corrections, files, phrase)
+      and has_best_readings(found, pages, candidates.lists, phrase)
   }
 }
 
@@ -118,35 +118,23 @@ pub fn search(
   sources: [Segment],
   pages: [Page],
   corrections: [Correction],
-  terms: [Text],
+  phrase: [Text],
 ) -> List<Found> {
-  require not terms.is_empty()
+  require not phrase.is_empty()
 
   claim every files: Files {
     if succeeds and reads_agree(files) and segments.are_sound(sources, files) {
-      is_answer(result, sources, pages, corrections, files, terms)
+      is_answer(result, sources, pages, corrections, files, phrase)
     }
   }
 
-  corrected = Overlays.of(corrections)
-  var by_term = Map<Text, List<Posting>>()
-  for term in terms {
-    invariant every files: Files {
-      if reads_agree(files) and segments.are_sound(sources, files) {
-        every known, list in by_term { is_visible_list(list, sources, corrections, files, known) }
-      }
-    }
-
-    if not by_term.has(term) { by_term[term] = visible_postings(sources, corrected, term) }
-  }
-
-  lists = terms.map(term => by_term[term][..])
-  found = rank(phrases.find(lists), pages)
-  spec phrase = Phrase { lists }
-  prove has_best_readings(found, pages, phrase.lists)
+  lists = visible_guesses(sources, Overlays.of(corrections), phrase)
+  found = rank(phrases.find(lists, phrase), pages)
+  spec candidates = Candidates { lists }
+  prove has_best_readings(found, pages, candidates.lists, phrase)
   prove every files: Files {
     if reads_agree(files) and segments.are_sound(sources, files) {
-      phrase.is_of(terms, sources, corrections, files)
+      are_visible(candidates.lists, sources, corrections, files, phrase)
     }
   }
 
@@ -163,7 +151,7 @@ pub proof fn merging_changes_no_search(
   saved: Saved,
   merged: Segment,
   later_files: Files,
-  terms: [Text],
+  phrase: [Text],
   before: [Found],
   after: [Found],
 ) {
@@ -174,8 +162,8 @@ pub proof fn merging_changes_no_search(
   require merged.is_read_back(saved, later_files)
 
   // This is what `search` claims, of the store before and after.
-  require is_answer(before, sources, pages, corrections, files, terms)
-  require is_answer(after, [merged], merged.pages, [], later_files, terms)
+  require is_answer(before, sources, pages, corrections, files, phrase)
+  require is_answer(after, [merged], merged.pages, [], later_files, phrase)
 
   claim after == before
 
@@ -185,15 +173,15 @@ pub proof fn merging_changes_no_search(
       == is_visible(sources, corrections, files, term, posting)
   }
 
-  prove every a: Phrase, b: Phrase {
-    if a.is_of(terms, sources, corrections, files)
-        and b.is_of(terms, [merged], [], later_files)
-        and has_best_readings(before, pages, a.lists)
-        and has_best_readings(after, pages, b.lists) {
+  prove every a: Candidates, b: Candidates {
+    if are_visible(a.lists, sources, corrections, files, phrase)
+        and are_visible(b.lists, [merged], [], later_files, phrase)
+        and has_best_readings(before, pages, a.lists, phrase)
+        and has_best_readings(after, pages, b.lists, phrase) {
       every entry: Found { before.has(entry) == after.has(entry) }
     }
   } by {
-    phrases.same_best(a.lists, b.lists)
+    phrases.same_best(a.lists, b.lists, phrase)
   }
 
   same_members_sorted(before, after, (a, b) => ranks_above(a, b))

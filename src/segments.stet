@@ -224,25 +224,6 @@ fn Segment.read_block(self, index: Int) -> Block {
   bytes.try_decode<Block>(@blocks[index].extent.read(@path)) else fail extents.damaged(@path)
 }
 
-pub fn Segment.postings(self, term: Str) -> List<Posting> {
-  claim every files: Files {
-    if succeeds and reads_agree(files) and @is_sound(files) {
-      every posting: Posting {
-        result.has(posting) == has_posting(files.of(self).lists, term, posting)
-      }
-    }
-  }
-
-  blocks_up_to_term = @blocks.partition_point(entry => entry.first_term <= term)
-  if blocks_up_to_term == 0 { return [] }
-
-  for list in take @read_block(blocks_up_to_term - 1).lists {
-    if list.term == term { return list.postings }
-  }
-
-  []
-}
-
 fn Segment.may_hold(self, index: Int, word: Str) -> Bool {
   is_in_range = @blocks[index].first_term <= word
     and (index + 1 == @blocks.size or word < @blocks[index + 1].first_term)

@@ -28,11 +28,11 @@ test "each term's list reads back, wherever the blocks end" (sizes: [ListSize; 6
   segment = sealed(lists)
   expect segment.pages == [Page { name: "p1", line_count: 3 }]
   for list in lists {
-    expect segment.postings(list.term) == list.postings
-    expect segment.postings("{list.term}x").is_empty()
+    expect segment.lists_for([list.term]) == [list]
+    expect segment.lists_for(["{list.term}x"]).is_empty()
   }
 
-  expect segment.postings("a").is_empty()
+  expect segment.lists_for(["a"]).is_empty()
 
   var cursor = segment.cursor()
   for list in lists { expect cursor.next() == list }
@@ -62,13 +62,13 @@ test "a block whose dashes join only other words isn't read" {
   expect segment.lists_for(["b"]) fails Damaged { file: "segment" }
 }
 
-test "a segment may have no terms" { expect sealed([]).postings("fair").is_empty() }
+test "a segment may have no terms" { expect sealed([]).lists_for(["fair"]).is_empty() }
 
 test "a block that's changed or cut short is reported" {
   segment = sealed([term_list("fair", 2)])
   at = each(0..segment.blocks[0].extent.size)
   if each(true, false) { Fs.files["segment"][at] ^= 1 } else { Fs.files["segment"].truncate(at) }
-  expect segment.postings("fair") fails Damaged { file: "segment" }
+  expect segment.lists_for(["fair"]) fails Damaged { file: "segment" }
 }
 
 test "a cursor stops at a damaged block, whichever it is, and skips nothing" {
@@ -89,7 +89,7 @@ test "a sound block that's in another's place is reported" {
   (first, second) = (segment.blocks[0].extent, segment.blocks[1].extent)
   expect first.size == second.size
   for at in 0..first.size { Fs.files["segment"].swap(first.at + at, second.at + at) }
-  expect segment.postings(each("a", "b")) fails Damaged { file: "segment" }
+  expect segment.lists_for([each("a", "b")]) fails Damaged { file: "segment" }
 }
 
 test "bytes that match their checksum but can't be decoded are reported" {
@@ -98,5 +98,5 @@ test "bytes that match their checksum but can't be decoded are reported" {
   expect open("segment", extent) fails Damaged { file: "segment" }
 
   segment = Segment { path: "segment", pages: [], blocks: [BlockEntry { first_term: "a", extent }] }
-  expect segment.postings("a") fails Damaged { file: "segment" }
+  expect segment.lists_for(["a"]) fails Damaged { file: "segment" }
 }

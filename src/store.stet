@@ -227,25 +227,25 @@ pub fn correct(
   store.manifest.save(folder)
 }
 
-// Returns the pages that have these terms in a row, best first. Ties are in the order of their
+// Returns the pages that have these words in a row, best first. Ties are in the order of their
 // names.
-pub fn search(folder: Path, terms: [Text]) -> List<Found> {
+pub fn search(folder: Path, phrase: [Text]) -> List<Found> {
   claim never uses files except [files.read, locks.to_read]
   claim if succeeds { has_met_no_damage() }
   claim if succeeds {
     any open_to_read(opened) returned store {
       opened == folder and every files: Files {
         if store.is_read_from(files) {
-          searches.is_answer(result, store.segments, store.pages, store.corrections, files, terms)
+          searches.is_answer(result, store.segments, store.pages, store.corrections, files, phrase)
         }
       }
     }
   }
 
-  if terms.is_empty() { fail Refusal.empty_phrase }
+  if phrase.is_empty() { fail Refusal.empty_phrase }
 
   store = open_to_read(folder)
-  searches.search(store.segments, store.pages, store.corrections, terms)
+  searches.search(store.segments, store.pages, store.corrections, phrase)
 }
 
 pub data Guess { term: Text, posting: Posting }

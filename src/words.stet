@@ -66,10 +66,16 @@ pub fn holds_any(term: Str, phrase: [Text]) -> Bool {
   claim result == any word in divide(term) { phrase.has(word) }
 
   // A search of an old store asks this of every term, so those with no dash aren't copied.
-  if has_dash(term) { divide(term).any(word => phrase.has(word)) } else { phrase.any(word => word == term) }
+  if has_dash(term) {
+    divide(term).any(word => phrase.has(word))
+  } else {
+    phrase.any(word => word == term)
+  }
 }
 
-pub fn terms(phrase: Str) -> List<Text> { unicode.words(phrase).map(word => term(word)) }
+pub fn parse_phrase(typed: Str) -> List<Text> {
+  unicode.words(typed).flat_map(word => divide(term(word)))
+}
 
 pub fn has_control_character(text: Str) -> Bool {
   text.chars.any(c => c is '\0'..='\u{1f}' | '\u{7f}'..='\u{9f}')

@@ -1,9 +1,10 @@
 fn path(text: Str) -> List<Word> { parse_path(unicode.words(text)) }
 
 test "a term ignores case and the punctuation around a word" {
-  expect terms("“Harvest  FAIR,” (1923)") == ["harvest", "fair", "1923"]
-  expect terms("Mary’s well-known Smith & Sons") == ["mary's", "well-known", "smith", "&", "sons"]
-  expect terms(" \u{a0}").is_empty()
+  expect parse_phrase("“Harvest  FAIR,” (1923)") == ["harvest", "fair", "1923"]
+  expect parse_phrase("Mary’s well-known Smith & Sons")
+    == ["mary's", "well-known", "smith", "&", "sons"]
+  expect parse_phrase(" \u{a0}").is_empty()
 }
 
 test "old type and accents match however they were written" {
