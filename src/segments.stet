@@ -5,6 +5,7 @@
 // A block is a run of term lists, in the order of their terms. The directory names the pages, and
 // says enough of each block that looking up a word reads just those that hold it.
 import bytes { Bytes }
+import crc
 import io
 import ./extents { Damaged, Extent }
 import ./postings { Posting }
@@ -18,9 +19,10 @@ pub data TermList { term: Text, postings: List<Posting> }
 
 data Block { lists: List<TermList> = [] }
 
-// `joined_words` are the words of the block's terms that have dashes, which the order of the terms
-// doesn't lead to. It's none if an earlier build wrote the block, which may then hold any word.
-data BlockEntry { first_term: Text, extent: Extent, joined_words: List<Text>? = none }
+// `joined_words` has a hash of each word in the block's terms that have dashes, since the order of
+// the terms doesn't lead to those. Every command reads the directory, and hashes are faster to read
+// than texts. It's none if an earlier build wrote the block, which may then hold any word.
+data BlockEntry { first_term: Text, extent: Extent, joined_words: List<u32>? = none }
 
 data Directory { pages: List<Page>, blocks: List<BlockEntry> }
 
@@ -40,23 +42,27 @@ pub spec fn has_posting(lists: [TermList], term: Str, posting: Posting) -> Bool 
   any list in lists { list.term == term and list.postings.has(posting) }
 }
 
+fn word_hash(word: Str) -> u32 { crc.crc32c(0, word) }
+
 fn BlockEntry.may_join(self, word: Str) -> Bool {
   listed = @joined_words else return true
-  listed.any(joined => joined == word)
+  listed.has(word_hash(word))
 }
 
 spec fn is_joined_in(word: Text, term: Str) -> Bool {
   words.has_dash(term) and words.divide(term).has(word)
 }
 
-fn Block.joined_words(self) -> List<Text> {
+fn Block.joined_words(self) -> List<u32> {
   claim every list in @lists, word: Text {
-    if is_joined_in(word, list.term) { result.has(word) }
+    if is_joined_in(word, list.term) { result.has(word_hash(word)) }
   }
 
-  var joined = Set<Text>()
+  var joined = Set<u32>()
   for list in @lists {
-    if words.has_dash(list.term) { joined.extend(words.divide(list.term)) }
+    if words.has_dash(list.term) {
+      joined.extend(words.divide(list.term).map(word => word_hash(word)))
+    }
   }
 
   joined.keys()

@@ -37,9 +37,24 @@ pub fn term(word: Str) -> Text {
   unicode.name_key(if bare.is_empty() { word } else { bare }).replace("’", "'")
 }
 
-pub fn has_dash(term: Str) -> Bool {
-  term.contains("—") or term.contains("–") or term.contains("--")
+// A longer dash is several of these, and a hyphen that's left over goes with the punctuation.
+const dashes: List<Text> = ["—", "–", "--"]
+
+// Returns what comes before and after the first dash.
+fn cut_at_dash(text: Str) -> (Str, Str?) {
+  for at, byte in text.bytes {
+    // Each dash begins with one of these. A search of an old store looks through every term.
+    if byte != '-' and byte != 0xe2 { continue }
+
+    for dash in dashes {
+      if text[at..].strip_prefix(dash) is some(after) { return (text[..at], after) }
+    }
+  }
+
+  (text, none)
 }
+
+pub fn has_dash(term: Str) -> Bool { cut_at_dash(term).1 is not none }
 
 // Returns the words that a term holds, in order. It's the term that's divided, and not the word as
 // it was printed, since that's all that a store keeps.
@@ -51,13 +66,14 @@ pub fn divide(term: Str) -> List<Text> {
 
   if not has_dash(term) { return [term] }
 
-  // An odd hyphen that's left of a longer dash goes with the punctuation.
-  pieces = term
-    .replace("--", "—")
-    .replace("–", "—")
-    .split_text("—")
-    .map(piece => Text(without_punctuation(piece)))
-    .filter(piece => not piece.is_empty())
+  var pieces = List<Text>(), rest: Str? = term
+  while rest is some(text) {
+    (piece, after) = cut_at_dash(text)
+    bare = without_punctuation(piece)
+    if not bare.is_empty() { pieces.push(bare) }
+    rest = after
+  }
+
   if pieces.is_empty() { [term] } else { pieces }
 }
 
@@ -65,7 +81,7 @@ pub fn divide(term: Str) -> List<Text> {
 pub fn holds_any(term: Str, phrase: [Text]) -> Bool {
   claim result == any word in divide(term) { phrase.has(word) }
 
-  // A search of an old store asks this of every term, so those with no dash aren't copied.
+  // Most terms have no dash, and it's faster not to copy them.
   if has_dash(term) {
     divide(term).any(word => phrase.has(word))
   } else {

@@ -15,6 +15,7 @@ import time
 ISSUES, ISSUES_AT_ONCE = 1200, 1080
 PAGES_PER_ISSUE, LINES_PER_PAGE, WORDS_PER_LINE = 8, 50, 10
 PHRASES = [["w0"], ["w0", "w1"], ["w1", "w0", "w2"], ["w900"], ["w0", "mended"], ["missing"]]
+DASH, LINES_PER_ITEM = ".—", 5
 WATCHED = {word for phrase in PHRASES for word in phrase}
 
 # As in real text, a few words are very common, and most are rare.
@@ -22,36 +23,48 @@ VOCABULARY = [f"w{rank}" for rank in range(300_000)]
 WEIGHTS = list(itertools.accumulate(1 / (rank + 1) for rank in range(len(VOCABULARY))))
 
 rng = random.Random(1923)
-model = {}  # For each (page, line), the (start, end, word, score) of each watched guess.
+
+# For each (page, line), the (start, end, word, score, before, after) of each watched word. The span
+# is its guess's. The last two are the joints that it connects by, which a dash shares with no other.
+model = {}
 
 
 def run(*arguments, scan=None, label=None):
     began = time.monotonic()
     command = [os.environ["PROGRAM"], *map(str, arguments)]
-    output = subprocess.run(command, input=scan, stdout=subprocess.PIPE, text=True, check=True).stdout
+    output = subprocess.check_output(command, input=scan or "", encoding="utf-8")
     if label:
         print(f"{time.monotonic() - began:7.3f} s  {label}")
     return output
 
 
-def path(page, line, start, step, words):
+def path(page, line, start, step, guesses):
     score = rng.randrange(101)
     fields = [f"path {score} {start}"]
-    for word in words:
-        if word in WATCHED:
-            model.setdefault((page, line), []).append((start, start + step, word, score))
-        start += step
-        fields.append(f"{word} {start}")
+    for guess in guesses:
+        words, before, end = guess.split(DASH), start, start + step
+        for count, word in enumerate(words, 1):
+            after = end if count == len(words) else object()
+            if word in WATCHED:
+                model.setdefault((page, line), []).append((start, end, word, score, before, after))
+            before = after
+        start = end
+        fields.append(f"{guess} {end}")
     return " ".join(fields)
 
 
 def issue(number):
-    """Each line has a whole path, a rival for one word, and another word read as two."""
+    """Each line has a whole path, a rival for one word, and another word read as two.
+
+    An item's first line also has two words that a dash joins.
+    """
     rows = []
     for page in (f"{number:04}-{n}" for n in range(PAGES_PER_ISSUE)):
         rows.append(f"page {page}")
         for line in range(1, LINES_PER_PAGE + 1):
             words = rng.choices(VOCABULARY, cum_weights=WEIGHTS, k=WORDS_PER_LINE + 3)
+            if line % LINES_PER_ITEM == 1:
+                words[4] += DASH + rng.choices(VOCABULARY, cum_weights=WEIGHTS)[0]
             rows.append(f"line {line}")
             rows.append(path(page, line, 0, 100, words[3:]))
             rows.append(path(page, line, 100 * rng.randrange(WORDS_PER_LINE), 100, words[:1]))
@@ -62,13 +75,13 @@ def issue(number):
 def expected(phrase):
     best = {}
     for (page, line), guesses in model.items():
-        readings = [(end, score) for _, end, word, score in guesses if word == phrase[0]]
+        readings = [(after, score) for _, _, word, score, _, after in guesses if word == phrase[0]]
         for wanted in phrase[1:]:
             readings = [
-                (end, total + score)
+                (after, total + score)
                 for reached, total in readings
-                for start, end, word, score in guesses
-                if word == wanted and start == reached
+                for _, _, word, score, before, after in guesses
+                if word == wanted and before == reached
             ]
         for _, total in readings:
             best[page] = min(best.get(page, (1,)), (-total, page, line))
@@ -94,7 +107,7 @@ for count, (page, line) in enumerate(rng.sample(list(model), 100)):
     end = start + 100
     run("correct", "store", page, line, start, "mended", end, label=count == 0 and "correct")
     kept = [guess for guess in model[page, line] if guess[1] <= start or guess[0] >= end]
-    model[page, line] = kept + [(start, end, "mended", 100)]
+    model[page, line] = kept + [(start, end, "mended", 100, start, end)]
 
 answers = [expected(phrase) for phrase in PHRASES]
 assert all(answers[:-1])
