@@ -6,6 +6,8 @@
 import ./postings { LineNumber, PageId, Posting }
 import ./words { Position }
 
+part proofs/phrases
+
 // Where the same words were guessed. There are several words if dashes joined them.
 pub data Guesses { words: List<Text>, postings: List<Posting> }
 
@@ -34,6 +36,12 @@ spec fn Hit.is_at_least(self, score: Int, line: Int) -> Bool {
 // Whether a guess's words can stand for the phrase from `from` up to `to`. Words may be left over
 // only before the phrase begins, or after it ends.
 spec fn spells(words: [Text], phrase: [Text], from: Int, to: Int) -> Bool {
+  opaque
+
+  claim if result {
+    0 <= from < to <= phrase.size and to - from <= words.size and words.has(phrase[from])
+  }
+
   0 <= from < to <= phrase.size and any first in 0..words.size {
     past = first + to - from
     past <= words.size
@@ -57,18 +65,26 @@ fn fits(words: [Text], phrase: [Text], from: Int, to: Int) -> Bool {
   }
 }
 
+spec fn score_of(guess: Posting, word_count: Int) -> Int {
+  opaque
+  word_count * guess.score
+}
+
 // Whether a reading of the phrase's first `count` words ends at `end` with this score.
 spec fn has_reading(lists: [Guesses], phrase: [Text], count: Int, end: Point, score: Int) -> Bool {
+  claim if result { score >= 0 }
   decreases count
 
   any list in lists, last in list.postings, from in 0..count {
-    rest = score - (count - from) * last.score
     spells(list.words, phrase, from, count)
-      and (last.page, last.line, last.end) == (end.page, end.line, end.position)
+      and end_of(last) == end
       and if from == 0 {
-        rest == 0
+        score == score_of(last, count)
       } else {
-        has_reading(lists, phrase, from, Point { ..end, position: last.start }, rest)
+        any earlier: Int {
+          has_reading(lists, phrase, from, start_of(last), earlier)
+            and score == earlier + score_of(last, count - from)
+        }
       }
   }
 }
@@ -86,32 +102,49 @@ fn score_up_to(so_far: [Map<Point, Int>], count: Int, point: Point) -> Int? {
   if count == 0 { 0 } else { copy so_far[count - 1].get(point) }
 }
 
+// Adds the readings that end with these guesses, which stand for the words from `from` on.
+fn extend_by(edit best: Map<Point, Int>, so_far: [Map<Point, Int>], from: Int, list: [Posting]) {
+  require 0 <= from <= so_far.size
+
+  claim every end, score in best {
+    (old best).get(end) == score or any last in list {
+      end_of(last) == end and extended_score(so_far, from, last) == score
+    }
+  }
+
+  claim every end, score in old best { best.get(end) is some(kept) and kept >= score }
+  claim keeps_extensions(best, so_far, from, list)
+
+  word_count = so_far.size + 1 - from
+  for posting in list {
+    if score_up_to(so_far, from, start_of(posting)) is some(score) {
+      keep_best(edit best, end_of(posting), score + word_count * posting.score)
+    }
+  }
+}
+
 // Given the best readings of the phrase's first word, its first two and so on, returns the next.
 fn extend_readings(so_far: [Map<Point, Int>], lists: [Guesses], phrase: [Text]) -> Map<Point, Int> {
+  spec size = so_far.size + 1
+  claim are_extensions(result, so_far, lists, phrase)
+  claim every list in lists { keeps_spellings(result, so_far, list, phrase, size) }
+
   count = so_far.size + 1
   var best = Map<Point, Int>()
-  for list in lists {
-    for from in max(count - list.words.size, 0)..count {
-      if not fits(list.words, phrase, from, count) { continue }
+  for at, list in lists {
+    invariant are_extensions(best, so_far, lists, phrase)
+    invariant every done in lists[..at] { keeps_spellings(best, so_far, done, phrase, count) }
 
-      for posting in list.postings {
-        if score_up_to(so_far, from, start_of(posting)) is some(score) {
-          keep_best(edit best, end_of(posting), score + (count - from) * posting.score)
-        }
-      }
+    for from in max(count - list.words.size, 0)..count {
+      invariant are_extensions(best, so_far, lists, phrase)
+      invariant every done in lists[..at] { keeps_spellings(best, so_far, done, phrase, count) }
+      invariant keeps_spellings(best, so_far, list, phrase, from)
+
+      if fits(list.words, phrase, from, count) { extend_by(edit best, so_far, from, list.postings) }
     }
   }
 
   best
-}
-
-spec fn are_best(best: Map<Point, Int>, lists: [Guesses], phrase: [Text], count: Int) -> Bool {
-  (every end, score in best { has_reading(lists, phrase, count, end, score) })
-    and every end: Point, score: Int {
-      if has_reading(lists, phrase, count, end, score) {
-        best.get(end) is some(kept) and kept >= score
-      }
-    }
 }
 
 // Returns each point where a reading ends, with the best score of those that end there.
@@ -121,8 +154,15 @@ fn best_readings(lists: [Guesses], phrase: [Text]) -> Map<Point, Int> {
   claim are_best(result, lists, phrase, phrase.size)
 
   var so_far = List<Map<Point, Int>>()
-  for _ in 1..phrase.size { so_far.push(extend_readings(so_far, lists, phrase)) }
-  extend_readings(so_far, lists, phrase)
+  loop {
+    invariant so_far.size < phrase.size
+    invariant every at, earlier in so_far { are_best(earlier, lists, phrase, at + 1) }
+
+    best = extend_readings(so_far, lists, phrase)
+    prove are_best(best, lists, phrase, so_far.size + 1)
+    if so_far.size + 1 == phrase.size { return best }
+    so_far.push(best)
+  }
 }
 
 fn best_of_each_page(readings: Map<Point, Int>) -> Map<PageId, Hit> {
@@ -225,6 +265,10 @@ pub proof fn same_best(a: [Guesses], b: [Guesses], phrase: [Text]) {
   claim every page: Int, hit: Hit {
     is_best(a, phrase, page, hit) == is_best(b, phrase, page, hit)
   }
+
+  // The lemma goes one way, so it's used in each direction.
+  same_readings(a, b, phrase, phrase.size)
+  same_readings(b, a, phrase, phrase.size)
 }
 
 // A merge may put the guesses in another order, and a search leaves out those that hold none of its

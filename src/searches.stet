@@ -4,7 +4,7 @@ import ./overlays { Correction, Overlays }
 import ./phrases { Guesses, Hit }
 import ./postings { LineNumber, PageId, Posting }
 import ./scans { Page }
-import ./segments { Files, Saved, Segment, reads_agree }
+import ./segments { Files, Saved, Segment, TermList, reads_agree }
 import ./visibility { is_visible }
 import ./words
 
@@ -30,21 +30,76 @@ spec fn are_visible(
     }
 }
 
-fn visible_guesses(sources: [Segment], corrected: Overlays, phrase: [Text]) -> List<Guesses> {
+spec fn is_listed(by_term: Map<Text, List<Posting>>, term: Text, posting: Posting) -> Bool {
+  by_term.get(term) is some(list) and list.has(posting)
+}
+
+fn gather(edit by_term: Map<Text, List<Posting>>, take lists: List<TermList>) {
+  claim every term: Text, posting: Posting {
+    is_listed(by_term, term, posting)
+      == (is_listed(old by_term, term, posting) or segments.has_posting(old lists, term, posting))
+  }
+
+  for at, list in take lists {
+    invariant every term: Text, posting: Posting {
+      is_listed(by_term, term, posting)
+        == (is_listed(old by_term, term, posting)
+          or segments.has_posting((old lists)[..at], term, posting))
+    }
+
+    by_term.get_or_insert(list.term, []).append(list.postings)
+  }
+}
+
+// Returns the sealed postings of each term that holds a word of the phrase.
+fn sealed_lists(sources: [Segment], phrase: [Text]) -> Map<Text, List<Posting>> {
   claim every files: Files {
     if succeeds and reads_agree(files) and segments.are_sound(sources, files) {
-      are_visible(result, sources, corrected.corrections, files, phrase)
+      every term: Text, posting: Posting {
+        is_listed(result, term, posting)
+          == (words.holds_any(term, phrase) and segments.is_sealed(sources, files, term, posting))
+      }
     }
   }
 
   var sealed = Map<Text, List<Posting>>()
-  for term in corrected.terms() {
-    if words.holds_any(term, phrase) { sealed[term] = [] }
+  for at, segment in sources {
+    invariant every files: Files {
+      if reads_agree(files) and segments.are_sound(sources, files) {
+        every term: Text, posting: Posting {
+          is_listed(sealed, term, posting)
+            == (words.holds_any(term, phrase)
+              and segments.is_sealed(sources[..at], files, term, posting))
+        }
+      }
+    }
+
+    gather(edit sealed, segment.lists_for(phrase))
   }
 
-  for segment in sources {
-    for list in take segment.lists_for(phrase) {
-      sealed.get_or_insert(list.term, []).append(list.postings)
+  sealed
+}
+
+spec fn survives(
+  sealed: Map<Text, List<Posting>>,
+  corrected: Overlays,
+  term: Text,
+  posting: Posting,
+) -> Bool {
+  (is_listed(sealed, term, posting) and not overlays.hides(corrected.corrections, posting))
+    or overlays.adds(corrected.corrections, term, posting)
+}
+
+fn corrected_guesses(take sealed: Map<Text, List<Posting>>, corrected: Overlays) -> List<Guesses> {
+  claim every list in result, posting in list.postings {
+    any term, _ in old sealed {
+      list.words == words.divide(term) and survives(old sealed, corrected, term, posting)
+    }
+  }
+
+  claim every term: Text, posting: Posting {
+    if (old sealed).has(term) and survives(old sealed, corrected, term, posting) {
+      phrases.has_guess(result, words.divide(term), posting)
     }
   }
 
@@ -54,6 +109,40 @@ fn visible_guesses(sources: [Segment], corrected: Overlays, phrase: [Text]) -> L
   }
 
   lists
+}
+
+fn visible_guesses(sources: [Segment], corrected: Overlays, phrase: [Text]) -> List<Guesses> {
+  claim every files: Files {
+    if succeeds and reads_agree(files) and segments.are_sound(sources, files) {
+      are_visible(result, sources, corrected.corrections, files, phrase)
+    }
+  }
+
+  var sealed = sealed_lists(sources, phrase)
+  spec before = sealed
+  added = corrected.terms()
+  for at, term in added {
+    invariant every done in added[..at] {
+      if words.holds_any(done, phrase) { sealed.has(done) }
+    }
+
+    invariant every other: Text, posting: Posting {
+      is_listed(sealed, other, posting) == is_listed(before, other, posting)
+    }
+
+    if words.holds_any(term, phrase) and not sealed.has(term) { sealed[term] = [] }
+  }
+
+  prove every files: Files, term: Text, posting: Posting {
+    if reads_agree(files)
+        and segments.are_sound(sources, files)
+        and words.holds_any(term, phrase)
+        and is_visible(sources, corrected.corrections, files, term, posting) {
+      sealed.has(term)
+    }
+  }
+
+  corrected_guesses(sealed, corrected)
 }
 
 pub spec fn have_distinct_names(pages: [Page]) -> Bool {

@@ -59,7 +59,11 @@ fn Block.joined_words(self) -> List<u32> {
   }
 
   var joined = Set<u32>()
-  for list in @lists {
+  for at, list in @lists {
+    invariant every done in @lists[..at], word: Text {
+      if is_joined_in(word, done.term) { joined.has(word_hash(word)) }
+    }
+
     if words.has_dash(list.term) {
       joined.extend(words.divide(list.term).map(word => word_hash(word)))
     }
@@ -83,11 +87,16 @@ spec fn Contents.is_indexed_by(self, entries: [BlockEntry]) -> Bool {
     and (every i, entry in entries {
       @lists.get(@starts[i]) is some(first) and first.term == entry.first_term
     })
-    and every i in 0..entries.size, at in 0..@lists.size, word: Text {
-      if @starts[i] <= at < @starts[i + 1] and is_joined_in(word, @lists[at].term) {
-        entries[i].may_join(word)
-      }
+    and @has_words_listed_in(entries)
+}
+
+spec fn Contents.has_words_listed_in(self, entries: [BlockEntry]) -> Bool {
+  opaque
+  every i in 0..min(entries.size, @starts.size - 1), at in 0..@lists.size, word: Text {
+    if @starts[i] <= at < @starts[i + 1] and is_joined_in(word, @lists[at].term) {
+      entries[i].may_join(word)
     }
+  }
 }
 
 // Whether the lists are in order, and each is in one of the blocks.
@@ -249,11 +258,22 @@ pub fn Segment.lists_for(self, phrase: [Text]) -> List<TermList> {
 
   var found = List<TermList>()
   for index in 0..@blocks.size {
+    invariant every files: Files {
+      if reads_agree(files) and @is_sound(files) {
+        contents = files.of(self)
+        every list: TermList {
+          found.has(list)
+            == (contents.lists[..contents.starts[index]].has(list)
+              and words.holds_any(list.term, phrase))
+        }
+      }
+    }
+
     if not phrase.any(word => @may_hold(index, word)) { continue }
 
-    for list in take @read_block(index).lists {
-      if words.holds_any(list.term, phrase) { found.push(list) }
-    }
+    var lists = @read_block(index).lists
+    lists.retain(list => words.holds_any(list.term, phrase))
+    found.append(lists)
   }
 
   found

@@ -61,6 +61,7 @@ pub fn has_dash(term: Str) -> Bool { cut_at_dash(term).1 is not none }
 //
 // A segment's directory saves these words, so a change here can hide them too.
 pub fn divide(term: Str) -> List<Text> {
+  claim terminates
   claim not result.is_empty()
   claim has_dash(term) or result == [term]
 
@@ -68,6 +69,8 @@ pub fn divide(term: Str) -> List<Text> {
 
   var pieces = List<Text>(), rest: Str? = term
   while rest is some(text) {
+    decreases if rest is some(left) { left.size + 1 } else { 0 }
+
     (piece, after) = cut_at_dash(text)
     bare = without_punctuation(piece)
     if not bare.is_empty() { pieces.push(bare) }
