@@ -27,9 +27,7 @@ pub fn extended(take pages: List<Page>, corrections: [Correction]) -> List<Page>
   // A merge leaves no corrections, so its pages end just where they did before it.
   claim if corrections.is_empty() { result == old pages }
 
-  for at, correction in corrections {
-    invariant are_extended(pages, old pages, corrections[..at])
-
+  for correction in corrections {
     edit page = pages[correction.span.page]
     page.line_count = max(page.line_count, correction.span.line)
   }

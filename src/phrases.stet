@@ -132,11 +132,7 @@ fn extend_readings(so_far: [Map<Point, Int>], lists: [Guesses], phrase: [Text]) 
   count = so_far.size + 1
   var best = Map<Point, Int>()
   for at, list in lists {
-    invariant are_extensions(best, so_far, lists, phrase)
-    invariant every done in lists[..at] { keeps_spellings(best, so_far, done, phrase, count) }
-
     for from in max(count - list.words.size, 0)..count {
-      invariant are_extensions(best, so_far, lists, phrase)
       invariant every done in lists[..at] { keeps_spellings(best, so_far, done, phrase, count) }
       invariant keeps_spellings(best, so_far, list, phrase, from)
 
@@ -155,7 +151,7 @@ fn best_readings(lists: [Guesses], phrase: [Text]) -> Map<Point, Int> {
 
   var so_far = List<Map<Point, Int>>()
   loop {
-    invariant so_far.size < phrase.size
+    // A best reading is a best one of fewer words, followed by one guess.
     invariant every at, earlier in so_far { are_best(earlier, lists, phrase, at + 1) }
 
     best = extend_readings(so_far, lists, phrase)

@@ -1,4 +1,5 @@
 // Answers a search from a store's segments, pages and corrections.
+import ./extents { Extent }
 import ./merges
 import ./overlays { Correction, Overlays }
 import ./phrases { Guesses, Hit }
@@ -53,6 +54,7 @@ fn gather(edit by_term: Map<Text, List<Posting>>, take lists: List<TermList>) {
 
 // Returns the sealed postings of each term that holds a word of the phrase.
 fn sealed_lists(sources: [Segment], phrase: [Text]) -> Map<Text, List<Posting>> {
+  claim if succeeds { Extent.read never failed }
   claim every files: Files {
     if succeeds and reads_agree(files) and segments.are_sound(sources, files) {
       every term: Text, posting: Posting {
