@@ -149,15 +149,21 @@ fn best_readings(lists: [Guesses], phrase: [Text]) -> Map<Point, Int> {
 
   claim are_best(result, lists, phrase, phrase.size)
 
+  longest = lists.map(list => list.words.size).max() else 0
   var so_far = List<Map<Point, Int>>()
   loop {
     // A best reading is a best one of fewer words, followed by one guess.
-    invariant every at, earlier in so_far { are_best(earlier, lists, phrase, at + 1) }
+    invariant every at, earlier in so_far {
+      if at + longest >= so_far.size { are_best(earlier, lists, phrase, at + 1) }
+    }
 
     best = extend_readings(so_far, lists, phrase)
     prove are_best(best, lists, phrase, so_far.size + 1)
     if so_far.size + 1 == phrase.size { return best }
     so_far.push(best)
+
+    // No guess reaches back this far any more, and a long phrase would fill the memory.
+    if so_far.size > longest { so_far[so_far.size - longest - 1] = Map() }
   }
 }
 
