@@ -6,6 +6,7 @@ import ./main
 
 const old_files = embed "golden/store-1/"
 const undivided_files = embed "golden/store-2/"
+const divided_files = embed "golden/store-3/"
 const type_case: [u8] = embed "golden/type-case.scan"
 
 fn output(arguments: Str, input: [u8] = []) -> Text {
@@ -66,9 +67,10 @@ test "every word in an old store is found as it was printed" with scenarios {
 }
 
 test "the words beside a dash are found in an old store, with or without a merge" with scenarios {
+  files = if each(false, true) { divided_files } else { undivided_files }
   is_merged = each(false, true)
   scenarios.run(main.main, autostart: false, () => {
-    for (name, contents) in undivided_files { write_file("s/{name}", contents) }
+    for (name, contents) in files { write_file("s/{name}", contents) }
     if is_merged { _ = output("merge s") }
 
     for (phrase, score, line) in [

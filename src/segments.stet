@@ -42,6 +42,7 @@ pub spec fn has_posting(lists: [TermList], term: Str, posting: Posting) -> Bool 
   any list in lists { list.term == term and list.postings.has(posting) }
 }
 
+// These hashes are saved, so this can't change.
 fn word_hash(word: Str) -> u32 { crc.crc32c(0, word) }
 
 fn BlockEntry.may_join(self, word: Str) -> Bool {

@@ -26,7 +26,8 @@ gazette erase store-1 '1923-09 p1' 1 0 4
 ```
 
 `store-2` has guesses with dashes, and was written by the build of commit a245a78, which didn't
-divide them. Its filler puts those guesses in other blocks than their words would be in.
+divide them. `store-3` has the same guesses, and was written by the first build whose directories
+list the words that dashes join. The filler puts those words in another block than their guesses.
 
 ```sh
 gazette init $STORE
