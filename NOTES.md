@@ -27,6 +27,10 @@ None.
   Any other line is refused, with the page's present last line, which is 0 if it has none.
 - Accents count, so "fête" isn't "fete". A curly apostrophe equals a straight one, and a word that's
   all punctuation, such as "&", is a word. `show` prints words in the form that they're indexed in.
+- Between dashes, a piece that's only punctuation is dropped, so "fair—&—on" is "fair on". A dash
+  that's a whole guess is a word, so "fair on" doesn't find "fair — on", and nor does the reverse.
+- It's a guess's saved term that's divided. Unicode normalizes 14 rare signs (U+2ADC and some
+  musical notes) to a sign and a mark, so beside a dash those aren't ignored as other signs are.
 - Apart from dashes, whatever is inside a word counts. So "harvest" doesn't find it with a soft
   hyphen, and "M'Donald" doesn't find "M‘Donald". Nor does "&" find "&,".
 - A stored page can't be added again, since a new scan's positions wouldn't fit its corrections.

@@ -47,6 +47,12 @@ whichever paths they came from. So a phrase stops at a line's end. Each word has
 match scores the sum of its words' scores, and a page gets the score of its best match. Case is
 ignored, and so are the punctuation and signs around a word, so "£5" also finds "5%".
 
+A guess with dashes inside it, such as "FAIR.—On", holds several words. A dash is "—", "–" or two or
+more hyphens, so "well-known" is one word. A phrase may begin or end at any of those words, and takes
+them in order, each with the guess's score. Only the first connects to the guess before, and only
+the last to the guess after. Phrases and corrections are divided in the same way, so "fair—on"
+searches for "fair on". It's still one guess to `show` and `check`, and a correction hides it whole.
+
 ## Commands
 
 | Command | What it does |
@@ -79,13 +85,20 @@ don't read. To restore a store from a backup, replace its whole folder.
 
 ## The files
 
-- `segment-N` has sealed term lists in blocks, and a directory of the blocks and pages.
+- `segment-N` has sealed term lists in blocks, and a directory of the blocks and pages. The
+  directory also says which blocks have a word inside a guess with dashes.
 - `overlays` has the corrections since the last merge, in the order that they were appended.
 - `manifest` lists the segments and the log's length. Replacing it commits a change.
 - `queue` is an empty file, which is made the first time that a change has to wait for its turn.
 
 All the data is covered by checksums. A century of monthly issues (9,600 pages, 6 million guesses)
-takes about 80 MB. Adding it took under 3 s, merging it 0.6 s, and a search at most 0.1 s.
+takes about 80 MB. With a dash on every fifth line, adding it took about 4 s and merging it 0.8 s. A
+search took 0.01 s for a rare word, and 0.3 s for the commonest.
+
+A segment from a build that didn't divide words at dashes needs no conversion, but each search reads
+all of it, until a merge has something to fold and rewrites it. On that century a search then took
+0.2 to 0.4 s, or up to 0.8 s with a segment for each of the 1,200 issues. Those builds can't read
+this one's segments, and report them as damaged, so don't go back to one after an `add` or a `merge`.
 
 ## What's proved, and what's tested
 
@@ -94,9 +107,10 @@ takes about 80 MB. Adding it took under 3 s, merging it 0.6 s, and a search at m
 These are proved:
 
 - A search returns each page that has a connected reading of the phrase, with the score and line of
-  its best one, and no other page. It looks in every segment. Pages come best first, and those that
-  tie are in the order of their names. Two guesses that overlap never make a match for a pair of
-  words.
+  its best one, and no other page. It looks in every segment, and inside guesses with dashes. Pages
+  come best first, and those that tie are in the order of their names.
+- A pair of words matches only side by side in one guess, or as the last and first words of two
+  guesses that don't overlap.
 - The guesses that a search can match are exactly the sealed ones that no correction overlaps, and
   the corrections' own words that no later one overlaps.
 - The segment that a merge writes has the same pages and exactly those guesses. The new manifest has
@@ -106,13 +120,17 @@ These are proved:
   and keeps the other segments and the log. `correct` and `erase` append the span and words that
   the store was given, on the page that was named, and keep the segments. The span of `correct`
   reaches no further than its words, and that of `erase` is the one that was asked for.
-- A manifest, a block and a directory each decode to just what was encoded.
+- A page's last line is the highest that was sealed or that a correction names, and a merge seals
+  that number. `erase` is refused for just the lines after it, and `correct` for just those after the
+  next. So a merge doesn't change which lines are refused.
+ a directory each decode to just what was encoded.
 
 Those proofs stop at the files. They begin with the segments, pages and corrections that opening the
-store gave, and with a phrase's terms. They suppose that a segment's blocks and directory read back
-as they were written, and the order of the results supposes that no two pages share a name. They're
-about commands that succeed, so they don't show that a sound request is accepted. That a segment's
-terms rise, as a lookup needs, is checked each time one is written, before the file is saved.
+store gave, and with a phrase's words. They take the dividing of a guess into words as given. They
+suppose that a segment's blocks and directory read back as they were written, and the order of the
+results supposes that no two pages share a name. Apart from the refusal of a line, they're about
+commands that succeed, so they don't show that a sound request is accepted. That a segment's terms
+rise, as a lookup needs, is checked each time one is written, before the file is saved.
 
 ### The steps of a change
 
@@ -139,12 +157,12 @@ gives them.
 
 ### Only tested
 
-- Parsing, the making of terms, the printing of results, and what `show` and `check` list. The whole
-  program is compared with a slow model through random additions, corrections and merges, and with
-  another on the century above.
+- Parsing, the making of terms, dividing them at dashes, the printing of results, and what `show`
+  and `check` list. The whole program is compared with a slow model through random additions,
+  corrections and merges, and with another on the century above.
 - Encoding the log, finding each part of a file again, and opening a store from those parts.
-- That a store from an earlier build still opens, and that each of its words is found. One is kept
-  in src/golden, with about 400 letters, signs and punctuation marks.
+- That a store from an earlier build still opens, and that what a search of it found is still found.
+  Three are kept in src/golden, one with about 400 letters, signs and punctuation marks.
 - That a change is whole or absent, and lasts once it has succeeded. Kills, power cuts, failing
   disks and two or three commands at once are simulated.
 - That a change gets its turn among readers, and that a merge does remove the old files.
