@@ -199,6 +199,7 @@ pub fn correct(
   }
 
   claim if succeeds { Manifest.save returned _ }
+  claim if succeeds { has_met_no_damage() }
 
   // A page never gains more than one line, and gains none by an erasure.
   claim before overlay_log.append(_, _, correction) {
