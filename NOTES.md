@@ -5,21 +5,30 @@ None.
 
 ## Rules that must always hold
 1. A phrase matches only along one connected reading, also inside guesses with dashes. The words of
-   rival guesses for the same spot never count as neighbors.
+   rival guesses for the same spot never count as neighbors. A phrase or a joined word passes between
+   lines only from a visible guess at the very end of one to a visible guess at the very start of the
+   next, on the same page. It never skips a word or a gap.
 2. Every page that has such a reading is found, and is ranked by its best one.
 3. A correction hides every guess that it overlaps, and no other. That includes the words of earlier
    corrections.
-4. A merge changes no search's answer, and no correction from accepted to refused or back.
+4. A merge changes no search's pages, scores or lines, and no correction from accepted to refused or
+   back. It moves no line's start or end, and nothing shortens a line.
 5. Once I'm told that a scan or a correction is saved, it's never lost. A crash, a full disk or
    another volunteer's command leaves each change whole or absent.
 6. A damaged file is reported. It never gives a wrong answer, and is never merged into a new file.
 7. A store that an earlier build wrote still opens, and every page that a search of it found is
-   still found.
+   still found, with at least the score that it had.
 
 ## Other rules
-- Pages with equal scores are listed in the order of their names, and a page's best line is the first
-  that has its best score. A search that finds nothing prints nothing, and exits with 0.
-- A word that's on several paths at the same span counts once, with the best of their scores.
+- Pages with equal scores are listed in the order of their names. Of a page's readings with the best
+  score, the one given begins on the earliest line, and then ends on the earliest. A search that finds
+  nothing prints nothing, and exits with 0.
+- A word that's on several paths at the same span counts once, with the best of their scores. "har-"
+  and "har" are two guesses.
+- An erasure never lengthens a line, however far it reaches. A line that has never had a guess has no
+  start or end, and `show` leaves it out.
+- Only "-" breaks a word, and not a soft hyphen or "‐". Signs count as punctuation there too, so
+  "20°-" isn't broken. Nor is a word that's all punctuation, such as "&-".
 - A guess that a correction overlaps only in part is hidden whole. It stays hidden even if that
   correction is itself corrected, and there's no undo.
 - `correct` and `erase` may name any line up to the page's last, even one that the scan skipped.
@@ -46,7 +55,7 @@ None.
 - In a store's folder, the names from `segment-1` up to the next segment's are the store's own. A
   merge removes the unused files among them, and half-saved ones. It removes no folder.
 - A change doesn't check the whole store first. `add`, `correct`, `erase` and a merge with nothing
-  to fold read no term lists, so they succeed even if one is damaged.
+  to fold or bring up to date read no term lists, so they succeed even if one is damaged.
 - `check` doesn't report files that the manifest doesn't list. They're taken for what a crash left,
   so if just an older manifest is put back, what was added since is removed or written over.
 - Files get the permissions of whoever makes them, so several accounts need a umask that lets them
