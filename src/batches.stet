@@ -1,6 +1,6 @@
 // Seals a batch of newly scanned pages into a segment.
 import io
-import ./postings { PageId, Posting }
+import ./postings { PageId, Posting, Span }
 import ./scans { Batch }
 import ./segments { Saved, TermList, Writer, has_posting }
 
@@ -22,6 +22,15 @@ pub spec fn is_sealed_in(
   every term: Text, posting: Posting {
     has_posting(sealed, term, posting)
       == (lists.get(term) is some(list) and has_renumbered(list, first_page, posting))
+  }
+}
+
+// Whether `sealed` are a batch's lines, once the store has numbered its pages from `first_page`.
+pub spec fn are_renumbered(sealed: [Span], lines: [Span], first_page: Int) -> Bool {
+  sealed.size == lines.size and every at, given in lines {
+    sealed[at].page == given.page + first_page
+      and (sealed[at].line, sealed[at].start, sealed[at].end)
+        == (given.line, given.start, given.end)
   }
 }
 
@@ -66,11 +75,14 @@ pub fn write(path: Path, take batch: Batch, first_page: PageId) -> Saved {
   claim if succeeds {
     result.pages == (old batch).pages
       and is_sealed_in(result.contents.lists, (old batch).lists, first_page)
+      and result.contents.lines is some(sealed)
+      and are_renumbered(sealed, (old batch).lines, first_page)
   }
 
   segments.write(
     path,
     batch.pages,
+    batch.lines.map(line => Span { ..line, page: line.page + first_page }),
     (edit writer, add) => push_all(edit writer, add, edit batch.lists, first_page),
   )
 }

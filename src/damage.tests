@@ -27,8 +27,9 @@ fn with_store(scene: fn()) {
 // Where a byte is changed, and which terms' searches have to read it.
 table Place     | file: Str     | percent: Int | terms: Str {
   first_block   | "s/segment-1" | 15           | "ant"
-  middle_block  | "s/segment-1" | 50           | "bee"
-  last_block    | "s/segment-1" | 85           | "cow"
+  middle_block  | "s/segment-1" | 40           | "bee"
+  last_block    | "s/segment-1" | 65           | "cow"
+  lines         | "s/segment-1" | 85           | "ant bee cow"
   later_segment | "s/segment-2" | 20           | "ant bee cow"
 }
 

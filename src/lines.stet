@@ -1,7 +1,10 @@
-// Which of a page's lines a correction may name, and the lines that corrections add.
+// Which of a page's lines a correction may name, and how corrections add and lengthen lines.
+import ./bounds { Bounds, Mark }
+import ./extents { Extent }
 import ./overlays { Correction }
-import ./postings { LineNumber }
+import ./postings { LineNumber, Span }
 import ./scans { Page }
+import ./segments { Files, Segment, reads_agree }
 import ./words { Word }
 
 // Only the line just after the last can be added, and only by writing words on it.
@@ -33,4 +36,50 @@ pub fn extended(take pages: List<Page>, corrections: [Correction]) -> List<Page>
   }
 
   pages
+}
+
+spec fn any_word_reaches(corrections: [Correction], mark: Mark) -> Bool {
+  any made in corrections, word in made.words {
+    bounds.reaches(Span { ..made.span, start: word.start, end: word.end }, mark)
+  }
+}
+
+// A line runs just as far as it was sealed or a correction's word goes, hidden or not.
+pub spec fn is_reached(
+  sources: [Segment],
+  corrections: [Correction],
+  files: Files,
+  mark: Mark,
+) -> Bool {
+  any_word_reaches(corrections, mark) or any segment in sources { files.of(segment).reaches(mark) }
+}
+
+pub spec fn are_bounds(
+  known: Bounds,
+  sources: [Segment],
+  corrections: [Correction],
+  files: Files,
+) -> Bool {
+  every mark: Mark {
+    known.reaches(mark) == is_reached(sources, corrections, files, mark)
+  }
+}
+
+pub fn read_bounds(sources: [Segment], corrections: [Correction]) -> Bounds {
+  claim if succeeds { Extent.read never failed }
+  claim every files: Files {
+    if succeeds and reads_agree(files) and segments.are_sound(sources, files) {
+      are_bounds(result, sources, corrections, files)
+    }
+  }
+
+  var known = Bounds()
+  for segment in sources { segment.cover_lines(edit known) }
+  for made in corrections {
+    for word in made.words {
+      known.cover(Span { ..made.span, start: word.start, end: word.end })
+    }
+  }
+
+  known
 }

@@ -123,10 +123,13 @@ fn search(folder: Path, phrase: Str) -> Text {
 // The output is in the form of a scan file, with a path for each guess.
 fn show(folder: Path, page: Str) -> Text {
   var text = "page {page}\n"
-  guesses = store.guesses(folder, page)
-  for on_line in guesses.chunks_by(guess => guess.posting.line) {
-    text.add("line {on_line[0].posting.line}\n")
-    for guess in on_line {
+  for line in store.page_lines(folder, page) {
+    span = line.span
+    text.add("line {span.line}\n")
+    has_both_ends = line.guesses.any(guess => guess.posting.start == span.start)
+      and line.guesses.any(guess => guess.posting.end == span.end)
+    if not has_both_ends { text.add("# from {span.start} to {span.end}\n") }
+    for guess in line.guesses {
       posting = guess.posting
       text.add("path {posting.score} {posting.start} {guess.term} {posting.end}\n")
     }

@@ -346,6 +346,28 @@ test "show lists what's visible on a page, and check counts it" with scenarios {
   })
 }
 
+test "show gives a line's start and end where its visible guesses fall short" with scenarios {
+  merges_often = each(false, true)
+  with_store(() => {
+    _ = output("add s oct")
+    for (change, rows) in [
+      ("erase s oct-1 2 13 99", "path 70 0 harvest 8\npath 70 8 fair 13\n"),
+      ("erase s oct-1 2 8 99", "# from 0 to 13\npath 70 0 harvest 8\n"),
+      ("correct s oct-1 2 30 home 35", "path 70 0 harvest 8\npath 100 30 home 35\n"),
+      ("erase s oct-1 2 0 1", "# from 0 to 35\npath 100 30 home 35\n"),
+      ("erase s oct-1 2 30 31", "# from 0 to 35\n"),
+    ] {
+      _ = output(change)
+      if merges_often { _ = output("merge s") }
+      expect output("show s oct-1") == "page oct-1\nline 2\n{rows}"
+    }
+
+    // This line has never had a guess.
+    _ = output("erase s oct-1 1 0 5")
+    expect not output("show s oct-1").contains("line 1")
+  })
+}
+
 test "a scan file with a mistake or a known page adds nothing" with scenarios {
   with_store(() => {
     expect run_command("add s -", input: "{october}\npath 5 3 x 2")

@@ -1,10 +1,14 @@
 // Streams the term lists of several segments as one, with the corrections folded in.
 import io
+import ./bounds { Mark }
 import ./extents { Extent }
+import ./lines
 import ./overlays { Correction, Overlays }
 import ./postings { Posting }
 import ./scans { Page }
-import ./segments { Cursor, Files, Saved, Segment, TermList, Writer, has_posting, reads_agree }
+import ./segments {
+  Contents, Cursor, Files, Saved, Segment, TermList, Writer, has_posting, reads_agree,
+}
 import ./visibility { is_visible }
 
 part proofs/merges
@@ -195,6 +199,18 @@ pub spec fn is_merged(
   }
 }
 
+// Whether each line of `merged` starts and ends where it does in these segments and corrections.
+pub spec fn keeps_lines(
+  merged: Contents,
+  sources: [Segment],
+  corrections: [Correction],
+  files: Files,
+) -> Bool {
+  merged.lines is not none and every mark: Mark {
+    merged.reaches(mark) == lines.is_reached(sources, corrections, files, mark)
+  }
+}
+
 fn push_merged(
   edit writer: Writer,
   add: fn([u8]) fails io.Error,
@@ -231,12 +247,14 @@ pub fn write(path: Path, pages: [Page], sources: [Segment], corrections: [Correc
   claim every files: Files {
     if succeeds and reads_agree(files) and segments.are_sound(sources, files) {
       is_merged(result.contents.lists, sources, corrections, files)
+        and keeps_lines(result.contents, sources, corrections, files)
     }
   }
 
   segments.write(
     path,
     pages,
+    lines.read_bounds(sources, corrections).spans(),
     (edit writer, add) => push_merged(edit writer, add, sources, corrections),
   )
 }

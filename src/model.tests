@@ -23,6 +23,7 @@ type Model {
   pages: List<Text> = [],
   last_lines: Map<Text, Int> = Map(),
   guesses: List<Guess> = [],
+  ever_had: List<Guess> = [],  // These include the hidden ones.
   segment_count: Int = 0,
   correction_count: Int = 0,
 }
@@ -33,6 +34,11 @@ const dashes: List<Text> = ["—", "–", "--", "---", ".—“", "—&–", "-�
 const scanned_lines = [0, 1, 2, 2, 2, 2]
 const width = 6
 
+fn Model.keep(edit self, path: [Guess]) {
+  @guesses.extend(path)
+  @ever_had.extend(path)
+}
+
 fn Model.hide(edit self, page: Str, line: Int, start: Int, end: Int) {
   for position in start..end {
     @guesses.retain(
@@ -41,6 +47,12 @@ fn Model.hide(edit self, page: Str, line: Int, start: Int, end: Int) {
         and guess.start <= position < guess.end)
     )
   }
+}
+
+// The lowest and highest positions that a line's guesses have ever had.
+fn Model.ends(self, page: Str, line: Int) -> (Int, Int)? {
+  had = @ever_had.filter(guess => guess.page == page and guess.line == line)
+  (try had.map(guess => guess.start).min(), try had.map(guess => guess.end).max())
 }
 
 fn Model.connects(self, last: Pick, next: Pick) -> Bool {
@@ -99,7 +111,13 @@ fn Model.show(self, page: Str) -> Text {
     on_line = @distinct_guesses()
       .filter(guess => guess.page == page and guess.line == line)
       .sorted_by(guess => (guess.start, -guess.score, guess.end, guess.printed[..]))
-    if not on_line.is_empty() { text.add("line {line}\n") }
+    (start, end) = @ends(page, line) else continue
+    text.add("line {line}\n")
+    if on_line.map(guess => guess.start).min() != start
+        or on_line.map(guess => guess.end).max() != end {
+      text.add("# from {start} to {end}\n")
+    }
+
     for guess in on_line { text.add("path {guess.score} {path_text([guess])}\n") }
   }
 
@@ -165,7 +183,7 @@ fn Model.add(edit self, edit rng: random.Rng) {
         score = 25 * rng.below(5)
         path = random_path(edit rng, page, line, score, width)
         scan.add("path {score} {path_text(path)}\n")
-        @guesses.append(path)
+        @keep(path)
       }
     }
   }
@@ -196,7 +214,7 @@ fn Model.correct(edit self, edit rng: random.Rng, only_erases: Bool) {
   run(command)
   @hide(page, line, start, end)
   @correction_count += 1
-  if not only_erases { @guesses.append(path) }
+  if not only_erases { @keep(path) }
 }
 
 fn Model.merge(edit self) {

@@ -5,13 +5,18 @@
 //     path 80 0 harvest 8 fair 13
 //     path 35 0 harv 5 est 8
 import unicode
-import ./postings { LineNumber, Posting }
+import ./postings { LineNumber, Posting, Span }
 import ./words { Score, Word }
 
 pub data Page { name: Text, line_count: Int }
 
-// A posting's `page` is an index into `pages`, until the store gives the pages their ids.
-pub data Batch { pages: List<Page> = [], lists: Map<Text, List<Posting>> = Map() }
+// `lines` has the start and end of each line that has a guess. There and in a posting, `page` is an
+// index into `pages`, until the store gives the pages their ids.
+pub data Batch {
+  pages: List<Page> = [],
+  lines: List<Span> = [],
+  lists: Map<Text, List<Posting>> = Map(),
+}
 
 pub table BadScan   | message: LogLine {
   not_utf8          | "the text isn't UTF-8"
@@ -84,11 +89,16 @@ fn Parser.add_path(edit self, fields: [Str]) {
 
 fn Parser.end_line(edit self) {
   line = @current_line() else return
+  if @guesses.is_empty() { return }
+
   page = @batch.pages.size - 1
+  var start = Int.max_value(), end = 0
   for word, score in @guesses {
+    (start, end) = (min(start, word.start), max(end, word.end))
     posting = Posting { page, line, start: word.start, end: word.end, score }
     @batch.lists.get_or_insert(word.term, []).push(posting)
   }
 
+  @batch.lines.push(Span { page, line, start, end })
   @guesses.clear()
 }

@@ -22,6 +22,8 @@ test "pages are inverted into a list for each term" {
     Page { name: "blank", line_count: 0 },
     Page { name: "1923-09 p3", line_count: 4 },
   ]
+  expect batch.lines
+    == [Span { page: 0, line: 2, start: 0, end: 13 }, Span { page: 2, line: 4, start: 6, end: 11 }]
   expect batch.lists.keys() == ["harvest", "fair"]
   expect batch.lists["fair"] == [
     Posting { page: 0, line: 2, start: 8, end: 13, score: 80 },

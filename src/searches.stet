@@ -1,5 +1,6 @@
 // Answers a search from a store's segments, pages and corrections.
 import ./extents { Extent }
+import ./lines
 import ./merges
 import ./overlays { Correction, Overlays }
 import ./phrases { Guesses, Hit }
@@ -219,6 +220,7 @@ pub fn search(
     }
   }
 
+  _ = lines.read_bounds(sources, corrections)
   lists = visible_guesses(sources, Overlays.of(corrections), phrase)
   found = rank(phrases.find(lists, phrase), pages)
   spec candidates = Candidates { lists }

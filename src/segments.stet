@@ -1,14 +1,16 @@
 // A segment is a sealed file that has the term lists of some pages:
 //
-//     block  block  …  directory
+//     block  block  …  lines  directory
 //
 // A block is a run of term lists, in the order of their terms. The directory names the pages, and
-// says enough of each block that looking up a word reads just those that hold it.
+// says enough of each block that looking up a word reads just those that hold it. `lines` has each
+// line's start and end, since the guesses that reached those may have been hidden and merged away.
 import bytes { Bytes }
 import crc
 import io
+import ./bounds { Bounds, Mark }
 import ./extents { Damaged, Extent }
-import ./postings { Posting }
+import ./postings { Posting, Span }
 import ./scans { Page }
 import ./words
 
@@ -24,12 +26,17 @@ data Block { lists: List<TermList> = [] }
 // than texts. It's none if an earlier build wrote the block, which may then hold any word.
 data BlockEntry { first_term: Text, extent: Extent, joined_words: List<u32>? = none }
 
-data Directory { pages: List<Page>, blocks: List<BlockEntry> }
+data Lines { spans: List<Span> }
+
+// `lines` is none if an earlier build wrote the segment.
+data Directory { pages: List<Page>, blocks: List<BlockEntry>, lines: Extent? = none }
 
 Block is Bytes { is_saved = true }
+Lines is Bytes { is_saved = true }
 Directory is Bytes { is_saved = true }
 
 claim every block: Block { bytes.try_decode<Block>(bytes.encode(block)) == block }
+claim every lines: Lines { bytes.try_decode<Lines>(bytes.encode(lines)) == lines }
 claim every listed: Directory { bytes.try_decode<Directory>(bytes.encode(listed)) == listed }
 
 pub spec fn are_rising(lists: [TermList]) -> Bool {
@@ -75,7 +82,23 @@ fn Block.joined_words(self) -> List<u32> {
 
 // What a segment's file holds, for proofs. Block i has the lists from `starts[i]` up to
 // `starts[i + 1]`.
-pub spec data Contents { lists: List<TermList> = [], starts: List<Int> = [0] }
+pub spec data Contents {
+  lists: List<TermList> = [],
+  starts: List<Int> = [0],
+  lines: List<Span>? = none,
+}
+
+spec fn any_posting_reaches(lists: [TermList], mark: Mark) -> Bool {
+  any list in lists, posting in list.postings { bounds.reaches(posting.span(), mark) }
+}
+
+pub spec fn Contents.reaches(self, mark: Mark) -> Bool {
+  if @lines is some(spans) {
+    bounds.any_reaches(spans, mark)
+  } else {
+    any_posting_reaches(@lists, mark)
+  }
+}
 
 // Whether `entries` are the directory of the blocks, none of which is empty.
 spec fn Contents.is_indexed_by(self, entries: [BlockEntry]) -> Bool {
@@ -121,9 +144,9 @@ pub spec fn Files.of(self, segment: Segment) -> Contents {
 }
 
 pub spec fn reads_agree(files: Files) -> Bool {
-  every Segment.read_block(segment, index) returned block {
+  (every Segment.read_block(segment, index) returned block {
     files.of(segment).is_block(index, block.lists)
-  }
+  }) and every Segment.read_lines(segment) returned lines { files.of(segment).lines == lines }
 }
 
 // `block` is the one that's being filled, and `size` is how many bytes come before it. `contents`
@@ -153,20 +176,25 @@ pub fn Writer.push(edit self, take list: TermList, add: fn([u8]) fails io.Error)
   @block.lists.push(list)
 }
 
+// Adds a part to a file that has `size` bytes so far, and returns where it is.
+fn append(edit size: Size, encoded: [u8], add: fn([u8]) fails io.Error) -> Extent {
+  add(encoded)
+  extent = Extent.of(encoded, size)
+  size = extent.end()
+  extent
+}
+
 fn Writer.end_block(edit self, add: fn([u8]) fails io.Error) {
   claim @contents.lists == (old @contents).lists
   claim if succeeds { @block.lists.is_empty() }
 
   first = @block.lists.first() else return
-  encoded = bytes.encode(@block)
-  add(encoded)
   @entries.push(BlockEntry {
     first_term: first.term,
-    extent: Extent.of(encoded, @size),
+    extent: append(edit @size, bytes.encode(@block), add),
     joined_words: @block.joined_words(),
   })
 
-  @size += encoded.size
   @block.lists.clear()
   @posting_count = 0
   @contents =
@@ -186,37 +214,47 @@ pub type Saved {
 pub fn write<E>(
   path: Path,
   pages: [Page],
+  lines: [Span],
   fill: fn(edit Writer, fn([u8]) fails io.Error) fails E,
 ) -> Saved {
   claim if succeeds {
     any io.save_with(_, durable, _) returned _ { durable }
   }
 
-  var writer = Writer {}, directory = List<u8>()
+  var writer = Writer {}, directory = extents.empty
   io.save_with(path, add => {
     fill(edit writer, add)
     writer.end_block(add)
-    directory = bytes.encode(Directory { pages, blocks: writer.entries })
-    add(directory)
+    lines_extent = append(edit writer.size, bytes.encode(Lines { spans: lines }), add)
+    listed = Directory { pages, blocks: writer.entries, lines: lines_extent }
+    directory = append(edit writer.size, bytes.encode(listed), add)
   })
 
   Saved {
-    directory: Extent.of(directory, writer.size),
+    directory,
     pages: proof_only(pages),
-    contents: writer.contents,
+    contents: proof_only(Contents { ..writer.contents, lines }),
     blocks: proof_only(writer.entries),
   }
 }
 
 // The file isn't held open, since a store may have more segments than a program may have open
 // files.
-pub type Segment { path: Path, pub readonly pages: List<Page>, blocks: List<BlockEntry> }
+pub type Segment {
+  path: Path,
+  pub readonly pages: List<Page>,
+  blocks: List<BlockEntry>,
+  lines: Extent? = none,
+}
 
 pub fn open(path: Path, directory: Extent) -> Segment {
-  Directory { pages, blocks } =
+  Directory { pages, blocks, lines } =
     bytes.try_decode<Directory>(directory.read(path)) else fail extents.damaged(path)
-  Segment { path, pages, blocks }
+  Segment { path, pages, blocks, lines }
 }
+
+// Whether the segment has all that this build would write.
+pub fn Segment.is_up_to_date(self) -> Bool { @lines is not none }
 
 // Whether the segment's file is laid out as `write` leaves one.
 pub spec fn Segment.is_sound(self, files: Files) -> Bool { files.of(self).is_laid_out(@blocks) }
@@ -238,6 +276,36 @@ pub spec fn is_sealed(all: [Segment], files: Files, term: Str, posting: Posting)
 
 fn Segment.read_block(self, index: Int) -> Block {
   bytes.try_decode<Block>(@blocks[index].extent.read(@path)) else fail extents.damaged(@path)
+}
+
+pub fn Segment.read_lines(self) -> List<Span>? {
+  extent = try @lines
+  Lines { spans } = bytes.try_decode<Lines>(extent.read(@path)) else fail extents.damaged(@path)
+  spans
+}
+
+// Adds the segment's lines to `known`. If an earlier build wrote it, that takes reading every
+// block.
+pub fn Segment.cover_lines(self, edit known: Bounds) {
+  claim if succeeds { Extent.read never failed }
+  claim every files: Files {
+    if succeeds and reads_agree(files) and @is_sound(files) {
+      every mark: Mark {
+        known.reaches(mark) == ((old known).reaches(mark) or files.of(self).reaches(mark))
+      }
+    }
+  }
+
+  if @read_lines() is some(spans) {
+    for span in spans { known.cover(span) }
+    return
+  }
+
+  for index in 0..@blocks.size {
+    for list in @read_block(index).lists {
+      for posting in list.postings { known.cover(posting.span()) }
+    }
+  }
 }
 
 fn Segment.may_hold(self, index: Int, word: Str) -> Bool {

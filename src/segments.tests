@@ -9,7 +9,7 @@ fn term_list(term: Str, size: Size) -> TermList {
 }
 
 fn sealed(lists: [TermList]) -> Segment {
-  saved = write("segment", [Page { name: "p1", line_count: 3 }], (edit writer, add) => {
+  saved = write("segment", [Page { name: "p1", line_count: 3 }], [], (edit writer, add) => {
     for list in lists { writer.push(list, add) }
   })
 

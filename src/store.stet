@@ -153,6 +153,8 @@ pub fn add(folder: Path, take batch: Batch) {
           and store.is_new_entry(manifest.segments[manifest.segments.size - 1], path, saved)
           and saved.pages == batch.pages
           and batches.is_sealed_in(saved.contents.lists, batch.lists, store.pages.size)
+          and saved.contents.lines is some(sealed)
+          and batches.are_renumbered(sealed, batch.lines, store.pages.size)
           and every page in batch.pages, known in store.pages { page.name != known.name }
       }
     }
@@ -251,9 +253,12 @@ pub fn search(folder: Path, phrase: [Text]) -> List<Found> {
 
 pub data Guess { term: Text, posting: Posting }
 
-// Returns the guesses that a search can match on a page, in reading order, with rivals best first.
-// Pages have no index of their own, so this reads all of the page's segment.
-pub fn guesses(folder: Path, page_name: Str) -> List<Guess> {
+// `guesses` are those that a search can match, in reading order, with rivals best first.
+pub data Line { span: Span, guesses: List<Guess> = [] }
+
+// Returns each of a page's lines that has ever had a guess, in order. Pages have no index of their
+// own, so this reads all of the page's segment.
+pub fn page_lines(folder: Path, page_name: Str) -> List<Line> {
   claim never uses files except [files.read, locks.to_read]
   claim if succeeds { has_met_no_damage() }
 
@@ -262,17 +267,24 @@ pub fn guesses(folder: Path, page_name: Str) -> List<Guess> {
   at = store.segments.find_where(segment => segment.pages.any(sealed => sealed.name == page_name))
     else panic("each page came from a segment")
 
-  var lists = Merge(store.segments[at..at + 1], Overlays.of(store.corrections))
-  var found = List<Guess>()
+  sources = store.segments[at..at + 1]
+  spans = lines.read_bounds(sources, store.corrections).spans().filter(span => span.page == page)
+  var found = Map.of(spans.sorted_by(span => span.line), span => (span.line, Line { span }))
+  var lists = Merge(sources, Overlays.of(store.corrections))
   while lists.next() is some(list) {
     for posting in list.postings {
-      if posting.page == page { found.push(Guess { term: list.term, posting }) }
+      if posting.page != page { continue }
+      edit line = found.get(posting.line) else panic("a line with a guess has a start and an end")
+      line.guesses.push(Guess { term: list.term, posting })
     }
   }
 
-  found.sorted_by(
-    guess => (guess.posting.line, guess.posting.start, -guess.posting.score, guess.posting.end)
-  )
+  found.map((_, line) => Line {
+    span: line.span,
+    guesses: line.guesses.sorted_by(
+      guess => (guess.posting.start, -guess.posting.score, guess.posting.end)
+    ),
+  })
 }
 
 pub data Summary { pages: Int, guesses: Int, segments: Int, corrections: Int }
@@ -285,6 +297,7 @@ pub fn check(folder: Path) -> Summary {
   store = open_to_read(folder)
   var lists = Merge(store.segments, Overlays.of(store.corrections)), guess_count = 0
   while lists.next() is some(list) { guess_count += list.postings.size }
+  for segment in store.segments { _ = segment.read_lines() }
 
   Summary {
     pages: store.pages.size,
@@ -296,7 +309,7 @@ pub fn check(folder: Path) -> Summary {
 
 // Folds all the segments and corrections into one segment.
 pub fn merge(folder: Path) {
-  // The new manifest lists just a segment that has the store's pages and visible postings.
+  // The new manifest lists just a segment that has the store's pages, lines and visible postings.
   claim before Manifest.save(manifest, _) {
     any open_to_change(opened) returned store {
       opened == folder and any merges.write(path, _, _, _) returned saved {
@@ -307,6 +320,7 @@ pub fn merge(folder: Path) {
           and every files: Files {
             if store.is_read_from(files) {
               merges.is_merged(saved.contents.lists, store.segments, store.corrections, files)
+                and merges.keeps_lines(saved.contents, store.segments, store.corrections, files)
             }
           }
       }
