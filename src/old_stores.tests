@@ -1,12 +1,13 @@
 // Opens a store that an earlier build wrote. A change to the files' format or to `words.term` would
 // pass any test that reads only what the same build has written.
 import shlex
-import server/scenarios { CommandResult, run_command, write_file }
+import server/scenarios { CommandResult, read_file_bytes, run_command, write_file }
 import ./main
 
 const old_files = embed "golden/store-1/"
 const undivided_files = embed "golden/store-2/"
 const divided_files = embed "golden/store-3/"
+const files_without_ends = embed "golden/store-4/"
 const type_case: [u8] = embed "golden/type-case.scan"
 
 fn output(arguments: Str, input: [u8] = []) -> Text {
@@ -86,5 +87,23 @@ test "the words beside a dash are found in an old store, with or without a merge
     }
 
     for phrase in ["fair in", "annual drive", "bazaar"] { expect output("search s {phrase}") == "" }
+  })
+}
+
+test "an old store's lines run as far as the guesses that it holds, hidden or not" with scenarios {
+  with_old_store(() => {
+    expect output("show s '1923-09 p1'").contains("line 1\n# from 0 to 17\npath 90 4 harvest 12\n")
+  })
+}
+
+test "a merge with nothing to fold brings an old store up to date, once" with scenarios {
+  scenarios.run(main.main, autostart: false, () => {
+    for (name, contents) in files_without_ends { write_file("s/{name}", contents) }
+    shown = output("show s p1")
+    for _ in 0..2 {
+      _ = output("merge s")
+      expect read_file_bytes("s/segment-2") is none and read_file_bytes("s/segment-3") is not none
+      expect output("show s p1") == shown
+    }
   })
 }

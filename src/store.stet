@@ -307,7 +307,7 @@ pub fn check(folder: Path) -> Summary {
   }
 }
 
-// Folds all the segments and corrections into one segment.
+// Folds all the segments and corrections into one segment, which is up to date.
 pub fn merge(folder: Path) {
   // The new manifest lists just a segment that has the store's pages, lines and visible postings.
   claim before Manifest.save(manifest, _) {
@@ -334,15 +334,18 @@ pub fn merge(folder: Path) {
         and any open_to_change(_) returned store { is_left_over(path, folder, store.manifest) })
   }
 
-  // It's skipped only if there's nothing to fold.
+  // It's skipped only if there's nothing to fold or bring up to date.
   claim if succeeds {
     Manifest.save returned _ or every open_to_change(_) returned store {
-      store.segments.size <= 1 and store.corrections.is_empty()
+      store.segments.size <= 1
+        and store.corrections.is_empty()
+        and every segment in store.segments { segment.is_up_to_date() }
     }
   }
 
   var store = open_to_change(folder)
-  if store.segments.size > 1 or not store.corrections.is_empty() {
+  is_up_to_date = store.segments.all(segment => segment.is_up_to_date())
+  if store.segments.size > 1 or not store.corrections.is_empty() or not is_up_to_date {
     saved = merges.write(store.next_segment_path(), store.pages, store.segments, store.corrections)
     store.manifest = Manifest { segments: [store.next_entry(saved)], log: extents.empty }
     store.manifest.save(folder)

@@ -48,3 +48,13 @@ END
 } | gazette add $STORE -
 gazette correct $STORE p1 3 7 Tea—Thursday 17
 ```
+
+`store-4` has nothing to fold, and was written by the build of commit 38b420a, which kept no line
+ends or closing hyphens.
+
+```sh
+gazette init $STORE
+gazette add $STORE columns.scan
+gazette erase $STORE p1 3 9 15
+gazette merge $STORE
+```
