@@ -1,8 +1,6 @@
 // Matches a phrase through rival guesses. A *reading* of a phrase is a row of guesses that spell
 // it, each starting just where the one before it ends. Each matched word scores what its guess
 // does.
-//
-// A guess with several words is crossed in one step, so there's no way from one of them to a rival.
 import ./postings { LineNumber, PageId, Posting }
 import ./words { Position }
 
@@ -29,175 +27,149 @@ fn Hit.beats(self, other: Hit) -> Bool {
   @score > other.score or (@score == other.score and @line < other.line)
 }
 
-spec fn Hit.is_at_least(self, score: Int, line: Int) -> Bool {
-  @score >= score and if @score == score { @line <= line }
+spec fn Hit.is_at_least(self, other: Hit) -> Bool {
+  @score >= other.score and if @score == other.score { @line <= other.line }
 }
 
-// Whether a guess's words can stand for the phrase from `from` up to `to`. Words may be left over
-// only before the phrase begins, or after it ends.
-spec fn spells(words: [Text], phrase: [Text], from: Int, to: Int) -> Bool {
-  opaque
+// One word of one guess. `list` is an index into a search's lists, and `word` into that one's
+// words.
+data Pick { list: Size, word: Size, posting: Posting }
 
-  claim if result {
-    0 <= from < to <= phrase.size and to - from <= words.size and words.has(phrase[from])
-  }
+// All that matters of a reading, to go on from it or to rank it.
+data Reading { last: Pick, hit: Hit }
 
-  0 <= from < to <= phrase.size and any first in 0..words.size {
-    past = first + to - from
-    past <= words.size
-      and words[first..past] == phrase[from..to]
-      and (first == 0 or from == 0)
-      and (past == words.size or to == phrase.size)
-  }
+spec fn Pick.is_in(self, lists: [Guesses]) -> Bool {
+  @list < lists.size and @word < lists[@list].words.size and lists[@list].postings.has(@posting)
 }
 
-fn fits(words: [Text], phrase: [Text], from: Int, to: Int) -> Bool {
-  require 0 <= from < to <= phrase.size
+fn Pick.ends_guess(self, lists: [Guesses]) -> Bool { @word + 1 == lists[@list].words.size }
 
-  claim result == spells(words, phrase, from, to)
-
-  part = phrase[from..to]
-  match (from == 0, to == phrase.size) {
-    (false, false) => words == part
-    (false, true) => words.starts_with(part)
-    (true, false) => words.ends_with(part)
-    (true, true) => any first in 0..words.size { words[first..].starts_with(part) }
+// Whether `next` may be the word after `last`.
+spec fn follows(lists: [Guesses], last: Pick, next: Pick) -> Bool {
+  if next.word > 0 {
+    last.list == next.list and last.posting == next.posting and last.word + 1 == next.word
+  } else {
+    last.is_in(lists) and last.ends_guess(lists) and end_of(last.posting) == start_of(next.posting)
   }
 }
 
-spec fn score_of(guess: Posting, word_count: Int) -> Int {
-  opaque
-  word_count * guess.score
-}
-
-// Whether a reading of the phrase's first `count` words ends at `end` with this score.
-spec fn has_reading(lists: [Guesses], phrase: [Text], count: Int, end: Point, score: Int) -> Bool {
-  claim if result { score >= 0 }
+// Whether this is a reading of the phrase's first `count` words.
+spec fn has_reading(lists: [Guesses], phrase: [Text], count: Int, reading: Reading) -> Bool {
+  claim if result { reading.hit.score >= 0 }
   decreases count
 
-  any list in lists, last in list.postings, from in 0..count {
-    spells(list.words, phrase, from, count)
-      and end_of(last) == end
-      and if from == 0 {
-        score == score_of(last, count)
-      } else {
-        any earlier: Int {
-          has_reading(lists, phrase, from, start_of(last), earlier)
-            and score == earlier + score_of(last, count - from)
+  (last, hit) = (reading.last, reading.hit)
+  1 <= count <= phrase.size
+    and last.is_in(lists)
+    and lists[last.list].words[last.word] == phrase[count - 1]
+    and hit.line == last.posting.line
+    and if count == 1 {
+      hit.score == last.posting.score
+    } else {
+      any earlier: Reading {
+        has_reading(lists, phrase, count - 1, earlier)
+          and follows(lists, earlier.last, last)
+          and hit.score == earlier.hit.score + last.posting.score
+      }
+    }
+}
+
+fn keep_best<K: Key + Plain>(edit best: Map<K, Hit>, key: K, hit: Hit) {
+  edit kept = best.get_or_insert(key, hit)
+  if hit.beats(kept) { kept = hit }
+}
+
+// Readings that end at the same place go on in the same ways, so only the best of them matters.
+// That keeps the work linear in the postings, though readings multiply at each word. A place inside
+// a guess is that guess's own, so there's no way from there to a rival.
+data Frontier { between: Map<Point, Hit> = Map(), inside: Map<Pick, Hit> = Map() }
+
+fn Frontier.of(readings: [Reading], lists: [Guesses]) -> Frontier {
+  var frontier = Frontier {}
+  for reading in readings {
+    if reading.last.ends_guess(lists) {
+      keep_best(edit frontier.between, end_of(reading.last.posting), reading.hit)
+    } else {
+      keep_best(edit frontier.inside, reading.last, reading.hit)
+    }
+  }
+
+  frontier
+}
+
+// Returns the best of the readings that `next` may follow. With no words so far, a reading can
+// begin anywhere.
+fn best_before(so_far: Frontier?, next: Pick) -> Hit? {
+  frontier = so_far else return Hit { score: 0, line: next.posting.line }
+  if next.word > 0 {
+    return copy frontier.inside.get(Pick { ..next, word: next.word - 1 })
+  }
+
+  copy frontier.between.get(start_of(next.posting))
+}
+
+fn extended(before: Hit, last: Pick, word_score: Int) -> Reading {
+  Reading { last, hit: Hit { ..before, score: before.score + word_score } }
+}
+
+// Returns the readings that go on by a word that's whole in one guess.
+fn whole_word_readings(so_far: Frontier?, lists: [Guesses], wanted: Str) -> List<Reading> {
+  var readings = List<Reading>()
+  for list, guesses in lists {
+    for word, text in guesses.words {
+      if text != wanted { continue }
+
+      for posting in guesses.postings {
+        pick = Pick { list, word, posting }
+        if best_before(so_far, pick) is some(before) {
+          readings.push(extended(before, pick, posting.score))
         }
       }
-  }
-}
-
-// Readings that end at the same point go on in the same ways, so only the best of them matters.
-// That keeps the work linear in the postings, though readings multiply at each word.
-fn keep_best(edit best: Map<Point, Int>, end: Point, score: Int) {
-  edit kept = best.get_or_insert(end, score)
-  kept = max(kept, score)
-}
-
-// Returns the best score of the first `count` words that end at a point. With no words, a reading
-// can begin anywhere.
-fn score_up_to(so_far: [Map<Point, Int>], count: Int, point: Point) -> Int? {
-  if count == 0 { 0 } else { copy so_far[count - 1].get(point) }
-}
-
-// Adds the readings that end with these guesses, which stand for the words from `from` on.
-fn extend_by(edit best: Map<Point, Int>, so_far: [Map<Point, Int>], from: Int, list: [Posting]) {
-  require 0 <= from <= so_far.size
-
-  claim every end, score in best {
-    (old best).get(end) == score or any last in list {
-      end_of(last) == end and extended_score(so_far, from, last) == score
     }
   }
 
-  claim every end, score in old best { best.get(end) is some(kept) and kept >= score }
-  claim keeps_extensions(best, so_far, from, list)
-
-  word_count = so_far.size + 1 - from
-  for posting in list {
-    if score_up_to(so_far, from, start_of(posting)) is some(score) {
-      keep_best(edit best, end_of(posting), score + word_count * posting.score)
-    }
-  }
+  readings
 }
 
-// Given the best readings of the phrase's first word, its first two and so on, returns the next.
-fn extend_readings(so_far: [Map<Point, Int>], lists: [Guesses], phrase: [Text]) -> Map<Point, Int> {
-  spec size = so_far.size + 1
-  claim are_extensions(result, so_far, lists, phrase)
-  claim every list in lists { keeps_spellings(result, so_far, list, phrase, size) }
-
-  count = so_far.size + 1
-  var best = Map<Point, Int>()
-  for at, list in lists {
-    for from in max(count - list.words.size, 0)..count {
-      invariant every done in lists[..at] { keeps_spellings(best, so_far, done, phrase, count) }
-      invariant keeps_spellings(best, so_far, list, phrase, from)
-
-      if fits(list.words, phrase, from, count) { extend_by(edit best, so_far, from, list.postings) }
-    }
-  }
-
-  best
-}
-
-// Returns each point where a reading ends, with the best score of those that end there.
-fn best_readings(lists: [Guesses], phrase: [Text]) -> Map<Point, Int> {
+// Returns readings of the whole phrase, among them the best that ends with each pick.
+fn best_readings(lists: [Guesses], phrase: [Text]) -> List<Reading> {
   require not phrase.is_empty()
 
   claim are_best(result, lists, phrase, phrase.size)
 
-  longest = lists.map(list => list.words.size).max() else 0
-  var so_far = List<Map<Point, Int>>()
-  loop {
-    // A best reading is a best one of fewer words, followed by one guess.
-    invariant every at, earlier in so_far {
-      if at + longest >= so_far.size { are_best(earlier, lists, phrase, at + 1) }
-    }
-
-    best = extend_readings(so_far, lists, phrase)
-    prove are_best(best, lists, phrase, so_far.size + 1)
-    if so_far.size + 1 == phrase.size { return best }
-    so_far.push(best)
-
-    // No guess reaches back this far any more, and a long phrase would fill the memory.
-    if so_far.size > longest { so_far[so_far.size - longest - 1] = Map() }
+  var readings = List<Reading>()
+  for count, wanted in phrase {
+    so_far: Frontier? = if count == 0 { none } else { Frontier.of(readings, lists) }
+    readings = whole_word_readings(so_far, lists, wanted)
   }
+
+  readings
 }
 
-fn best_of_each_page(readings: Map<Point, Int>) -> Map<PageId, Hit> {
+fn best_of_each_page(readings: [Reading]) -> Map<PageId, Hit> {
   claim every page, hit in result {
-    any end, score in readings {
-      end.page == page and end.line == hit.line and score == hit.score
-    }
+    any reading in readings { reading.last.posting.page == page and reading.hit == hit }
   }
 
-  claim every end, score in readings {
-    result.get(end.page) is some(hit) and hit.is_at_least(score, end.line)
+  claim every reading in readings {
+    result.get(reading.last.posting.page) is some(hit) and hit.is_at_least(reading.hit)
   }
 
   var hits = Map<PageId, Hit>()
-  for end, score in readings {
-    hit = Hit { score, line: end.line }
-    edit kept = hits.get_or_insert(end.page, hit)
-    if hit.beats(kept) { kept = hit }
-  }
-
+  for reading in readings { keep_best(edit hits, reading.last.posting.page, reading.hit) }
   hits
 }
 
 // Whether `hit` is a reading of the whole phrase on this page, and the page has no better one.
 pub spec fn is_best(lists: [Guesses], phrase: [Text], page: Int, hit: Hit) -> Bool {
-  (any end: Point {
-    end.page == page
-      and end.line == hit.line
-      and has_reading(lists, phrase, phrase.size, end, hit.score)
+  (any reading: Reading {
+    reading.last.posting.page == page
+      and reading.hit == hit
+      and has_reading(lists, phrase, phrase.size, reading)
   })
-    and every end: Point, score: Int {
-      if end.page == page and has_reading(lists, phrase, phrase.size, end, score) {
-        hit.is_at_least(score, end.line)
+    and every reading: Reading {
+      if reading.last.posting.page == page and has_reading(lists, phrase, phrase.size, reading) {
+        hit.is_at_least(reading.hit)
       }
     }
 }
@@ -209,17 +181,17 @@ pub fn find(lists: [Guesses], phrase: [Text]) -> Map<PageId, Hit> {
 
   // Each hit is a real reading, with its true score.
   claim every page, hit in result {
-    any end: Point {
-      end.page == page
-        and end.line == hit.line
-        and has_reading(lists, phrase, phrase.size, end, hit.score)
+    any reading: Reading {
+      reading.last.posting.page == page
+        and reading.hit == hit
+        and has_reading(lists, phrase, phrase.size, reading)
     }
   }
 
   // No reading is missed, or is better than its page's hit.
-  claim every end: Point, score: Int {
-    if has_reading(lists, phrase, phrase.size, end, score) {
-      result.get(end.page) is some(hit) and hit.is_at_least(score, end.line)
+  claim every reading: Reading {
+    if has_reading(lists, phrase, phrase.size, reading) {
+      result.get(reading.last.posting.page) is some(hit) and hit.is_at_least(reading.hit)
     }
   }
 

@@ -74,3 +74,11 @@ test "a phrase doesn't cross between rivals, even at a word that they share" {
   ]
   expect find(rivals, words.parse_phrase(each("a b z", "x b c", "c x"))).is_empty()
 }
+
+test "a phrase doesn't cross between two guesses of the same words" {
+  lists = [
+    Guesses { words: ["x"], postings: [guess(0, 1, 1)] },
+    Guesses { words: ["a", "b"], postings: [guess(1, 9, 10), guess(2, 9, 90)] },
+  ]
+  expect find(lists, ["x", "a", "b"])[0].score == 21
+}

@@ -1,75 +1,36 @@
 // What the proofs say of the best readings so far.
 part of phrases
 
-// The score of the reading that ends with `last`, which stands for the words from `from` on.
-spec fn extended_score(so_far: [Map<Point, Int>], from: Int, last: Posting) -> Int? {
-  gained = score_of(last, so_far.size + 1 - from)
-  if from == 0 {
-    gained
-  } else {
-    (try (try so_far.get(from - 1)).get(start_of(last))) + gained
-  }
-}
-
-spec fn keeps_extensions(
-  best: Map<Point, Int>,
-  so_far: [Map<Point, Int>],
-  from: Int,
-  list: [Posting],
-) -> Bool {
-  every last in list {
-    if extended_score(so_far, from, last) is some(score) {
-      best.get(end_of(last)) is some(kept) and kept >= score
-    }
-  }
-}
-
-spec fn keeps_spellings(
-  best: Map<Point, Int>,
-  so_far: [Map<Point, Int>],
-  list: Guesses,
-  phrase: [Text],
-  limit: Int,
-) -> Bool {
-  every from in 0..limit {
-    if spells(list.words, phrase, from, so_far.size + 1) {
-      keeps_extensions(best, so_far, from, list.postings)
-    }
-  }
-}
-
-spec fn are_extensions(
-  best: Map<Point, Int>,
-  so_far: [Map<Point, Int>],
-  lists: [Guesses],
-  phrase: [Text],
-) -> Bool {
-  every end, score in best {
-    any list in lists, last in list.postings, from in 0..so_far.size + 1 {
-      spells(list.words, phrase, from, so_far.size + 1)
-        and end_of(last) == end
-        and extended_score(so_far, from, last) == score
-    }
-  }
-}
-
-spec fn are_best(best: Map<Point, Int>, lists: [Guesses], phrase: [Text], count: Int) -> Bool {
-  (every end, score in best { has_reading(lists, phrase, count, end, score) })
-    and every end: Point, score: Int {
-      if has_reading(lists, phrase, count, end, score) {
-        best.get(end) is some(kept) and kept >= score
+spec fn are_best(best: [Reading], lists: [Guesses], phrase: [Text], count: Int) -> Bool {
+  (every reading in best { has_reading(lists, phrase, count, reading) })
+    and every reading: Reading {
+      if has_reading(lists, phrase, count, reading) {
+        any kept in best {
+          kept.last == reading.last and kept.hit.is_at_least(reading.hit)
+        }
       }
     }
 }
 
-proof fn same_readings(a: [Guesses], b: [Guesses], phrase: [Text], limit: Int) {
+// Whether two picks are the same word of the same guess, though their lists may be in other orders.
+spec fn are_alike(a: [Guesses], in_a: Pick, b: [Guesses], in_b: Pick) -> Bool {
+  in_a.is_in(a)
+    and in_b.is_in(b)
+    and in_a.word == in_b.word
+    and in_a.posting == in_b.posting
+    and a[in_a.list].words == b[in_b.list].words
+}
+
+proof fn same_readings(a: [Guesses], b: [Guesses], phrase: [Text], count: Int) {
   require are_among(a, b, phrase)
 
-  claim every count in 0..=limit, end: Point, score: Int {
-    if has_reading(a, phrase, count, end, score) { has_reading(b, phrase, count, end, score) }
+  claim every reading: Reading, last: Pick {
+    if has_reading(a, phrase, count, reading) and are_alike(a, reading.last, b, last) {
+      has_reading(b, phrase, count, Reading { last, hit: reading.hit })
+    }
   }
 
-  decreases limit
+  decreases count
 
-  if limit > 0 { same_readings(a, b, phrase, limit - 1) }
+  if count > 0 { same_readings(a, b, phrase, count - 1) }
 }
