@@ -31,6 +31,10 @@ pub fn Bounds.get(self, page: PageId, line: LineNumber) -> Span? {
   Span { page, line, start: ends.start, end: ends.end }
 }
 
+pub spec fn Bounds.is_empty(self) -> Bool {
+  every page: PageId, line: LineNumber { @get(page, line) is none }
+}
+
 pub spec fn Bounds.reaches(self, mark: Mark) -> Bool {
   @get(mark.page, mark.line) is some(span) and reaches(span, mark)
 }
@@ -57,4 +61,15 @@ pub fn Bounds.spans(self) -> List<Span> {
   }
 
   spans
+}
+
+pub spec fn have_same_lines(a: Bounds, b: Bounds) -> Bool {
+  every page: PageId, line: LineNumber { a.get(page, line) == b.get(page, line) }
+}
+
+// The marks that a line reaches say just where it starts and ends.
+pub proof fn same_marks(a: Bounds, b: Bounds) {
+  require every mark: Mark { a.reaches(mark) == b.reaches(mark) }
+
+  claim have_same_lines(a, b)
 }

@@ -8,18 +8,20 @@ import ./extents { Extent }
 import ./locks
 import ./manifests { Manifest }
 import ./overlay_log
+import ./phrases { Hit }
 import ./postings { LineNumber }
 import ./scans
+import ./searches { Query }
 import ./segments
 import ./store { has_met_no_damage }
 import ./words { BadPath, Position }
 
 // Searches scanned pages through every reading of their words.
 type Command =
-  | init(store: cli.File)                        // make an empty store
+  | init(store: cli.File)  // make an empty store
   | add(store: cli.File, scans: cli.FileOrDash)  // add the pages in a scan file
-  | search(store: cli.File, phrase: Words)       // list the pages that have a phrase, best first
-  | show(store: cli.File, page: Argument)        // list the guesses on a page, with their positions
+  | search(store: cli.File, phrase: Words, Search)  // list the pages that have a phrase, best first
+  | show(store: cli.File, page: Argument)  // list the guesses on a page, with their positions
   // replace part of a line, or add the next, with a path such as: 4 harvest 12 fair 17
   | correct(store: cli.File, page: Argument, line: LineNumber, path: Words)
   // hide the guesses in part of a line
@@ -29,7 +31,12 @@ type Command =
 
 type Words = List<Argument> where it.size > 0
 
+data Search {
+  same_line: Bool,  // cross no line's end, as for tables and lists
+}
+
 Command is cli.Cli
+Search is cli.Cli
 
 const exit_refused = 1
 const exit_storage_failed = 3
@@ -115,9 +122,14 @@ fn add(folder: Path, source: Path?) -> Text {
   "added {page_count.with_noun("page", "pages")}\n"
 }
 
-fn search(folder: Path, phrase: Str) -> Text {
-  found = store.search(folder, words.parse_phrase(phrase))
-  found.map(hit => "{hit.score}\t{hit.page}\tline {hit.line}\n").join("")
+fn describe_lines(hit: Hit) -> Text {
+  if hit.first_line == hit.last_line { return "line {hit.first_line}" }
+  "lines {hit.first_line}-{hit.last_line}"
+}
+
+fn search(folder: Path, typed: Str, same_line: Bool) -> Text {
+  pages = store.search(folder, Query { phrase: words.parse_phrase(typed), same_line })
+  pages.map(found => "{found.hit.score}\t{found.page}\t{describe_lines(found.hit)}\n").join("")
 }
 
 // The output is in the form of a scan file, with a path for each guess.
@@ -186,7 +198,8 @@ fn run(command: Command) -> Text {
   match command {
     :init(folder) => store.create(folder.path())
     :add(folder, source) => return add(folder.path(), source.path())
-    :search(folder, phrase) => return search(folder.path(), arguments.join(phrase))
+    :search(folder, phrase, options) =>
+      return search(folder.path(), arguments.join(phrase), options.same_line)
     :show(folder, page) => return show(folder.path(), page.typed)
     :correct(folder, page, line, path) =>
       correct(folder.path(), page.typed, line, arguments.join(path))

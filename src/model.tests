@@ -31,7 +31,7 @@ type Model {
 // The world is small, so that paths often cross and corrections often overlap.
 const vocabulary: List<Text> = ["a", "b", "c"]
 const dashes: List<Text> = ["—", "–", "--", "---", ".—“", "—&–", "-—"]
-const scanned_lines = [0, 1, 2, 2, 2, 2]
+const scanned_lines = [0, 1, 2, 2, 3, 4]
 const width = 6
 
 fn Model.keep(edit self, path: [Guess]) {
@@ -55,6 +55,12 @@ fn Model.ends(self, page: Str, line: Int) -> (Int, Int)? {
   (try had.map(guess => guess.start).min(), try had.map(guess => guess.end).max())
 }
 
+fn Model.runs_on(self, before: Guess, after: Guess) -> Bool {
+  (before.page, before.line + 1) == (after.page, after.line)
+    and @ends(before.page, before.line)?.1 == before.end
+    and @ends(after.page, after.line)?.0 == after.start
+}
+
 fn Model.connects(self, last: Pick, next: Pick) -> Bool {
   if last.guess == next.guess { return next.word == last.word + 1 }
 
@@ -62,7 +68,8 @@ fn Model.connects(self, last: Pick, next: Pick) -> Bool {
   after = @guesses[next.guess]
   last.word == before.words.size - 1
     and next.word == 0
-    and (before.page, before.line, before.end) == (after.page, after.line, after.start)
+    and ((before.page, before.line, before.end) == (after.page, after.line, after.start)
+      or @runs_on(before, after))
 }
 
 fn Model.readings(self, phrase: [Text]) -> List<List<Pick>> {
@@ -84,16 +91,19 @@ fn Model.readings(self, phrase: [Text]) -> List<List<Pick>> {
   readings
 }
 
-fn Model.search(self, phrase: [Text]) -> Text {
+fn Model.search(self, phrase: [Text], same_line: Bool) -> Text {
   ranked = @readings(phrase)
     .map(reading => {
       first = @guesses[reading[0].guess]
-      (-reading.sum(pick => @guesses[pick.guess].score), copy first.page, first.line)
+      last = @guesses[reading[reading.size - 1].guess]
+      (-reading.sum(pick => @guesses[pick.guess].score), copy first.page, first.line, last.line)
     })
     .sorted()
   var seen = Set<Text>(), text = ""
-  for (negated, page, line) in ranked {
-    if seen.add(page) { text.add("{-negated}\t{page}\tline {line}\n") }
+  for (negated, page, first, last) in ranked {
+    if same_line and first != last { continue }
+    lines = if first == last { "line {first}" } else { "lines {first}-{last}" }
+    if seen.add(page) { text.add("{-negated}\t{page}\t{lines}\n") }
   }
 
   text
@@ -241,7 +251,10 @@ test "search, show and check agree with the model" (steps: [Step; 8], seed: u16)
       for size in 1..=4 {
         phrase = random_words(edit rng, size)
         typed = join_at_random(edit rng, phrase, [" ", " ", "—", ",--"])
-        expect run_command("search s {typed}") == CommandResult { stdout: model.search(phrase) }
+        expect run_command("search s {typed}")
+          == CommandResult { stdout: model.search(phrase, same_line: false) }
+        expect run_command("search s --same-line {typed}")
+          == CommandResult { stdout: model.search(phrase, same_line: true) }
       }
 
       page = model.pages[rng.below(model.pages.size)]

@@ -107,3 +107,18 @@ test "a merge with nothing to fold brings an old store up to date, once" with sc
     }
   })
 }
+
+test "phrases cross an old store's lines, with or without a merge" with scenarios {
+  is_merged = each(false, true)
+  scenarios.run(main.main, autostart: false, () => {
+    for (name, contents) in files_without_ends { write_file("s/{name}", contents) }
+    _ = output("erase s p1 4 5 8")
+    if is_merged { _ = output("merge s") }
+
+    expect output("search s harvest fair") == "170\tp1\tlines 1-2\n"
+    expect output("search s week tea") == ""
+
+    // The word that stood between these was erased and merged away by the old build.
+    expect output("search s next week") == "130\tp1\tlines 3-4\n"
+  })
+}

@@ -1,6 +1,7 @@
 // Matches a phrase through rival guesses. A *reading* of a phrase is a row of guesses that spell
-// it, each starting just where the one before it ends. Each matched word scores what its guess
-// does.
+// it, each starting just where the one before it ends, or at the start of the line after one that
+// it ends. Each matched word scores what its guess does.
+import ./bounds { Bounds, have_same_lines }
 import ./postings { LineNumber, PageId, Posting }
 import ./words { Position }
 
@@ -20,15 +21,37 @@ fn end_of(posting: Posting) -> Point {
   Point { page: posting.page, line: posting.line, position: posting.end }
 }
 
-// A page's best reading. If several tie, `line` is the first line that has one.
-pub data Hit { score: Int, line: LineNumber }
+// Whether `last` is at the very end of a line, and `next` at the very start of the one after.
+spec fn runs_on(bounds: Bounds, last: Posting, next: Posting) -> Bool {
+  last.page == next.page
+    and last.line + 1 == next.line
+    and bounds.get(last.page, last.line)?.end == last.end
+    and bounds.get(next.page, next.line)?.start == next.start
+}
+
+// If a posting starts its line, returns the end of the line before.
+fn end_of_line_before(bounds: Bounds, next: Posting) -> Point? {
+  claim every last: Posting { (result == end_of(last)) == runs_on(bounds, last, next) }
+
+  if (try bounds.get(next.page, next.line)).start != next.start { return none }
+  before = try bounds.get(next.page, try LineNumber.of(next.line - 1))
+  Point { page: before.page, line: before.line, position: before.end }
+}
+
+// A reading's score, and the lines that it begins and ends on.
+pub data Hit { score: Int, first_line: LineNumber, last_line: LineNumber }
 
 fn Hit.beats(self, other: Hit) -> Bool {
-  @score > other.score or (@score == other.score and @line < other.line)
+  if @score != other.score { return @score > other.score }
+  (@first_line, @last_line) < (other.first_line, other.last_line)
 }
 
 spec fn Hit.is_at_least(self, other: Hit) -> Bool {
-  @score >= other.score and if @score == other.score { @line <= other.line }
+  @score >= other.score
+    and if @score == other.score {
+      @first_line <= other.first_line
+        and if @first_line == other.first_line { @last_line <= other.last_line }
+    }
 }
 
 // One word of one guess. `list` is an index into a search's lists, and `word` into that one's
@@ -45,16 +68,25 @@ spec fn Pick.is_in(self, lists: [Guesses]) -> Bool {
 fn Pick.ends_guess(self, lists: [Guesses]) -> Bool { @word + 1 == lists[@list].words.size }
 
 // Whether `next` may be the word after `last`.
-spec fn follows(lists: [Guesses], last: Pick, next: Pick) -> Bool {
+spec fn follows(lists: [Guesses], bounds: Bounds, last: Pick, next: Pick) -> Bool {
   if next.word > 0 {
     last.list == next.list and last.posting == next.posting and last.word + 1 == next.word
   } else {
-    last.is_in(lists) and last.ends_guess(lists) and end_of(last.posting) == start_of(next.posting)
+    last.is_in(lists)
+      and last.ends_guess(lists)
+      and (end_of(last.posting) == start_of(next.posting)
+        or runs_on(bounds, last.posting, next.posting))
   }
 }
 
 // Whether this is a reading of the phrase's first `count` words.
-spec fn has_reading(lists: [Guesses], phrase: [Text], count: Int, reading: Reading) -> Bool {
+spec fn has_reading(
+  lists: [Guesses],
+  bounds: Bounds,
+  phrase: [Text],
+  count: Int,
+  reading: Reading,
+) -> Bool {
   claim if result { reading.hit.score >= 0 }
   decreases count
 
@@ -62,14 +94,15 @@ spec fn has_reading(lists: [Guesses], phrase: [Text], count: Int, reading: Readi
   1 <= count <= phrase.size
     and last.is_in(lists)
     and lists[last.list].words[last.word] == phrase[count - 1]
-    and hit.line == last.posting.line
+    and hit.last_line == last.posting.line
     and if count == 1 {
-      hit.score == last.posting.score
+      hit.score == last.posting.score and hit.first_line == last.posting.line
     } else {
       any earlier: Reading {
-        has_reading(lists, phrase, count - 1, earlier)
-          and follows(lists, earlier.last, last)
+        has_reading(lists, bounds, phrase, count - 1, earlier)
+          and follows(lists, bounds, earlier.last, last)
           and hit.score == earlier.hit.score + last.posting.score
+          and hit.first_line == earlier.hit.first_line
       }
     }
 }
@@ -99,21 +132,33 @@ fn Frontier.of(readings: [Reading], lists: [Guesses]) -> Frontier {
 
 // Returns the best of the readings that `next` may follow. With no words so far, a reading can
 // begin anywhere.
-fn best_before(so_far: Frontier?, next: Pick) -> Hit? {
-  frontier = so_far else return Hit { score: 0, line: next.posting.line }
+fn best_before(so_far: Frontier?, bounds: Bounds, next: Pick) -> Hit? {
+  frontier = so_far
+    else return Hit { score: 0, first_line: next.posting.line, last_line: next.posting.line }
   if next.word > 0 {
     return copy frontier.inside.get(Pick { ..next, word: next.word - 1 })
   }
 
-  copy frontier.between.get(start_of(next.posting))
+  beside = copy frontier.between.get(start_of(next.posting))
+  line_end = end_of_line_before(bounds, next.posting) else return beside
+  above = frontier.between.get(line_end) else return beside
+  if beside is some(hit) and hit.beats(above) { hit } else { above }
 }
 
 fn extended(before: Hit, last: Pick, word_score: Int) -> Reading {
-  Reading { last, hit: Hit { ..before, score: before.score + word_score } }
+  Reading {
+    last,
+    hit: Hit { ..before, score: before.score + word_score, last_line: last.posting.line },
+  }
 }
 
 // Returns the readings that go on by a word that's whole in one guess.
-fn whole_word_readings(so_far: Frontier?, lists: [Guesses], wanted: Str) -> List<Reading> {
+fn whole_word_readings(
+  so_far: Frontier?,
+  lists: [Guesses],
+  bounds: Bounds,
+  wanted: Str,
+) -> List<Reading> {
   var readings = List<Reading>()
   for list, guesses in lists {
     for word, text in guesses.words {
@@ -121,7 +166,7 @@ fn whole_word_readings(so_far: Frontier?, lists: [Guesses], wanted: Str) -> List
 
       for posting in guesses.postings {
         pick = Pick { list, word, posting }
-        if best_before(so_far, pick) is some(before) {
+        if best_before(so_far, bounds, pick) is some(before) {
           readings.push(extended(before, pick, posting.score))
         }
       }
@@ -132,15 +177,15 @@ fn whole_word_readings(so_far: Frontier?, lists: [Guesses], wanted: Str) -> List
 }
 
 // Returns readings of the whole phrase, among them the best that ends with each pick.
-fn best_readings(lists: [Guesses], phrase: [Text]) -> List<Reading> {
+fn best_readings(lists: [Guesses], bounds: Bounds, phrase: [Text]) -> List<Reading> {
   require not phrase.is_empty()
 
-  claim are_best(result, lists, phrase, phrase.size)
+  claim are_best(result, lists, bounds, phrase, phrase.size)
 
   var readings = List<Reading>()
   for count, wanted in phrase {
     so_far: Frontier? = if count == 0 { none } else { Frontier.of(readings, lists) }
-    readings = whole_word_readings(so_far, lists, wanted)
+    readings = whole_word_readings(so_far, lists, bounds, wanted)
   }
 
   readings
@@ -161,22 +206,23 @@ fn best_of_each_page(readings: [Reading]) -> Map<PageId, Hit> {
 }
 
 // Whether `hit` is a reading of the whole phrase on this page, and the page has no better one.
-pub spec fn is_best(lists: [Guesses], phrase: [Text], page: Int, hit: Hit) -> Bool {
+pub spec fn is_best(lists: [Guesses], bounds: Bounds, phrase: [Text], page: Int, hit: Hit) -> Bool {
   (any reading: Reading {
     reading.last.posting.page == page
       and reading.hit == hit
-      and has_reading(lists, phrase, phrase.size, reading)
+      and has_reading(lists, bounds, phrase, phrase.size, reading)
   })
     and every reading: Reading {
-      if reading.last.posting.page == page and has_reading(lists, phrase, phrase.size, reading) {
+      if reading.last.posting.page == page
+          and has_reading(lists, bounds, phrase, phrase.size, reading) {
         hit.is_at_least(reading.hit)
       }
     }
 }
 
 // Returns the pages that have a reading of a phrase. The lists and their postings can be in any
-// order.
-pub fn find(lists: [Guesses], phrase: [Text]) -> Map<PageId, Hit> {
+// order. It runs on only between lines that `bounds` has.
+pub fn find(lists: [Guesses], bounds: Bounds, phrase: [Text]) -> Map<PageId, Hit> {
   require not phrase.is_empty()
 
   // Each hit is a real reading, with its true score.
@@ -184,19 +230,19 @@ pub fn find(lists: [Guesses], phrase: [Text]) -> Map<PageId, Hit> {
     any reading: Reading {
       reading.last.posting.page == page
         and reading.hit == hit
-        and has_reading(lists, phrase, phrase.size, reading)
+        and has_reading(lists, bounds, phrase, phrase.size, reading)
     }
   }
 
   // No reading is missed, or is better than its page's hit.
   claim every reading: Reading {
-    if has_reading(lists, phrase, phrase.size, reading) {
+    if has_reading(lists, bounds, phrase, phrase.size, reading) {
       result.get(reading.last.posting.page) is some(hit) and hit.is_at_least(reading.hit)
     }
   }
 
   claim every page: PageId, hit: Hit {
-    (result.get(page) == hit) == is_best(lists, phrase, page, hit)
+    (result.get(page) == hit) == is_best(lists, bounds, phrase, page, hit)
   }
 
   // Two guesses that overlap are never what makes a page match a pair of words.
@@ -204,7 +250,7 @@ pub fn find(lists: [Guesses], phrase: [Text]) -> Map<PageId, Hit> {
     every page, _ in result { has_pair(lists, page, phrase[0], phrase[1]) }
   }
 
-  best_of_each_page(best_readings(lists, phrase))
+  best_of_each_page(best_readings(lists, bounds, phrase))
 }
 
 // Whether a page has two words side by side in one guess, or at the edges of two that don't
@@ -233,24 +279,39 @@ pub spec fn are_among(a: [Guesses], b: [Guesses], phrase: [Text]) -> Bool {
   }
 }
 
-pub proof fn same_best(a: [Guesses], b: [Guesses], phrase: [Text]) {
-  require are_among(a, b, phrase), are_among(b, a, phrase)
+pub proof fn same_best(
+  a: [Guesses],
+  a_bounds: Bounds,
+  b: [Guesses],
+  b_bounds: Bounds,
+  phrase: [Text],
+) {
+  require are_among(a, b, phrase), are_among(b, a, phrase), have_same_lines(a_bounds, b_bounds)
 
   claim every page: Int, hit: Hit {
-    is_best(a, phrase, page, hit) == is_best(b, phrase, page, hit)
+    is_best(a, a_bounds, phrase, page, hit) == is_best(b, b_bounds, phrase, page, hit)
   }
 
   // The lemma goes one way, so it's used in each direction.
-  same_readings(a, b, phrase, phrase.size)
-  same_readings(b, a, phrase, phrase.size)
+  same_readings(a, a_bounds, b, b_bounds, phrase, phrase.size)
+  same_readings(b, b_bounds, a, a_bounds, phrase, phrase.size)
 }
 
 // A merge may put the guesses in another order, and a search leaves out those that hold none of its
 // words. Neither changes a page, score or line.
-pub proof fn order_is_ignored(a: [Guesses], b: [Guesses], phrase: [Text]) {
+pub proof fn order_is_ignored(
+  a: [Guesses],
+  a_bounds: Bounds,
+  b: [Guesses],
+  b_bounds: Bounds,
+  phrase: [Text],
+) {
   require not phrase.is_empty(), are_among(a, b, phrase), are_among(b, a, phrase)
+  require have_same_lines(a_bounds, b_bounds)
 
-  claim every page: PageId { find(a, phrase).get(page) == find(b, phrase).get(page) }
+  claim every page: PageId {
+    find(a, a_bounds, phrase).get(page) == find(b, b_bounds, phrase).get(page)
+  }
 
-  same_best(a, b, phrase)
+  same_best(a, a_bounds, b, b_bounds, phrase)
 }

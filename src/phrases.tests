@@ -9,13 +9,14 @@ fn hits(lists: List<List<Posting>>) -> Map<PageId, Hit> {
   phrase = List.filled_by(lists.size, at => "w{at}")
   find(
     List.filled_by(lists.size, at => Guesses { words: [phrase[at]], postings: lists[at] }),
+    Bounds(),
     phrase,
   )
 }
 
 test "neighbors match, and score their sum" {
   expect hits([[guess(0, 4, 90)], [guess(4, 9, 70)]])
-    == Map.of_pairs([(0, Hit { score: 160, line: 1 })])
+    == Map.of_pairs([(0, Hit { score: 160, first_line: 1, last_line: 1 })])
 }
 
 test "rivals, gaps, overlaps and words in the wrong order don't match" {
@@ -23,7 +24,7 @@ test "rivals, gaps, overlaps and words in the wrong order don't match" {
   expect hits([[guess(4, 9, 90)], [guess(start, end, 90)]]).is_empty()
 }
 
-test "a phrase stays on one line of one page" {
+test "a position on another line or page is no neighbor" {
   expect hits([[guess(0, 4, 90)], [guess(4, 9, 90, line: 2), guess(4, 9, 90, page: 1)]]).is_empty()
 }
 
@@ -38,7 +39,7 @@ test "the best first word loses if it leads nowhere" {
 
 test "a page gets its best reading, on the first line that has it" {
   found = hits([[guess(0, 4, 80, line: 7), guess(0, 4, 50, line: 1), guess(5, 9, 80, line: 3)]])
-  expect found[0] == Hit { score: 80, line: 3 }
+  expect found[0] == Hit { score: 80, first_line: 3, last_line: 3 }
 }
 
 test "a line with 2^200 readings is matched" {
@@ -59,11 +60,11 @@ test "a phrase may begin or end inside a guess, and goes through it in order" {
     ("d y", 110),
     ("x a b c d y", 141),
   ] {
-    expect find(line, words.parse_phrase(phrase))[0].score == score
+    expect find(line, Bounds(), words.parse_phrase(phrase))[0].score == score
   }
 
   for phrase in ["a c", "b a", "b b", "d a", "x b", "c y", "x a y", "x d y"] {
-    expect find(line, words.parse_phrase(phrase)).is_empty()
+    expect find(line, Bounds(), words.parse_phrase(phrase)).is_empty()
   }
 }
 
@@ -72,7 +73,7 @@ test "a phrase doesn't cross between rivals, even at a word that they share" {
     Guesses { words: ["a", "b", "c"], postings: [guess(0, 4, 90)] },
     Guesses { words: ["x", "b", "z"], postings: [guess(0, 4, 90)] },
   ]
-  expect find(rivals, words.parse_phrase(each("a b z", "x b c", "c x"))).is_empty()
+  expect find(rivals, Bounds(), words.parse_phrase(each("a b z", "x b c", "c x"))).is_empty()
 }
 
 test "a phrase doesn't cross between two guesses of the same words" {
@@ -80,5 +81,5 @@ test "a phrase doesn't cross between two guesses of the same words" {
     Guesses { words: ["x"], postings: [guess(0, 1, 1)] },
     Guesses { words: ["a", "b"], postings: [guess(1, 9, 10), guess(2, 9, 90)] },
   ]
-  expect find(lists, ["x", "a", "b"])[0].score == 21
+  expect find(lists, Bounds(), ["x", "a", "b"])[0].score == 21
 }

@@ -1,16 +1,20 @@
 // Answers a search from a store's segments, pages and corrections.
+import ./bounds { Bounds, Mark }
 import ./extents { Extent }
 import ./lines
 import ./merges
 import ./overlays { Correction, Overlays }
 import ./phrases { Guesses, Hit }
-import ./postings { LineNumber, PageId, Posting }
+import ./postings { PageId, Posting }
 import ./scans { Page }
 import ./segments { Files, Saved, Segment, TermList, reads_agree }
 import ./visibility { is_visible }
 import ./words
 
-pub data Found { page: Text, score: Int, line: LineNumber }
+// With `same_line`, neither the phrase nor any of its words may cross a line's end.
+pub data Query { phrase: List<Text>, same_line: Bool }
+
+pub data Found { page: Text, hit: Hit }
 
 // Whether `lists` have only visible guesses, and all those that hold a word of the phrase.
 spec fn are_visible(
@@ -155,7 +159,7 @@ pub spec fn have_distinct_names(pages: [Page]) -> Bool {
 }
 
 spec fn ranks_above(a: Found, b: Found) -> Bool {
-  a.score > b.score or (a.score == b.score and a.page < b.page)
+  a.hit.score > b.hit.score or (a.hit.score == b.hit.score and a.page < b.page)
 }
 
 spec fn is_ranked(found: [Found]) -> Bool {
@@ -166,43 +170,62 @@ spec fn is_ranked(found: [Found]) -> Bool {
 
 fn rank(hits: Map<PageId, Hit>, pages: [Page]) -> List<Found> {
   claim every found: Found {
-    result.has(found) == any id, page in pages {
-      page.name == found.page and hits.get(id) == Hit { score: found.score, line: found.line }
-    }
+    result.has(found)
+      == any id, page in pages { page.name == found.page and hits.get(id) == found.hit }
   }
 
   claim if have_distinct_names(pages) { is_ranked(result) }
 
   hits
-    .map((page, hit) => Found { page: pages[page].name, score: hit.score, line: hit.line })
-    .sorted_by(found => (-found.score, found.page[..]))
+    .map((page, hit) => Found { page: pages[page].name, hit })
+    .sorted_by(found => (-found.hit.score, found.page[..]))
 }
 
 // Whether `found` has each page that has a reading through these lists, with its best one.
-spec fn has_best_readings(found: [Found], pages: [Page], lists: [Guesses], phrase: [Text]) -> Bool {
+spec fn has_best_readings(
+  found: [Found],
+  pages: [Page],
+  candidates: Candidates,
+  phrase: [Text],
+) -> Bool {
   every entry: Found {
     found.has(entry) == any id, page in pages {
       page.name == entry.page
-        and phrases.is_best(lists, phrase, id, Hit { score: entry.score, line: entry.line })
+        and phrases.is_best(candidates.lists, candidates.bounds, phrase, id, entry.hit)
     }
   }
 }
 
-// The guesses that a search goes through.
-spec data Candidates { lists: List<Guesses> }
+// The guesses that a search goes through, and the lines that it may run on between.
+spec data Candidates { lists: List<Guesses>, bounds: Bounds }
 
-// Whether `found` is what a search for this phrase has to return.
+spec fn Candidates.are_for(
+  self,
+  sources: [Segment],
+  corrections: [Correction],
+  files: Files,
+  query: Query,
+) -> Bool {
+  are_visible(@lists, sources, corrections, files, query.phrase)
+    and if query.same_line {
+      @bounds.is_empty()
+    } else {
+      lines.are_bounds(@bounds, sources, corrections, files)
+    }
+}
+
+// Whether `found` is what this search has to return.
 pub spec fn is_answer(
   found: [Found],
   sources: [Segment],
   pages: [Page],
   corrections: [Correction],
   files: Files,
-  phrase: [Text],
+  query: Query,
 ) -> Bool {
   (if have_distinct_names(pages) { is_ranked(found) }) and any candidates: Candidates {
-    are_visible(candidates.lists, sources, corrections, files, phrase)
-      and has_best_readings(found, pages, candidates.lists, phrase)
+    candidates.are_for(sources, corrections, files, query)
+      and has_best_readings(found, pages, candidates, query.phrase)
   }
 }
 
@@ -210,24 +233,24 @@ pub fn search(
   sources: [Segment],
   pages: [Page],
   corrections: [Correction],
-  phrase: [Text],
+  query: Query,
 ) -> List<Found> {
-  require not phrase.is_empty()
+  require not query.phrase.is_empty()
 
   claim every files: Files {
     if succeeds and reads_agree(files) and segments.are_sound(sources, files) {
-      is_answer(result, sources, pages, corrections, files, phrase)
+      is_answer(result, sources, pages, corrections, files, query)
     }
   }
 
-  _ = lines.read_bounds(sources, corrections)
-  lists = visible_guesses(sources, Overlays.of(corrections), phrase)
-  found = rank(phrases.find(lists, phrase), pages)
-  spec candidates = Candidates { lists }
-  prove has_best_readings(found, pages, candidates.lists, phrase)
+  known = if query.same_line { Bounds() } else { lines.read_bounds(sources, corrections) }
+  lists = visible_guesses(sources, Overlays.of(corrections), query.phrase)
+  found = rank(phrases.find(lists, known, query.phrase), pages)
+  spec candidates = Candidates { lists, bounds: known }
+  prove has_best_readings(found, pages, candidates, query.phrase)
   prove every files: Files {
     if reads_agree(files) and segments.are_sound(sources, files) {
-      are_visible(candidates.lists, sources, corrections, files, phrase)
+      candidates.are_for(sources, corrections, files, query)
     }
   }
 
@@ -244,7 +267,7 @@ pub proof fn merging_changes_no_search(
   saved: Saved,
   merged: Segment,
   later_files: Files,
-  phrase: [Text],
+  query: Query,
   before: [Found],
   after: [Found],
 ) {
@@ -252,11 +275,12 @@ pub proof fn merging_changes_no_search(
 
   // This is what `merges.write` claims.
   require saved.pages == pages, merges.is_merged(saved.contents.lists, sources, corrections, files)
+  require merges.keeps_lines(saved.contents, sources, corrections, files)
   require merged.is_read_back(saved, later_files)
 
   // This is what `search` claims, of the store before and after.
-  require is_answer(before, sources, pages, corrections, files, phrase)
-  require is_answer(after, [merged], merged.pages, [], later_files, phrase)
+  require is_answer(before, sources, pages, corrections, files, query)
+  require is_answer(after, [merged], merged.pages, [], later_files, query)
 
   claim after == before
 
@@ -267,14 +291,15 @@ pub proof fn merging_changes_no_search(
   }
 
   prove every a: Candidates, b: Candidates {
-    if are_visible(a.lists, sources, corrections, files, phrase)
-        and are_visible(b.lists, [merged], [], later_files, phrase)
-        and has_best_readings(before, pages, a.lists, phrase)
-        and has_best_readings(after, pages, b.lists, phrase) {
+    if a.are_for(sources, corrections, files, query)
+        and b.are_for([merged], [], later_files, query)
+        and has_best_readings(before, pages, a, query.phrase)
+        and has_best_readings(after, pages, b, query.phrase) {
       every entry: Found { before.has(entry) == after.has(entry) }
     }
   } by {
-    phrases.same_best(a.lists, b.lists, phrase)
+    bounds.same_marks(a.bounds, b.bounds)
+    phrases.same_best(a.lists, a.bounds, b.lists, b.bounds, query.phrase)
   }
 
   same_members_sorted(before, after, (a, b) => ranks_above(a, b))

@@ -12,7 +12,7 @@ import ./overlay_log
 import ./overlays { Correction, Overlays }
 import ./postings { LineNumber, PageId, Posting, Span }
 import ./scans { Batch, Page }
-import ./searches { Found }
+import ./searches { Found, Query }
 import ./segments { Files, Saved, Segment }
 import ./words { Position, Word }
 
@@ -232,23 +232,23 @@ pub fn correct(
 
 // Returns the pages that have these words in a row, best first. Ties are in the order of their
 // names.
-pub fn search(folder: Path, phrase: [Text]) -> List<Found> {
+pub fn search(folder: Path, query: Query) -> List<Found> {
   claim never uses files except [files.read, locks.to_read]
   claim if succeeds { has_met_no_damage() }
   claim if succeeds {
     any open_to_read(opened) returned store {
       opened == folder and every files: Files {
         if store.is_read_from(files) {
-          searches.is_answer(result, store.segments, store.pages, store.corrections, files, phrase)
+          searches.is_answer(result, store.segments, store.pages, store.corrections, files, query)
         }
       }
     }
   }
 
-  if phrase.is_empty() { fail Refusal.empty_phrase }
+  if query.phrase.is_empty() { fail Refusal.empty_phrase }
 
   store = open_to_read(folder)
-  searches.search(store.segments, store.pages, store.corrections, phrase)
+  searches.search(store.segments, store.pages, store.corrections, query)
 }
 
 pub data Guess { term: Text, posting: Posting }

@@ -1,10 +1,16 @@
 // What the proofs say of the best readings so far.
 part of phrases
 
-spec fn are_best(best: [Reading], lists: [Guesses], phrase: [Text], count: Int) -> Bool {
-  (every reading in best { has_reading(lists, phrase, count, reading) })
+spec fn are_best(
+  best: [Reading],
+  lists: [Guesses],
+  bounds: Bounds,
+  phrase: [Text],
+  count: Int,
+) -> Bool {
+  (every reading in best { has_reading(lists, bounds, phrase, count, reading) })
     and every reading: Reading {
-      if has_reading(lists, phrase, count, reading) {
+      if has_reading(lists, bounds, phrase, count, reading) {
         any kept in best {
           kept.last == reading.last and kept.hit.is_at_least(reading.hit)
         }
@@ -21,16 +27,26 @@ spec fn are_alike(a: [Guesses], in_a: Pick, b: [Guesses], in_b: Pick) -> Bool {
     and a[in_a.list].words == b[in_b.list].words
 }
 
-proof fn same_readings(a: [Guesses], b: [Guesses], phrase: [Text], count: Int) {
+proof fn same_readings(
+  a: [Guesses],
+  a_bounds: Bounds,
+  b: [Guesses],
+  b_bounds: Bounds,
+  phrase: [Text],
+  count: Int,
+) {
   require are_among(a, b, phrase)
+  require every last: Posting, next: Posting {
+    if runs_on(a_bounds, last, next) { runs_on(b_bounds, last, next) }
+  }
 
   claim every reading: Reading, last: Pick {
-    if has_reading(a, phrase, count, reading) and are_alike(a, reading.last, b, last) {
-      has_reading(b, phrase, count, Reading { last, hit: reading.hit })
+    if has_reading(a, a_bounds, phrase, count, reading) and are_alike(a, reading.last, b, last) {
+      has_reading(b, b_bounds, phrase, count, Reading { last, hit: reading.hit })
     }
   }
 
   decreases count
 
-  if count > 0 { same_readings(a, b, phrase, count - 1) }
+  if count > 0 { same_readings(a, a_bounds, b, b_bounds, phrase, count - 1) }
 }

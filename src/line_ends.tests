@@ -1,0 +1,101 @@
+// Runs the real main on phrases and words that go from one line to the next.
+import server/scenarios { run_command }
+import ./main
+
+fn output(arguments: Str, input: Str = "") -> Text {
+  outcome = run_command(arguments, input: input)
+  expect outcome.exit_code == 0 and outcome.stderr == ""
+  outcome.stdout
+}
+
+// Runs a scene where the store s has these rows of a scan file.
+fn with_scan(rows: [Str], scene: fn()) {
+  scenarios.run(main.main, autostart: false, () => {
+    _ = output("init s")
+    _ = output("add s -", rows.join("\n"))
+    scene()
+  })
+}
+
+// The same, for a page p whose lines have one path each.
+fn with_paths(paths: [Str], scene: fn()) {
+  lines = List.filled_by(paths.size, at => "line {at + 1}\npath {paths[at]}\n").join("")
+  with_scan(["page p", lines], scene)
+}
+
+test "a phrase runs over any number of lines, unless it's kept to one" with scenarios {
+  with_paths(["90 0 the 4 harvest 12", "80 2 fair 7", "70 1 on—Saturday 9"], () => {
+    expect output("search s harvest fair") == "170\tp\tlines 1-2\n"
+    expect output("search s the harvest fair on") == "330\tp\tlines 1-3\n"
+    expect output("search s --same-line the harvest") == "180\tp\tline 1\n"
+    for phrase in [
+      "--same-line harvest fair",
+      "the fair",
+      "harvest on",
+      "fair saturday",
+      "fair the",
+    ] {
+      expect output("search s {phrase}") == ""
+    }
+  })
+}
+
+test "a skipped line, an empty one, a page's end and a longer rival each stop a phrase"
+    with scenarios {
+  between = each(
+    "line 3",
+    "line 2\nline 3",
+    "page q\nline 1",
+    "page q\nline 2",
+    "path 1 0 x 9\nline 2",
+    "line 2\npath 1 0 x 5",
+  )
+  with_scan(["page p", "line 1", "path 90 0 harvest 8", between, "path 90 1 fair 5"], () => {
+    expect output("search s harvest fair") == ""
+  })
+}
+
+test "hidden words at either end of a line leave a gap, which a merge keeps" with scenarios {
+  changes: List<Str> = each(
+    ["erase s p 1 8 13", "correct s p 1 8 home 12"],
+    ["correct s p 1 20 x 21", "erase s p 1 20 21"],
+    ["correct s p 2 3 fair 7"],
+    ["correct s p 2 0 x 1", "erase s p 2 0 1"],
+  )
+  with_paths(["90 0 harvest 8 home 13", "80 2 fair 7"], () => {
+    for change in changes { _ = output(change) }
+    for _ in 0..2 {
+      for phrase in ["home fair", "harvest fair"] { expect output("search s {phrase}") == "" }
+      _ = output("merge s")
+    }
+  })
+}
+
+test "a phrase runs on from a lengthened line, and to an added one" with scenarios {
+  with_paths(["90 0 harvest 8"], () => {
+    for change in ["erase s p 1 8 99", "correct s p 1 8 home 13", "correct s p 2 5 fair 9"] {
+      _ = output(change)
+    }
+
+    if each(false, true) { _ = output("merge s") }
+    expect output("search s harvest home fair") == "290\tp\tlines 1-2\n"
+  })
+}
+
+test "of readings that tie, the one given begins first, and then ends first" with scenarios {
+  with_paths(["50 0 a 1 b 2 a 3", "50 0 b 1 c 2", "50 0 d 1 c 2 d 3"], () => {
+    expect output("search s a b") == "100\tp\tline 1\n"
+    expect output("search s c d") == "100\tp\tlines 2-3\n"
+  })
+}
+
+test "a phrase runs on at the highest line and position" with scenarios {
+  top = Int.max_value()
+  with_scan(
+    ["page p", "line {top - 1}", "path 1 0 a {top}", "line {top}", "path 2 0 b {top}"],
+    () => {
+      expect output("search s a b") == "3\tp\tlines {top - 1}-{top}\n"
+      expect output("search s b a") == ""
+    },
+  )
+}
