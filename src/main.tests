@@ -115,6 +115,22 @@ test "a guess with dashes is shown, counted and hidden as one" with scenarios {
   })
 }
 
+test "a broken guess is shown and counted apart, and is still a word of its own" with scenarios {
+  with_store(() => {
+    expect run_command(
+      "add s -",
+      input: "page p\nline 1\npath 50 0 har 4\npath 60 0 Har- 4",
+    ).exit_code == 0
+    _ = output("correct s p 1 4 vest- 9")
+    expect output("show s p")
+      == "page p\nline 1\npath 60 0 har- 4\npath 50 0 har 4\npath 100 4 vest- 9\n"
+    expect output("check s").contains("12 guesses")
+    for phrase in ["har vest", "har- vest-"] {
+      expect output("search s {phrase}") == "160\tp\tline 1\n"
+    }
+  })
+}
+
 test "a correction replaces every guess that it overlaps, and joins its neighbors" with scenarios {
   with_store(() => {
     expect output("correct s sep-1 1 4 Village 10 May 12") == ""

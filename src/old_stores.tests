@@ -63,7 +63,10 @@ test "every word in an old store is found as it was printed" with scenarios {
 
     _ = output("init new")
     _ = output("add new -", type_case)
-    expect output("show new type-case") == output("show s type-case")
+
+    // The old build didn't keep this closing hyphen.
+    expect output("show new type-case")
+      == output("show s type-case").replace("13 - 14\npath 1 14 a 15", "13 - 14\npath 1 14 a- 15")
   })
 }
 

@@ -21,9 +21,10 @@ pub data TermList { term: Text, postings: List<Posting> }
 
 data Block { lists: List<TermList> = [] }
 
-// `joined_words` has a hash of each word in the block's terms that have dashes, since the order of
-// the terms doesn't lead to those. Every command reads the directory, and hashes are faster to read
-// than texts. It's none if an earlier build wrote the block, which may then hold any word.
+// `joined_words` has a hash of each word in the block's terms that have dashes or are broken, since
+// the order of the terms doesn't lead to those. Every command reads the directory, and hashes are
+// faster to read than texts. It's none if an earlier build wrote the block, which may then hold any
+// word.
 data BlockEntry { first_term: Text, extent: Extent, joined_words: List<u32>? = none }
 
 data Lines { spans: List<Span> }
@@ -58,7 +59,7 @@ fn BlockEntry.may_join(self, word: Str) -> Bool {
 }
 
 spec fn is_joined_in(word: Text, term: Str) -> Bool {
-  words.has_dash(term) and words.divide(term).has(word)
+  not words.is_plain(term) and words.divide(term).has(word)
 }
 
 fn Block.joined_words(self) -> List<u32> {
@@ -72,7 +73,7 @@ fn Block.joined_words(self) -> List<u32> {
       if is_joined_in(word, done.term) { joined.has(word_hash(word)) }
     }
 
-    if words.has_dash(list.term) {
+    if not words.is_plain(list.term) {
       joined.extend(words.divide(list.term).map(word => word_hash(word)))
     }
   }

@@ -54,6 +54,11 @@ test "a word leads to each term that holds it, wherever the blocks end" (sizes: 
   expect segment.lists_for(["e"]).is_empty()
 }
 
+test "a word leads to its broken term, though that begins another block" {
+  lists = [term_list("har", ListSize.over.size), term_list("har-", 1)]
+  expect sealed(lists).lists_for(["har"]) == lists
+}
+
 test "a block whose dashes join only other words isn't read" {
   lists = [term_list("a—b", ListSize.over.size), term_list("c", 1)]
   segment = sealed(lists)

@@ -29,13 +29,26 @@ fn without_punctuation(word: Str) -> Str {
 }
 
 // Returns the term for a word, which ignores its case and the punctuation around it. A word that's
-// all punctuation, such as "&", is kept whole.
+// all punctuation, such as "&", is kept whole, and a broken one keeps its closing hyphen.
 //
 // Terms are saved, so a change here makes words in existing stores impossible to find.
 pub fn term(word: Str) -> Text {
   bare = without_punctuation(word)
-  unicode.name_key(if bare.is_empty() { word } else { bare }).replace("’", "'")
+  key = unicode.name_key(if bare.is_empty() { word } else { bare }).replace("’", "'")
+  (_, closing) = unicode.split_suffix_where(word, c => unicode.is_punctuation_or_symbol(c))
+  if closing == "-" and not is_all_punctuation(key) { "{key}-" } else { key }
 }
+
+// Marks are allowed, since a term has some rare signs as a sign and a mark.
+fn is_all_punctuation(term: Str) -> Bool {
+  term.chars.all(
+    c => unicode.is_punctuation_or_symbol(c)
+      or unicode.category(c) is :nonspacing_mark | :spacing_mark
+  )
+}
+
+// Whether a term's last word may go on in the next line.
+pub fn is_broken(term: Str) -> Bool { term.ends_with("-") and not is_all_punctuation(term) }
 
 // A longer dash is several of these, and a hyphen that's left over goes with the punctuation.
 const dashes: List<Text> = ["—", "–", "--"]
@@ -54,7 +67,10 @@ fn cut_at_dash(text: Str) -> (Str, Str?) {
   (text, none)
 }
 
-pub fn has_dash(term: Str) -> Bool { cut_at_dash(term).1 is not none }
+fn has_dash(term: Str) -> Bool { cut_at_dash(term).1 is not none }
+
+// Whether a term is just one word, as most are.
+pub fn is_plain(term: Str) -> Bool { not has_dash(term) and not is_broken(term) }
 
 // Returns the words that a term holds, in order. It's the term that's divided, and not the word as
 // it was printed, since that's all that a store keeps.
@@ -63,9 +79,11 @@ pub fn has_dash(term: Str) -> Bool { cut_at_dash(term).1 is not none }
 pub fn divide(term: Str) -> List<Text> {
   claim terminates
   claim not result.is_empty()
-  claim has_dash(term) or result == [term]
+  claim if is_plain(term) { result == [term] }
 
-  if not has_dash(term) { return [term] }
+  if not has_dash(term) {
+    return [if is_broken(term) { term.trim_suffix("-") } else { term }]
+  }
 
   var pieces = List<Text>(), rest: Str? = term
   while rest is some(text) {
@@ -84,11 +102,11 @@ pub fn divide(term: Str) -> List<Text> {
 pub fn holds_any(term: Str, phrase: [Text]) -> Bool {
   claim result == any word in divide(term) { phrase.has(word) }
 
-  // Most terms have no dash, and it's faster not to copy them.
-  if has_dash(term) {
-    divide(term).any(word => phrase.has(word))
-  } else {
+  // It's faster not to copy a plain term.
+  if is_plain(term) {
     phrase.any(word => word == term)
+  } else {
+    divide(term).any(word => phrase.has(word))
   }
 }
 

@@ -27,6 +27,28 @@ test "nothing but a dash divides a term" {
   expect divide(term("{word}—{word}")) == [word, word]
 }
 
+test "a term keeps a closing hyphen that's the only punctuation after its last word" {
+  for (printed, kept) in [
+    ("Har-", "har-"),
+    ("“-har-", "har-"),
+    ("FAIR.—Satur-", "fair.—satur-"),
+    ("19-", "19-"),
+    ("FE\u{302}-", "fê-"),
+    ("हिं-", "हिं-"),
+  ] {
+    expect term(printed) == kept and is_broken(kept)
+  }
+
+  expect term("har{each("", "--", ".-", "-.", "-”", "—-", "—&-", "°-", "‐", "–")}") == "har"
+  expect not is_broken(term(each("-", "--", "&-", "—-", "well-known", "\u{2adc}-", "\u{1d160}-")))
+}
+
+test "a closing hyphen changes none of the words before it" (ending: Text) {
+  for word in unicode.words("a{ending}") {
+    if not is_all_punctuation(word) { expect divide(term("{word}-")) == divide(term(word)) }
+  }
+}
+
 test "a path's words share their positions" {
   expect path("4 Fair, 10 1923 15")
     == [Word { term: "fair", start: 4, end: 10 }, Word { term: "1923", start: 10, end: 15 }]
