@@ -251,6 +251,9 @@ pub fn write(path: Path, pages: [Page], sources: [Segment], corrections: [Correc
     }
   }
 
+  // The halves are listed afresh, but damage to the old lists still has to be reported.
+  for segment in sources { _ = segment.read_halves() }
+
   segments.write(
     path,
     pages,

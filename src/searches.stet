@@ -16,13 +16,13 @@ pub data Query { phrase: List<Text>, same_line: Bool }
 
 pub data Found { page: Text, hit: Hit }
 
-// Whether `lists` have only visible guesses, and all those that hold a word of the phrase.
+// Whether `lists` have only visible guesses, and all those that hold a sought word.
 spec fn are_visible(
   lists: [Guesses],
   sources: [Segment],
   corrections: [Correction],
   files: Files,
-  phrase: [Text],
+  sought: [Text],
 ) -> Bool {
   (every list in lists, posting in list.postings {
     any term: Text {
@@ -30,7 +30,7 @@ spec fn are_visible(
     }
   })
     and every term: Text, posting: Posting {
-      if words.holds_any(term, phrase) and is_visible(sources, corrections, files, term, posting) {
+      if words.holds_any(term, sought) and is_visible(sources, corrections, files, term, posting) {
         phrases.has_guess(lists, words.divide(term), posting)
       }
     }
@@ -57,14 +57,14 @@ fn gather(edit by_term: Map<Text, List<Posting>>, take lists: List<TermList>) {
   }
 }
 
-// Returns the sealed postings of each term that holds a word of the phrase.
-fn sealed_lists(sources: [Segment], phrase: [Text]) -> Map<Text, List<Posting>> {
+// Returns the sealed postings of each term that holds a sought word.
+fn sealed_lists(sources: [Segment], sought: [Text]) -> Map<Text, List<Posting>> {
   claim if succeeds { Extent.read never failed }
   claim every files: Files {
     if succeeds and reads_agree(files) and segments.are_sound(sources, files) {
       every term: Text, posting: Posting {
         is_listed(result, term, posting)
-          == (words.holds_any(term, phrase) and segments.is_sealed(sources, files, term, posting))
+          == (words.holds_any(term, sought) and segments.is_sealed(sources, files, term, posting))
       }
     }
   }
@@ -75,13 +75,13 @@ fn sealed_lists(sources: [Segment], phrase: [Text]) -> Map<Text, List<Posting>> 
       if reads_agree(files) and segments.are_sound(sources, files) {
         every term: Text, posting: Posting {
           is_listed(sealed, term, posting)
-            == (words.holds_any(term, phrase)
+            == (words.holds_any(term, sought)
               and segments.is_sealed(sources[..at], files, term, posting))
         }
       }
     }
 
-    gather(edit sealed, segment.lists_for(phrase))
+    gather(edit sealed, segment.lists_for(sought))
   }
 
   sealed
@@ -118,38 +118,70 @@ fn corrected_guesses(take sealed: Map<Text, List<Posting>>, corrected: Overlays)
   lists
 }
 
-fn visible_guesses(sources: [Segment], corrected: Overlays, phrase: [Text]) -> List<Guesses> {
+fn visible_guesses(sources: [Segment], corrected: Overlays, sought: [Text]) -> List<Guesses> {
   claim every files: Files {
     if succeeds and reads_agree(files) and segments.are_sound(sources, files) {
-      are_visible(result, sources, corrected.corrections, files, phrase)
+      are_visible(result, sources, corrected.corrections, files, sought)
     }
   }
 
-  var sealed = sealed_lists(sources, phrase)
+  var sealed = sealed_lists(sources, sought)
   spec before = sealed
   added = corrected.terms()
   for at, term in added {
     invariant every done in added[..at] {
-      if words.holds_any(done, phrase) { sealed.has(done) }
+      if words.holds_any(done, sought) { sealed.has(done) }
     }
 
     invariant every other: Text, posting: Posting {
       is_listed(sealed, other, posting) == is_listed(before, other, posting)
     }
 
-    if words.holds_any(term, phrase) and not sealed.has(term) { sealed[term] = [] }
+    if words.holds_any(term, sought) and not sealed.has(term) { sealed[term] = [] }
   }
 
   prove every files: Files, term: Text, posting: Posting {
     if reads_agree(files)
         and segments.are_sound(sources, files)
-        and words.holds_any(term, phrase)
+        and words.holds_any(term, sought)
         and is_visible(sources, corrected.corrections, files, term, posting) {
       sealed.has(term)
     }
   }
 
   corrected_guesses(sealed, corrected)
+}
+
+// Whether `sought` has the phrase's words, and the halves of each that a visible guess could begin.
+spec fn is_enough(
+  sought: [Text],
+  sources: [Segment],
+  corrections: [Correction],
+  files: Files,
+  query: Query,
+) -> Bool {
+  (every word in query.phrase { sought.has(word) })
+    and (query.same_line or every term: Text, posting: Posting {
+      if is_visible(sources, corrections, files, term, posting)
+          and words.first_half(term) is some(half) {
+        words.has_halves(sought, query.phrase, half)
+      }
+    })
+}
+
+fn sought_words(sources: [Segment], corrected: Overlays, query: Query) -> List<Text> {
+  claim if succeeds { Extent.read never failed }
+  claim every files: Files {
+    if succeeds and reads_agree(files) and segments.are_sound(sources, files) {
+      is_enough(result, sources, corrected.corrections, files, query)
+    }
+  }
+
+  if query.same_line { return query.phrase }
+
+  var halves = corrected.terms().filter_map(term => words.first_half(term))
+  for segment in sources { halves.append(segment.read_halves()) }
+  words.with_halves(query.phrase, halves)
 }
 
 pub spec fn have_distinct_names(pages: [Page]) -> Bool {
@@ -196,8 +228,8 @@ spec fn has_best_readings(
   }
 }
 
-// The guesses that a search goes through, and the lines that it may run on between.
-spec data Candidates { lists: List<Guesses>, bounds: Bounds }
+// The words that a search looks up, their guesses, and the lines that it may run on between.
+spec data Candidates { sought: List<Text>, lists: List<Guesses>, bounds: Bounds }
 
 spec fn Candidates.are_for(
   self,
@@ -206,7 +238,8 @@ spec fn Candidates.are_for(
   files: Files,
   query: Query,
 ) -> Bool {
-  are_visible(@lists, sources, corrections, files, query.phrase)
+  is_enough(@sought, sources, corrections, files, query)
+    and are_visible(@lists, sources, corrections, files, @sought)
     and if query.same_line {
       @bounds.is_empty()
     } else {
@@ -244,9 +277,11 @@ pub fn search(
   }
 
   known = if query.same_line { Bounds() } else { lines.read_bounds(sources, corrections) }
-  lists = visible_guesses(sources, Overlays.of(corrections), query.phrase)
+  corrected = Overlays.of(corrections)
+  sought = sought_words(sources, corrected, query)
+  lists = visible_guesses(sources, corrected, sought)
   found = rank(phrases.find(lists, known, query.phrase), pages)
-  spec candidates = Candidates { lists, bounds: known }
+  spec candidates = Candidates { sought, lists, bounds: known }
   prove has_best_readings(found, pages, candidates, query.phrase)
   prove every files: Files {
     if reads_agree(files) and segments.are_sound(sources, files) {

@@ -1,10 +1,11 @@
 // A segment is a sealed file that has the term lists of some pages:
 //
-//     block  block  …  lines  directory
+//     block  block  …  lines  halves  directory
 //
 // A block is a run of term lists, in the order of their terms. The directory names the pages, and
 // says enough of each block that looking up a word reads just those that hold it. `lines` has each
 // line's start and end, since the guesses that reached those may have been hidden and merged away.
+// `halves` has the first half of each broken word, so that a search knows which halves to look up.
 import bytes { Bytes }
 import crc
 import io
@@ -29,15 +30,24 @@ data BlockEntry { first_term: Text, extent: Extent, joined_words: List<u32>? = n
 
 data Lines { spans: List<Span> }
 
-// `lines` is none if an earlier build wrote the segment.
-data Directory { pages: List<Page>, blocks: List<BlockEntry>, lines: Extent? = none }
+data Halves { first: List<Text> }
+
+// `lines` and `halves` are none if an earlier build wrote the segment.
+data Directory {
+  pages: List<Page>,
+  blocks: List<BlockEntry>,
+  lines: Extent? = none,
+  halves: Extent? = none,
+}
 
 Block is Bytes { is_saved = true }
 Lines is Bytes { is_saved = true }
+Halves is Bytes { is_saved = true }
 Directory is Bytes { is_saved = true }
 
 claim every block: Block { bytes.try_decode<Block>(bytes.encode(block)) == block }
 claim every lines: Lines { bytes.try_decode<Lines>(bytes.encode(lines)) == lines }
+claim every halves: Halves { bytes.try_decode<Halves>(bytes.encode(halves)) == halves }
 claim every listed: Directory { bytes.try_decode<Directory>(bytes.encode(listed)) == listed }
 
 pub spec fn are_rising(lists: [TermList]) -> Bool {
@@ -87,6 +97,7 @@ pub spec data Contents {
   lists: List<TermList> = [],
   starts: List<Int> = [0],
   lines: List<Span>? = none,
+  halves: List<Text> = [],
 }
 
 spec fn any_posting_reaches(lists: [TermList], mark: Mark) -> Bool {
@@ -124,9 +135,19 @@ spec fn Contents.has_words_listed_in(self, entries: [BlockEntry]) -> Bool {
   }
 }
 
-// Whether the lists are in order, and each is in one of the blocks.
+spec fn have_halves_in(lists: [TermList], halves: [Text]) -> Bool {
+  opaque
+  every list in lists {
+    if words.first_half(list.term) is some(half) { halves.has(half) }
+  }
+}
+
+// Whether the lists are in order, each is in one of the blocks, and their halves are listed.
 spec fn Contents.is_laid_out(self, entries: [BlockEntry]) -> Bool {
-  are_rising(@lists) and @is_indexed_by(entries) and @starts.last() == @lists.size
+  are_rising(@lists)
+    and @is_indexed_by(entries)
+    and @starts.last() == @lists.size
+    and have_halves_in(@lists, @halves)
 }
 
 spec fn Contents.is_block(self, index: Int, lists: [TermList]) -> Bool {
@@ -147,7 +168,9 @@ pub spec fn Files.of(self, segment: Segment) -> Contents {
 pub spec fn reads_agree(files: Files) -> Bool {
   (every Segment.read_block(segment, index) returned block {
     files.of(segment).is_block(index, block.lists)
-  }) and every Segment.read_lines(segment) returned lines { files.of(segment).lines == lines }
+  })
+    and (every Segment.read_halves(segment) returned halves { files.of(segment).halves == halves })
+    and every Segment.read_lines(segment) returned lines { files.of(segment).lines == lines }
 }
 
 // `block` is the one that's being filled, and `size` is how many bytes come before it. `contents`
@@ -158,11 +181,13 @@ pub type Writer {
   block: Block = Block {},
   posting_count: Int = 0,
   last_term: Text? = none,
+  halves: Set<Text> = Set(),
   pub readonly contents: ProofOnly<Contents> = proof_only(Contents {}),
 }
   claim are_rising(@contents.lists) and @contents.is_indexed_by(@entries)
   claim @block.lists == @contents.lists[@contents.starts[@entries.size]..]
   claim @last_term == @contents.lists.last()?.term
+  claim have_halves_in(@contents.lists, @halves.keys())
 
 pub fn Writer.push(edit self, take list: TermList, add: fn([u8]) fails io.Error) {
   // A lookup couldn't find a list that was out of order, so no such file may be saved.
@@ -173,6 +198,7 @@ pub fn Writer.push(edit self, take list: TermList, add: fn([u8]) fails io.Error)
   if @posting_count + list.postings.size > postings_per_block { @end_block(add) }
   @posting_count += list.postings.size
   @last_term = list.term
+  if words.first_half(list.term) is some(half) { _ = @halves.add(half) }
   @contents = proof_only(Contents { ..@contents, lists: @contents.lists + [list] })
   @block.lists.push(list)
 }
@@ -227,14 +253,15 @@ pub fn write<E>(
     fill(edit writer, add)
     writer.end_block(add)
     lines_extent = append(edit writer.size, bytes.encode(Lines { spans: lines }), add)
-    listed = Directory { pages, blocks: writer.entries, lines: lines_extent }
+    halves = append(edit writer.size, bytes.encode(Halves { first: writer.halves.keys() }), add)
+    listed = Directory { pages, blocks: writer.entries, lines: lines_extent, halves }
     directory = append(edit writer.size, bytes.encode(listed), add)
   })
 
   Saved {
     directory,
     pages: proof_only(pages),
-    contents: proof_only(Contents { ..writer.contents, lines }),
+    contents: proof_only(Contents { ..writer.contents, lines, halves: writer.halves.keys() }),
     blocks: proof_only(writer.entries),
   }
 }
@@ -246,12 +273,13 @@ pub type Segment {
   pub readonly pages: List<Page>,
   blocks: List<BlockEntry>,
   lines: Extent? = none,
+  halves: Extent? = none,
 }
 
 pub fn open(path: Path, directory: Extent) -> Segment {
-  Directory { pages, blocks, lines } =
+  Directory { pages, blocks, lines, halves } =
     bytes.try_decode<Directory>(directory.read(path)) else fail extents.damaged(path)
-  Segment { path, pages, blocks, lines }
+  Segment { path, pages, blocks, lines, halves }
 }
 
 // Whether the segment has all that this build would write.
@@ -283,6 +311,13 @@ pub fn Segment.read_lines(self) -> List<Span>? {
   extent = try @lines
   Lines { spans } = bytes.try_decode<Lines>(extent.read(@path)) else fail extents.damaged(@path)
   spans
+}
+
+// Returns the first half of each broken word. An earlier build kept no closing hyphens.
+pub fn Segment.read_halves(self) -> List<Text> {
+  extent = @halves else return []
+  Halves { first } = bytes.try_decode<Halves>(extent.read(@path)) else fail extents.damaged(@path)
+  first
 }
 
 // Adds the segment's lines to `known`. If an earlier build wrote it, that takes reading every

@@ -59,6 +59,11 @@ test "a word leads to its broken term, though that begins another block" {
   expect sealed(lists).lists_for(["har"]) == lists
 }
 
+test "a segment lists the last word of each broken term once" {
+  terms = ["&-", "a—har-", "fair", "har-", "well-"]
+  expect sealed(terms.map(term => term_list(term, 1))).read_halves() == ["har", "well"]
+}
+
 test "a block whose dashes join only other words isn't read" {
   lists = [term_list("a—b", ListSize.over.size), term_list("c", 1)]
   segment = sealed(lists)

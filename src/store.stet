@@ -297,7 +297,10 @@ pub fn check(folder: Path) -> Summary {
   store = open_to_read(folder)
   var lists = Merge(store.segments, Overlays.of(store.corrections)), guess_count = 0
   while lists.next() is some(list) { guess_count += list.postings.size }
-  for segment in store.segments { _ = segment.read_lines() }
+  for segment in store.segments {
+    _ = segment.read_lines()
+    _ = segment.read_halves()
+  }
 
   Summary {
     pages: store.pages.size,

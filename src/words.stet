@@ -98,6 +98,51 @@ pub fn divide(term: Str) -> List<Text> {
   if pieces.is_empty() { [term] } else { pieces }
 }
 
+// Returns the last word of a broken term. A segment saves these too.
+pub fn first_half(term: Str) -> Text? {
+  if is_broken(term) { copy divide(term).last() } else { none }
+}
+
+// Returns what has to start the next line for `first` to be read as `word`, with or without the
+// hyphen.
+pub fn second_half(word: Str, first: Str) -> Str? {
+  claim if result is some(second) { word == first + second or word == first + "-" + second }
+  claim every second: Text {
+    if not second.is_empty()
+        and not second.starts_with("-")
+        and (word == first + second or word == first + "-" + second) {
+      result == second
+    }
+  }
+
+  second = (try word.strip_prefix(first)).trim_prefix("-")
+  if second.is_empty() { none } else { second }
+}
+
+// Whether `sought` has both halves of each of the phrase's words that `first` could begin.
+pub spec fn has_halves(sought: [Text], phrase: [Text], first: Text) -> Bool {
+  every word in phrase {
+    if second_half(word, first) is some(second) { sought.has(first) and sought.has(second) }
+  }
+}
+
+// Returns a phrase's words, and the halves of those that begin with one of `first_halves`.
+pub fn with_halves(phrase: [Text], first_halves: [Text]) -> List<Text> {
+  claim every word in phrase { result.has(word) }
+  claim every first in first_halves { has_halves(result, phrase, first) }
+
+  var sought = Set.of(phrase)
+  for first in first_halves {
+    for word in phrase {
+      second = second_half(word, first) else continue
+      _ = sought.add(first)
+      _ = sought.add(second)
+    }
+  }
+
+  sought.keys()
+}
+
 // Whether a term holds any of a phrase's words.
 pub fn holds_any(term: Str, phrase: [Text]) -> Bool {
   claim result == any word in divide(term) { phrase.has(word) }

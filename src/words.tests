@@ -49,6 +49,11 @@ test "a closing hyphen changes none of the words before it" (ending: Text) {
   }
 }
 
+test "only the halves that could make one of a phrase's words are sought" {
+  expect with_halves(["harvest", "well-known"], ["har", "well", "harvest", "vest", "har"])
+    == ["harvest", "well-known", "har", "vest", "well", "known"]
+}
+
 test "a path's words share their positions" {
   expect path("4 Fair, 10 1923 15")
     == [Word { term: "fair", start: 4, end: 10 }, Word { term: "1923", start: 10, end: 15 }]
