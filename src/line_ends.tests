@@ -99,3 +99,104 @@ test "a phrase runs on at the highest line and position" with scenarios {
     },
   )
 }
+
+const columns = """
+  page p1
+  line 1
+  path 90 0 The 4 harvest 12
+  line 2
+  path 80 2 pair 7 on 10
+  path 50 2 fair 7
+  page p2
+  line 4
+  path 90 0 Our 4 har 8
+  path 60 4 Har- 8
+  line 5
+  path 70 0 vest 5 fair.—Satur- 17
+  line 6
+  path 85 0 day—at 7 noon 12
+  page p3
+  line 1
+  path 95 0 harvest 8 home 13
+  line 2
+  path 95 0 fair 5 har- 9 vest 14 fair 19 harvest 27
+  line 4
+  path 95 0 fair 5 har-- 10
+  line 5
+  path 95 0 vest 5 fair 10 harvest 18
+  page p4
+  line 1
+  path 40 0 fair 5 harvest 13 fair 18 harvest 26
+  line 2
+  path 40 0 fair 5
+  """
+
+test "phrases and broken words are found in narrow columns" with scenarios {
+  with_scan([columns], () => {
+    expect output("search s harvest fair saturday at") == "285\tp2\tlines 4-6\n"
+    _ = output("erase s p3 1 8 13")
+    _ = output("merge s")
+    expect output("search s harvest fair")
+      == "140\tp1\tlines 1-2\n130\tp2\tlines 4-5\n80\tp4\tline 1\n"
+    expect output("search s --same-line harvest fair") == "80\tp4\tline 1\n"
+    expect output("show s p3") == """
+      page p3
+      line 1
+      # from 0 to 13
+      path 95 0 harvest 8
+      line 2
+      path 95 0 fair 5
+      path 95 5 har- 9
+      path 95 9 vest 14
+      path 95 14 fair 19
+      path 95 19 harvest 27
+      line 4
+      path 95 0 fair 5
+      path 95 5 har 10
+      line 5
+      path 95 0 vest 5
+      path 95 5 fair 10
+      path 95 10 harvest 18
+
+      """
+  })
+}
+
+test "a broken word is read with or without its hyphen, or as two" with scenarios {
+  with_paths(["90 0 a 2 well- 8", "70 0 known 6 man 10"], () => {
+    for word in ["well-known", "wellknown", "Well-Known-"] {
+      expect output("search s {word}") == "70\tp\tlines 1-2\n"
+      expect output("search s a {word} man") == "230\tp\tlines 1-2\n"
+    }
+
+    expect output("search s well known") == "160\tp\tlines 1-2\n"
+    expect output("search s well-") == "90\tp\tline 1\n"
+    for phrase in ["--same-line wellknown", "well wellknown", "wellknown known", "wel-lknown"] {
+      expect output("search s {phrase}") == ""
+    }
+  })
+}
+
+test "a word has two halves at most" with scenarios {
+  with_paths(["90 0 Sat- 4", "80 0 ur- 3", "70 0 day 3"], () => {
+    expect output("search s saturday") == "" and output("search s satur urday") == ""
+    expect output("search s satur day") == "150\tp\tlines 1-3\n"
+    expect output("search s sat urday") == "160\tp\tlines 1-3\n"
+  })
+}
+
+test "the best first half depends on the second's score" with scenarios {
+  (second, best) = each((100, 110), (20, 80))
+  rivals = "path 10 0 the 4\npath 100 4 har- 9\npath 60 0 the 5\npath 30 5 har- 9"
+  with_scan(["page p", "line 1", rivals, "line 2", "path {second} 0 vest 4"], () => {
+    expect output("search s the harvest") == "{best}\tp\tlines 1-2\n"
+  })
+}
+
+test "halves join whatever their case and accents" with scenarios {
+  (first, second, word) =
+    each(("FE\u{302}-", "TE", "fête"), ("Congreſ-", "s", "congress"), ("ΚΟΣ-", "ΜΟΣ", "κοσμος"))
+  with_paths(["90 0 {first} 4", "80 0 {second} 3"], () => {
+    expect output("search s {word}") == "80\tp\tlines 1-2\n"
+  })
+}

@@ -5,7 +5,8 @@ import random
 import server/scenarios { CommandResult, run_command }
 import ./main
 
-// `printed` is made by joining `words` with dashes, so the model never has to divide one.
+// `printed` is made by joining `words` with dashes, and adding a hyphen if it's broken, so the
+// model never has to divide one.
 data Guess {
   page: Text,
   line: Int,
@@ -13,11 +14,15 @@ data Guess {
   end: Int,
   printed: Text,
   words: List<Text>,
+  is_broken: Bool,
   score: Int,
 }
 
 // One word of one of the model's guesses, by their indexes.
 data Pick { guess: Int, word: Int }
+
+// A word as it can be read. It has two picks if it's joined, and otherwise the same one twice.
+data Way { first: Pick, last: Pick }
 
 type Model {
   pages: List<Text> = [],
@@ -29,7 +34,8 @@ type Model {
 }
 
 // The world is small, so that paths often cross and corrections often overlap.
-const vocabulary: List<Text> = ["a", "b", "c"]
+const vocabulary: List<Text> = ["a", "b", "a", "b", "a", "b", "c", "ab", "a-b"]
+const joined_words: List<Text> = ["aa", "ab", "ba", "bb", "b-a", "aab", "a-ba"]
 const dashes: List<Text> = ["—", "–", "--", "---", ".—“", "—&–", "-—"]
 const scanned_lines = [0, 1, 2, 2, 3, 4]
 const width = 6
@@ -72,19 +78,38 @@ fn Model.connects(self, last: Pick, next: Pick) -> Bool {
       or @runs_on(before, after))
 }
 
-fn Model.readings(self, phrase: [Text]) -> List<List<Pick>> {
-  var readings: List<List<Pick>> = [[]]
-  for wanted in phrase {
-    var picks = List<Pick>()
-    for guess in 0..@guesses.size {
-      for word, text in @guesses[guess].words {
-        if text == wanted { picks.push(Pick { guess, word }) }
+fn Model.ways_to_read(self, wanted: Str) -> List<Way> {
+  var ways = List<Way>()
+  for guess, before in @guesses {
+    for word, text in before.words {
+      first = Pick { guess, word }
+      if text == wanted { ways.push(Way { first, last: first }) }
+      if not before.is_broken or word < before.words.size - 1 { continue }
+
+      for next, after in @guesses {
+        is_spelled = ["", "-"].any(hyphen => wanted == "{text}{hyphen}{after.words[0]}")
+        if is_spelled and @runs_on(before, after) {
+          ways.push(Way { first, last: Pick { guess: next, word: 0 } })
+        }
       }
     }
+  }
 
-    readings = readings.flat_map(reading => picks.filter_map(pick => {
-      connects = if reading.last() is some(last) { @connects(last, pick) } else { true }
-      if connects { reading + [pick] } else { none }
+  ways
+}
+
+fn Model.readings(self, phrase: [Text]) -> List<List<Way>> {
+  var readings: List<List<Way>> = [[]]
+  for wanted in phrase {
+    ways = @ways_to_read(wanted)
+    readings = readings.flat_map(reading => ways.filter_map(way => {
+      connects = if reading.last() is some(before) {
+        @connects(before.last, way.first)
+      } else {
+        true
+      }
+
+      if connects { reading + [way] } else { none }
     }))
   }
 
@@ -94,9 +119,14 @@ fn Model.readings(self, phrase: [Text]) -> List<List<Pick>> {
 fn Model.search(self, phrase: [Text], same_line: Bool) -> Text {
   ranked = @readings(phrase)
     .map(reading => {
-      first = @guesses[reading[0].guess]
-      last = @guesses[reading[reading.size - 1].guess]
-      (-reading.sum(pick => @guesses[pick.guess].score), copy first.page, first.line, last.line)
+      first = @guesses[reading[0].first.guess]
+      last = @guesses[reading[reading.size - 1].last.guess]
+      (
+        -reading.sum(way => min(@guesses[way.first.guess].score, @guesses[way.last.guess].score)),
+        copy first.page,
+        first.line,
+        last.line,
+      )
     })
     .sorted()
   var seen = Set<Text>(), text = ""
@@ -142,8 +172,8 @@ fn Model.check(self) -> Text {
   "sound: {pages}, {guesses}, {segments}, {corrections}\n"
 }
 
-fn random_words(edit rng: random.Rng, size: Size) -> List<Text> {
-  List.filled_by(size, _ => copy vocabulary[rng.below(vocabulary.size)])
+fn random_words(edit rng: random.Rng, size: Size, choices: [Text]) -> List<Text> {
+  List.filled_by(size, _ => copy choices[rng.below(choices.size)])
 }
 
 fn join_at_random(edit rng: random.Rng, words: [Text], separators: [Text]) -> Text {
@@ -163,9 +193,10 @@ fn random_path(
   while start < width and path.size < max_words {
     end = start + 1 + rng.below(2)
     size = if rng.below(3) > 0 { 1 } else { 2 + rng.below(3) }
-    words = random_words(edit rng, size)
-    printed = join_at_random(edit rng, words, dashes)
-    path.push(Guess { page, line, start, end, printed, words, score })
+    words = random_words(edit rng, size, vocabulary)
+    is_broken = rng.below(2) == 0
+    printed = join_at_random(edit rng, words, dashes) + if is_broken { "-" } else { "" }
+    path.push(Guess { page, line, start, end, printed, words, is_broken, score })
     start = end
   }
 
@@ -248,9 +279,9 @@ test "search, show and check agree with the model" (steps: [Step; 8], seed: u16)
         :merge => model.merge()
       }
 
-      for size in 1..=4 {
-        phrase = random_words(edit rng, size)
-        typed = join_at_random(edit rng, phrase, [" ", " ", "—", ",--"])
+      for size in [1, 1, 2, 2, 3, 3, 4] {
+        phrase = random_words(edit rng, size, vocabulary + joined_words)
+        typed = join_at_random(edit rng, phrase, [" ", " ", "—", ",--", "- "])
         expect run_command("search s {typed}")
           == CommandResult { stdout: model.search(phrase, same_line: false) }
         expect run_command("search s --same-line {typed}")

@@ -125,3 +125,16 @@ test "phrases cross an old store's lines, with or without a merge" with scenario
     expect output("search s next week") == "130\tp1\tlines 3-4\n"
   })
 }
+
+test "none of an old store's guesses is broken, until it's corrected" with scenarios {
+  is_merged = each(false, true)
+  scenarios.run(main.main, autostart: false, () => {
+    for (name, contents) in files_without_ends { write_file("s/{name}", contents) }
+    if is_merged { _ = output("merge s") }
+
+    expect output("search s saturday") == "" and output("search s '&'") == ""
+    expect output("search s '&-'") == "60\tp1\tline 4\n"
+    _ = output("correct s p1 2 10 Satur- 16")
+    expect output("search s saturday") == "70\tp1\tlines 2-3\n"
+  })
+}

@@ -1,14 +1,20 @@
 // Matches a phrase through rival guesses. A *reading* of a phrase is a row of guesses that spell
 // it, each starting just where the one before it ends, or at the start of the line after one that
 // it ends. Each matched word scores what its guess does.
+//
+// A word may also be joined from two halves across a line's end, and then has the lower score.
 import ./bounds { Bounds, have_same_lines }
 import ./postings { LineNumber, PageId, Posting }
-import ./words { Position }
+import ./words { Position, Score, second_half }
 
 part proofs/phrases
 
 // Where the same words were guessed. There are several words if dashes joined them.
-pub data Guesses { words: List<Text>, postings: List<Posting> }
+pub data Guesses { words: List<Text>, is_broken: Bool = false, postings: List<Posting> }
+
+pub spec fn Guesses.is_of(self, term: Str) -> Bool {
+  @words == words.divide(term) and @is_broken == words.is_broken(term)
+}
 
 // A boundary between guesses, where one posting can connect to another.
 data Point { page: PageId, line: LineNumber, position: Position }
@@ -67,6 +73,21 @@ spec fn Pick.is_in(self, lists: [Guesses]) -> Bool {
 
 fn Pick.ends_guess(self, lists: [Guesses]) -> Bool { @word + 1 == lists[@list].words.size }
 
+// Whether `word` is just one pick, or is joined from these two.
+spec fn spells(lists: [Guesses], bounds: Bounds, first: Pick, last: Pick, word: Text) -> Bool {
+  first.is_in(lists)
+    and last.is_in(lists)
+    and if first == last {
+      lists[last.list].words[last.word] == word
+    } else {
+      lists[first.list].is_broken
+        and first.ends_guess(lists)
+        and last.word == 0
+        and runs_on(bounds, first.posting, last.posting)
+        and second_half(word, lists[first.list].words[first.word]) == lists[last.list].words[0]
+    }
+}
+
 // Whether `next` may be the word after `last`.
 spec fn follows(lists: [Guesses], bounds: Bounds, last: Pick, next: Pick) -> Bool {
   if next.word > 0 {
@@ -91,20 +112,20 @@ spec fn has_reading(
   decreases count
 
   (last, hit) = (reading.last, reading.hit)
-  1 <= count <= phrase.size
-    and last.is_in(lists)
-    and lists[last.list].words[last.word] == phrase[count - 1]
-    and hit.last_line == last.posting.line
-    and if count == 1 {
-      hit.score == last.posting.score and hit.first_line == last.posting.line
-    } else {
-      any earlier: Reading {
-        has_reading(lists, bounds, phrase, count - 1, earlier)
-          and follows(lists, bounds, earlier.last, last)
-          and hit.score == earlier.hit.score + last.posting.score
-          and hit.first_line == earlier.hit.first_line
+  1 <= count <= phrase.size and hit.last_line == last.posting.line and any first: Pick {
+    word_score = min(first.posting.score, last.posting.score)
+    spells(lists, bounds, first, last, phrase[count - 1])
+      and if count == 1 {
+        hit.score == word_score and hit.first_line == first.posting.line
+      } else {
+        any earlier: Reading {
+          has_reading(lists, bounds, phrase, count - 1, earlier)
+            and follows(lists, bounds, earlier.last, first)
+            and hit.score == earlier.hit.score + word_score
+            and hit.first_line == earlier.hit.first_line
+        }
       }
-    }
+  }
 }
 
 fn keep_best<K: Key + Plain>(edit best: Map<K, Hit>, key: K, hit: Hit) {
@@ -176,6 +197,59 @@ fn whole_word_readings(
   readings
 }
 
+// The best readings that a first half follows, by where it ends and then by its score. Which of
+// those is best depends on the second half's score.
+data Waiting { by_end: Map<Point, Map<Score, Hit>> = Map() }
+
+// Returns the first halves of a word, by the second half that each needs.
+fn first_halves(
+  so_far: Frontier?,
+  lists: [Guesses],
+  bounds: Bounds,
+  wanted: Str,
+) -> Map<Text, Waiting> {
+  var halves = Map<Text, Waiting>()
+  for list, guesses in lists {
+    if not guesses.is_broken { continue }
+    first = guesses.words.last() else continue
+    second = second_half(wanted, first) else continue
+
+    edit waiting = halves.get_or_insert(second, Waiting {})
+    for posting in guesses.postings {
+      pick = Pick { list, word: guesses.words.size - 1, posting }
+      before = best_before(so_far, bounds, pick) else continue
+      edit by_score = waiting.by_end.get_or_insert(end_of(posting), Map())
+      keep_best(edit by_score, posting.score, before)
+    }
+  }
+
+  halves
+}
+
+// Returns the readings that go on by one of these halves, and the second that it needs.
+fn joined_word_readings(
+  halves: Map<Text, Waiting>,
+  lists: [Guesses],
+  bounds: Bounds,
+) -> List<Reading> {
+  var readings = List<Reading>()
+  for list, guesses in lists {
+    second = guesses.words.first() else continue
+    waiting = halves.get(second) else continue
+
+    for posting in guesses.postings {
+      end = end_of_line_before(bounds, posting) else continue
+      by_score = waiting.by_end.get(end) else continue
+      pick = Pick { list, word: 0, posting }
+      for score, before in by_score {
+        readings.push(extended(before, pick, min(score, posting.score)))
+      }
+    }
+  }
+
+  readings
+}
+
 // Returns readings of the whole phrase, among them the best that ends with each pick.
 fn best_readings(lists: [Guesses], bounds: Bounds, phrase: [Text]) -> List<Reading> {
   require not phrase.is_empty()
@@ -185,7 +259,9 @@ fn best_readings(lists: [Guesses], bounds: Bounds, phrase: [Text]) -> List<Readi
   var readings = List<Reading>()
   for count, wanted in phrase {
     so_far: Frontier? = if count == 0 { none } else { Frontier.of(readings, lists) }
+    halves = first_halves(so_far, lists, bounds, wanted)
     readings = whole_word_readings(so_far, lists, bounds, wanted)
+    readings.append(joined_word_readings(halves, lists, bounds))
   }
 
   readings
@@ -205,19 +281,20 @@ fn best_of_each_page(readings: [Reading]) -> Map<PageId, Hit> {
   hits
 }
 
-// Whether `hit` is a reading of the whole phrase on this page, and the page has no better one.
-pub spec fn is_best(lists: [Guesses], bounds: Bounds, phrase: [Text], page: Int, hit: Hit) -> Bool {
-  (any reading: Reading {
+// Whether `hit` is a reading of the whole phrase on this page.
+pub spec fn has_hit(lists: [Guesses], bounds: Bounds, phrase: [Text], page: Int, hit: Hit) -> Bool {
+  any reading: Reading {
     reading.last.posting.page == page
       and reading.hit == hit
       and has_reading(lists, bounds, phrase, phrase.size, reading)
-  })
-    and every reading: Reading {
-      if reading.last.posting.page == page
-          and has_reading(lists, bounds, phrase, phrase.size, reading) {
-        hit.is_at_least(reading.hit)
-      }
-    }
+  }
+}
+
+// Whether it is, and the page has no better one.
+pub spec fn is_best(lists: [Guesses], bounds: Bounds, phrase: [Text], page: Int, hit: Hit) -> Bool {
+  has_hit(lists, bounds, phrase, page, hit) and every other: Hit {
+    if has_hit(lists, bounds, phrase, page, other) { hit.is_at_least(other) }
+  }
 }
 
 // Returns the pages that have a reading of a phrase. The lists and their postings can be in any
@@ -226,13 +303,7 @@ pub fn find(lists: [Guesses], bounds: Bounds, phrase: [Text]) -> Map<PageId, Hit
   require not phrase.is_empty()
 
   // Each hit is a real reading, with its true score.
-  claim every page, hit in result {
-    any reading: Reading {
-      reading.last.posting.page == page
-        and reading.hit == hit
-        and has_reading(lists, bounds, phrase, phrase.size, reading)
-    }
-  }
+  claim every page, hit in result { has_hit(lists, bounds, phrase, page, hit) }
 
   // No reading is missed, or is better than its page's hit.
   claim every reading: Reading {
@@ -268,50 +339,64 @@ spec fn has_pair(lists: [Guesses], page: Int, left: Text, right: Text) -> Bool {
   }
 }
 
-pub spec fn has_guess(lists: [Guesses], words: [Text], posting: Posting) -> Bool {
-  any list in lists { list.words == words and list.postings.has(posting) }
-}
-
-// Whether `b` has each of the guesses in `a` that holds a word of the phrase.
-pub spec fn are_among(a: [Guesses], b: [Guesses], phrase: [Text]) -> Bool {
-  every list in a, posting in list.postings {
-    if any word in list.words { phrase.has(word) } { has_guess(b, list.words, posting) }
+pub spec fn has_guess(lists: [Guesses], held: [Text], is_broken: Bool, posting: Posting) -> Bool {
+  any list in lists {
+    list.words == held and list.is_broken == is_broken and list.postings.has(posting)
   }
 }
 
-pub proof fn same_best(
-  a: [Guesses],
-  a_bounds: Bounds,
-  b: [Guesses],
-  b_bounds: Bounds,
-  phrase: [Text],
-) {
-  require are_among(a, b, phrase), are_among(b, a, phrase), have_same_lines(a_bounds, b_bounds)
+// The words that a search looks up, their guesses, and the lines that it may run on between.
+pub data Candidates { sought: List<Text>, lists: List<Guesses>, bounds: Bounds }
+
+// Whether `b` has all that a reading of the phrase through `a` could use.
+pub spec fn are_among(a: Candidates, b: Candidates, phrase: [Text]) -> Bool {
+  (every word in phrase { b.sought.has(word) })
+    and (every list in a.lists, posting in list.postings {
+      if any word in list.words { b.sought.has(word) } {
+        has_guess(b.lists, list.words, list.is_broken, posting)
+      }
+    })
+    and (a.bounds.is_empty()
+      or (have_same_lines(a.bounds, b.bounds) and every list in a.lists {
+        if list.is_broken and not list.postings.is_empty() and list.words.last() is some(first) {
+          words.has_halves(b.sought, phrase, first)
+        }
+      }))
+}
+
+// A page that has a reading through `a` has one that's just as good through `b`.
+pub proof fn nothing_is_lost(a: Candidates, b: Candidates, phrase: [Text]) {
+  require are_among(a, b, phrase)
 
   claim every page: Int, hit: Hit {
-    is_best(a, a_bounds, phrase, page, hit) == is_best(b, b_bounds, phrase, page, hit)
+    if has_hit(a.lists, a.bounds, phrase, page, hit) {
+      has_hit(b.lists, b.bounds, phrase, page, hit)
+    }
+  }
+
+  same_readings(a, b, phrase, phrase.size)
+}
+
+pub proof fn same_best(a: Candidates, b: Candidates, phrase: [Text]) {
+  require are_among(a, b, phrase), are_among(b, a, phrase)
+
+  claim every page: Int, hit: Hit {
+    is_best(a.lists, a.bounds, phrase, page, hit) == is_best(b.lists, b.bounds, phrase, page, hit)
   }
 
   // The lemma goes one way, so it's used in each direction.
-  same_readings(a, a_bounds, b, b_bounds, phrase, phrase.size)
-  same_readings(b, b_bounds, a, a_bounds, phrase, phrase.size)
+  nothing_is_lost(a, b, phrase)
+  nothing_is_lost(b, a, phrase)
 }
 
 // A merge may put the guesses in another order, and a search leaves out those that hold none of its
-// words. Neither changes a page, score or line.
-pub proof fn order_is_ignored(
-  a: [Guesses],
-  a_bounds: Bounds,
-  b: [Guesses],
-  b_bounds: Bounds,
-  phrase: [Text],
-) {
+// words or their halves. Neither changes a page, score or line.
+pub proof fn order_is_ignored(a: Candidates, b: Candidates, phrase: [Text]) {
   require not phrase.is_empty(), are_among(a, b, phrase), are_among(b, a, phrase)
-  require have_same_lines(a_bounds, b_bounds)
 
   claim every page: PageId {
-    find(a, a_bounds, phrase).get(page) == find(b, b_bounds, phrase).get(page)
+    find(a.lists, a.bounds, phrase).get(page) == find(b.lists, b.bounds, phrase).get(page)
   }
 
-  same_best(a, a_bounds, b, b_bounds, phrase)
+  same_best(a, b, phrase)
 }

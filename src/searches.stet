@@ -4,7 +4,7 @@ import ./extents { Extent }
 import ./lines
 import ./merges
 import ./overlays { Correction, Overlays }
-import ./phrases { Guesses, Hit }
+import ./phrases { Candidates, Guesses, Hit }
 import ./postings { PageId, Posting }
 import ./scans { Page }
 import ./segments { Files, Saved, Segment, TermList, reads_agree }
@@ -26,12 +26,12 @@ spec fn are_visible(
 ) -> Bool {
   (every list in lists, posting in list.postings {
     any term: Text {
-      words.divide(term) == list.words and is_visible(sources, corrections, files, term, posting)
+      list.is_of(term) and is_visible(sources, corrections, files, term, posting)
     }
   })
     and every term: Text, posting: Posting {
       if words.holds_any(term, sought) and is_visible(sources, corrections, files, term, posting) {
-        phrases.has_guess(lists, words.divide(term), posting)
+        phrases.has_guess(lists, words.divide(term), words.is_broken(term), posting)
       }
     }
 }
@@ -100,19 +100,23 @@ spec fn survives(
 fn corrected_guesses(take sealed: Map<Text, List<Posting>>, corrected: Overlays) -> List<Guesses> {
   claim every list in result, posting in list.postings {
     any term, _ in old sealed {
-      list.words == words.divide(term) and survives(old sealed, corrected, term, posting)
+      list.is_of(term) and survives(old sealed, corrected, term, posting)
     }
   }
 
   claim every term: Text, posting: Posting {
     if (old sealed).has(term) and survives(old sealed, corrected, term, posting) {
-      phrases.has_guess(result, words.divide(term), posting)
+      phrases.has_guess(result, words.divide(term), words.is_broken(term), posting)
     }
   }
 
   var lists = List<Guesses>()
   for term, postings in take sealed {
-    lists.push(Guesses { words: words.divide(term), postings: corrected.apply(term, postings) })
+    lists.push(Guesses {
+      words: words.divide(term),
+      is_broken: words.is_broken(term),
+      postings: corrected.apply(term, postings),
+    })
   }
 
   lists
@@ -228,22 +232,19 @@ spec fn has_best_readings(
   }
 }
 
-// The words that a search looks up, their guesses, and the lines that it may run on between.
-spec data Candidates { sought: List<Text>, lists: List<Guesses>, bounds: Bounds }
-
-spec fn Candidates.are_for(
-  self,
+spec fn are_candidates(
+  chosen: Candidates,
   sources: [Segment],
   corrections: [Correction],
   files: Files,
   query: Query,
 ) -> Bool {
-  is_enough(@sought, sources, corrections, files, query)
-    and are_visible(@lists, sources, corrections, files, @sought)
+  is_enough(chosen.sought, sources, corrections, files, query)
+    and are_visible(chosen.lists, sources, corrections, files, chosen.sought)
     and if query.same_line {
-      @bounds.is_empty()
+      chosen.bounds.is_empty()
     } else {
-      lines.are_bounds(@bounds, sources, corrections, files)
+      lines.are_bounds(chosen.bounds, sources, corrections, files)
     }
 }
 
@@ -257,7 +258,7 @@ pub spec fn is_answer(
   query: Query,
 ) -> Bool {
   (if have_distinct_names(pages) { is_ranked(found) }) and any candidates: Candidates {
-    candidates.are_for(sources, corrections, files, query)
+    are_candidates(candidates, sources, corrections, files, query)
       and has_best_readings(found, pages, candidates, query.phrase)
   }
 }
@@ -285,7 +286,7 @@ pub fn search(
   prove has_best_readings(found, pages, candidates, query.phrase)
   prove every files: Files {
     if reads_agree(files) and segments.are_sound(sources, files) {
-      candidates.are_for(sources, corrections, files, query)
+      are_candidates(candidates, sources, corrections, files, query)
     }
   }
 
@@ -326,15 +327,15 @@ pub proof fn merging_changes_no_search(
   }
 
   prove every a: Candidates, b: Candidates {
-    if a.are_for(sources, corrections, files, query)
-        and b.are_for([merged], [], later_files, query)
+    if are_candidates(a, sources, corrections, files, query)
+        and are_candidates(b, [merged], [], later_files, query)
         and has_best_readings(before, pages, a, query.phrase)
         and has_best_readings(after, pages, b, query.phrase) {
       every entry: Found { before.has(entry) == after.has(entry) }
     }
   } by {
     bounds.same_marks(a.bounds, b.bounds)
-    phrases.same_best(a.lists, a.bounds, b.lists, b.bounds, query.phrase)
+    phrases.same_best(a, b, query.phrase)
   }
 
   same_members_sorted(before, after, (a, b) => ranks_above(a, b))

@@ -25,28 +25,20 @@ spec fn are_alike(a: [Guesses], in_a: Pick, b: [Guesses], in_b: Pick) -> Bool {
     and in_a.word == in_b.word
     and in_a.posting == in_b.posting
     and a[in_a.list].words == b[in_b.list].words
+    and a[in_a.list].is_broken == b[in_b.list].is_broken
 }
 
-proof fn same_readings(
-  a: [Guesses],
-  a_bounds: Bounds,
-  b: [Guesses],
-  b_bounds: Bounds,
-  phrase: [Text],
-  count: Int,
-) {
+proof fn same_readings(a: Candidates, b: Candidates, phrase: [Text], count: Int) {
   require are_among(a, b, phrase)
-  require every last: Posting, next: Posting {
-    if runs_on(a_bounds, last, next) { runs_on(b_bounds, last, next) }
-  }
 
   claim every reading: Reading, last: Pick {
-    if has_reading(a, a_bounds, phrase, count, reading) and are_alike(a, reading.last, b, last) {
-      has_reading(b, b_bounds, phrase, count, Reading { last, hit: reading.hit })
+    if has_reading(a.lists, a.bounds, phrase, count, reading)
+        and are_alike(a.lists, reading.last, b.lists, last) {
+      has_reading(b.lists, b.bounds, phrase, count, Reading { last, hit: reading.hit })
     }
   }
 
   decreases count
 
-  if count > 0 { same_readings(a, a_bounds, b, b_bounds, phrase, count - 1) }
+  if count > 0 { same_readings(a, b, phrase, count - 1) }
 }
