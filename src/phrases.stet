@@ -262,6 +262,7 @@ fn best_readings(lists: [Guesses], bounds: Bounds, phrase: [Text]) -> List<Readi
     halves = first_halves(so_far, lists, bounds, wanted)
     readings = whole_word_readings(so_far, lists, bounds, wanted)
     readings.append(joined_word_readings(halves, lists, bounds))
+    if readings.is_empty() { break }
   }
 
   readings

@@ -18,6 +18,10 @@ import ./words
 // About 10 KB. A longer list has a block to itself.
 const postings_per_block = 1024
 
+// A block is decoded whole, and a list costs far more than a posting. Without this limit, a
+// phrase's words and their halves would lead to nearly all of a small segment.
+const lists_per_block = 64
+
 pub data TermList { term: Text, postings: List<Posting> }
 
 data Block { lists: List<TermList> = [] }
@@ -195,7 +199,9 @@ pub fn Writer.push(edit self, take list: TermList, add: fn([u8]) fails io.Error)
 
   claim if succeeds { @contents.lists == (old @contents).lists + [list] }
 
-  if @posting_count + list.postings.size > postings_per_block { @end_block(add) }
+  is_full =
+    @posting_count + list.postings.size > postings_per_block or @block.lists.size == lists_per_block
+  if is_full { @end_block(add) }
   @posting_count += list.postings.size
   @last_term = list.term
   if words.first_half(list.term) is some(half) { _ = @halves.add(half) }

@@ -39,6 +39,13 @@ test "each term's list reads back, wherever the blocks end" (sizes: [ListSize; 6
   expect cursor.next() is none
 }
 
+test "short lists fill several blocks, and each reads back" {
+  lists = List.filled_by(2 * lists_per_block + 1, i => term_list("t{i.zero_pad(3)}", 1))
+  segment = sealed(lists)
+  expect segment.blocks.size == 3
+  for list in lists { expect segment.lists_for([list.term]) == [list] }
+}
+
 test "a word leads to each term that holds it, wherever the blocks end" (sizes: [ListSize; 6]) {
   terms = ["a", "a—c", "b--a–d", "b-c", "c", "d—c—c"]
   lists = List.filled_by(6, i => term_list(terms[i], sizes[i].size))

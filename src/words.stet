@@ -24,9 +24,10 @@ pub BadPath is Shown {
   }
 }
 
-fn without_punctuation(word: Str) -> Str {
-  unicode.trim_where(word, c => unicode.is_punctuation_or_symbol(c))
-}
+// Signs count too. The first test only saves time.
+fn is_punctuation(c: Char) -> Bool { c is not 'a'..='z' and unicode.is_punctuation_or_symbol(c) }
+
+fn without_punctuation(word: Str) -> Str { unicode.trim_where(word, is_punctuation) }
 
 // Returns the term for a word, which ignores its case and the punctuation around it. A word that's
 // all punctuation, such as "&", is kept whole, and a broken one keeps its closing hyphen.
@@ -35,16 +36,13 @@ fn without_punctuation(word: Str) -> Str {
 pub fn term(word: Str) -> Text {
   bare = without_punctuation(word)
   key = unicode.name_key(if bare.is_empty() { word } else { bare }).replace("’", "'")
-  (_, closing) = unicode.split_suffix_where(word, c => unicode.is_punctuation_or_symbol(c))
+  (_, closing) = unicode.split_suffix_where(word, is_punctuation)
   if closing == "-" and not is_all_punctuation(key) { "{key}-" } else { key }
 }
 
 // Marks are allowed, since a term has some rare signs as a sign and a mark.
 fn is_all_punctuation(term: Str) -> Bool {
-  term.chars.all(
-    c => unicode.is_punctuation_or_symbol(c)
-      or unicode.category(c) is :nonspacing_mark | :spacing_mark
-  )
+  term.chars.all(c => is_punctuation(c) or unicode.category(c) is :nonspacing_mark | :spacing_mark)
 }
 
 // Whether a term's last word may go on in the next line.
