@@ -2,7 +2,7 @@
 import ./bounds { Bounds, Mark }
 import ./extents { Extent }
 import ./overlays { Correction }
-import ./postings { LineNumber, Span }
+import ./postings { LineNumber, PageId, Span }
 import ./scans { Page }
 import ./segments { Files, Segment, reads_agree }
 import ./words { Word }
@@ -65,6 +65,18 @@ pub spec fn are_bounds(
   }
 }
 
+fn cover_words(edit known: Bounds, corrections: [Correction]) {
+  claim every mark: Mark {
+    known.reaches(mark) == ((old known).reaches(mark) or any_word_reaches(corrections, mark))
+  }
+
+  for made in corrections {
+    for word in made.words {
+      known.cover(Span { ..made.span, start: word.start, end: word.end })
+    }
+  }
+}
+
 pub fn read_bounds(sources: [Segment], corrections: [Correction]) -> Bounds {
   claim if succeeds { Extent.read never failed }
   claim every files: Files {
@@ -74,12 +86,15 @@ pub fn read_bounds(sources: [Segment], corrections: [Correction]) -> Bounds {
   }
 
   var known = Bounds()
-  for segment in sources { segment.cover_lines(edit known) }
-  for made in corrections {
-    for word in made.words {
-      known.cover(Span { ..made.span, start: word.start, end: word.end })
-    }
-  }
-
+  for segment in sources { segment.cover_lines(edit known, only_page: none) }
+  cover_words(edit known, corrections)
   known
+}
+
+// Returns each line of one of a segment's pages that has ever had a guess, in order.
+pub fn read_page_bounds(segment: Segment, corrections: [Correction], page: PageId) -> List<Span> {
+  var known = Bounds()
+  segment.cover_lines(edit known, only_page: page)
+  cover_words(edit known, corrections.filter(made => made.span.page == page))
+  known.spans().sorted_by(span => span.line)
 }

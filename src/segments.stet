@@ -11,7 +11,7 @@ import crc
 import io
 import ./bounds { Bounds, Mark }
 import ./extents { Damaged, Extent }
-import ./postings { Posting, Span }
+import ./postings { PageId, Posting, Span }
 import ./scans { Page }
 import ./words
 
@@ -328,10 +328,10 @@ pub fn Segment.read_halves(self) -> List<Text> {
 
 // Adds the segment's lines to `known`. If an earlier build wrote it, that takes reading every
 // block.
-pub fn Segment.cover_lines(self, edit known: Bounds) {
+pub fn Segment.cover_lines(self, edit known: Bounds, only_page: PageId?) {
   claim if succeeds { Extent.read never failed }
   claim every files: Files {
-    if succeeds and reads_agree(files) and @is_sound(files) {
+    if succeeds and only_page is none and reads_agree(files) and @is_sound(files) {
       every mark: Mark {
         known.reaches(mark) == ((old known).reaches(mark) or files.of(self).reaches(mark))
       }
@@ -339,13 +339,18 @@ pub fn Segment.cover_lines(self, edit known: Bounds) {
   }
 
   if @read_lines() is some(spans) {
-    for span in spans { known.cover(span) }
+    for span in spans {
+      if only_page is none or only_page == span.page { known.cover(span) }
+    }
+
     return
   }
 
   for index in 0..@blocks.size {
     for list in @read_block(index).lists {
-      for posting in list.postings { known.cover(posting.span()) }
+      for posting in list.postings {
+        if only_page is none or only_page == posting.page { known.cover(posting.span()) }
+      }
     }
   }
 }

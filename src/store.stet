@@ -267,10 +267,9 @@ pub fn page_lines(folder: Path, page_name: Str) -> List<Line> {
   at = store.segments.find_where(segment => segment.pages.any(sealed => sealed.name == page_name))
     else panic("each page came from a segment")
 
-  sources = store.segments[at..at + 1]
-  spans = lines.read_bounds(sources, store.corrections).spans().filter(span => span.page == page)
-  var found = Map.of(spans.sorted_by(span => span.line), span => (span.line, Line { span }))
-  var lists = Merge(sources, Overlays.of(store.corrections))
+  spans = lines.read_page_bounds(store.segments[at], store.corrections, page)
+  var found = Map.of(spans, span => (span.line, Line { span }))
+  var lists = Merge(store.segments[at..at + 1], Overlays.of(store.corrections))
   while lists.next() is some(list) {
     for posting in list.postings {
       if posting.page != page { continue }
