@@ -1,13 +1,16 @@
 // Opens a store that an earlier build wrote. A change to the files' format or to `words.term` would
 // pass any test that reads only what the same build has written.
 import shlex
-import server/scenarios { CommandResult, read_file_bytes, run_command, write_file }
+import server/scenarios {
+  CommandResult, check_all_or_nothing, read_file_bytes, run_command, write_file,
+}
 import ./main
 
 const old_files = embed "golden/store-1/"
 const undivided_files = embed "golden/store-2/"
 const divided_files = embed "golden/store-3/"
 const files_without_ends = embed "golden/store-4/"
+const files_with_ends = embed "golden/store-5/"
 const type_case: [u8] = embed "golden/type-case.scan"
 
 fn output(arguments: Str, input: [u8] = []) -> Text {
@@ -136,5 +139,21 @@ test "none of an old store's guesses is broken, until it's corrected" with scena
     expect output("search s '&-'") == "60\tp1\tline 4\n"
     _ = output("correct s p1 2 10 Satur- 16")
     expect output("search s saturday") == "70\tp1\tlines 2-3\n"
+  })
+}
+
+test "a store that kept its line ends and closing hyphens still has them" with scenarios {
+  scenarios.run(main.main, autostart: false, () => {
+    for (name, contents) in files_with_ends { write_file("s/{name}", contents) }
+    expect output("search s harvest fair on saturday") == "320\tp1\tlines 1-3\n"
+    expect output("search s next week") == ""
+  })
+}
+
+test "whatever fails, bringing an old store up to date changes no answer" with scenarios {
+  set_time_limit(120s)
+  scenarios.run(main.main, autostart: false, () => {
+    for (name, contents) in files_without_ends { write_file("s/{name}", contents) }
+    check_all_or_nothing("merge s", reads: ["check s", "search s harvest fair", "show s p1"])
   })
 }

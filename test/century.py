@@ -5,6 +5,7 @@ That's 9,600 pages and about 6 million guesses. The first 90 years are added at 
 an issue at a time. Each search is compared with an answer that's worked out here, before and after
 a merge, and the time that each command takes is printed.
 """
+import collections
 import itertools
 import os
 import random
@@ -15,7 +16,8 @@ import time
 ISSUES, ISSUES_AT_ONCE = 1200, 1080
 PAGES_PER_ISSUE, LINES_PER_PAGE, WORDS_PER_LINE = 8, 50, 10
 PHRASES = [["w0"], ["w0", "w1"], ["w1", "w0", "w2"], ["w900"], ["w0", "mended"], ["missing"]]
-DASH, LINES_PER_ITEM = ".—", 5
+PHRASES[:0] = [["w0w1"], ["w2", "w1-w0"]]  # These are only ever printed in halves.
+DASH, LINES_PER_ITEM, LINES_PER_BREAK = ".—", 5, 4
 WATCHED = {word for phrase in PHRASES for word in phrase}
 
 # As in real text, a few words are very common, and most are rare.
@@ -27,6 +29,9 @@ rng = random.Random(1923)
 # For each (page, line), the (start, end, word, score, before, after) of each watched word. The span
 # is its guess's. The last two are the joints that it connects by, which a dash shares with no other.
 model = {}
+
+# Every line starts at 0 and ends here, unless a correction has lengthened it.
+line_ends = collections.defaultdict(lambda: 100 * WORDS_PER_LINE)
 
 
 def run(*arguments, scan=None, label=None):
@@ -45,7 +50,7 @@ def path(page, line, start, step, guesses):
         words, before, end = guess.split(DASH), start, start + step
         for count, word in enumerate(words, 1):
             after = end if count == len(words) else object()
-            if word in WATCHED:
+            if word.rstrip("-") in WATCHED:
                 model.setdefault((page, line), []).append((start, end, word, score, before, after))
             before = after
         start = end
@@ -56,7 +61,7 @@ def path(page, line, start, step, guesses):
 def issue(number):
     """Each line has a whole path, a rival for one word, and another word read as two.
 
-    An item's first line also has two words that a dash joins.
+    An item's first line also has two words that a dash joins, and some lines end with a broken one.
     """
     rows = []
     for page in (f"{number:04}-{n}" for n in range(PAGES_PER_ISSUE)):
@@ -65,6 +70,8 @@ def issue(number):
             words = rng.choices(VOCABULARY, cum_weights=WEIGHTS, k=WORDS_PER_LINE + 3)
             if line % LINES_PER_ITEM == 1:
                 words[4] += DASH + rng.choices(VOCABULARY, cum_weights=WEIGHTS)[0]
+            if line % LINES_PER_BREAK == 0:
+                words[-1] += "-"
             rows.append(f"line {line}")
             rows.append(path(page, line, 0, 100, words[3:]))
             rows.append(path(page, line, 100 * rng.randrange(WORDS_PER_LINE), 100, words[:1]))
@@ -72,20 +79,43 @@ def issue(number):
     return "\n".join(rows) + "\n"
 
 
+def following(page, line, guess):
+    """Returns the line and guess of each watched word that can come next."""
+    after = guess[5]
+    if after == line_ends[page, line]:
+        line, after = line + 1, 0
+    return [(line, other) for other in model.get((page, line), []) if other[4] == after]
+
+
+def readings(phrase, page, line, guess):
+    """Yields the score and last line of each reading that begins with this word."""
+    word, score = guess[2:4]
+    ways = [(score, line, guess)] if word.rstrip("-") == phrase[0] else []
+    if word.endswith("-"):
+        ways += [
+            (min(score, other[3]), later, other)
+            for later, other in following(page, line, guess)
+            if later > line and phrase[0] in (word + other[2], word[:-1] + other[2])
+        ]
+    for gained, last_line, last in ways:
+        if len(phrase) == 1:
+            yield gained, last_line
+            continue
+        for later, other in following(page, last_line, last):
+            for total, final_line in readings(phrase[1:], page, later, other):
+                yield gained + total, final_line
+
+
 def expected(phrase):
     best = {}
     for (page, line), guesses in model.items():
-        readings = [(after, score) for _, _, word, score, _, after in guesses if word == phrase[0]]
-        for wanted in phrase[1:]:
-            readings = [
-                (after, total + score)
-                for reached, total in readings
-                for _, _, word, score, before, after in guesses
-                if word == wanted and before == reached
-            ]
-        for _, total in readings:
-            best[page] = min(best.get(page, (1,)), (-total, page, line))
-    return "".join(f"{-negated}\t{page}\tline {line}\n" for negated, page, line in sorted(best.values()))
+        for guess in guesses:
+            for total, last in readings(phrase, page, line, guess):
+                best[page] = min(best.get(page, (1,)), (-total, page, line, last))
+    return "".join(
+        f"{-negated}\t{page}\t" + (f"line {first}\n" if first == last else f"lines {first}-{last}\n")
+        for negated, page, first, last in sorted(best.values())
+    )
 
 
 def compare(answers):
@@ -108,6 +138,7 @@ for count, (page, line) in enumerate(rng.sample(list(model), 100)):
     run("correct", "store", page, line, start, "mended", end, label=count == 0 and "correct")
     kept = [guess for guess in model[page, line] if guess[1] <= start or guess[0] >= end]
     model[page, line] = kept + [(start, end, "mended", 100, start, end)]
+    line_ends[page, line] = max(line_ends[page, line], end)
 
 answers = [expected(phrase) for phrase in PHRASES]
 assert all(answers[:-1])

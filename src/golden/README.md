@@ -50,7 +50,7 @@ gazette correct $STORE p1 3 7 Tea—Thursday 17
 ```
 
 `store-4` has nothing to fold, and was written by the build of commit 38b420a, which kept no line
-ends or closing hyphens.
+ends or closing hyphens. `store-5` was made in the same way, by the first build that kept them.
 
 ```sh
 gazette init $STORE
