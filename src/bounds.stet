@@ -36,6 +36,7 @@ pub spec fn Bounds.is_empty(self) -> Bool {
 }
 
 pub spec fn Bounds.reaches(self, mark: Mark) -> Bool {
+  opaque
   @get(mark.page, mark.line) is some(span) and reaches(span, mark)
 }
 
@@ -57,6 +58,10 @@ pub fn Bounds.spans(self) -> List<Span> {
 
   var spans = List<Span>()
   for page, lines in @by_page {
+    invariant every span: Span {
+      spans.has(span) == (not _rest.has(span.page) and @get(span.page, span.line) == span)
+    }
+
     spans.append(lines.map((line, ends) => Span { page, line, start: ends.start, end: ends.end }))
   }
 
@@ -67,9 +72,27 @@ pub spec fn have_same_lines(a: Bounds, b: Bounds) -> Bool {
   every page: PageId, line: LineNumber { a.get(page, line) == b.get(page, line) }
 }
 
+proof fn reaches_as_far(a: Bounds, b: Bounds, page: PageId, line: LineNumber) {
+  require every mark: Mark { a.reaches(mark) == b.reaches(mark) }
+
+  claim if a.get(page, line) is some(span) {
+    b.get(page, line) is some(other) and other.start <= span.start and other.end >= span.end
+  }
+
+  if a.get(page, line) is some(span) {
+    prove a.reaches(Mark { page, line, position: span.start, is_leftward: true })
+    prove a.reaches(Mark { page, line, position: span.end, is_leftward: false })
+  }
+}
+
 // The marks that a line reaches say just where it starts and ends.
 pub proof fn same_marks(a: Bounds, b: Bounds) {
   require every mark: Mark { a.reaches(mark) == b.reaches(mark) }
 
   claim have_same_lines(a, b)
+
+  prove every page: PageId, line: LineNumber { a.get(page, line) == b.get(page, line) } by {
+    reaches_as_far(a, b, page, line)
+    reaches_as_far(b, a, page, line)
+  }
 }

@@ -86,7 +86,16 @@ pub fn read_bounds(sources: [Segment], corrections: [Correction]) -> Bounds {
   }
 
   var known = Bounds()
-  for segment in sources { segment.cover_lines(edit known, only_page: none) }
+  for at, segment in sources {
+    invariant every files: Files {
+      if reads_agree(files) and segments.are_sound(sources, files) {
+        are_bounds(known, sources[..at], [], files)
+      }
+    }
+
+    segment.cover_lines(edit known, only_page: none)
+  }
+
   cover_words(edit known, corrections)
   known
 }

@@ -217,6 +217,8 @@ fn push_merged(
   sources: [Segment],
   corrections: [Correction],
 ) {
+  claim if succeeds { Extent.read never failed }
+
   spec was_empty = (old writer).contents.lists.is_empty()
   claim every files: Files {
     if succeeds and was_empty and reads_agree(files) and segments.are_sound(sources, files) {

@@ -71,10 +71,10 @@ spec fn Pick.is_in(self, lists: [Guesses]) -> Bool {
   @list < lists.size and @word < lists[@list].words.size and lists[@list].postings.has(@posting)
 }
 
-fn Pick.ends_guess(self, lists: [Guesses]) -> Bool { @word + 1 == lists[@list].words.size }
+fn Pick.ends_guess(self, lists: [Guesses]) -> Bool { lists.get(@list)?.words.size == @word + 1 }
 
 // Whether `word` is just one pick, or is joined from these two.
-spec fn spells(lists: [Guesses], bounds: Bounds, first: Pick, last: Pick, word: Text) -> Bool {
+spec fn spells(lists: [Guesses], bounds: Bounds, first: Pick, last: Pick, word: Str) -> Bool {
   first.is_in(lists)
     and last.is_in(lists)
     and if first == last {
@@ -139,6 +139,8 @@ fn keep_best<K: Key + Plain>(edit best: Map<K, Hit>, key: K, hit: Hit) {
 data Frontier { between: Map<Point, Hit> = Map(), inside: Map<Pick, Hit> = Map() }
 
 fn Frontier.of(readings: [Reading], lists: [Guesses]) -> Frontier {
+  claim result.is_of(readings, lists)
+
   var frontier = Frontier {}
   for reading in readings {
     if reading.last.ends_guess(lists) {
@@ -180,12 +182,21 @@ fn whole_word_readings(
   bounds: Bounds,
   wanted: Str,
 ) -> List<Reading> {
+  claim are_whole_words(result, so_far, lists, bounds, wanted)
+
   var readings = List<Reading>()
   for list, guesses in lists {
     for word, text in guesses.words {
       if text != wanted { continue }
 
-      for posting in guesses.postings {
+      for at, posting in guesses.postings {
+        invariant every done: Pick {
+          if done.is_passed(list, word, guesses.postings[..at])
+              and spells(lists, bounds, done, done, wanted) {
+            keeps_extension(readings, so_far, bounds, done, done)
+          }
+        }
+
         pick = Pick { list, word, posting }
         if best_before(so_far, bounds, pick) is some(before) {
           readings.push(extended(before, pick, posting.score))
@@ -201,6 +212,21 @@ fn whole_word_readings(
 // those is best depends on the second half's score.
 data Waiting { by_end: Map<Point, Map<Score, Hit>> = Map() }
 
+fn keep_half(edit halves: Map<Text, Waiting>, second: Str, first: Posting, before: Hit) {
+  claim every needed: Text, end: Point, score: Score {
+    kept = waiting_at(old halves, needed, end, score)
+    is_replaced = needed == second
+      and end == end_of(first)
+      and score == first.score
+      and not (kept is some(hit) and hit.is_at_least(before))
+    waiting_at(halves, needed, end, score) == if is_replaced { some(before) } else { kept }
+  }
+
+  edit waiting = halves.get_or_insert(second, Waiting {})
+  edit by_score = waiting.by_end.get_or_insert(end_of(first), Map())
+  keep_best(edit by_score, first.score, before)
+}
+
 // Returns the first halves of a word, by the second half that each needs.
 fn first_halves(
   so_far: Frontier?,
@@ -208,18 +234,26 @@ fn first_halves(
   bounds: Bounds,
   wanted: Str,
 ) -> Map<Text, Waiting> {
+  claim are_first_halves(result, so_far, lists, bounds, wanted)
+
   var halves = Map<Text, Waiting>()
   for list, guesses in lists {
     if not guesses.is_broken { continue }
     first = guesses.words.last() else continue
     second = second_half(wanted, first) else continue
 
-    edit waiting = halves.get_or_insert(second, Waiting {})
-    for posting in guesses.postings {
+    for at, posting in guesses.postings {
+      invariant are_real_halves(halves, so_far, lists, bounds, wanted)
+      invariant every done: Pick, needed: Text {
+        if done.is_passed(list, guesses.words.size - 1, guesses.postings[..at])
+            and done.needs(lists, wanted, needed) {
+          keeps_half(halves, so_far, bounds, done, needed)
+        }
+      }
+
       pick = Pick { list, word: guesses.words.size - 1, posting }
       before = best_before(so_far, bounds, pick) else continue
-      edit by_score = waiting.by_end.get_or_insert(end_of(posting), Map())
-      keep_best(edit by_score, posting.score, before)
+      keep_half(edit halves, second, posting, before)
     }
   }
 
@@ -232,21 +266,48 @@ fn joined_word_readings(
   lists: [Guesses],
   bounds: Bounds,
 ) -> List<Reading> {
+  claim are_joined_words(result, halves, lists, bounds)
+
   var readings = List<Reading>()
   for list, guesses in lists {
     second = guesses.words.first() else continue
     waiting = halves.get(second) else continue
 
-    for posting in guesses.postings {
+    for at, posting in guesses.postings {
+      invariant every done: Pick, score: Score {
+        if done.is_passed(list, 0, guesses.postings[..at]) {
+          keeps_joined(readings, halves, lists, bounds, done, score)
+        }
+      }
+
       end = end_of_line_before(bounds, posting) else continue
       by_score = waiting.by_end.get(end) else continue
       pick = Pick { list, word: 0, posting }
       for score, before in by_score {
+        invariant every reading in readings { is_joined(reading, halves, lists, bounds) }
+
+        prove waiting_for(halves, lists, bounds, pick, score) == before
         readings.push(extended(before, pick, min(score, posting.score)))
       }
     }
   }
 
+  readings
+}
+
+fn extend_readings(
+  so_far: Frontier?,
+  lists: [Guesses],
+  bounds: Bounds,
+  wanted: Str,
+) -> List<Reading> {
+  claim are_extensions(result, so_far, lists, bounds, wanted)
+
+  halves = first_halves(so_far, lists, bounds, wanted)
+  joined = joined_word_readings(halves, lists, bounds)
+  proof halves_are_joined(joined, halves, so_far, lists, bounds, wanted)
+  var readings = whole_word_readings(so_far, lists, bounds, wanted)
+  readings.append(joined)
   readings
 }
 
@@ -258,11 +319,16 @@ fn best_readings(lists: [Guesses], bounds: Bounds, phrase: [Text]) -> List<Readi
 
   var readings = List<Reading>()
   for count, wanted in phrase {
+    invariant count == 0 or are_best(readings, lists, bounds, phrase, count)
+
     so_far: Frontier? = if count == 0 { none } else { Frontier.of(readings, lists) }
-    halves = first_halves(so_far, lists, bounds, wanted)
-    readings = whole_word_readings(so_far, lists, bounds, wanted)
-    readings.append(joined_word_readings(halves, lists, bounds))
-    if readings.is_empty() { break }
+    proof frontier_is_best(so_far, readings, lists, bounds, phrase, count)
+    readings = extend_readings(so_far, lists, bounds, wanted)
+    proof extensions_are_best(so_far, readings, lists, bounds, phrase, count)
+    if readings.is_empty() {
+      proof none_goes_on(lists, bounds, phrase, count + 1, phrase.size)
+      break
+    }
   }
 
   readings
@@ -298,6 +364,15 @@ pub spec fn is_best(lists: [Guesses], bounds: Bounds, phrase: [Text], page: Int,
   }
 }
 
+// Whether each page that has a reading has a best one.
+pub spec fn has_bests(lists: [Guesses], bounds: Bounds, phrase: [Text]) -> Bool {
+  every page: Int, hit: Hit {
+    if has_hit(lists, bounds, phrase, page, hit) {
+      any best: Hit { is_best(lists, bounds, phrase, page, best) }
+    }
+  }
+}
+
 // Returns the pages that have a reading of a phrase. The lists and their postings can be in any
 // order. It runs on only between lines that `bounds` has.
 pub fn find(lists: [Guesses], bounds: Bounds, phrase: [Text]) -> Map<PageId, Hit> {
@@ -317,12 +392,43 @@ pub fn find(lists: [Guesses], bounds: Bounds, phrase: [Text]) -> Map<PageId, Hit
     (result.get(page) == hit) == is_best(lists, bounds, phrase, page, hit)
   }
 
-  // Two guesses that overlap are never what makes a page match a pair of words.
+  claim has_bests(lists, bounds, phrase)
+
+  // Two guesses that overlap are never what makes a page match a pair of whole words.
   claim if phrase.size == 2 {
-    every page, _ in result { has_pair(lists, page, phrase[0], phrase[1]) }
+    every page, _ in result {
+      has_pair(lists, page, phrase[0], phrase[1])
+        or any word in phrase { has_joined(lists, bounds, page, word) }
+    }
   }
 
+  // A hit leaves a line only where a guess is at its very end, and one at the very start of the
+  // next.
+  claim every page, hit in result { has_no_gap(lists, bounds, page, hit) }
+
+  proof pairs_are_neighbors(lists, bounds, phrase)
+  proof readings_have_no_gap(lists, bounds, phrase, phrase.size)
   best_of_each_page(best_readings(lists, bounds, phrase))
+}
+
+spec fn is_bridged(lists: [Guesses], bounds: Bounds, page: Int, line: Int) -> Bool {
+  any above in lists, last in above.postings, below in lists, next in below.postings {
+    last.page == page and last.line == line and runs_on(bounds, last, next)
+  }
+}
+
+spec fn has_no_gap(lists: [Guesses], bounds: Bounds, page: Int, hit: Hit) -> Bool {
+  hit.first_line <= hit.last_line
+    and every line in hit.first_line..hit.last_line { is_bridged(lists, bounds, page, line) }
+}
+
+// Whether a page has a word's halves on two lines.
+spec fn has_joined(lists: [Guesses], bounds: Bounds, page: Int, word: Text) -> Bool {
+  any first: Pick, last: Pick {
+    spells(lists, bounds, first, last, word)
+      and first.posting.page == page
+      and first.posting.line < last.posting.line
+  }
 }
 
 // Whether a page has two words side by side in one guess, or at the edges of two that don't
@@ -375,7 +481,13 @@ pub proof fn nothing_is_lost(a: Candidates, b: Candidates, phrase: [Text]) {
     }
   }
 
-  same_readings(a, b, phrase, phrase.size)
+  prove every reading: Reading {
+    if has_reading(a.lists, a.bounds, phrase, phrase.size, reading) {
+      has_hit(b.lists, b.bounds, phrase, reading.last.posting.page, reading.hit)
+    }
+  } by {
+    same_reading(a, b, phrase, phrase.size, reading)
+  }
 }
 
 pub proof fn same_best(a: Candidates, b: Candidates, phrase: [Text]) {
@@ -395,9 +507,7 @@ pub proof fn same_best(a: Candidates, b: Candidates, phrase: [Text]) {
 pub proof fn order_is_ignored(a: Candidates, b: Candidates, phrase: [Text]) {
   require not phrase.is_empty(), are_among(a, b, phrase), are_among(b, a, phrase)
 
-  claim every page: PageId {
-    find(a.lists, a.bounds, phrase).get(page) == find(b.lists, b.bounds, phrase).get(page)
-  }
+  claim find(a.lists, a.bounds, phrase) == find(b.lists, b.bounds, phrase)
 
   same_best(a, b, phrase)
 }

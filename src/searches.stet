@@ -1,5 +1,5 @@
 // Answers a search from a store's segments, pages and corrections.
-import ./bounds { Bounds, Mark }
+import ./bounds { Bounds }
 import ./extents { Extent }
 import ./lines
 import ./merges
@@ -173,8 +173,41 @@ spec fn is_enough(
     })
 }
 
-fn sought_words(sources: [Segment], corrected: Overlays, query: Query) -> List<Text> {
+spec fn has_visible_halves(
+  halves: [Text],
+  sources: [Segment],
+  corrections: [Correction],
+  files: Files,
+) -> Bool {
+  every term: Text, posting: Posting {
+    if is_visible(sources, corrections, files, term, posting) { segments.has_half(halves, term) }
+  }
+}
+
+// Returns the first half of each visible broken word, and perhaps of some hidden ones.
+fn first_halves(sources: [Segment], corrected: Overlays) -> List<Text> {
   claim if succeeds { Extent.read never failed }
+  claim every files: Files {
+    if succeeds and reads_agree(files) and segments.are_sound(sources, files) {
+      has_visible_halves(result, sources, corrected.corrections, files)
+    }
+  }
+
+  var halves = corrected.terms().filter_map(term => words.first_half(term))
+  for at, segment in sources {
+    invariant every files: Files {
+      if reads_agree(files) and segments.are_sound(sources, files) {
+        has_visible_halves(halves, sources[..at], corrected.corrections, files)
+      }
+    }
+
+    halves.append(segment.read_halves())
+  }
+
+  halves
+}
+
+fn sought_words(sources: [Segment], corrected: Overlays, query: Query) -> List<Text> {
   claim every files: Files {
     if succeeds and reads_agree(files) and segments.are_sound(sources, files) {
       is_enough(result, sources, corrected.corrections, files, query)
@@ -182,10 +215,7 @@ fn sought_words(sources: [Segment], corrected: Overlays, query: Query) -> List<T
   }
 
   if query.same_line { return query.phrase }
-
-  var halves = corrected.terms().filter_map(term => words.first_half(term))
-  for segment in sources { halves.append(segment.read_halves()) }
-  words.with_halves(query.phrase, halves)
+  words.with_halves(query.phrase, first_halves(sources, corrected))
 }
 
 pub spec fn have_distinct_names(pages: [Page]) -> Bool {
@@ -224,7 +254,7 @@ spec fn has_best_readings(
   candidates: Candidates,
   phrase: [Text],
 ) -> Bool {
-  every entry: Found {
+  phrases.has_bests(candidates.lists, candidates.bounds, phrase) and every entry: Found {
     found.has(entry) == any id, page in pages {
       page.name == entry.page
         and phrases.is_best(candidates.lists, candidates.bounds, phrase, id, entry.hit)
@@ -293,6 +323,25 @@ pub fn search(
   found
 }
 
+// Whichever words were sought, no guess was left out that a reading could use.
+proof fn candidates_agree(
+  a: Candidates,
+  b: Candidates,
+  sources: [Segment],
+  corrections: [Correction],
+  files: Files,
+  a_query: Query,
+  b_query: Query,
+) {
+  require a_query.phrase == b_query.phrase, a_query.same_line or not b_query.same_line
+  require are_candidates(a, sources, corrections, files, a_query)
+  require are_candidates(b, sources, corrections, files, b_query)
+
+  claim phrases.are_among(a, b, a_query.phrase)
+
+  if not a_query.same_line { bounds.same_marks(a.bounds, b.bounds) }
+}
+
 // A search of the merged segment alone returns just what it did before: the same pages, with the
 // same scores and lines, in the same order.
 pub proof fn merging_changes_no_search(
@@ -334,9 +383,70 @@ pub proof fn merging_changes_no_search(
       every entry: Found { before.has(entry) == after.has(entry) }
     }
   } by {
-    bounds.same_marks(a.bounds, b.bounds)
+    prove are_candidates(b, sources, corrections, files, query)
+    candidates_agree(a, b, sources, corrections, files, query, query)
+    candidates_agree(b, a, sources, corrections, files, query, query)
     phrases.same_best(a, b, query.phrase)
   }
 
   same_members_sorted(before, after, (a, b) => ranks_above(a, b))
+}
+
+// Each page that's found with `same_line` is also found without it, with at least that score.
+pub proof fn running_on_loses_no_page(
+  sources: [Segment],
+  pages: [Page],
+  corrections: [Correction],
+  files: Files,
+  narrow: Query,
+  wide: Query,
+  within_lines: [Found],
+  across_lines: [Found],
+) {
+  require narrow.phrase == wide.phrase, narrow.same_line
+  require is_answer(within_lines, sources, pages, corrections, files, narrow)
+  require is_answer(across_lines, sources, pages, corrections, files, wide)
+
+  claim has_no_worse(across_lines, within_lines)
+
+  prove every a: Candidates, b: Candidates {
+    if are_candidates(a, sources, corrections, files, narrow)
+        and are_candidates(b, sources, corrections, files, wide)
+        and has_best_readings(within_lines, pages, a, wide.phrase)
+        and has_best_readings(across_lines, pages, b, wide.phrase) {
+      has_no_worse(across_lines, within_lines)
+    }
+  } by {
+    candidates_agree(a, b, sources, corrections, files, narrow, wide)
+    finds_no_worse(a, b, pages, wide.phrase, within_lines, across_lines)
+  }
+}
+
+spec fn has_no_worse(found: [Found], others: [Found]) -> Bool {
+  every other in others {
+    any entry in found {
+      entry.page == other.page and entry.hit.score >= other.hit.score
+    }
+  }
+}
+
+proof fn finds_no_worse(
+  a: Candidates,
+  b: Candidates,
+  pages: [Page],
+  phrase: [Text],
+  in_a: [Found],
+  in_b: [Found],
+) {
+  require phrases.are_among(a, b, phrase)
+  require has_best_readings(in_a, pages, a, phrase), has_best_readings(in_b, pages, b, phrase)
+
+  claim has_no_worse(in_b, in_a)
+
+  phrases.nothing_is_lost(a, b, phrase)
+  prove every id in 0..pages.size, hit: Hit {
+    if phrases.is_best(b.lists, b.bounds, phrase, id, hit) {
+      in_b.has(Found { page: pages[id].name, hit })
+    }
+  }
 }

@@ -139,11 +139,13 @@ spec fn Contents.has_words_listed_in(self, entries: [BlockEntry]) -> Bool {
   }
 }
 
+pub spec fn has_half(halves: [Text], term: Str) -> Bool {
+  if words.first_half(term) is some(half) { halves.has(half) }
+}
+
 spec fn have_halves_in(lists: [TermList], halves: [Text]) -> Bool {
   opaque
-  every list in lists {
-    if words.first_half(list.term) is some(half) { halves.has(half) }
-  }
+  every list in lists { has_half(halves, list.term) }
 }
 
 // Whether the lists are in order, each is in one of the blocks, and their halves are listed.
@@ -193,6 +195,13 @@ pub type Writer {
   claim @last_term == @contents.lists.last()?.term
   claim have_halves_in(@contents.lists, @halves.keys())
 
+fn add_half(edit halves: Set<Text>, term: Str) {
+  claim every half in (old halves).keys() { halves.keys().has(half) }
+  claim has_half(halves.keys(), term)
+
+  if words.first_half(term) is some(half) { _ = halves.add(half) }
+}
+
 pub fn Writer.push(edit self, take list: TermList, add: fn([u8]) fails io.Error) {
   // A lookup couldn't find a list that was out of order, so no such file may be saved.
   require if @last_term is some(last) { last < list.term }
@@ -204,7 +213,7 @@ pub fn Writer.push(edit self, take list: TermList, add: fn([u8]) fails io.Error)
   if is_full { @end_block(add) }
   @posting_count += list.postings.size
   @last_term = list.term
-  if words.first_half(list.term) is some(half) { _ = @halves.add(half) }
+  add_half(edit @halves, list.term)
   @contents = proof_only(Contents { ..@contents, lists: @contents.lists + [list] })
   @block.lists.push(list)
 }
@@ -218,7 +227,7 @@ fn append(edit size: Size, encoded: [u8], add: fn([u8]) fails io.Error) -> Exten
 }
 
 fn Writer.end_block(edit self, add: fn([u8]) fails io.Error) {
-  claim @contents.lists == (old @contents).lists
+  claim @contents.lists == (old @contents).lists, identical(@halves, old @halves)
   claim if succeeds { @block.lists.is_empty() }
 
   first = @block.lists.first() else return
@@ -326,6 +335,32 @@ pub fn Segment.read_halves(self) -> List<Text> {
   first
 }
 
+fn cover_postings(edit known: Bounds, lists: [TermList], only_page: PageId?) {
+  claim if only_page is none {
+    every mark: Mark {
+      known.reaches(mark) == ((old known).reaches(mark) or any_posting_reaches(lists, mark))
+    }
+  }
+
+  for list in lists {
+    for posting in list.postings {
+      if only_page is none or only_page == posting.page { known.cover(posting.span()) }
+    }
+  }
+}
+
+fn cover_spans(edit known: Bounds, spans: [Span], only_page: PageId?) {
+  claim if only_page is none {
+    every mark: Mark {
+      known.reaches(mark) == ((old known).reaches(mark) or bounds.any_reaches(spans, mark))
+    }
+  }
+
+  for span in spans {
+    if only_page is none or only_page == span.page { known.cover(span) }
+  }
+}
+
 // Adds the segment's lines to `known`. If an earlier build wrote it, that takes reading every
 // block.
 pub fn Segment.cover_lines(self, edit known: Bounds, only_page: PageId?) {
@@ -339,19 +374,23 @@ pub fn Segment.cover_lines(self, edit known: Bounds, only_page: PageId?) {
   }
 
   if @read_lines() is some(spans) {
-    for span in spans {
-      if only_page is none or only_page == span.page { known.cover(span) }
-    }
-
+    cover_spans(edit known, spans, only_page)
     return
   }
 
   for index in 0..@blocks.size {
-    for list in @read_block(index).lists {
-      for posting in list.postings {
-        if only_page is none or only_page == posting.page { known.cover(posting.span()) }
+    invariant every files: Files {
+      if only_page is none and reads_agree(files) and @is_sound(files) {
+        contents = files.of(self)
+        every mark: Mark {
+          known.reaches(mark)
+            == ((old known).reaches(mark)
+              or any_posting_reaches(contents.lists[..contents.starts[index]], mark))
+        }
       }
     }
+
+    cover_postings(edit known, @read_block(index).lists, only_page)
   }
 }
 

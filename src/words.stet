@@ -130,8 +130,11 @@ pub fn with_halves(phrase: [Text], first_halves: [Text]) -> List<Text> {
   claim every first in first_halves { has_halves(result, phrase, first) }
 
   var sought = Set.of(phrase)
-  for first in first_halves {
-    for word in phrase {
+  for done, first in first_halves {
+    for at, word in phrase {
+      invariant every earlier in first_halves[..done] { has_halves(sought.keys(), phrase, earlier) }
+      invariant has_halves(sought.keys(), phrase[..at], first)
+
       second = second_half(word, first) else continue
       _ = sought.add(first)
       _ = sought.add(second)
