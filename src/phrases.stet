@@ -286,7 +286,6 @@ fn joined_word_readings(
       for score, before in by_score {
         invariant every reading in readings { is_joined(reading, halves, lists, bounds) }
 
-        prove waiting_for(halves, lists, bounds, pick, score) == before
         readings.push(extended(before, pick, min(score, posting.score)))
       }
     }
@@ -319,6 +318,7 @@ fn best_readings(lists: [Guesses], bounds: Bounds, phrase: [Text]) -> List<Readi
 
   var readings = List<Reading>()
   for count, wanted in phrase {
+    // A best reading is a best one of fewer words, followed by one more.
     invariant count == 0 or are_best(readings, lists, bounds, phrase, count)
 
     so_far: Frontier? = if count == 0 { none } else { Frontier.of(readings, lists) }

@@ -70,19 +70,7 @@ fn sealed_lists(sources: [Segment], sought: [Text]) -> Map<Text, List<Posting>> 
   }
 
   var sealed = Map<Text, List<Posting>>()
-  for at, segment in sources {
-    invariant every files: Files {
-      if reads_agree(files) and segments.are_sound(sources, files) {
-        every term: Text, posting: Posting {
-          is_listed(sealed, term, posting)
-            == (words.holds_any(term, sought)
-              and segments.is_sealed(sources[..at], files, term, posting))
-        }
-      }
-    }
-
-    gather(edit sealed, segment.lists_for(sought))
-  }
+  for segment in sources { gather(edit sealed, segment.lists_for(sought)) }
 
   sealed
 }
@@ -383,7 +371,6 @@ pub proof fn merging_changes_no_search(
       every entry: Found { before.has(entry) == after.has(entry) }
     }
   } by {
-    prove are_candidates(b, sources, corrections, files, query)
     candidates_agree(a, b, sources, corrections, files, query, query)
     candidates_agree(b, a, sources, corrections, files, query, query)
     phrases.same_best(a, b, query.phrase)
@@ -417,7 +404,6 @@ pub proof fn running_on_loses_no_page(
       has_no_worse(across_lines, within_lines)
     }
   } by {
-    candidates_agree(a, b, sources, corrections, files, narrow, wide)
     finds_no_worse(a, b, pages, wide.phrase, within_lines, across_lines)
   }
 }

@@ -293,7 +293,6 @@ proof fn halves_are_joined(
   }
 }
 
-// A best reading is a best one of fewer words, followed by one more.
 proof fn extensions_are_best(
   so_far: Frontier?,
   readings: [Reading],
@@ -349,23 +348,6 @@ spec fn Pick.moved(self, a: [Guesses], b: [Guesses]) -> Pick {
   Pick { ..self, list: index }
 }
 
-proof fn same_spelling(
-  a: Candidates,
-  b: Candidates,
-  phrase: [Text],
-  first: Pick,
-  last: Pick,
-  word: Text,
-) {
-  require are_among(a, b, phrase), phrase.has(word), spells(a.lists, a.bounds, first, last, word)
-
-  claim spells(b.lists, b.bounds, first.moved(a.lists, b.lists), last.moved(a.lists, b.lists), word)
-  claim last.moved(a.lists, b.lists).ends_guess(b.lists) == last.ends_guess(a.lists)
-
-  prove b.sought.has(a.lists[first.list].words[first.word])
-  prove b.sought.has(a.lists[last.list].words[last.word])
-}
-
 spec fn has_moved(
   a: Candidates,
   b: Candidates,
@@ -397,8 +379,6 @@ proof fn same_reading(a: Candidates, b: Candidates, phrase: [Text], count: Int, 
         and reading.last.moved(a.lists, b.lists).ends_guess(b.lists)
           == reading.last.ends_guess(a.lists)
     }
-  } by {
-    same_spelling(a, b, phrase, first, reading.last, phrase[count - 1])
   }
 
   prove every earlier: Reading, first: Pick {
