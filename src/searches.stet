@@ -7,7 +7,7 @@ import ./overlays { Correction, Overlays }
 import ./phrases { Candidates, Guesses, Hit }
 import ./postings { PageId, Posting }
 import ./scans { Page }
-import ./segments { Files, Saved, Segment, TermList, reads_agree }
+import ./segments { Files, Lookup, Saved, Segment, TermList, reads_agree }
 import ./visibility { is_visible }
 import ./words
 
@@ -58,19 +58,20 @@ fn gather(edit by_term: Map<Text, List<Posting>>, take lists: List<TermList>) {
 }
 
 // Returns the sealed postings of each term that holds a sought word.
-fn sealed_lists(sources: [Segment], sought: [Text]) -> Map<Text, List<Posting>> {
+fn sealed_lists(sources: [Segment], lookup: Lookup) -> Map<Text, List<Posting>> {
   claim if succeeds { Extent.read never failed }
   claim every files: Files {
     if succeeds and reads_agree(files) and segments.are_sound(sources, files) {
       every term: Text, posting: Posting {
         is_listed(result, term, posting)
-          == (words.holds_any(term, sought) and segments.is_sealed(sources, files, term, posting))
+          == (words.holds_any(term, lookup.sought)
+            and segments.is_sealed(sources, files, term, posting))
       }
     }
   }
 
   var sealed = Map<Text, List<Posting>>()
-  for segment in sources { gather(edit sealed, segment.lists_for(sought)) }
+  for segment in sources { gather(edit sealed, segment.lists_for(lookup)) }
 
   sealed
 }
@@ -117,7 +118,8 @@ fn visible_guesses(sources: [Segment], corrected: Overlays, sought: [Text]) -> L
     }
   }
 
-  var sealed = sealed_lists(sources, sought)
+  lookup = Lookup(sought)
+  var sealed = sealed_lists(sources, lookup)
   spec before = sealed
   added = corrected.terms()
   for at, term in added {
@@ -129,7 +131,7 @@ fn visible_guesses(sources: [Segment], corrected: Overlays, sought: [Text]) -> L
       is_listed(sealed, other, posting) == is_listed(before, other, posting)
     }
 
-    if words.holds_any(term, sought) and not sealed.has(term) { sealed[term] = [] }
+    if lookup.wants(term) and not sealed.has(term) { sealed[term] = [] }
   }
 
   prove every files: Files, term: Text, posting: Posting {

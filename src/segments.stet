@@ -67,7 +67,7 @@ pub spec fn has_posting(lists: [TermList], term: Str, posting: Posting) -> Bool 
 // These hashes are saved, so this can't change.
 fn word_hash(word: Str) -> u32 { crc.crc32c(0, word) }
 
-fn BlockEntry.may_join(self, word: Str) -> Bool {
+spec fn BlockEntry.may_join(self, word: Str) -> Bool {
   listed = @joined_words else return true
   listed.has(word_hash(word))
 }
@@ -394,19 +394,53 @@ pub fn Segment.cover_lines(self, edit known: Bounds, only_page: PageId?) {
   }
 }
 
-fn Segment.may_hold(self, index: Int, word: Str) -> Bool {
-  is_in_range = @blocks[index].first_term <= word
-    and (index + 1 == @blocks.size or word < @blocks[index + 1].first_term)
-  is_in_range or @blocks[index].may_join(word)
+// Words to look up. A long phrase and its halves make hundreds, so they're kept in sets too.
+pub type Lookup { pub readonly sought: List<Text>, words: Set<Text>, hashes: Set<u32> }
+  claim every word: Text { @words.has(word) == @sought.has(word) }
+  claim every word in @sought { @hashes.has(word_hash(word)) }
+
+pub fn Lookup.new(sought: [Text]) -> Lookup {
+  claim result.sought == sought
+
+  Lookup { sought, words: Set.of(sought), hashes: Set.of(sought.map(word => word_hash(word))) }
 }
 
-// Returns the lists of the terms that hold any of a phrase's words.
-pub fn Segment.lists_for(self, phrase: [Text]) -> List<TermList> {
+pub fn Lookup.wants(self, term: Str) -> Bool {
+  claim result == words.holds_any(term, @sought)
+
+  // It's faster not to copy a plain term.
+  if words.is_plain(term) {
+    @words.has(term)
+  } else {
+    words.divide(term).any(word => @words.has(word))
+  }
+}
+
+fn Segment.is_in_range(self, index: Int, word: Str) -> Bool {
+  @blocks[index].first_term <= word
+    and (index + 1 == @blocks.size or word < @blocks[index + 1].first_term)
+}
+
+fn Segment.may_hold(self, index: Int, lookup: Lookup) -> Bool {
+  require 0 <= index < @blocks.size
+
+  claim result or every word in lookup.sought {
+    not @is_in_range(index, word) and not @blocks[index].may_join(word)
+  }
+
+  joined = @blocks[index].joined_words else return true
+  lookup.sought.any(word => @is_in_range(index, word))
+    or joined.any(hash => lookup.hashes.has(hash))
+}
+
+// Returns the lists of the terms that hold any of the words.
+pub fn Segment.lists_for(self, lookup: Lookup) -> List<TermList> {
   claim every files: Files {
     if succeeds and reads_agree(files) and @is_sound(files) {
       every term: Text, posting: Posting {
         has_posting(result, term, posting)
-          == (words.holds_any(term, phrase) and has_posting(files.of(self).lists, term, posting))
+          == (words.holds_any(term, lookup.sought)
+            and has_posting(files.of(self).lists, term, posting))
       }
     }
   }
@@ -419,15 +453,15 @@ pub fn Segment.lists_for(self, phrase: [Text]) -> List<TermList> {
         every list: TermList {
           found.has(list)
             == (contents.lists[..contents.starts[index]].has(list)
-              and words.holds_any(list.term, phrase))
+              and words.holds_any(list.term, lookup.sought))
         }
       }
     }
 
-    if not phrase.any(word => @may_hold(index, word)) { continue }
+    if not @may_hold(index, lookup) { continue }
 
     var lists = @read_block(index).lists
-    lists.retain(list => words.holds_any(list.term, phrase))
+    lists.retain(list => lookup.wants(list.term))
     found.append(lists)
   }
 

@@ -28,11 +28,11 @@ test "each term's list reads back, wherever the blocks end" (sizes: [ListSize; 6
   segment = sealed(lists)
   expect segment.pages == [Page { name: "p1", line_count: 3 }]
   for list in lists {
-    expect segment.lists_for([list.term]) == [list]
-    expect segment.lists_for(["{list.term}x"]).is_empty()
+    expect segment.lists_for(Lookup([list.term])) == [list]
+    expect segment.lists_for(Lookup(["{list.term}x"])).is_empty()
   }
 
-  expect segment.lists_for(["a"]).is_empty()
+  expect segment.lists_for(Lookup(["a"])).is_empty()
 
   var cursor = segment.cursor()
   for list in lists { expect cursor.next() == list }
@@ -43,7 +43,7 @@ test "short lists fill several blocks, and each reads back" {
   lists = List.filled_by(2 * lists_per_block + 1, i => term_list("t{i.zero_pad(3)}", 1))
   segment = sealed(lists)
   expect segment.blocks.size == 3
-  for list in lists { expect segment.lists_for([list.term]) == [list] }
+  for list in lists { expect segment.lists_for(Lookup([list.term])) == [list] }
 }
 
 test "a word leads to each term that holds it, wherever the blocks end" (sizes: [ListSize; 6]) {
@@ -55,15 +55,15 @@ test "a word leads to each term that holds it, wherever the blocks end" (sizes: 
     for edit entry in segment.blocks { entry.joined_words = none }
   }
 
-  expect segment.lists_for(["a"]) == lists[..3]
-  expect segment.lists_for(["c"]) == [lists[1], lists[4], lists[5]]
-  expect segment.lists_for(["d", "b", "d"]) == [lists[2], lists[5]]
-  expect segment.lists_for(["e"]).is_empty()
+  expect segment.lists_for(Lookup(["a"])) == lists[..3]
+  expect segment.lists_for(Lookup(["c"])) == [lists[1], lists[4], lists[5]]
+  expect segment.lists_for(Lookup(["d", "b", "d"])) == [lists[2], lists[5]]
+  expect segment.lists_for(Lookup(["e"])).is_empty()
 }
 
 test "a word leads to its broken term, though that begins another block" {
   lists = [term_list("har", ListSize.over.size), term_list("har-", 1)]
-  expect sealed(lists).lists_for(["har"]) == lists
+  expect sealed(lists).lists_for(Lookup(["har"])) == lists
 }
 
 test "a segment lists the last word of each broken term once" {
@@ -75,17 +75,17 @@ test "a block whose dashes join only other words isn't read" {
   lists = [term_list("a—b", ListSize.over.size), term_list("c", 1)]
   segment = sealed(lists)
   Fs.files["segment"][0] ^= 1
-  expect segment.lists_for(["c"]) == [lists[1]]
-  expect segment.lists_for(["b"]) fails Damaged { file: "segment" }
+  expect segment.lists_for(Lookup(["c"])) == [lists[1]]
+  expect segment.lists_for(Lookup(["b"])) fails Damaged { file: "segment" }
 }
 
-test "a segment may have no terms" { expect sealed([]).lists_for(["fair"]).is_empty() }
+test "a segment may have no terms" { expect sealed([]).lists_for(Lookup(["fair"])).is_empty() }
 
 test "a block that's changed or cut short is reported" {
   segment = sealed([term_list("fair", 2)])
   at = each(0..segment.blocks[0].extent.size)
   if each(true, false) { Fs.files["segment"][at] ^= 1 } else { Fs.files["segment"].truncate(at) }
-  expect segment.lists_for(["fair"]) fails Damaged { file: "segment" }
+  expect segment.lists_for(Lookup(["fair"])) fails Damaged { file: "segment" }
 }
 
 test "a cursor stops at a damaged block, whichever it is, and skips nothing" {
@@ -106,7 +106,7 @@ test "a sound block that's in another's place is reported" {
   (first, second) = (segment.blocks[0].extent, segment.blocks[1].extent)
   expect first.size == second.size
   for at in 0..first.size { Fs.files["segment"].swap(first.at + at, second.at + at) }
-  expect segment.lists_for([each("a", "b")]) fails Damaged { file: "segment" }
+  expect segment.lists_for(Lookup([each("a", "b")])) fails Damaged { file: "segment" }
 }
 
 test "bytes that match their checksum but can't be decoded are reported" {
@@ -115,5 +115,5 @@ test "bytes that match their checksum but can't be decoded are reported" {
   expect open("segment", extent) fails Damaged { file: "segment" }
 
   segment = Segment { path: "segment", pages: [], blocks: [BlockEntry { first_term: "a", extent }] }
-  expect segment.lists_for(["a"]) fails Damaged { file: "segment" }
+  expect segment.lists_for(Lookup(["a"])) fails Damaged { file: "segment" }
 }

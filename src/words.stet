@@ -144,16 +144,9 @@ pub fn with_halves(phrase: [Text], first_halves: [Text]) -> List<Text> {
   sought.keys()
 }
 
-// Whether a term holds any of a phrase's words.
-pub fn holds_any(term: Str, phrase: [Text]) -> Bool {
-  claim result == any word in divide(term) { phrase.has(word) }
-
-  // It's faster not to copy a plain term.
-  if is_plain(term) {
-    phrase.any(word => word == term)
-  } else {
-    divide(term).any(word => phrase.has(word))
-  }
+// Whether a term holds any of these words.
+pub spec fn holds_any(term: Str, sought: [Text]) -> Bool {
+  any word in divide(term) { sought.has(word) }
 }
 
 pub fn parse_phrase(typed: Str) -> List<Text> {
