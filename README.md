@@ -43,9 +43,9 @@ A scan file is UTF-8 text. Blank rows, and rows that begin with `#`, are skipped
   0 to 100. Positions are rising whole numbers in any unit, such as columns or pixels.
 
 Two guesses are connected if one ends at the very position where the other starts, on the same line,
-whichever paths they came from. So a phrase stops at a line's end. Each word has its path's score, a
-match scores the sum of its words' scores, and a page gets the score of its best match. Case is
-ignored, and so are the punctuation and signs around a word, so "£5" also finds "5%".
+whichever paths they came from. Each word has its path's score, a match scores the sum of its words'
+scores, and a page gets the score of its best match. Case is ignored, and so are the punctuation and
+signs around a word, so "£5" also finds "5%".
 
 A guess with dashes inside it, such as "FAIR.—On", holds several words. A dash is "—", "–" or two or
 more hyphens, so "well-known" is one word. A phrase may begin or end at any of those words, and takes
@@ -53,17 +53,33 @@ them in order, each with the guess's score. Only the first connects to the guess
 the last to the guess after. Phrases and corrections are divided in the same way, so "fair—on"
 searches for "fair on". It's still one guess to `show` and `check`, and a correction hides it whole.
 
+## Line ends and broken words
+
+A line runs from the lowest to the highest position of all the guesses that it has ever had, hidden
+or not. So `correct` can lengthen one, and nothing shortens one. A guess that ends exactly at a line's
+end connects to each that starts exactly at the start of the next-numbered line, and a match that
+runs over is printed as "lines 4-5". A skipped or empty line stops a phrase, and so does the page's
+end. Where a line's visible guesses don't reach both its start and its end, `show` gives those, as in
+"# from 0 to 35", so that a correction can close the gap.
+
+A guess is broken if the only punctuation after its last word is one "-". Where it connects to the
+next line, that word and the next can also be read as one, with or without the hyphen. So "well-" and
+"known" are found by "well-known" and "wellknown", with the lower of their scores, and still by "well
+known". A word has two halves at most, and nothing is joined within a line.
+
+For tables and lists, `search STORE --same-line PHRASE...` crosses no line's end.
+
 ## Commands
 
 | Command | What it does |
 |-|-|
 | `init STORE` | Makes a store in a new or empty folder. |
 | `add STORE SCANS` | Seals a scan file's pages into a new segment. `-` reads standard input. |
-| `search STORE PHRASE...` | Prints each page's score, name and best line, with tabs between, best first. |
+| `search STORE [--same-line] PHRASE...` | Prints each page's score, name and best lines, with tabs between, best first. |
 | `show STORE PAGE` | Lists the guesses that can match on a page, with their positions. |
 | `correct STORE PAGE LINE PATH...` | Hides every guess that the path overlaps, and adds its words, which score 100. |
 | `erase STORE PAGE LINE START END` | Hides every guess that overlaps that span, and leaves a gap. |
-| `merge STORE` | Folds the segments and corrections into one segment, and removes the old files. |
+| `merge STORE` | Folds the segments and corrections into one up-to-date segment, and removes the old files. |
 | `check STORE` | Reads the whole store to look for damage, and counts what it holds. |
 
 For a correction to connect with its neighbors, start and end it at their positions, which `show`
@@ -86,19 +102,31 @@ don't read. To restore a store from a backup, replace its whole folder.
 ## The files
 
 - `segment-N` has sealed term lists in blocks, and a directory of the blocks and pages. The
-  directory also says which blocks have a word inside a guess with dashes.
+  directory also says which blocks have a word inside a guess that has dashes or is broken. Each
+  line's start and end are kept too, and so is a list of the broken words' first halves.
 - `overlays` has the corrections since the last merge, in the order that they were appended.
 - `manifest` lists the segments and the log's length. Replacing it commits a change.
 - `queue` is an empty file, which is made the first time that a change has to wait for its turn.
 
 All the data is covered by checksums. A century of monthly issues (9,600 pages, 6 million guesses)
-takes about 80 MB. With a dash on every fifth line, adding it took about 4 s and merging it 0.8 s. A
-search took 0.01 s for a rare word, and 0.3 s for the commonest.
+takes about 85 MB. With a dash on every fifth line, adding it took about 4 s and merging it 0.7 s. A
+search took under 0.1 s for a rare word, 0.3 s for the commonest pair, and 0.7 s for a phrase of 70
+words. With a segment for each of the 1,200 issues those took up to twice as long, and with a dash on
+every line as well, a phrase of common words took about a second. So merge now and then.
 
-A segment from a build that didn't divide words at dashes needs no conversion, but each search reads
-all of it, until a merge has something to fold and rewrites it. On that century a search then took
-0.2 to 0.4 s, or up to 0.8 s with a segment for each of the 1,200 issues. Those builds can't read
-this one's segments, and report them as damaged, so don't go back to one after an `add` or a `merge`.
+## Stores from earlier builds
+
+These need no rescan or merge before phrases cross their lines, but they have two limits:
+
+- They didn't keep closing hyphens, so none of their guesses is broken, and "harvest" doesn't find
+  what was printed as "har-" and "vest". A merge can't mend that. Correct "har" to "har-".
+- Their lines' starts and ends come from whatever they still hold, hidden or not. If an earlier build
+  merged away a line's erased last word, the line now ends at the word before.
+
+A search reads all of an old segment, until `merge` brings the store up to date, which it does even
+with nothing to fold. On that century a search took 1 to 2 s until then, and the merge took 2.5 s.
+Earlier builds report this one's segments as damaged, and don't find a correction's broken word, so
+don't go back to one after a change.
 
 ## What's proved, and what's tested
 
@@ -106,31 +134,40 @@ this one's segments, and report them as damaged, so don't go back to one after a
 
 These are proved:
 
-- A search returns each page that has a connected reading of the phrase, with the score and line of
-  its best one, and no other page. It looks in every segment, and inside guesses with dashes. Pages
-  come best first, and those that tie are in the order of their names.
+- A search returns each page that has a connected reading of the phrase, with the score and lines of
+  its best one, and no other page. It looks in every segment, inside guesses with dashes, across
+  line ends and through broken words. Pages come best first, and those that tie are in the order of
+  their names.
 - A pair of words matches only side by side in one guess, or as the last and first words of two
-  guesses that don't overlap.
+  guesses that don't overlap, unless the page has one of them broken over a line's end.
+- A match leaves a line only where a visible guess is at its very end, and another is at the very
+  start of the next line of that page.
+- With `--same-line`, no match leaves its line. Each page that's found with it is also found without
+  it, with at least that score.
+- For a search or a merge, a line runs just as far as it was sealed or any correction's word goes. In
+  an old segment, what was sealed is as far as its guesses go.
 - The guesses that a search can match are exactly the sealed ones that no correction overlaps, and
   the corrections' own words that no later one overlaps.
-- The segment that a merge writes has the same pages and exactly those guesses. The new manifest has
-  just that segment and an empty log. A merge is skipped only if there's nothing to fold.
+- The segment that a merge writes has the same pages, the same line starts and ends, and exactly those
+  guesses. The new manifest has just that segment and an empty log. A merge is skipped only if there's
+  nothing to fold or bring up to date.
 - So a search of the merged segment returns the same pages, scores and lines, in the same order.
-- `add` seals exactly the guesses that were parsed, never stores a page whose name is already there,
-  and keeps the other segments and the log. `correct` and `erase` append the span and words that
-  the store was given, on the page that was named, and keep the segments. The span of `correct`
-  reaches no further than its words, and that of `erase` is the one that was asked for.
+- `add` seals exactly the guesses and line ends that were parsed, never stores a page whose name is
+  already there, and keeps the other segments and the log. `correct` and `erase` append the span and
+  words that the store was given, on the page that was named, and keep the segments. The span of
+  `correct` reaches no further than its words, and that of `erase` is the one that was asked for.
 - A page's last line is the highest that was sealed or that a correction names, and a merge seals
   that number. `erase` is refused for just the lines after it, and `correct` for just those after the
   next. So a merge doesn't change which lines are refused.
- a directory each decode to just what was encoded.
+- A manifest and each part of a segment decode to just what was encoded.
 
 Those proofs stop at the files. They begin with the segments, pages and corrections that opening the
-store gave, and with a phrase's words. They take the dividing of a guess into words as given. They
-suppose that a segment's blocks and directory read back as they were written, and the order of the
-results supposes that no two pages share a name. Apart from the refusal of a line, they're about
-commands that succeed, so they don't show that a sound request is accepted. That a segment's terms
-rise, as a lookup needs, is checked each time one is written, before the file is saved.
+store gave, and with a phrase's words. They take as given how a guess divides into words, and
+whether it's broken. They suppose that a segment's parts read back as they were written, and that an
+old one has no broken guess. The order of the results supposes that no two pages share a name. Apart
+from the refusal of a line, they're about commands that succeed, so they don't show that a sound
+request is accepted. That a segment's terms rise, as a lookup needs, is checked each time one is
+written, before the file is saved.
 
 ### The steps of a change
 
@@ -157,12 +194,13 @@ gives them.
 
 ### Only tested
 
-- Parsing, the making of terms, dividing them at dashes, the printing of results, and what `show`
-  and `check` list. The whole program is compared with a slow model through random additions,
-  corrections and merges, and with another on the century above.
+- Parsing, which includes finding a scanned line's start and end, the making of terms, dividing them
+  at dashes, which of them are broken, the printing of results, and what `show` and `check` list. The
+  whole program is compared with a slow model through random additions, corrections and merges, and
+  with another on a century of issues.
 - Encoding the log, finding each part of a file again, and opening a store from those parts.
 - That a store from an earlier build still opens, and that what a search of it found is still found.
-  Three are kept in src/golden, one with about 400 letters, signs and punctuation marks.
+  Five are kept in src/golden, one with about 400 letters, signs and punctuation marks.
 - That a change is whole or absent, and lasts once it has succeeded. Kills, power cuts, failing
   disks and two or three commands at once are simulated.
 - That a change gets its turn among readers, and that a merge does remove the old files.
