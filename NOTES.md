@@ -1,7 +1,13 @@
 # Notes
 
 ## Open questions about the spec
-None.
+- Should U+0345, the Greek iota subscript, be an accent when it's on one of a to z? It's a combining
+  mark, but ignoring case makes it the letter "ι", and stores have saved it so. Dropping it from a
+  phrase would lose pages that were found (rule 7), so it stays a letter.
+- Can a line's end come between a letter and its accent? I took it that it can't: a mark that begins
+  a second half is on no letter, so it counts. Earlier builds found "q-" and such a half by the
+  whole word, if the letter and mark had no single character. Rule 8 now leaves no way to type that,
+  so rule 7 doesn't hold for it, though each half is still found.
 
 ## Rules that must always hold
 1. A phrase matches only along one connected reading, also inside guesses with dashes. The words of
@@ -18,13 +24,15 @@ None.
 6. A damaged file is reported. It never gives a wrong answer, and is never merged into a new file.
 7. A store that an earlier build wrote still opens, and every page that a search of it found is
    still found, with at least the score that it had.
+8. Two phrases that differ only in their accents get the same pages, scores and lines.
+9. Only the accent is ignored, and never its letter, so "fête" finds neither "fate" nor "fte".
 
 ## Other rules
 - Pages with equal scores are listed in the order of their names. Of a page's readings with the best
   score, the one given begins on the earliest line, and then ends on the earliest. A search that finds
   nothing prints nothing, and exits with 0.
 - A word that's on several paths at the same span counts once, with the best of their scores. "har-"
-  and "har" are two guesses.
+  and "har" are two guesses, and so are "fête" and "fete".
 - An erasure never lengthens a line, however far it reaches. A line that has never had a guess has no
   start or end, and `show` leaves it out.
 - Only "-" breaks a word, and not a soft hyphen or "‐". Signs count as punctuation there too, so
@@ -34,8 +42,10 @@ None.
 - `correct` and `erase` may name any line up to the page's last, even one that the scan skipped.
   `correct` may also name the next, which then stays the page's own, even if its words are erased.
   Any other line is refused, with the page's present last line, which is 0 if it has none.
-- Accents count, so "fête" isn't "fete". A curly apostrophe equals a straight one, and a word that's
-  all punctuation, such as "&", is a word. `show` prints words in the form that they're indexed in.
+- An accent is any combining mark on one of a to z, once case is ignored. So "İ" is "i". Any other
+  letter keeps its marks, so "ǿ" isn't "ø", and so do digits and signs.
+- A curly apostrophe equals a straight one, and a word that's all punctuation, such as "&", is a
+  word. `show` prints words in the form that they're saved in, which has their accents.
 - Between dashes, a piece that's only punctuation is dropped, so "fair—&—on" is "fair on". A dash
   that's a whole guess is a word, so "fair on" doesn't find "fair — on", and nor does the reverse.
 - It's a guess's saved term that's divided. Unicode normalizes 14 rare signs (U+2ADC and some

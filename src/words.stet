@@ -48,6 +48,32 @@ fn is_all_punctuation(term: Str) -> Bool {
 // Whether a term's last word may go on in the next line.
 pub fn is_broken(term: Str) -> Bool { term.ends_with("-") and not is_all_punctuation(term) }
 
+fn is_mark(c: Char) -> Bool {
+  unicode.category(c) is :nonspacing_mark | :spacing_mark | :enclosing_mark
+}
+
+// Returns the letter from a to z that a character is, with or without accents.
+fn latin_letter(c: Char) -> Char? {
+  var codes = List<Int>()
+  unicode.push_nfd_codes(edit codes, c)
+  first = try Char.of(try u32.of(try codes.first()))
+  if first is 'a'..='z' { first } else { none }
+}
+
+// Drops the marks on the letters a to z. A term has no capitals.
+pub fn without_accents(term: Str) -> Text {
+  var bare = "", is_on_letter = false
+  for c in term.chars {
+    if is_on_letter and is_mark(c) { continue }
+
+    letter = latin_letter(c)
+    bare.push_char(letter else c)
+    is_on_letter = letter is not none
+  }
+
+  bare
+}
+
 // A longer dash is several of these, and a hyphen that's left over goes with the punctuation.
 const dashes: List<Text> = ["—", "–", "--"]
 

@@ -14,6 +14,38 @@ test "old type and accents match however they were written" {
   expect term("fête") != term("fete")
 }
 
+test "each accent on a to z is dropped, however it was written" {
+  for (printed, bare) in [
+    ("FÊTE", "fete"),
+    ("fe\u{300}te", "fete"),
+    ("Façade", "facade"),
+    ("Việt", "viet"),
+    ("q\u{323}\u{302}é\u{301}", "qe"),
+    ("İzmir", "izmir"),
+    ("a\u{20dd}z\u{903}\u{1d165}", "az"),
+    ("Sørén", "søren"),
+    ("йé—й", "йe—й"),
+  ] {
+    expect without_accents(term(printed)) == bare
+  }
+}
+
+test "other letters, and the marks that aren't on a to z, stay as they are" {
+  kept =
+    each("øæœłđı", "ǿǣ", "й", "ά", "हिं", "한", "5\u{301}", "\u{301}a", "a-\u{301}b", "aж\u{301}")
+  expect without_accents(term(kept)) == kept
+}
+
+test "no mark but the iota subscript changes a word that it's an accent in" {
+  for code in 0..0x110000 {
+    mark = Char.of(u32(code)) else continue
+    if not unicode.category(mark).label.starts_with("M") { continue }
+
+    bare = if mark == '\u{345}' { "aιeιzι" } else { "aez" }
+    expect without_accents(term("A{mark}ê{mark}z{mark}")) == bare
+  }
+}
+
 test "a dash divides a term, and each word loses the punctuation around it" {
   dash = each("—", "–", "--", "---", "----", "——", "-–-", ".—“", "—&—", "--£")
   expect divide(term("(FAIR{dash}On{dash}Mary’s)")) == ["fair", "on", "mary's"]
