@@ -11,6 +11,8 @@ const undivided_files = embed "golden/store-2/"
 const divided_files = embed "golden/store-3/"
 const files_without_ends = embed "golden/store-4/"
 const files_with_ends = embed "golden/store-5/"
+const files_listing_accents = embed "golden/store-6/"
+const files_ignoring_accents = embed "golden/store-7/"
 const type_case: [u8] = embed "golden/type-case.scan"
 
 fn output(arguments: Str, input: [u8] = []) -> Text {
@@ -103,8 +105,9 @@ test "an old store's lines run as far as the guesses that it holds, hidden or no
 }
 
 test "a merge with nothing to fold brings an old store up to date, once" with scenarios {
+  files = if each(false, true) { files_with_ends } else { files_without_ends }
   scenarios.run(main.main, autostart: false, () => {
-    for (name, contents) in files_without_ends { write_file("s/{name}", contents) }
+    for (name, contents) in files { write_file("s/{name}", contents) }
     shown = output("show s p1")
     for _ in 0..2 {
       _ = output("merge s")
@@ -147,6 +150,27 @@ test "a store that kept its line ends and closing hyphens still has them" with s
     for (name, contents) in files_with_ends { write_file("s/{name}", contents) }
     expect output("search s harvest fair on saturday") == "320\tp1\tlines 1-3\n"
     expect output("search s next week") == ""
+  })
+}
+
+test "an old store's words are found whatever their accents, with or without a merge"
+    with scenarios {
+  files = if each(false, true) { files_ignoring_accents } else { files_listing_accents }
+  is_merged = each(false, true)
+  scenarios.run(main.main, autostart: false, () => {
+    for (name, contents) in files { write_file("s/{name}", contents) }
+    shown = output("show s p1")
+    if is_merged { _ = output("merge s") }
+
+    expect output("show s p1") == shown and shown.contains("path 90 7 fête 12\npath 60 7 fete 12\n")
+    for (phrases, found) in [
+      (["fete", "fête", "fète"], "90\tp1\tline 1\n"),
+      (["senor", "señor", "sénor"], "90\tp1\tline 1\n"),
+      (["bronte", "bröntë", "brontë"], "70\tp1\tlines 1-2\n"),
+      (["zoe’s", "zoë’s", "zöe’s"], "70\tp1\tline 2\n"),
+    ] {
+      for phrase in phrases { expect output("search s {phrase}") == found }
+    }
   })
 }
 

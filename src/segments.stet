@@ -26,11 +26,11 @@ pub data TermList { term: Text, postings: List<Posting> }
 
 data Block { lists: List<TermList> = [] }
 
-// `joined_words` has a hash of each word in the block's terms that have dashes or are broken, since
-// the order of the terms doesn't lead to those. Every command reads the directory, and hashes are
-// faster to read than texts. It's none if an earlier build wrote the block, which may then hold any
-// word.
-data BlockEntry { first_term: Text, extent: Extent, joined_words: List<u32>? = none }
+// `held_words` has a hash of each word in the block's terms that have dashes or accents or are
+// broken, since the order of the terms doesn't lead to those. Every command reads the directory,
+// and hashes are faster to read than texts. It's none if an earlier build wrote the block, which
+// may then hold any word.
+data BlockEntry { first_term: Text, extent: Extent, held_words: List<u32>? = none }
 
 data Lines { spans: List<Span> }
 
@@ -48,6 +48,9 @@ Block is Bytes { is_saved = true }
 Lines is Bytes { is_saved = true }
 Halves is Bytes { is_saved = true }
 Directory is Bytes { is_saved = true }
+
+// Earlier builds' hashes were of words with their accents, so they can't rule a block out.
+BlockEntry is Bytes { removed = ["joined_words"] }
 
 claim every block: Block { bytes.try_decode<Block>(bytes.encode(block)) == block }
 claim every lines: Lines { bytes.try_decode<Lines>(bytes.encode(lines)) == lines }
@@ -67,32 +70,32 @@ pub spec fn has_posting(lists: [TermList], term: Str, posting: Posting) -> Bool 
 // These hashes are saved, so this can't change.
 fn word_hash(word: Str) -> u32 { crc.crc32c(0, word) }
 
-spec fn BlockEntry.may_join(self, word: Str) -> Bool {
-  listed = @joined_words else return true
+spec fn BlockEntry.may_list(self, word: Str) -> Bool {
+  listed = @held_words else return true
   listed.has(word_hash(word))
 }
 
-spec fn is_joined_in(word: Text, term: Str) -> Bool {
+spec fn is_held_in(word: Text, term: Str) -> Bool {
   not words.is_plain(term) and words.divide(term).has(word)
 }
 
-fn Block.joined_words(self) -> List<u32> {
+fn Block.held_words(self) -> List<u32> {
   claim every list in @lists, word: Text {
-    if is_joined_in(word, list.term) { result.has(word_hash(word)) }
+    if is_held_in(word, list.term) { result.has(word_hash(word)) }
   }
 
-  var joined = Set<u32>()
+  var held = Set<u32>()
   for at, list in @lists {
     invariant every done in @lists[..at], word: Text {
-      if is_joined_in(word, done.term) { joined.has(word_hash(word)) }
+      if is_held_in(word, done.term) { held.has(word_hash(word)) }
     }
 
     if not words.is_plain(list.term) {
-      joined.extend(words.divide(list.term).map(word => word_hash(word)))
+      held.extend(words.divide(list.term).map(word => word_hash(word)))
     }
   }
 
-  joined.keys()
+  held.keys()
 }
 
 // What a segment's file holds, for proofs. Block i has the lists from `starts[i]` up to
@@ -133,8 +136,8 @@ spec fn Contents.is_indexed_by(self, entries: [BlockEntry]) -> Bool {
 spec fn Contents.has_words_listed_in(self, entries: [BlockEntry]) -> Bool {
   opaque
   every i in 0..min(entries.size, @starts.size - 1), at in 0..@lists.size, word: Text {
-    if @starts[i] <= at < @starts[i + 1] and is_joined_in(word, @lists[at].term) {
-      entries[i].may_join(word)
+    if @starts[i] <= at < @starts[i + 1] and is_held_in(word, @lists[at].term) {
+      entries[i].may_list(word)
     }
   }
 }
@@ -234,7 +237,7 @@ fn Writer.end_block(edit self, add: fn([u8]) fails io.Error) {
   @entries.push(BlockEntry {
     first_term: first.term,
     extent: append(edit @size, bytes.encode(@block), add),
-    joined_words: @block.joined_words(),
+    held_words: @block.held_words(),
   })
 
   @block.lists.clear()
@@ -298,7 +301,9 @@ pub fn open(path: Path, directory: Extent) -> Segment {
 }
 
 // Whether the segment has all that this build would write.
-pub fn Segment.is_up_to_date(self) -> Bool { @lines is not none }
+pub fn Segment.is_up_to_date(self) -> Bool {
+  @lines is not none and @blocks.all(entry => entry.held_words is not none)
+}
 
 // Whether the segment's file is laid out as `write` leaves one.
 pub spec fn Segment.is_sound(self, files: Files) -> Bool { files.of(self).is_laid_out(@blocks) }
@@ -328,11 +333,12 @@ pub fn Segment.read_lines(self) -> List<Span>? {
   spans
 }
 
-// Returns the first half of each broken word. An earlier build kept no closing hyphens.
+// Returns the first half of each broken word. Earlier builds kept no closing hyphens, or else
+// listed the halves with their accents.
 pub fn Segment.read_halves(self) -> List<Text> {
   extent = @halves else return []
   Halves { first } = bytes.try_decode<Halves>(extent.read(@path)) else fail extents.damaged(@path)
-  first
+  first.map(half => words.without_accents(half))
 }
 
 fn cover_postings(edit known: Bounds, lists: [TermList], only_page: PageId?) {
@@ -425,12 +431,11 @@ fn Segment.may_hold(self, index: Int, lookup: Lookup) -> Bool {
   require 0 <= index < @blocks.size
 
   claim result or every word in lookup.sought {
-    not @is_in_range(index, word) and not @blocks[index].may_join(word)
+    not @is_in_range(index, word) and not @blocks[index].may_list(word)
   }
 
-  joined = @blocks[index].joined_words else return true
-  lookup.sought.any(word => @is_in_range(index, word))
-    or joined.any(hash => lookup.hashes.has(hash))
+  held = @blocks[index].held_words else return true
+  lookup.sought.any(word => @is_in_range(index, word)) or held.any(hash => lookup.hashes.has(hash))
 }
 
 // Returns the lists of the terms that hold any of the words.

@@ -52,7 +52,7 @@ test "a word leads to each term that holds it, wherever the blocks end" (sizes: 
   var segment = sealed(lists)
   is_from_earlier_build = each(false, true)
   if is_from_earlier_build {
-    for edit entry in segment.blocks { entry.joined_words = none }
+    for edit entry in segment.blocks { entry.held_words = none }
   }
 
   expect segment.lists_for(Lookup(["a"])) == lists[..3]
@@ -64,6 +64,12 @@ test "a word leads to each term that holds it, wherever the blocks end" (sizes: 
 test "a word leads to its broken term, though that begins another block" {
   lists = [term_list("har", ListSize.over.size), term_list("har-", 1)]
   expect sealed(lists).lists_for(Lookup(["har"])) == lists
+}
+
+test "a word leads to its accented terms, wherever the blocks end" (sizes: [ListSize; 6]) {
+  terms = ["a—fête", "fate", "fete", "fez", "fète-", "fête"]
+  lists = List.filled_by(6, i => term_list(terms[i], sizes[i].size))
+  expect sealed(lists).lists_for(Lookup(["fete"])) == [lists[0], lists[2], lists[4], lists[5]]
 }
 
 test "a segment lists the last word of each broken term once" {

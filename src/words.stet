@@ -30,7 +30,8 @@ fn is_punctuation(c: Char) -> Bool { c is not 'a'..='z' and unicode.is_punctuati
 fn without_punctuation(word: Str) -> Str { unicode.trim_where(word, is_punctuation) }
 
 // Returns the term for a word, which ignores its case and the punctuation around it. A word that's
-// all punctuation, such as "&", is kept whole, and a broken one keeps its closing hyphen.
+// all punctuation, such as "&", is kept whole, and a broken one keeps its closing hyphen. Accents
+// are kept too, for `show`.
 //
 // Terms are saved, so a change here makes words in existing stores impossible to find.
 pub fn term(word: Str) -> Text {
@@ -62,6 +63,8 @@ fn latin_letter(c: Char) -> Char? {
 
 // Drops the marks on the letters a to z. A term has no capitals.
 pub fn without_accents(term: Str) -> Text {
+  if term.is_ascii() { return term }  // This only saves time.
+
   var bare = "", is_on_letter = false
   for c in term.chars {
     if is_on_letter and is_mark(c) { continue }
@@ -93,11 +96,15 @@ fn cut_at_dash(text: Str) -> (Str, Str?) {
 
 fn has_dash(term: Str) -> Bool { cut_at_dash(term).1 is not none }
 
-// Whether a term is just one word, as most are.
-pub fn is_plain(term: Str) -> Bool { not has_dash(term) and not is_broken(term) }
+fn has_accent(term: Str) -> Bool { not term.is_ascii() and without_accents(term) != term }
 
-// Returns the words that a term holds, in order. It's the term that's divided, and not the word as
-// it was printed, since that's all that a store keeps.
+// Whether a term is just one word, spelled as it's searched for, as most are.
+pub fn is_plain(term: Str) -> Bool {
+  not has_dash(term) and not is_broken(term) and not has_accent(term)
+}
+
+// Returns the words that a term holds, in order and without their accents. It's the term that's
+// divided, and not the word as it was printed, since that's all that a store keeps.
 //
 // A segment's directory saves these words, so a change here can hide them too.
 pub fn divide(term: Str) -> List<Text> {
@@ -106,7 +113,7 @@ pub fn divide(term: Str) -> List<Text> {
   claim if is_plain(term) { result == [term] }
 
   if not has_dash(term) {
-    return [if is_broken(term) { term.trim_suffix("-") } else { term }]
+    return [without_accents(if is_broken(term) { term.trim_suffix("-") } else { term })]
   }
 
   var pieces = List<Text>(), rest: Str? = term
@@ -115,7 +122,7 @@ pub fn divide(term: Str) -> List<Text> {
 
     (piece, after) = cut_at_dash(text)
     bare = without_punctuation(piece)
-    if not bare.is_empty() { pieces.push(bare) }
+    if not bare.is_empty() { pieces.push(without_accents(bare)) }
     rest = after
   }
 

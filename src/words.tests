@@ -46,6 +46,11 @@ test "no mark but the iota subscript changes a word that it's an accent in" {
   }
 }
 
+test "a term's words have no accents, though it keeps them" {
+  expect divide("café.—“señor—brö-") == ["cafe", "senor", "bro"]
+  expect first_half("brö-") == "bro"
+}
+
 test "a dash divides a term, and each word loses the punctuation around it" {
   dash = each("—", "–", "--", "---", "----", "——", "-–-", ".—“", "—&—", "--£")
   expect divide(term("(FAIR{dash}On{dash}Mary’s)")) == ["fair", "on", "mary's"]

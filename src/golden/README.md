@@ -58,3 +58,16 @@ gazette add $STORE columns.scan
 gazette erase $STORE p1 3 9 15
 gazette merge $STORE
 ```
+
+`store-6` has accents and nothing to fold, and was written by the build of commit 13ab3cd, in which
+accents counted. `store-7` was made in the same way, by the first build that ignored them. The filler
+puts "fête" in another block than "fete".
+
+```sh
+gazette init $STORE
+{
+  cat accents.scan
+  printf 'page filler\nline 1\n'
+  for i in $(seq 1025); do echo "path 1 $i fetes $((i + 1))"; done
+} | gazette add $STORE -
+```
