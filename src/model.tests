@@ -5,8 +5,8 @@ import random
 import server/scenarios { CommandResult, run_command }
 import ./main
 
-// `printed` is made by joining `words` with dashes, and adding a hyphen if it's broken, so the
-// model never has to divide one.
+// `printed` is made by putting accents on `words`, joining them with dashes, and adding a hyphen if
+// it's broken, so the model never has to divide one or take an accent off.
 data Guess {
   page: Text,
   line: Int,
@@ -37,6 +37,8 @@ type Model {
 const vocabulary: List<Text> = ["a", "b", "a", "b", "a", "b", "c", "ab", "a-b"]
 const joined_words: List<Text> = ["aa", "ab", "ba", "bb", "b-a", "aab", "a-ba"]
 const dashes: List<Text> = ["—", "–", "--", "---", ".—“", "—&–", "-—"]
+const accented_a: List<Text> = ["a", "a", "â", "à", "ậ"]
+const accented_b: List<Text> = ["b", "b", "b", "ḃ", "b\u{302}"]
 const scanned_lines = [0, 1, 2, 2, 3, 4]
 const width = 6
 
@@ -176,6 +178,12 @@ fn random_words(edit rng: random.Rng, size: Size, choices: [Text]) -> List<Text>
   List.filled_by(size, _ => copy choices[rng.below(choices.size)])
 }
 
+fn accent_at_random(edit rng: random.Rng, text: Str) -> Text {
+  a = accented_a[rng.below(accented_a.size)]
+  b = accented_b[rng.below(accented_b.size)]
+  text.replace("a", a).replace("b", b)
+}
+
 fn join_at_random(edit rng: random.Rng, words: [Text], separators: [Text]) -> Text {
   var text = copy words[0]
   for word in words[1..] { text.add("{separators[rng.below(separators.size)]}{word}") }
@@ -195,7 +203,8 @@ fn random_path(
     size = if rng.below(3) > 0 { 1 } else { 2 + rng.below(3) }
     words = random_words(edit rng, size, vocabulary)
     is_broken = rng.below(2) == 0
-    printed = join_at_random(edit rng, words, dashes) + if is_broken { "-" } else { "" }
+    joined = join_at_random(edit rng, words, dashes)
+    printed = accent_at_random(edit rng, joined) + if is_broken { "-" } else { "" }
     path.push(Guess { page, line, start, end, printed, words, is_broken, score })
     start = end
   }
@@ -281,7 +290,8 @@ test "search, show and check agree with the model" (steps: [Step; 8], seed: u16)
 
       for size in [1, 1, 2, 2, 3, 3, 4] {
         phrase = random_words(edit rng, size, vocabulary + joined_words)
-        typed = join_at_random(edit rng, phrase, [" ", " ", "—", ",--", "- "])
+        joined = join_at_random(edit rng, phrase, [" ", " ", "—", ",--", "- "])
+        typed = accent_at_random(edit rng, joined)
         expect run_command("search s {typed}")
           == CommandResult { stdout: model.search(phrase, same_line: false) }
         expect run_command("search s --same-line {typed}")

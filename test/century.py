@@ -18,6 +18,7 @@ PAGES_PER_ISSUE, LINES_PER_PAGE, WORDS_PER_LINE = 8, 50, 10
 PHRASES = [["w0"], ["w0", "w1"], ["w1", "w0", "w2"], ["w900"], ["w0", "mended"], ["missing"]]
 PHRASES[:0] = [["w0w1"], ["w2", "w1-w0"]]  # These are only ever printed in halves.
 DASH, LINES_PER_ITEM, LINES_PER_BREAK = ".—", 5, 4
+ACCENTED, GUESSES_PER_ACCENT = ["ŵ", "ẁ", "w\u0308"], 20
 WATCHED = {word for phrase in PHRASES for word in phrase}
 
 # As in real text, a few words are very common, and most are rare.
@@ -54,6 +55,8 @@ def path(page, line, start, step, guesses):
                 model.setdefault((page, line), []).append((start, end, word, score, before, after))
             before = after
         start = end
+        if rng.randrange(GUESSES_PER_ACCENT) == 0:
+            guess = guess.replace("w", rng.choice(ACCENTED))
         fields.append(f"{guess} {end}")
     return " ".join(fields)
 
@@ -62,6 +65,7 @@ def issue(number):
     """Each line has a whole path, a rival for one word, and another word read as two.
 
     An item's first line also has two words that a dash joins, and some lines end with a broken one.
+    Some guesses are printed with accents, which the model never sees.
     """
     rows = []
     for page in (f"{number:04}-{n}" for n in range(PAGES_PER_ISSUE)):
@@ -120,8 +124,9 @@ def expected(phrase):
 
 def compare(answers):
     for phrase, answer in zip(PHRASES, answers):
-        label = f"search {' '.join(phrase)}"
-        assert run("search", "store", *phrase, label=label) == answer, label
+        for typed in dict.fromkeys([" ".join(phrase), " ".join(phrase).replace("w", "ẃ")]):
+            label = f"search {typed}"
+            assert run("search", "store", typed, label=label) == answer, label
 
 
 # There will be more segments than the program may have open files.
