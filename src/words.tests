@@ -46,6 +46,22 @@ test "no mark but the iota subscript changes a word that it's an accent in" {
   }
 }
 
+test "no character but a mark is dropped, and only an accented a to z is changed" {
+  for code in 0..0x110000 {
+    c = Char.of(u32(code)) else continue
+    if unicode.category(c).label.starts_with("M") { continue }
+
+    apart = unicode.nfd("{c}")
+    bare = if apart[0] is 'a'..='z' { "{Char(apart[0])}" } else { "{c}" }
+    expect without_accents("é{c}") == "e{bare}"
+  }
+}
+
+test "accents change none of a phrase's words" (before: Text, after: Text) {
+  (accented, bare) = each(("ê", "e"), ("É\u{323}", "E"), ("q\u{303}", "q"))
+  expect parse_phrase("{before}{accented}{after}") == parse_phrase("{before}{bare}{after}")
+}
+
 test "a term's words have no accents, though it keeps them" {
   expect divide("café.—“señor—brö-") == ["cafe", "senor", "bro"]
   expect first_half("brö-") == "bro"
