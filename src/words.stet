@@ -63,10 +63,15 @@ fn latin_letter(c: Char) -> Char? {
 
 // Drops the marks on the letters a to z. A term has no capitals.
 pub fn without_accents(term: Str) -> Text {
+  claim never panics
+  claim terminates
+
   if term.is_ascii() { return term }  // This only saves time.
 
   var bare = "", is_on_letter = false
   for c in term.chars {
+    invariant bare.size + _rest.size <= term.size
+
     if is_on_letter and is_mark(c) { continue }
 
     letter = latin_letter(c)
