@@ -47,6 +47,11 @@ whichever paths they came from. Each word has its path's score, a match scores t
 scores, and a page gets the score of its best match. Case is ignored, and so are the punctuation and
 signs around a word, so "£5" also finds "5%".
 
+Accents are ignored too, so "fete", "fête" and "fète" each find all three, with the guess's own
+score. An accent is any combining mark on one of the letters a to z, written with it or separately.
+Other letters stay as they are, so "ø" isn't "o", and "й" isn't "и". `show` prints the accents that
+were read, and "fête" and "fete" at one span are two guesses to it and to `check`.
+
 A guess with dashes inside it, such as "FAIR.—On", holds several words. A dash is "—", "–" or two or
 more hyphens, so "well-known" is one word. A phrase may begin or end at any of those words, and takes
 them in order, each with the guess's score. Only the first connects to the guess before, and only
@@ -102,21 +107,23 @@ don't read. To restore a store from a backup, replace its whole folder.
 ## The files
 
 - `segment-N` has sealed term lists in blocks, and a directory of the blocks and pages. The
-  directory also says which blocks have a word inside a guess that has dashes or is broken. Each
-  line's start and end are kept too, and so is a list of the broken words' first halves.
+  directory also says which blocks have a word inside a guess that has dashes or accents or is
+  broken. Each line's start and end are kept too, and so is a list of the broken words' first halves.
 - `overlays` has the corrections since the last merge, in the order that they were appended.
 - `manifest` lists the segments and the log's length. Replacing it commits a change.
 - `queue` is an empty file, which is made the first time that a change has to wait for its turn.
 
 All the data is covered by checksums. A century of monthly issues (9,600 pages, 6 million guesses)
-takes about 85 MB. With a dash on every fifth line, adding it took about 4 s and merging it 0.7 s. A
-search took under 0.1 s for a rare word, 0.3 s for the commonest pair, and 0.7 s for a phrase of 70
-words. With a segment for each of the 1,200 issues those took up to twice as long, and with a dash on
-every line as well, a phrase of common words took about a second. So merge now and then.
+takes about 85 MB. With a dash on every fifth line and an accent on one guess in 20, adding it took
+about 4 s and merging it 0.8 s. A search took under 0.1 s for a rare word, 0.3 s for the commonest
+pair, and 0.7 s or less for a phrase of 70 words. With a segment for each of the 1,200 issues those
+took up to twice as long, and with a dash on every line as well, a phrase of common words took about
+a second. So merge now and then.
 
 ## Stores from earlier builds
 
-These need no rescan or merge before phrases cross their lines, but they have two limits:
+These need no rescan or merge before accents are ignored or phrases cross their lines. But those
+from before phrases crossed lines have two limits:
 
 - They didn't keep closing hyphens, so none of their guesses is broken, and "harvest" doesn't find
   what was printed as "har-" and "vest". A merge can't mend that. Correct "har" to "har-".
@@ -124,9 +131,10 @@ These need no rescan or merge before phrases cross their lines, but they have tw
   merged away a line's erased last word, the line now ends at the word before.
 
 A search reads all of an old segment, until `merge` brings the store up to date, which it does even
-with nothing to fold. On that century a search took 1 to 2 s until then, and the merge took 2.5 s.
-Earlier builds report this one's segments as damaged, and don't find a correction's broken word, so
-don't go back to one after a change.
+with nothing to fold. On that century a search took 0.4 to 0.6 s until then, and the merge took 0.8
+s. For a store from before phrases crossed lines, those were 1 to 2 s and 2.5 s. Earlier builds
+report this one's segments as damaged, and some don't find a correction's broken word, so don't go
+back to one after a change.
 
 ## What's proved, and what's tested
 
@@ -162,12 +170,12 @@ These are proved:
 - A manifest and each part of a segment decode to just what was encoded.
 
 Those proofs stop at the files. They begin with the segments, pages and corrections that opening the
-store gave, and with a phrase's words. They take as given how a guess divides into words, and
-whether it's broken. They suppose that a segment's parts read back as they were written, and that an
-old one has no broken guess. The order of the results supposes that no two pages share a name. Apart
-from the refusal of a line, they're about commands that succeed, so they don't show that a sound
-request is accepted. That a segment's terms rise, as a lookup needs, is checked each time one is
-written, before the file is saved.
+store gave, and with a phrase's words. They take as given how a guess divides into words, which
+accents those lose, and whether it's broken. They suppose that a segment's parts read back as they
+were written, and that an old one lists the first half of each broken guess that it has. The order
+of the results supposes that no two pages share a name. Apart from the refusal of a line, they're
+about commands that succeed, so they don't show that a sound request is accepted. That a segment's
+terms rise, as a lookup needs, is checked each time one is written, before the file is saved.
 
 ### The steps of a change
 
@@ -198,9 +206,11 @@ gives them.
   at dashes, which of them are broken, the printing of results, and what `show` and `check` list. The
   whole program is compared with a slow model through random additions, corrections and merges, and
   with another on a century of issues.
+- That accents don't count in a phrase or a guess, and that no letter is lost with them. Every Unicode
+  character is tried after an accented letter, and both models' guesses and phrases have accents.
 - Encoding the log, finding each part of a file again, and opening a store from those parts.
 - That a store from an earlier build still opens, and that what a search of it found is still found.
-  Five are kept in src/golden, one with about 400 letters, signs and punctuation marks.
+  Seven are kept in src/golden, one with about 400 letters, signs and punctuation marks.
 - That a change is whole or absent, and lasts once it has succeeded. Kills, power cuts, failing
   disks and two or three commands at once are simulated.
 - That a change gets its turn among readers, and that a merge does remove the old files.
