@@ -146,36 +146,39 @@ These are proved:
   its best one, and no other page. It looks in every segment, inside guesses with dashes, across
   line ends and through broken words. Pages come best first, and those that tie are in the order of
   their names.
-- A pair of words matches only side by side in one guess, or as the last and first words of two
-  guesses that don't overlap, unless the page has one of them broken over a line's end.
+- Two rival guesses for the same spot never count as neighbors.
 - A match leaves a line only where a visible guess is at its very end, and another is at the very
   start of the next line of that page.
 - With `--same-line`, no match leaves its line. Each page that's found with it is also found without
   it, with at least that score.
-- For a search or a merge, a line runs just as far as it was sealed or any correction's word goes. In
-  an old segment, what was sealed is as far as its guesses go.
-- The guesses that a search can match are exactly the sealed ones that no correction overlaps, and
-  the corrections' own words that no later one overlaps.
-- The segment that a merge writes has the same pages, the same line starts and ends, and exactly those
-  guesses. The new manifest has just that segment and an empty log. A merge is skipped only if there's
-  nothing to fold or bring up to date.
-- So a search of the merged segment returns the same pages, scores and lines, in the same order.
-- `add` seals exactly the guesses and line ends that were parsed, never stores a page whose name is
-  already there, and keeps the other segments and the log. `correct` and `erase` append the span and
-  words that the store was given, on the page that was named, and keep the segments. The span of
-  `correct` reaches no further than its words, and that of `erase` is the one that was asked for.
-- A page's last line is the highest that was sealed or that a correction names, and a merge seals
-  that number. `erase` is refused for just the lines after it, and `correct` for just those after the
-  next. So a merge doesn't change which lines are refused.
+- For a search or a merge, a line runs from its stored start to its stored end, and further only
+  where a correction's word does. If an old segment stored no ends, its guesses give them.
+- A search can match exactly the stored guesses that no correction overlaps, and the corrections' own
+  words that no later one overlaps.
+- A merge keeps the pages, the lines' starts and ends, and exactly those guesses, in one segment with
+  an empty log. So a search returns the same pages, scores and lines after it, in the same order.
+- A merge is skipped only if there's nothing to fold or bring up to date. Telling whether a segment
+  is up to date is only tested.
+- `add` stores exactly the guesses and line ends that were parsed, never stores a page whose name the
+  store already has, and keeps the other segments and the corrections.
+- `correct` and `erase` add one correction, on the page and line that were named, and keep the
+  segments. That of `correct` reaches no further than its words, and that of `erase` is just the span
+  that was asked for.
+- A page's last line is the highest that was stored or corrected. `erase` refuses just the lines after
+  it, and `correct` just those after the next. A merge doesn't change which lines are refused.
 - A manifest and each part of a segment decode to just what was encoded.
 
-Those proofs stop at the files. They begin with the segments, pages and corrections that opening the
-store gave, and with a phrase's words. They take as given how a guess divides into words, which
-accents those lose, and whether it's broken. They suppose that a segment's parts read back as they
-were written, and that an old one lists the first half of each broken guess that it has. The order
-of the results supposes that no two pages share a name. Apart from the refusal of a line, they're
-about commands that succeed, so they don't show that a sound request is accepted. That a segment's
-terms rise, as a lookup needs, is checked each time one is written, before the file is saved.
+Those proofs leave out four things:
+
+- Words. They take as given how a phrase or a guess divides into words, that case and accents are
+  ignored, and which guesses are broken.
+- Files. They suppose that what a command means to store is what it writes, and what later commands
+  read back. They suppose too that earlier builds wrote their segments properly. That a segment's
+  terms are in order, as a search needs, is checked each time one is written, before it's saved.
+- Names. The order of the results supposes that no two pages share a name, and refusing a name that
+  comes twice in one scan file is only tested.
+- Success. Apart from which lines are refused, they're about commands that succeed, so they don't
+  show that a sound request is accepted.
 
 ### The steps of a change
 
@@ -187,18 +190,22 @@ These are proved of every command, and of every file but the empty `queue`:
 - `init` saves a manifest only if the folder, once locked, has nothing but what's half-saved.
 - A new segment is saved under a number that the manifest didn't list, and is listed by that number.
 - It saves the manifest at most once, and not if it failed to write a segment or the log. Each of
-  those writes is synced before it counts as done, and the log is never cut or written before its
-  committed end.
-- It removes nothing while a new segment is waiting to be committed. A merge removes only what's
-  half-saved, or is unused by the manifest that's in force. That's a log with no corrections, or an
-  unlisted segment under a name that the store could have given.
+  those writes is synced before it counts as done, and a new correction never cuts off or writes over
+  those that the manifest listed.
+- It removes nothing while a new segment is waiting to be committed. A merge removes only half-saved
+  files, a log with no corrections left, and unlisted segments under names that the store could have
+  given.
 - A refused request writes and removes no file, and nor does `search`, `show` or `check`.
 - Whatever it reads of a store has its checksum tested. Once a test has failed, it commits nothing,
   removes nothing and doesn't succeed.
 
-Those are about the order of the calls, and not about what a disk then does. They don't say how long
-a lock is held, or that it's ever granted. What's half-saved is told by its name, as Stet's library
-gives them.
+Those are about the order of a command's steps, and not about what a disk then does. They don't say
+that a lock is ever granted, or that it's held to the end, so taking turns is only tested. A
+half-saved file is told by its name alone.
+
+They don't protect a store whose folder is replaced while a command is running or waiting its turn.
+That can lose a saved correction, or ruin the restored store (see REVIEWS.md). So let every command
+end before you restore a backup.
 
 ### Only tested
 
@@ -208,7 +215,8 @@ gives them.
   with another on a century of issues.
 - That accents don't count in a phrase or a guess, and that no letter is lost with them. Every Unicode
   character is tried after an accented letter, and both models' guesses and phrases have accents.
-- Encoding the log, finding each part of a file again, and opening a store from those parts.
+- Encoding the log, writing each part of a file and finding it again, and opening a store from those
+  parts.
 - That a store from an earlier build still opens, and that what a search of it found is still found.
   Seven are kept in src/golden, one with about 400 letters, signs and punctuation marks.
 - That a change is whole or absent, and lasts once it has succeeded. Kills, power cuts, failing
