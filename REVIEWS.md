@@ -85,3 +85,65 @@ I saw each of these, and count none as a bug. README.md or NOTES.md names all bu
   store or a scan behind a link, and a store inside another.
 - A century of word-like text in narrow columns, with 6 million guesses. `add` took 4.5 s, and a search
   0.1 to 0.4 s for up to 70 words, or 1.1 s for 3,000.
+
+## 2027-01-08, a second look, at f6efc24
+
+I looked where the review above didn't, and found one small bug, in how commands take turns. It loses
+no data. The code hasn't changed since that review, so its two bugs are still open.
+
+### Bug
+
+**3. A new search overtakes a waiting correction, if another search was already waiting.** Begin in an
+empty folder.
+
+```sh
+gazette init s
+printf 'page p1\nline 1\npath 90 0 harvest 8 pair 13\n' | gazette add s -
+flock s sleep 0.4 & sleep 0.2; gazette merge s     # some change has had to wait before
+flock s sleep 1 & sleep 0.2                        # stands for a merge that's under way
+gazette search s harvest > /dev/null & sleep 0.2   # waits
+gazette correct s p1 1 8 fair 13 & sleep 0.2       # waits
+gazette search s harvest pair
+```
+
+- Right: the last search prints nothing, since the correction hides "pair". README.md says "Changes
+  take turns, and new searches queue behind one that's waiting."
+- Seen: it goes first, and prints "180 p1 line 1". That happened in 20 runs of 20, and the like in 10
+  of 10 behind a real merge of a century. Without the first search, it never did in 20.
+- Turns are uneven under load too. With 12 people searching a century without pause, on four cores, a
+  lone volunteer's correction waited 0.9 s at most. With four volunteers, one waited 19 s.
+
+### Gaps, for the owner to decide
+
+I saw each of these, and count none as a bug.
+
+- A scan file that's cut short is often accepted, and then the whole file is refused, since its page
+  is "already in the store". That came of 33 of 163 cuts of README.md's example. No command removes a
+  page, so the rest of the cut page has to be typed in as corrections.
+- A backup that's copied during a change can be unreadable, though `cp -r` exits with 0. The first
+  correction after a merge, made during the copy of a century, left it without `overlays` in five runs
+  of five. A merge did the like in 2 of 70. README.md says to check the store before a backup, but
+  doesn't say to check the copy or to stop changes.
+- A mistyped end, as in `0 church 80` for `0 church 8`, lengthens the line for good. Correcting it
+  again with 8 leaves phrases stopped at that line's end. A stray "." that scores 5, just past the last
+  word, stops them too.
+- "Lieut.-Col." is found on one line, but not where it's printed as "Lieut.-" and "Col.". The same goes
+  for "ladies'-maid" and "£5-£10".
+- "1914-18" misses "1914–18", and the reverse. "fair" misses "fair…on" and "fair―on" (U+2015).
+- A merge undoes a `chmod` of the store's data, so files at 600 became a segment at 644.
+- With more rivals, a long phrase takes over a second in a merged century. About 70 words took 1.2 s
+  with 14 million guesses, and 1.9 s with 22 million. Phrases of up to 7 words took under 0.6 s.
+
+### What else I tried, and found sound
+
+- About 7,000 runs of the built program's eight commands, each with one system call failed (EIO, ENOSPC,
+  EINTR, ENOENT or EACCES) or met by Ctrl-C or a kill. Every change was whole or absent, none wrongly
+  reported success, and each absent one could be made again.
+- 20 odd paths for a store, such as one that isn't UTF-8 or has ".." after a link. Scans from pipes,
+  closed or full standard streams, words that look like options, and a store's own files moved behind
+  links, which is refused.
+- 6,000 garbled scan files. None caused a panic, and a refused one added nothing.
+- 2,500 odd words and page names, which gave the same answers scanned, corrected and merged.
+- A century added a page at a time, in 9,600 segments (0.05 s for a late `add`, 0.8 s for a search and
+  7 s for the merge), 12,000 unmerged corrections, a century of weekly issues, and a line with 300,000
+  guesses.
