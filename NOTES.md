@@ -19,8 +19,9 @@
    corrections.
 4. A merge changes no search's pages, scores or lines, and no correction from accepted to refused or
    back. It moves no line's start or end, and nothing shortens a line.
-5. Once I'm told that a scan or a correction is saved, it's never lost. A crash, a full disk or
-   another volunteer's command leaves each change whole or absent.
+5. Once I'm told that a scan or a correction is saved, it's never lost. No other command loses it or
+   damages its store, even one that began before a restore. A crash, a full disk or another
+   volunteer's command leaves each change whole or absent.
 6. A damaged file is reported. It never gives a wrong answer, and is never merged into a new file.
 7. A store that an earlier build wrote still opens, and every page that a search of it found is
    still found, with at least the score that it had.
@@ -60,6 +61,8 @@
   again, though `add` is then refused. Until then a power cut may undo it, even if `show` lists it.
 - A command waits for its turn without limit. One that's suspended holds up every change, and the
   searches that queue behind those.
+- A command stays with the folder that it first opened, even while it waits its turn. `add` opens it
+  once it has read the scan file. If that folder is removed meanwhile, the command may exit with 3.
 - A folder that has a segment or a log, and no manifest, is reported as missing that file, with exit
   code 3. `init` won't write over it.
 - In a store's folder, the names from `segment-1` up to the next segment's are the store's own. A

@@ -102,7 +102,12 @@ The exit code is 1 if a request is refused, 2 for a wrong command line, and 3 if
 missing or can't be read or written.
 
 Run `check` before you back a store up, since other commands can succeed beside damage that they
-don't read. To restore a store from a backup, replace its whole folder.
+don't read.
+
+To restore a store from a backup, replace its whole folder, as in `mv archive old; mv backup
+archive`. A command that's running or waiting then works wholly on one of the two folders, and leaves
+the other alone. So a change that began before the restore may end up in `old`. Copying files into a
+folder that's in use isn't safe, so finish a copy under another name before you move it into place.
 
 ## The files
 
@@ -184,6 +189,8 @@ Those proofs leave out four things:
 
 These are proved of every command, and of every file but the empty `queue`:
 
+- It opens a folder at most once, and reaches its lock and all of a store's files through that, and
+  never by their paths.
 - It locks the store's folder before it reads the manifest, and exclusively before it writes or
   removes a file. Except in `init`, it also syncs the folder between reading the manifest and any
   such change.
@@ -203,10 +210,6 @@ Those are about the order of a command's steps, and not about what a disk then d
 that a lock is ever granted, or that it's held to the end, so taking turns is only tested. A
 half-saved file is told by its name alone.
 
-They don't protect a store whose folder is replaced while a command is running or waiting its turn.
-That can lose a saved correction, or ruin the restored store (see REVIEWS.md). So let every command
-end before you restore a backup.
-
 ### Only tested
 
 - Parsing, which includes finding a scanned line's start and end, the making of terms, dividing them
@@ -221,6 +224,8 @@ end before you restore a backup.
   Seven are kept in src/golden, one with about 400 letters, signs and punctuation marks.
 - That a change is whole or absent, and lasts once it has succeeded. Kills, power cuts, failing
   disks and two or three commands at once are simulated.
+- That a restore leaves both folders sound. One is made before each file operation of every command
+  that opens a store.
 - That a change gets its turn among readers, and that a merge does remove the old files.
 - That damage is reported. Each byte of a small manifest, log and segment is changed in turn, and
   every command that opens a store is run on a larger one with a damaged manifest, log, directory or

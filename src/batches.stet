@@ -71,7 +71,7 @@ fn push_all(
 }
 
 // Saves a segment of the batch's pages, which get the ids from `first_page` up.
-pub fn write(path: Path, take batch: Batch, first_page: PageId) -> Saved {
+pub fn write(folder: io.Folder, name: Str, take batch: Batch, first_page: PageId) -> Saved {
   claim if succeeds {
     result.pages == (old batch).pages
       and is_sealed_in(result.contents.lists, (old batch).lists, first_page)
@@ -80,7 +80,8 @@ pub fn write(path: Path, take batch: Batch, first_page: PageId) -> Saved {
   }
 
   segments.write(
-    path,
+    folder,
+    name,
     batch.pages,
     batch.lines.map(line => Span { ..line, page: line.page + first_page }),
     (edit writer, add) => push_all(edit writer, add, edit batch.lists, first_page),

@@ -11,7 +11,7 @@ pub Damaged is Shown {
   fn text(self) -> LogLine { "{@file} is damaged; restore the store from a backup" }
 }
 
-pub fn damaged(path: Path) -> Damaged { Damaged { file: "{path}" } }
+pub fn damaged(folder: io.Folder, name: Str) -> Damaged { Damaged { file: folder.name_of(name) } }
 
 pub fn Extent.of(contents: [u8], at: Size) -> Extent {
   Extent { at, size: contents.size, checksum: crc.crc32c(0, contents) }
@@ -25,10 +25,10 @@ pub fn Extent.followed_by(self, more: [u8]) -> Extent {
 
 pub fn Extent.end(self) -> Size { @at + @size }
 
-pub fn Extent.read(self, path: Path) -> List<u8> {
+pub fn Extent.read(self, folder: io.Folder, name: Str) -> List<u8> {
   claim if succeeds { result.size == @size and crc.crc32c(0, result) == @checksum }
 
-  contents = io.open(path).read_exact(@at, @size) else fail damaged(path)
-  if crc.crc32c(0, contents) != @checksum { fail damaged(path) }
+  contents = folder.open(name).read_exact(@at, @size) else fail damaged(folder, name)
+  if crc.crc32c(0, contents) != @checksum { fail damaged(folder, name) }
   contents
 }

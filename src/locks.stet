@@ -7,20 +7,11 @@ import ./manifests
 
 const queue_name = "queue"
 
-pub fn to_read(path: Path) -> io.Lock {
-  claim never uses files except [
-    io.Folder.open_to_read,
-    io.Folder.exists,
-    io.Folder.open,
-    io.Folder.lock,
-    io.File.lock,
-  ]
+pub fn to_read(folder: io.Folder) -> io.Lock {
+  claim never uses files except [io.Folder.exists, io.Folder.open, io.Folder.lock, io.File.lock]
 
-  claim if succeeds {
-    io.Folder.open_to_read(path) returned _ and io.Folder.lock returned _
-  }
+  claim if succeeds { io.Folder.lock returned _ }
 
-  folder = io.Folder.open_to_read(path)
   if not folder.exists(queue_name) { return folder.lock(shared: true) }
 
   queue = folder.open(queue_name)
@@ -28,9 +19,8 @@ pub fn to_read(path: Path) -> io.Lock {
   folder.lock(shared: true)
 }
 
-pub fn to_change(path: Path) -> io.Lock {
+pub fn to_change(folder: io.Folder) -> io.Lock {
   claim never uses files except [
-    io.Folder.open_to_edit,
     io.Folder.exists,
     io.Folder.open_to_write,
     io.Folder.lock,
@@ -39,11 +29,7 @@ pub fn to_change(path: Path) -> io.Lock {
 
   claim before io.Folder.open_to_write(_, name, _, _) { name == "queue" }
   claim before io.Folder.lock(_, _, shared) { not shared }
-  claim if succeeds {
-    io.Folder.open_to_edit(path) returned _ and io.Folder.lock returned _
-  }
-
-  folder = io.Folder.open_to_edit(path)
+  claim if succeeds { io.Folder.lock returned _ }
 
   // A folder has no readers until it's a store, and has to stay empty to become one.
   if not folder.exists(manifests.file_name) { return folder.lock() }

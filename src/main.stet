@@ -46,30 +46,63 @@ claim never uses files except [
   files.read,
   locks.to_read,
   locks.to_change,
-  io.make_folders,
-  io.sync,
-  io.remove,
+  io.Folder.open_to_edit,
+  io.Folder.open_or_create,
+  io.Folder.sync,
+  io.Folder.remove,
   Manifest.save,
   segments.write,
   overlay_log.append,
+]
+
+// A command opens just one folder, and names no other path but a scan file's. So its lock and all
+// its files are in the same folder, whatever takes that one's place meanwhile.
+spec fn has_opened_no_folder() -> Bool {
+  io.Folder.open_to_read never called
+    and io.Folder.open_to_edit never called
+    and io.Folder.open_or_create never called
+}
+
+claim before io.Folder.open_to_read(_) { has_opened_no_folder() }
+claim before io.Folder.open_to_edit(_) { has_opened_no_folder() }
+claim before io.Folder.open_or_create(_) { has_opened_no_folder() }
+
+claim never uses files except [
+  read_scans,
+  io.Folder.open_to_read,
+  io.Folder.open_to_edit,
+  io.Folder.open_or_create,
+  io.Folder.exists,
+  io.Folder.list,
+  io.Folder.lock,
+  io.Folder.open,
+  io.Folder.open_to_write,
+  io.Folder.read,
+  io.Folder.remove,
+  io.Folder.save,
+  io.Folder.save_with,
+  io.Folder.sync,
+  io.File.lock,
+  io.File.read_exact,
+  io.File.resize,
+  io.File.sync,
+  io.File.write_at,
 ]
 
 spec fn has_locked_alone() -> Bool { locks.to_change returned _ and locks.to_read never called }
 
 // Whether the manifest was read under that lock, and then made durable.
 spec fn is_ready_to_change() -> Bool {
-  has_locked_alone()
-    and manifests.load returned _
-    and after manifests.load(folder) returned _ { io.sync(folder) returned _ }
+  has_locked_alone() and manifests.load returned _ and after manifests.load(_) returned _ {
+    any io.Folder.sync(_, below) returned _ { below == "" }
+  }
 }
 
-claim before manifests.load(folder) {
-  locks.to_read(folder) returned _ or locks.to_change(folder) returned _
-}
+claim before manifests.load(_) { locks.to_read returned _ or locks.to_change returned _ }
 
-claim before segments.write(_, _, _) { is_ready_to_change() }
+claim before segments.write(_, _, _, _) { is_ready_to_change() }
 claim before overlay_log.append(_, _, _) { is_ready_to_change() }
-claim before io.remove(_, _) { is_ready_to_change() }
+claim before io.Folder.remove(_, _, _) { is_ready_to_change() }
 
 // A command commits once, and not if any of its writes failed.
 claim before Manifest.save(_, _) {
@@ -80,27 +113,29 @@ claim before Manifest.save(_, _) {
 }
 
 // Nothing is removed while a new segment is still waiting to be committed.
-claim before io.remove(_, _) { segments.write never called or Manifest.save returned _ }
+claim before io.Folder.remove(_, _, _) { segments.write never called or Manifest.save returned _ }
 
 // A store's bytes are only read through the two functions that test their checksums.
 claim never uses files.read except [
   Extent.read,
   manifests.load,
   read_scans,
-  io.exists,
-  io.list,
+  io.Folder.open_to_read,
+  io.Folder.exists,
+  io.Folder.list,
   locks.to_read,
   locks.to_change,
-  io.make_folders,
-  io.sync,
-  io.remove,
+  io.Folder.open_to_edit,
+  io.Folder.open_or_create,
+  io.Folder.sync,
+  io.Folder.remove,
   Manifest.save,
   segments.write,
   overlay_log.append,
 ]
 
 claim before Manifest.save(_, _) { has_met_no_damage() }
-claim before io.remove(_, _) { has_met_no_damage() }
+claim before io.Folder.remove(_, _, _) { has_met_no_damage() }
 
 // A mistake in a scan file.
 type BadRow { number: Int, message: Text }
@@ -192,7 +227,7 @@ fn run(command: Command) -> Text {
     Manifest.save never called
       and segments.write never called
       and overlay_log.append never called
-      and io.remove never called
+      and io.Folder.remove never called
   }
 
   match command {

@@ -60,24 +60,23 @@ pub fn Manifest.is_unused(self, name: Str) -> Bool {
 }
 
 // The file is a checksum, followed by the bytes that it covers.
-pub fn Manifest.save(self, folder: Path) {
+pub fn Manifest.save(self, folder: io.Folder) {
   claim if succeeds {
-    any io.save(_, _, durable) returned _ { durable }
+    any io.Folder.save(_, _, _, _, durable) returned _ { durable }
   }
 
   body = bytes.encode(self)
-  io.save("{folder}/{file_name}", concat([crc.crc32c(0, body).le_bytes(), body]))
+  folder.save(file_name, concat([crc.crc32c(0, body).le_bytes(), body]))
 }
 
-pub fn load(folder: Path) -> Manifest {
+pub fn load(folder: io.Folder) -> Manifest {
   claim if succeeds {
-    any io.read(_, _) returned contents {
+    any io.Folder.read(_, _, _) returned contents {
       contents.size >= 4 and contents.le32(0) == crc.crc32c(0, contents[4..])
     }
   }
 
-  path: Path = "{folder}/{file_name}"
-  decode(io.read(path)) else fail extents.damaged(path)
+  decode(folder.read(file_name)) else fail extents.damaged(folder, file_name)
 }
 
 fn decode(contents: [u8]) -> Manifest? {

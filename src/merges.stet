@@ -243,7 +243,13 @@ fn push_merged(
 }
 
 // Saves one segment that can take the place of these segments and corrections.
-pub fn write(path: Path, pages: [Page], sources: [Segment], corrections: [Correction]) -> Saved {
+pub fn write(
+  folder: io.Folder,
+  name: Str,
+  pages: [Page],
+  sources: [Segment],
+  corrections: [Correction],
+) -> Saved {
   claim if succeeds { Extent.read never failed }
   claim if succeeds { result.pages == pages }
   claim every files: Files {
@@ -257,7 +263,8 @@ pub fn write(path: Path, pages: [Page], sources: [Segment], corrections: [Correc
   for segment in sources { _ = segment.read_halves() }
 
   segments.write(
-    path,
+    folder,
+    name,
     pages,
     lines.read_bounds(sources, corrections).spans(),
     (edit writer, add) => push_merged(edit writer, add, sources, corrections),

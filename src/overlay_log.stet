@@ -3,17 +3,18 @@
 import bytes
 import io
 import ./extents { Extent }
+import ./manifests { log_name }
 import ./overlays { Correction }
 
 // Returns the committed corrections, oldest first. Until there is one, the file needn't exist.
-pub fn read(path: Path, committed: Extent) -> List<Correction> {
+pub fn read(folder: io.Folder, committed: Extent) -> List<Correction> {
   if committed.size == 0 { return [] }
 
-  contents = committed.read(path)
+  contents = committed.read(folder, log_name)
   var corrections = List<Correction>(), at = 0
   while at < contents.size {
     corrections.push(
-      bytes.try_decode_at<Correction>(contents, edit at) else fail extents.damaged(path)
+      bytes.try_decode_at<Correction>(contents, edit at) else fail extents.damaged(folder, log_name)
     )
   }
 
@@ -22,7 +23,7 @@ pub fn read(path: Path, committed: Extent) -> List<Correction> {
 
 // Writes a correction durably after the committed ones, in place of anything that a crash left
 // there. Returns the extent that would commit it.
-pub fn append(path: Path, committed: Extent, correction: Correction) -> Extent {
+pub fn append(folder: io.Folder, committed: Extent, correction: Correction) -> Extent {
   // The committed corrections are never cut off or written over.
   claim before io.File.resize(_, size) { size >= committed.at + committed.size }
   claim before io.File.write_at(_, at, _) { at == committed.at + committed.size }
@@ -31,7 +32,7 @@ pub fn append(path: Path, committed: Extent, correction: Correction) -> Extent {
   }
 
   record = bytes.encode(correction)
-  file = io.open_to_write(path)
+  file = folder.open_to_write(log_name)
 
   // Writing over what's left isn't enough. Space that was gained before a failed sync may never
   // reach the disk unless it's cut off first.

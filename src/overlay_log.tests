@@ -8,14 +8,18 @@ fn erasure(line: postings.LineNumber) -> Correction {
 }
 
 test "a correction that was never committed is ignored, and then replaced" {
-  first = append("log", extents.empty, erasure(1))
-  _ = append("log", first, erasure(2))
-  expect read("log", first) == [erasure(1)]
-  expect read("log", append("log", first, erasure(3))) == [erasure(1), erasure(3)]
+  folder = io.Folder.open_or_create("s")
+  first = append(folder, extents.empty, erasure(1))
+  _ = append(folder, first, erasure(2))
+  expect read(folder, first) == [erasure(1)]
+  expect read(folder, append(folder, first, erasure(3))) == [erasure(1), erasure(3)]
 }
 
 test "a record that matches its checksum but can't be decoded is reported" {
-  committed = append("log", extents.empty, erasure(1))
-  Fs.files["log"].extend("nonsense")
-  expect read("log", committed.followed_by("nonsense")) fails extents.Damaged { file: "log" }
+  folder = io.Folder.open_or_create("s")
+  committed = append(folder, extents.empty, erasure(1))
+  Fs.files["s/overlays"].extend("nonsense")
+  expect read(folder, committed.followed_by("nonsense")) fails extents.Damaged {
+    file: "s/overlays",
+  }
 }

@@ -166,12 +166,12 @@ spec fn Contents.is_block(self, index: Int, lists: [TermList]) -> Bool {
     and lists == @lists[start..end]
 }
 
-// What the segment files hold, by their paths. A proof can't see into a file, so the claims about
+// What the segment files hold, by their names. A proof can't see into a file, so the claims about
 // reading are made for any Files that the reads agree with.
 pub spec data Files { contents: SpecMap<Text, Contents> }
 
 pub spec fn Files.of(self, segment: Segment) -> Contents {
-  @contents.get(segment.path.display()) else Contents {}
+  @contents.get(segment.name) else Contents {}
 }
 
 pub spec fn reads_agree(files: Files) -> Bool {
@@ -257,17 +257,18 @@ pub type Saved {
 
 // Saves a segment durably. `fill` pushes its term lists, and passes `add` on to `push`.
 pub fn write<E>(
-  path: Path,
+  folder: io.Folder,
+  name: Str,
   pages: [Page],
   lines: [Span],
   fill: fn(edit Writer, fn([u8]) fails io.Error) fails E,
 ) -> Saved {
   claim if succeeds {
-    any io.save_with(_, durable, _) returned _ { durable }
+    any io.Folder.save_with(_, _, _, durable, _) returned _ { durable }
   }
 
   var writer = Writer {}, directory = extents.empty
-  io.save_with(path, add => {
+  folder.save_with(name, add => {
     fill(edit writer, add)
     writer.end_block(add)
     lines_extent = append(edit writer.size, bytes.encode(Lines { spans: lines }), add)
@@ -287,17 +288,19 @@ pub fn write<E>(
 // The file isn't held open, since a store may have more segments than a program may have open
 // files.
 pub type Segment {
-  path: Path,
+  folder: read io.Folder,
+  name: Text,
   pub readonly pages: List<Page>,
   blocks: List<BlockEntry>,
   lines: Extent? = none,
   halves: Extent? = none,
 }
 
-pub fn open(path: Path, directory: Extent) -> Segment {
-  Directory { pages, blocks, lines, halves } =
-    bytes.try_decode<Directory>(directory.read(path)) else fail extents.damaged(path)
-  Segment { path, pages, blocks, lines, halves }
+pub fn open(folder: io.Folder, name: Str, directory: Extent) -> Segment {
+  Directory { pages, blocks, lines, halves } = bytes.try_decode<Directory>(
+    directory.read(folder, name)
+  ) else fail extents.damaged(folder, name)
+  Segment { folder, name, pages, blocks, lines, halves }
 }
 
 // Whether the segment has all that this build would write.
@@ -324,12 +327,14 @@ pub spec fn is_sealed(all: [Segment], files: Files, term: Str, posting: Posting)
 }
 
 fn Segment.read_block(self, index: Int) -> Block {
-  bytes.try_decode<Block>(@blocks[index].extent.read(@path)) else fail extents.damaged(@path)
+  bytes.try_decode<Block>(@blocks[index].extent.read(@folder, @name))
+    else fail extents.damaged(@folder, @name)
 }
 
 pub fn Segment.read_lines(self) -> List<Span>? {
   extent = try @lines
-  Lines { spans } = bytes.try_decode<Lines>(extent.read(@path)) else fail extents.damaged(@path)
+  Lines { spans } =
+    bytes.try_decode<Lines>(extent.read(@folder, @name)) else fail extents.damaged(@folder, @name)
   spans
 }
 
@@ -337,7 +342,8 @@ pub fn Segment.read_lines(self) -> List<Span>? {
 // listed the halves with their accents.
 pub fn Segment.read_halves(self) -> List<Text> {
   extent = @halves else return []
-  Halves { first } = bytes.try_decode<Halves>(extent.read(@path)) else fail extents.damaged(@path)
+  Halves { first } =
+    bytes.try_decode<Halves>(extent.read(@folder, @name)) else fail extents.damaged(@folder, @name)
   first.map(half => words.without_accents(half))
 }
 

@@ -1,5 +1,8 @@
 // A store is a folder of segments, a log of corrections, and a manifest. Each public function here
 // is one whole operation, which holds the folder's lock from start to end.
+//
+// An operation opens the folder once, and reaches every file through that. A restore may put
+// another folder at the same path at any moment, and the lock wouldn't cover that one.
 import file_trees
 import io
 import ./batches
@@ -40,7 +43,6 @@ pub Refusal is Shown {
 
 // `pages` has every segment's pages, indexed by their ids, with the lines that corrections added.
 type Store {
-  folder: Path,
   lock: io.Lock,
   manifest: Manifest,
   segments: List<Segment>,
@@ -56,58 +58,58 @@ spec fn Store.is_read_from(self, files: Files) -> Bool {
 
 pub spec fn has_met_no_damage() -> Bool { Extent.read never failed and manifests.load never failed }
 
-fn file_path(folder: Path, name: Str) -> Path { "{folder}/{name}" }
-
-fn segment_path(folder: Path, number: Size) -> Path {
-  file_path(folder, manifests.segment_name(number))
+// A store that has lost its manifest is still one, and opening it reports the loss.
+fn is_store(folder: io.Folder) -> Bool {
+  folder.exists(manifests.file_name)
+    or folder.list().any(entry => entry.stat.kind is :file and manifests.is_data_name(entry.name))
 }
 
-// A store that has lost its manifest is still one, and opening it reports the loss.
-fn is_store(folder: Path) -> Bool {
-  if io.exists(file_path(folder, manifests.file_name)) { return true }
+fn find(path: Path, open_folder: fn(Path) -> io.Folder fails io.Error) -> io.Folder {
+  folder = open_folder(path) catch io.Error { reason: :missing | :not_folder, .. } {
+    fail Refusal.not_a_store("{path}")
+  }
 
-  entries = io.list(folder) catch io.Error { reason: :missing | :not_folder, .. } { return false }
-  entries.any(entry => entry.stat.kind is :file and manifests.is_data_name(entry.name))
+  if not is_store(folder) { fail Refusal.not_a_store("{path}") }
+  folder
 }
 
 fn sealed_pages(sources: [Segment]) -> List<Page> {
   sources.flat_map(segment => copy segment.pages)
 }
 
-fn open(folder: Path, take_lock: fn(Path) -> io.Lock fails io.Error) -> Store {
+fn open(folder: io.Folder, take_lock: fn(io.Folder) -> io.Lock fails io.Error) -> Store {
   claim if succeeds {
     lines.are_extended(result.pages, sealed_pages(result.segments), result.corrections)
   }
 
-  if not is_store(folder) { fail Refusal.not_a_store("{folder}") }
   lock = take_lock(folder)
   manifest = manifests.load(folder)
   opened = manifest.segments.map(
-    entry => segments.open(segment_path(folder, entry.number), entry.directory)
+    entry => segments.open(folder, manifests.segment_name(entry.number), entry.directory)
   )
-  corrections = overlay_log.read(file_path(folder, manifests.log_name), manifest.log)
+  corrections = overlay_log.read(folder, manifest.log)
   pages = lines.extended(sealed_pages(opened), corrections)
-  Store { folder, lock, manifest, segments: opened, pages, corrections }
+  Store { lock, manifest, segments: opened, pages, corrections }
 }
 
-fn open_to_read(folder: Path) -> Store { open(folder, locks.to_read) }
+fn open_to_read(folder: io.Folder) -> Store { open(folder, locks.to_read) }
 
-fn open_to_change(folder: Path) -> Store {
+fn open_to_change(folder: io.Folder) -> Store {
   store = open(folder, locks.to_change)
 
   // A run that was killed may have left a manifest that's visible but not yet durable. Nothing may
   // be refused or removed on its word until it is.
-  io.sync(folder)
+  folder.sync()
   store
 }
 
 // Where to write a new segment, which isn't part of the store until a manifest lists it.
-fn Store.next_segment_path(self) -> Path { segment_path(@folder, @manifest.next_segment_number()) }
+fn Store.next_segment_name(self) -> Text { manifests.segment_name(@manifest.next_segment_number()) }
 
-// Whether `entry` lists the segment that was saved at `path`, under a number that wasn't in use.
-spec fn Store.is_new_entry(self, entry: SegmentEntry, path: Path, saved: Saved) -> Bool {
+// Whether `entry` lists the segment that was saved as `name`, under a number that wasn't in use.
+spec fn Store.is_new_entry(self, entry: SegmentEntry, name: Str, saved: Saved) -> Bool {
   entry.directory == saved.directory
-    and path == segment_path(@folder, entry.number)
+    and name == manifests.segment_name(entry.number)
     and every listed in @manifest.segments { listed.number != entry.number }
 }
 
@@ -119,38 +121,40 @@ fn Store.page_id(self, name: Str) -> PageId {
   @pages.find_where(page => page.name == name) else fail Refusal.no_such_page(name)
 }
 
-pub fn create(folder: Path) {
+pub fn create(path: Path) {
+  claim before io.Folder.open_or_create(opened) { opened == path }
+
   // An empty manifest would lose a whole store, so the folder is looked at once it's locked.
-  claim before Manifest.save(_, saved_in) {
-    saved_in == folder
-      and locks.to_change(folder) returned _
-      and after locks.to_change(_) returned _ {
-        any io.list(listed) returned entries {
-          listed == folder and every entry in entries { file_trees.is_unfinished(entry.name) }
-        }
+  claim before Manifest.save(_, _) {
+    locks.to_change returned _ and after locks.to_change(_) returned _ {
+      any io.Folder.list(_, below) returned entries {
+        below == "" and every entry in entries { file_trees.is_unfinished(entry.name) }
       }
+    }
   }
 
-  io.make_folders(folder)
+  folder = io.Folder.open_or_create(path)
   _lock = locks.to_change(folder)
-  if not io.list(folder).all(entry => file_trees.is_unfinished(entry.name)) {
-    fail Refusal.not_empty("{folder}")
+  if not folder.list().all(entry => file_trees.is_unfinished(entry.name)) {
+    fail Refusal.not_empty("{path}")
   }
 
   Manifest {}.save(folder)
 }
 
 // Seals a batch of new pages into a segment.
-pub fn add(folder: Path, take batch: Batch) {
+pub fn add(path: Path, take batch: Batch) {
+  claim before io.Folder.open_to_edit(opened) { opened == path }
+
   // The new manifest keeps all that the old one had, and gains a segment of just the batch, whose
   // pages are all new and are numbered after the store's.
   claim before Manifest.save(manifest, _) {
-    any open_to_change(opened) returned store {
-      opened == folder and any batches.write(path, _, _) returned saved {
+    any open_to_change(_) returned store {
+      any batches.write(_, name, _, _) returned saved {
         manifest.log == store.manifest.log
           and manifest.segments.size == store.manifest.segments.size + 1
           and store.manifest.segments.is_prefix_of(manifest.segments)
-          and store.is_new_entry(manifest.segments[manifest.segments.size - 1], path, saved)
+          and store.is_new_entry(manifest.segments[manifest.segments.size - 1], name, saved)
           and saved.pages == batch.pages
           and batches.is_sealed_in(saved.contents.lists, batch.lists, store.pages.size)
           and saved.contents.lines is some(sealed)
@@ -162,6 +166,7 @@ pub fn add(folder: Path, take batch: Batch) {
 
   claim if succeeds { batch.pages.is_empty() or Manifest.save returned _ }
 
+  folder = find(path, io.Folder.open_to_edit)
   var store = open_to_change(folder)
   known = Set.of(store.pages.map(page => page.name))
   if batch.pages.first_where(page => known.has(page.name)) is some(page) {
@@ -170,14 +175,14 @@ pub fn add(folder: Path, take batch: Batch) {
 
   if batch.pages.is_empty() { return }
 
-  saved = batches.write(store.next_segment_path(), batch, store.pages.size)
+  saved = batches.write(folder, store.next_segment_name(), batch, store.pages.size)
   store.manifest.segments.push(store.next_entry(saved))
   store.manifest.save(folder)
 }
 
 // Replaces whatever overlaps `start` up to `end` of a line with `new_words`, which lie within that.
 pub fn correct(
-  folder: Path,
+  path: Path,
   page_name: Str,
   line: LineNumber,
   start: Position,
@@ -186,10 +191,12 @@ pub fn correct(
 ) {
   require start < end
 
+  claim before io.Folder.open_to_edit(opened) { opened == path }
+
   // The new manifest has the same segments, and a log that has gained just this correction.
   claim before Manifest.save(manifest, _) {
-    any open_to_change(opened) returned store {
-      opened == folder and any overlay_log.append(_, committed, correction) returned log {
+    any open_to_change(_) returned store {
+      any overlay_log.append(_, committed, correction) returned log {
         span = correction.span
         manifest == Manifest { segments: store.manifest.segments, log }
           and committed == store.manifest.log
@@ -218,6 +225,7 @@ pub fn correct(
       and any open_to_change(_) returned store { store.pages.has(page) }
   }
 
+  folder = find(path, io.Folder.open_to_edit)
   var store = open_to_change(folder)
   page = store.page_id(page_name)
   if not lines.may_correct(store.pages[page], line, new_words) {
@@ -225,19 +233,19 @@ pub fn correct(
   }
 
   correction = Correction { span: Span { page, line, start, end }, words: new_words }
-  store.manifest.log =
-    overlay_log.append(file_path(folder, manifests.log_name), store.manifest.log, correction)
+  store.manifest.log = overlay_log.append(folder, store.manifest.log, correction)
   store.manifest.save(folder)
 }
 
 // Returns the pages that have these words in a row, best first. Ties are in the order of their
 // names.
-pub fn search(folder: Path, query: Query) -> List<Found> {
+pub fn search(path: Path, query: Query) -> List<Found> {
+  claim before io.Folder.open_to_read(opened) { opened == path }
   claim never uses files except [files.read, locks.to_read]
   claim if succeeds { has_met_no_damage() }
   claim if succeeds {
-    any open_to_read(opened) returned store {
-      opened == folder and every files: Files {
+    any open_to_read(_) returned store {
+      every files: Files {
         if store.is_read_from(files) {
           searches.is_answer(result, store.segments, store.pages, store.corrections, files, query)
         }
@@ -247,6 +255,7 @@ pub fn search(folder: Path, query: Query) -> List<Found> {
 
   if query.phrase.is_empty() { fail Refusal.empty_phrase }
 
+  folder = find(path, io.Folder.open_to_read)
   store = open_to_read(folder)
   searches.search(store.segments, store.pages, store.corrections, query)
 }
@@ -258,10 +267,11 @@ pub data Line { span: Span, guesses: List<Guess> = [] }
 
 // Returns each of a page's lines that has ever had a guess, in order. Pages have no index of their
 // own, so this reads all of the page's segment.
-pub fn page_lines(folder: Path, page_name: Str) -> List<Line> {
+pub fn page_lines(path: Path, page_name: Str) -> List<Line> {
   claim never uses files except [files.read, locks.to_read]
   claim if succeeds { has_met_no_damage() }
 
+  folder = find(path, io.Folder.open_to_read)
   store = open_to_read(folder)
   page = store.page_id(page_name)
   at = store.segments.find_where(segment => segment.pages.any(sealed => sealed.name == page_name))
@@ -289,10 +299,11 @@ pub fn page_lines(folder: Path, page_name: Str) -> List<Line> {
 pub data Summary { pages: Int, guesses: Int, segments: Int, corrections: Int }
 
 // Reads everything in the store, so it fails if any of that is damaged.
-pub fn check(folder: Path) -> Summary {
+pub fn check(path: Path) -> Summary {
   claim never uses files except [files.read, locks.to_read]
   claim if succeeds { has_met_no_damage() }
 
+  folder = find(path, io.Folder.open_to_read)
   store = open_to_read(folder)
   var lists = Merge(store.segments, Overlays.of(store.corrections)), guess_count = 0
   while lists.next() is some(list) { guess_count += list.postings.size }
@@ -310,13 +321,15 @@ pub fn check(folder: Path) -> Summary {
 }
 
 // Folds all the segments and corrections into one segment, which is up to date.
-pub fn merge(folder: Path) {
+pub fn merge(path: Path) {
+  claim before io.Folder.open_to_edit(opened) { opened == path }
+
   // The new manifest lists just a segment that has the store's pages, lines and visible postings.
   claim before Manifest.save(manifest, _) {
-    any open_to_change(opened) returned store {
-      opened == folder and any merges.write(path, _, _, _) returned saved {
+    any open_to_change(_) returned store {
+      any merges.write(_, name, _, _, _) returned saved {
         manifest.segments.size == 1
-          and store.is_new_entry(manifest.segments[0], path, saved)
+          and store.is_new_entry(manifest.segments[0], name, saved)
           and manifest.log.size == 0
           and saved.pages == store.pages
           and every files: Files {
@@ -330,10 +343,10 @@ pub fn merge(folder: Path) {
   }
 
   // What's removed is half-saved, or is unused by the manifest that's in force by then.
-  claim before io.remove(path, _) {
-    (any Manifest.save(manifest, _) returned _ { is_left_over(path, folder, manifest) })
+  claim before io.Folder.remove(_, name, _) {
+    (any Manifest.save(manifest, _) returned _ { is_left_over(name, manifest) })
       or (Manifest.save never called
-        and any open_to_change(_) returned store { is_left_over(path, folder, store.manifest) })
+        and any open_to_change(_) returned store { is_left_over(name, store.manifest) })
   }
 
   // It's skipped only if there's nothing to fold or bring up to date.
@@ -345,10 +358,17 @@ pub fn merge(folder: Path) {
     }
   }
 
+  folder = find(path, io.Folder.open_to_edit)
   var store = open_to_change(folder)
   is_up_to_date = store.segments.all(segment => segment.is_up_to_date())
   if store.segments.size > 1 or not store.corrections.is_empty() or not is_up_to_date {
-    saved = merges.write(store.next_segment_path(), store.pages, store.segments, store.corrections)
+    saved = merges.write(
+      folder,
+      store.next_segment_name(),
+      store.pages,
+      store.segments,
+      store.corrections,
+    )
     store.manifest = Manifest { segments: [store.next_entry(saved)], log: extents.empty }
     store.manifest.save(folder)
   }
@@ -357,19 +377,17 @@ pub fn merge(folder: Path) {
   remove_unused_files(folder, store.manifest)
 }
 
-spec fn is_left_over(path: Path, folder: Path, manifest: Manifest) -> Bool {
-  any name: Text {
-    path == file_path(folder, name) and (manifest.is_unused(name) or file_trees.is_unfinished(name))
-  }
+spec fn is_left_over(name: Str, manifest: Manifest) -> Bool {
+  manifest.is_unused(name) or file_trees.is_unfinished(name)
 }
 
-fn remove_unused_files(folder: Path, manifest: Manifest) {
-  for entry in io.list(folder) {
+fn remove_unused_files(folder: io.Folder, manifest: Manifest) {
+  for entry in folder.list() {
     name = entry.name
     if entry.stat.kind is :file and (manifest.is_unused(name) or file_trees.is_unfinished(name)) {
-      io.remove(file_path(folder, name), durable: false)
+      folder.remove(name, durable: false)
     }
   }
 
-  io.sync(folder)
+  folder.sync()
 }
