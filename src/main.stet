@@ -67,6 +67,7 @@ claim before io.Folder.open_to_read(_) { has_opened_no_folder() }
 claim before io.Folder.open_to_edit(_) { has_opened_no_folder() }
 claim before io.Folder.open_or_create(_) { has_opened_no_folder() }
 
+// Nor is a file ever changed in place, since a copy of the store may share it by a hard link.
 claim never uses files except [
   read_scans,
   io.Folder.open_to_read,
@@ -84,9 +85,6 @@ claim never uses files except [
   io.Folder.sync,
   io.File.lock,
   io.File.read_exact,
-  io.File.resize,
-  io.File.sync,
-  io.File.write_at,
 ]
 
 spec fn has_locked_alone() -> Bool { locks.to_change returned _ and locks.to_read never called }
