@@ -20,8 +20,8 @@
 4. A merge changes no search's pages, scores or lines, and no correction from accepted to refused or
    back. It moves no line's start or end, and nothing shortens a line.
 5. Once I'm told that a scan or a correction is saved, it's never lost. No other command loses it or
-   damages its store, even one that began before a restore. A crash, a full disk or another
-   volunteer's command leaves each change whole or absent.
+   damages its store, even one that began before a restore or that works on a copy. A crash, a full
+   disk or another volunteer's command leaves each change whole or absent.
 6. A damaged file is reported. It never gives a wrong answer, and is never merged into a new file.
 7. A store that an earlier build wrote still opens, and every page that a search of it found is
    still found, with at least the score that it had.

@@ -102,7 +102,9 @@ The exit code is 1 if a request is refused, 2 for a wrong command line, and 3 if
 missing or can't be read or written.
 
 Run `check` before you back a store up, since other commands can succeed beside damage that they
-don't read.
+don't read. A copy may be made of hard links, as by `cp -al`, and either store can then be changed
+without touching the other. One that's copied during a change may be incomplete, so `check` the copy
+too.
 
 To restore a store from a backup, replace its whole folder, as in `mv archive old; mv backup
 archive`. A command that's running or waiting then works wholly on one of the two folders, and leaves
@@ -191,14 +193,15 @@ These are proved of every command, and of every file but the empty `queue`:
 
 - It opens a folder at most once, and reaches its lock and all of a store's files through that, and
   never by their paths.
+- It changes no file in place, but saves a new one, so it can't change a copy that shares the old.
 - It locks the store's folder before it reads the manifest, and exclusively before it writes or
   removes a file. Except in `init`, it also syncs the folder between reading the manifest and any
   such change.
 - `init` saves a manifest only if the folder, once locked, has nothing but what's half-saved.
 - A new segment is saved under a number that the manifest didn't list, and is listed by that number.
 - It saves the manifest at most once, and not if it failed to write a segment or the log. Each of
-  those writes is synced before it counts as done, and a new correction never cuts off or writes over
-  those that the manifest listed.
+  those writes is synced before it counts as done, and a new log begins with the bytes that the
+  manifest listed, going by their size and checksum.
 - It removes nothing while a new segment is waiting to be committed. A merge removes only half-saved
   files, a log with no corrections left, and unlisted segments under names that the store could have
   given.
@@ -226,6 +229,7 @@ half-saved file is told by its name alone.
   disks and two or three commands at once are simulated.
 - That a restore leaves both folders sound. One is made before each file operation of every command
   that opens a store.
+- That a store and a copy made of hard links keep their own changes, even if they're made at once.
 - That a change gets its turn among readers, and that a merge does remove the old files.
 - That damage is reported. Each byte of a small manifest, log and segment is changed in turn, and
   every command that opens a store is run on a larger one with a damaged manifest, log, directory or

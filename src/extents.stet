@@ -19,10 +19,6 @@ pub fn Extent.of(contents: [u8], at: Size) -> Extent {
 
 pub const empty = Extent { at: 0, size: 0, checksum: 0 }
 
-pub fn Extent.followed_by(self, more: [u8]) -> Extent {
-  Extent { at: @at, size: @size + more.size, checksum: crc.crc32c(@checksum, more) }
-}
-
 pub fn Extent.end(self) -> Size { @at + @size }
 
 pub fn Extent.read(self, folder: io.Folder, name: Str) -> List<u8> {

@@ -1,16 +1,20 @@
 // The file that corrections are appended to. The manifest has the extent of the committed ones, so
 // there's no guessing whether its end was torn by a crash or damaged later.
 import bytes
+import crc
 import io
 import ./extents { Extent }
 import ./manifests { log_name }
 import ./overlays { Correction }
 
-// Returns the committed corrections, oldest first. Until there is one, the file needn't exist.
-pub fn read(folder: io.Folder, committed: Extent) -> List<Correction> {
-  if committed.size == 0 { return [] }
+// Until there's a correction, the file needn't exist.
+fn read_bytes(folder: io.Folder, committed: Extent) -> List<u8> {
+  if committed.size == 0 { [] } else { committed.read(folder, log_name) }
+}
 
-  contents = committed.read(folder, log_name)
+// Returns the committed corrections, oldest first.
+pub fn read(folder: io.Folder, committed: Extent) -> List<Correction> {
+  contents = read_bytes(folder, committed)
   var corrections = List<Correction>(), at = 0
   while at < contents.size {
     corrections.push(
@@ -21,23 +25,22 @@ pub fn read(folder: io.Folder, committed: Extent) -> List<Correction> {
   corrections
 }
 
-// Writes a correction durably after the committed ones, in place of anything that a crash left
-// there. Returns the extent that would commit it.
+// Saves the committed corrections and one more, without anything that a crash left after them.
+// Returns the extent that would commit it. The whole file is replaced, since a copy of the store
+// may share the old one.
 pub fn append(folder: io.Folder, committed: Extent, correction: Correction) -> Extent {
-  // The committed corrections are never cut off or written over.
-  claim before io.File.resize(_, size) { size >= committed.at + committed.size }
-  claim before io.File.write_at(_, at, _) { at == committed.at + committed.size }
-  claim if succeeds {
-    io.File.write_at returned _ and after io.File.write_at returned _ { io.File.sync returned _ }
+  // The committed corrections are never cut off or changed.
+  claim before io.Folder.save(_, name, contents, _, _) {
+    name == log_name
+      and contents.size >= committed.size
+      and (committed.size == 0 or crc.crc32c(0, contents[..committed.size]) == committed.checksum)
   }
 
-  record = bytes.encode(correction)
-  file = folder.open_to_write(log_name)
+  claim if succeeds {
+    any io.Folder.save(_, _, _, _, durable) returned _ { durable }
+  }
 
-  // Writing over what's left isn't enough. Space that was gained before a failed sync may never
-  // reach the disk unless it's cut off first.
-  file.resize(committed.end())
-  file.write_at(committed.end(), record)
-  file.sync()
-  committed.followed_by(record)
+  contents = read_bytes(folder, committed) + bytes.encode(correction)
+  folder.save(log_name, contents)
+  Extent.of(contents, 0)
 }

@@ -17,9 +17,8 @@ test "a correction that was never committed is ignored, and then replaced" {
 
 test "a record that matches its checksum but can't be decoded is reported" {
   folder = io.Folder.open_or_create("s")
-  committed = append(folder, extents.empty, erasure(1))
+  _ = append(folder, extents.empty, erasure(1))
   Fs.files["s/overlays"].extend("nonsense")
-  expect read(folder, committed.followed_by("nonsense")) fails extents.Damaged {
-    file: "s/overlays",
-  }
+  committed = Extent.of(Fs.files["s/overlays"], 0)
+  expect read(folder, committed) fails extents.Damaged { file: "s/overlays" }
 }

@@ -44,7 +44,9 @@ test "whatever fails, a change is whole or absent" with scenarios {
 }
 
 test "a correction that's retried after a failed sync survives a power loss" with scenarios {
-  faults = "error(Disk.sync_yielding, 3, failed(other)), late_power_loss(after_failed_sync, 1)"
+  failing = each(1..=5)  // These are the folder's sync, and two each for the log and the manifest.
+  faults =
+    "error(Disk.sync_yielding, {failing}, failed(other)), late_power_loss(after_failed_sync, 1)"
   with_store(() => check_all_or_nothing(Command.erase.arguments, reads: reads, replay: faults))
 }
 
