@@ -2,7 +2,7 @@
 import file_details
 import io
 import tasks
-import server/scenarios { main_host, read_file_bytes, run_command, write_file }
+import server/scenarios { main_host, read_file_bytes, run_command, start_command, wait, write_file }
 import ./main
 
 fn output(arguments: Str) -> Text {
@@ -73,5 +73,15 @@ test "a store and its linked copy end up as unlinked ones do, even if they're ch
     changes = ["{in_store.0} s {in_store.1}", "{in_copy.0} c {in_copy.1}"]
     _ = simulate(only: [], () => tasks.map(changes, change => output(change)))
     expect [contents("s"), contents("c")] == expected
+  })
+}
+
+test "a change that's waiting for a store holds up no search of its linked copy" with scenarios {
+  with_store(() => {
+    _held = main_host().run_function(() => io.lock("s/") catch e { panic("{e}") })
+    _ = start_command("correct s p1 1 8 fair 13")
+    wait(1s)
+    link_copy("s", "c")
+    expect start_command("search c pair").wait_for_exit(1s) == 0
   })
 }
