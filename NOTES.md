@@ -27,6 +27,7 @@
    still found, with at least the score that it had.
 8. Two phrases that differ only in their accents get the same pages, scores and lines.
 9. Only the accent is ignored, and never its letter, so "fête" finds neither "fate" nor "fte".
+10. A search that begins while a change is waiting its turn answers after that change.
 
 ## Other rules
 - Pages with equal scores are listed in the order of their names. Of a page's readings with the best
@@ -59,8 +60,9 @@
 - A scan file's rows end with LF or CR LF. A CR by itself ends no row, not even a comment.
 - A command that's killed or exits with 3 may still have made its whole change. It's safe to run it
   again, though `add` is then refused. Until then a power cut may undo it, even if `show` lists it.
-- A command waits for its turn without limit. One that's suspended holds up every change, and the
-  searches that queue behind those.
+- A command waits for its turn without limit. One that's suspended in its turn holds up every change,
+  and a waiting change holds up every new `search`, `show` and `check`. Changes that are waiting
+  together go in any order.
 - A command stays with the folder that it first opened, even while it waits its turn. `add` opens it
   once it has read the scan file. If that folder is removed meanwhile, the command may exit with 3.
 - A folder that has a segment or a log, and no manifest, is reported as missing that file, with exit

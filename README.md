@@ -95,8 +95,8 @@ To fill in a line that the reader missed, `correct` the one just after the page'
 1 on a blank page. That becomes its last line, so the next can then be added. A later line is refused
 as a likely slip, and `erase` never adds one.
 
-A store is for one machine, where several people may use it at once. Changes take turns, and new
-searches queue behind one that's waiting.
+A store is for one machine, where several people may use it at once. Changes take turns.
+Searches run side by side, but a new one queues behind every change that's waiting.
 
 The exit code is 1 if a request is refused, 2 for a wrong command line, and 3 if a file is damaged,
 missing or can't be read or written.
@@ -118,7 +118,8 @@ folder that's in use isn't safe, so finish a copy under another name before you 
   broken. Each line's start and end are kept too, and so is a list of the broken words' first halves.
 - `overlays` has the corrections since the last merge, in the order that they were appended.
 - `manifest` lists the segments and the log's length. Replacing it commits a change.
-- `queue` is an empty file, which is made the first time that a change has to wait for its turn.
+- `queue-…` are empty files, one of which is locked by each change that's waiting for its turn. They
+  may be deleted when no command is running, as may the `queue` that earlier builds made.
 
 All the data is covered by checksums. A century of monthly issues (9,600 pages, 6 million guesses)
 takes about 85 MB. With a dash on every fifth line and an accent on one guess in 20, adding it took
@@ -189,7 +190,7 @@ Those proofs leave out four things:
 
 ### The steps of a change
 
-These are proved of every command, and of every file but the empty `queue`:
+These are proved of every command, and of every file but the queue's empty ones:
 
 - It opens a folder at most once, and reaches its lock and all of a store's files through that, and
   never by their paths.
@@ -230,7 +231,9 @@ half-saved file is told by its name alone.
 - That a restore leaves both folders sound. One is made before each file operation of every command
   that opens a store.
 - That a store and a copy made of hard links keep their own changes, even if they're made at once.
-- That a change gets its turn among readers, and that a merge does remove the old files.
+- That a change gets its turn among readers, and that a search answers after the changes that were
+  waiting. Every order of four searches and corrections is tried.
+- That a merge does remove the old files.
 - That damage is reported. Each byte of a small manifest, log and segment is changed in turn, and
   every command that opens a store is run on a larger one with a damaged manifest, log, directory or
   block. A command notices only damage in what it reads, whereas `check` reads everything.

@@ -82,6 +82,7 @@ claim never uses files except [
   io.Folder.remove,
   io.Folder.save,
   io.Folder.save_with,
+  io.Folder.stat,
   io.Folder.sync,
   io.File.lock,
   io.File.read_exact,
