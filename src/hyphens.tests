@@ -1,0 +1,57 @@
+// Runs the real main on words that are broken with "¬", a soft hyphen or U+2010.
+import server/scenarios { run_command }
+import ./main
+
+fn output(arguments: Str, input: Str = "") -> Text {
+  outcome = run_command(arguments, input: input)
+  expect outcome.exit_code == 0 and outcome.stderr == ""
+  outcome.stdout
+}
+
+fn with_scan(scan: Str, scene: fn()) {
+  scenarios.run(main.main, autostart: false, () => {
+    _ = output("init s")
+    _ = output("add s -", scan)
+    scene()
+  })
+}
+
+const harvests = """
+  page p1
+  line 1
+  path 90 0 The 4 har¬ 8
+  line 2
+  path 80 0 vest 5 fair 10
+  page p2
+  line 1
+  path 70 0 har\u{ad} 4
+  path 60 0 har- 4
+  line 2
+  path 95 0 vest 5 fair 10
+  page p3
+  line 4
+  path 60 0 FAIR.—Har\u{2010} 10
+  line 5
+  path 85 0 vest 5 fair 10
+  page p4
+  line 1
+  path 90 0 har.¬ 5
+  line 2
+  path 90 0 vest 5 har¬ 9 vest 14 fair 19 har\u{ad}vest 27 fair 32
+  """
+
+test "any hyphen breaks a word, in a scan, a correction or a phrase" with scenarios {
+  with_scan(harvests, () => {
+    expect output("search s harvest fair")
+      == "165\tp2\tlines 1-2\n160\tp1\tlines 1-2\n145\tp3\tlines 4-5\n"
+    expect output("search s har\u{ad} vest")
+      == "180\tp4\tlines 1-2\n170\tp1\tlines 1-2\n165\tp2\tlines 1-2\n145\tp3\tlines 4-5\n"
+    expect output("show s p2")
+      == "page p2\nline 1\npath 70 0 har- 4\nline 2\npath 95 0 vest 5\npath 95 5 fair 10\n"
+
+    expect output("correct s p4 1 0 Har\u{ad} 5") == ""
+    expect output("merge s") == ""
+    expect output("search s har-vest")
+      == "90\tp4\tlines 1-2\n80\tp1\tlines 1-2\n70\tp2\tlines 1-2\n60\tp3\tlines 4-5\n"
+  })
+}
