@@ -37,6 +37,7 @@ type Model {
 const vocabulary: List<Text> = ["a", "b", "a", "b", "a", "b", "c", "ab", "a-b"]
 const joined_words: List<Text> = ["aa", "ab", "ba", "bb", "b-a", "aab", "a-ba"]
 const dashes: List<Text> = ["—", "–", "--", "---", ".—“", "—&–", "-—"]
+const hyphens: List<Text> = ["-", "¬", "\u{ad}", "\u{2010}"]
 const accented_a: List<Text> = ["a", "a", "â", "à", "ậ"]
 const accented_b: List<Text> = ["b", "b", "b", "ḃ", "b\u{302}"]
 const scanned_lines = [0, 1, 2, 2, 3, 4]
@@ -216,6 +217,14 @@ fn path_text(path: [Guess]) -> Text {
   "{path[0].start} {path.map(guess => "{guess.printed} {guess.end}").join(" ")}"
 }
 
+// As `path_text`, but a broken guess may end in any hyphen.
+fn typed_path(edit rng: random.Rng, path: [Guess]) -> Text {
+  path_text(path.map(guess => {
+    stem = guess.printed.strip_suffix("-") else return copy guess
+    Guess { ..guess, printed: "{stem}{hyphens[rng.below(hyphens.size)]}" }
+  }))
+}
+
 fn run(arguments: Str, input: Str = "") {
   expect run_command(arguments, input: input).exit_code == 0
 }
@@ -232,7 +241,7 @@ fn Model.add(edit self, edit rng: random.Rng) {
       for _ in 0..rng.below(5) {
         score = 25 * rng.below(5)
         path = random_path(edit rng, page, line, score, width)
-        scan.add("path {score} {path_text(path)}\n")
+        scan.add("path {score} {typed_path(edit rng, path)}\n")
         @keep(path)
       }
     }
@@ -251,7 +260,7 @@ fn Model.correct(edit self, edit rng: random.Rng, only_erases: Bool) {
   command = if only_erases {
     "erase s {page} {line} {start} {end}"
   } else {
-    "correct s {page} {line} {path_text(path)}"
+    "correct s {page} {line} {typed_path(edit rng, path)}"
   }
 
   if line == last + 1 and not only_erases { @last_lines[page] = line }
@@ -290,7 +299,8 @@ test "search, show and check agree with the model" (steps: [Step; 8], seed: u16)
 
       for size in [1, 1, 2, 2, 3, 3, 4] {
         phrase = random_words(edit rng, size, vocabulary + joined_words)
-        joined = join_at_random(edit rng, phrase, [" ", " ", "—", ",--", "- "])
+        hyphen = hyphens[rng.below(hyphens.size)]
+        joined = join_at_random(edit rng, phrase, [" ", " ", "—", ",--", "{hyphen} "])
         typed = accent_at_random(edit rng, joined)
         expect run_command("search s {typed}")
           == CommandResult { stdout: model.search(phrase, same_line: false) }

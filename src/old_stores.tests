@@ -13,6 +13,7 @@ const files_without_ends = embed "golden/store-4/"
 const files_with_ends = embed "golden/store-5/"
 const files_listing_accents = embed "golden/store-6/"
 const files_ignoring_accents = embed "golden/store-7/"
+const files_with_soft_hyphens = embed "golden/store-8/"
 const type_case: [u8] = embed "golden/type-case.scan"
 
 fn output(arguments: Str, input: [u8] = []) -> Text {
@@ -170,6 +171,33 @@ test "an old store's words are found whatever their accents, with or without a m
       (["zoe’s", "zoë’s", "zöe’s"], "70\tp1\tline 2\n"),
     ] {
       for phrase in phrases { expect output("search s {phrase}") == found }
+    }
+  })
+}
+
+fn with_soft_hyphens(scene: fn()) {
+  is_merged = each(false, true)
+  scenarios.run(main.main, autostart: false, () => {
+    for (name, contents) in files_with_soft_hyphens { write_file("s/{name}", contents) }
+    if is_merged { _ = output("merge s") }
+    scene()
+  })
+}
+
+test "a phrase with soft hyphens still finds what it did in an old store" with scenarios {
+  with_soft_hyphens(() => {
+    // Each ~ stands for a soft hyphen.
+    for (phrase, found) in [
+      ("har~", "90\tp1\tline 1"),
+      ("har~.", "90\tp1\tline 1"),
+      ("--same-line the har~", "180\tp1\tline 1"),
+      ("har~ vest fair fe~ te on~ satur", "540\tp1\tlines 1-3"),
+      ("saturday~ at", "120\tp1\tlines 3-4"),
+      ("day~ at whist~ drive soon~ sup¬", "330\tp1\tlines 4-5"),
+      ("whist~drive", "50\tp1\tlines 4-5"),
+      ("per to~", "140\tp1\tlines 6-7"),
+    ] {
+      expect output("search s {phrase.replace("~", "\u{ad}")}") == "{found}\n"
     }
   })
 }

@@ -92,8 +92,51 @@ test "a term keeps a closing hyphen that's the only punctuation after its last w
     expect term(printed) == kept and is_broken(kept)
   }
 
-  expect term("har{each("", "--", ".-", "-.", "-”", "—-", "—&-", "°-", "‐", "–")}") == "har"
+  expect term("har{each("", "--", ".-", "-.", "-”", "—-", "—&-", "°-", "–")}") == "har"
   expect not is_broken(term(each("-", "--", "&-", "—-", "well-known", "\u{2adc}-", "\u{1d160}-")))
+}
+
+const other_hyphens = ['¬', '\u{ad}', '\u{2010}']
+
+test "another hyphen makes the term that \"-\" would, wherever that would be broken" (stem: Text) {
+  hyphen = each(other_hyphens)
+  for word in unicode.words("{stem} a{stem} {stem}a a—{stem}") {
+    usual = term("{word}-")
+    if is_broken(usual) {
+      expect term("{word}{hyphen}") == usual
+    } else {
+      expect not is_broken(term("{word}{hyphen}"))
+    }
+  }
+}
+
+test "no character breaks a word but those four" {
+  for code in 0..0x110000 {
+    c = Char.of(u32(code)) else continue
+    expect is_broken(term("har{c}")) == (c == '-' or other_hyphens.has(c))
+  }
+}
+
+test "anywhere else, a soft hyphen counts, and the other two are punctuation" {
+  for (printed, kept) in [
+    ("har.¬", "har"),
+    ("har¬.", "har"),
+    ("har-¬", "har"),
+    ("har¬-", "har"),
+    ("har\u{2010}\u{2010}", "har"),
+    ("¬", "¬"),
+    ("&\u{2010}", "&\u{2010}"),
+    ("har¬vest", "har¬vest"),
+    ("har\u{ad}vest", "har\u{ad}vest"),
+    ("har\u{ad}.", "har\u{ad}"),
+    ("har.\u{ad}", "har.\u{ad}"),
+    ("har-\u{ad}", "har-\u{ad}"),
+    ("har\u{ad}-", "har\u{ad}-"),
+    ("&\u{ad}", "\u{ad}"),
+    ("\u{ad}", "\u{ad}"),
+  ] {
+    expect term(printed) == kept
+  }
 }
 
 test "a closing hyphen changes none of the words before it" (ending: Text) {

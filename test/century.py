@@ -18,6 +18,7 @@ PAGES_PER_ISSUE, LINES_PER_PAGE, WORDS_PER_LINE = 8, 50, 10
 PHRASES = [["w0"], ["w0", "w1"], ["w1", "w0", "w2"], ["w900"], ["w0", "mended"], ["missing"]]
 PHRASES[:0] = [["w0w1"], ["w2", "w1-w0"]]  # These are only ever printed in halves.
 DASH, LINES_PER_ITEM, LINES_PER_BREAK = ".—", 5, 4
+HYPHENS = "-¬\u00ad\u2010"
 ACCENTED, GUESSES_PER_ACCENT = ["ŵ", "ẁ", "w\u0308"], 20
 WATCHED = {word for phrase in PHRASES for word in phrase}
 
@@ -57,6 +58,8 @@ def path(page, line, start, step, guesses):
         start = end
         if rng.randrange(GUESSES_PER_ACCENT) == 0:
             guess = guess.replace("w", rng.choice(ACCENTED))
+        if guess.endswith("-"):
+            guess = guess[:-1] + rng.choice(HYPHENS)
         fields.append(f"{guess} {end}")
     return " ".join(fields)
 
@@ -65,7 +68,7 @@ def issue(number):
     """Each line has a whole path, a rival for one word, and another word read as two.
 
     An item's first line also has two words that a dash joins, and some lines end with a broken one.
-    Some guesses are printed with accents, which the model never sees.
+    Some guesses are printed with accents or other hyphens, which the model never sees.
     """
     rows = []
     for page in (f"{number:04}-{n}" for n in range(PAGES_PER_ISSUE)):

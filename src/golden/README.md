@@ -71,3 +71,17 @@ gazette init $STORE
   for i in $(seq 1025); do echo "path 1 $i fetes $((i + 1))"; done
 } | gazette add $STORE -
 ```
+
+`store-8` has words that end in soft hyphens, and was written by the build of commit 32e3564, in which
+only "-" broke a word. The filler puts "har" with its soft hyphen in another block than "har" would
+be in.
+
+```sh
+gazette init store-8
+{
+  cat soft-hyphens.scan
+  printf 'page filler\nline 1\n'
+  for i in $(seq 1025); do echo "path 1 $i hard $((i + 1))"; done
+} | gazette add store-8 -
+gazette correct store-8 p1 7 0 "$(printf 'to\302\255')" 3
+```
