@@ -37,8 +37,10 @@
   and "har" are two guesses, and so are "fête" and "fete".
 - An erasure never lengthens a line, however far it reaches. A line that has never had a guess has no
   start or end, and `show` leaves it out.
-- Only "-" breaks a word, and not a soft hyphen or "‐". Signs count as punctuation there too, so
-  "20°-" isn't broken. Nor is a word that's all punctuation, such as "&-".
+- Only README.md's four hyphens break a word, and not U+2011 or "=". Signs count as punctuation there
+  too, so "20°-" isn't broken. Nor is a word that's all punctuation, such as "&-".
+- A phrase with a word that ends in a soft hyphen is also read as earlier builds read it, with that
+  hyphen as part of the word. Each page gets the better of the two (rule 7).
 - A guess that a correction overlaps only in part is hidden whole. It stays hidden even if that
   correction is itself corrected, and there's no undo.
 - `correct` and `erase` may name any line up to the page's last, even one that the scan skipped.

@@ -72,6 +72,10 @@ next line, that word and the next can also be read as one, with or without the h
 "known" are found by "well-known" and "wellknown", with the lower of their scores, and still by "well
 known". A word has two halves at most, and nothing is joined within a line.
 
+In a scan, a correction or a phrase, a closing "¬", soft hyphen (U+00AD) or "‐" (U+2010) is read as
+"-" wherever that would break the word. So `show` prints "har¬" as "har-", and the two are one guess
+at one span. "har.¬" and "¬" aren't broken, and a soft hyphen inside a word still counts.
+
 For tables and lists, `search STORE --same-line PHRASE...` crosses no line's end.
 
 ## Commands

@@ -40,6 +40,21 @@ const harvests = """
   path 90 0 vest 5 har¬ 9 vest 14 fair 19 har\u{ad}vest 27 fair 32
   """
 
+test "a page that both readings of a phrase find is listed once, with the better" with scenarios {
+  pages = [("a", 10, 20), ("b", 40, 30), ("c", 20, 20)].map(((page, broken, whole)) => """
+    page {page}
+    line 1
+    path {whole} 0 har\u{ad}—vest 4
+    line 3
+    path {broken} 0 har- 4
+
+    """)
+  with_scan(pages.join(""), () => {
+    expect output("search s har\u{ad}") == "40\tb\tline 3\n20\ta\tline 1\n20\tc\tline 1\n"
+    expect output("search s har") == "40\tb\tline 3\n20\tc\tline 3\n10\ta\tline 3\n"
+  })
+}
+
 test "any hyphen breaks a word, in a scan, a correction or a phrase" with scenarios {
   with_scan(harvests, () => {
     expect output("search s harvest fair")

@@ -162,7 +162,8 @@ fn describe_lines(hit: Hit) -> Text {
 }
 
 fn search(folder: Path, typed: Str, same_line: Bool) -> Text {
-  pages = store.search(folder, Query { phrase: words.parse_phrase(typed), same_line })
+  query = Query { phrase: words.parse_phrase(typed), same_line }
+  pages = store.search(folder, query, Query { ..query, phrase: words.parse_literal_phrase(typed) })
   pages.map(found => "{found.hit.score}\t{found.page}\t{describe_lines(found.hit)}\n").join("")
 }
 

@@ -70,9 +70,13 @@ test "every word in an old store is found as it was printed" with scenarios {
     _ = output("init new")
     _ = output("add new -", type_case)
 
-    // The old build didn't keep this closing hyphen.
-    expect output("show new type-case")
-      == output("show s type-case").replace("13 - 14\npath 1 14 a 15", "13 - 14\npath 1 14 a- 15")
+    // The old build didn't keep these closing hyphens.
+    var shown = output("show s type-case")
+    for before in ["13 - 14\npath 1 14", "4 ¬ 5\npath 1 5", "13 \u{2010} 14\npath 1 14"] {
+      shown = shown.replace("{before} a ", "{before} a- ")
+    }
+
+    expect output("show new type-case") == shown
   })
 }
 

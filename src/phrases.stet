@@ -47,7 +47,7 @@ fn end_of_line_before(bounds: Bounds, next: Posting) -> Point? {
 // A reading's score, and the lines that it begins and ends on.
 pub data Hit { score: Int, first_line: LineNumber, last_line: LineNumber }
 
-fn Hit.beats(self, other: Hit) -> Bool {
+pub fn Hit.beats(self, other: Hit) -> Bool {
   if @score != other.score { return @score > other.score }
   (@first_line, @last_line) < (other.first_line, other.last_line)
 }

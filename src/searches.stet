@@ -237,6 +237,31 @@ fn rank(hits: Map<PageId, Hit>, pages: [Page]) -> List<Found> {
     .sorted_by(found => (-found.hit.score, found.page[..]))
 }
 
+// Whether `found` has each page of two answers once, with a hit of theirs that has its best score.
+pub spec fn is_best_of(found: [Found], first: [Found], second: [Found]) -> Bool {
+  is_ranked(found)
+    and (every i, a in found {
+      every j, b in found { i == j or a.page != b.page }
+    })
+    and (every entry in found { first.has(entry) or second.has(entry) })
+    and has_no_worse(found, first)
+    and has_no_worse(found, second)
+}
+
+pub fn best_of(first: [Found], second: [Found]) -> List<Found> {
+  claim is_best_of(result, first, second)
+
+  var hits = Map<Text, Hit>()
+  for found in first + second {
+    edit kept = hits.get_or_insert(found.page, found.hit)
+    if found.hit.beats(kept) { kept = found.hit }
+  }
+
+  hits
+    .map((page, hit) => Found { page, hit })
+    .sorted_by(found => (-found.hit.score, found.page[..]))
+}
+
 // Whether `found` has each page that has a reading through these lists, with its best one.
 spec fn has_best_readings(
   found: [Found],

@@ -238,8 +238,8 @@ pub fn correct(
 }
 
 // Returns the pages that have these words in a row, best first. Ties are in the order of their
-// names.
-pub fn search(path: Path, query: Query) -> List<Found> {
+// names. `literal` is the phrase as earlier builds read it, whose pages have to be found too.
+pub fn search(path: Path, query: Query, literal: Query) -> List<Found> {
   claim before io.Folder.open_to_read(opened) { opened == path }
   claim never uses files except [files.read, locks.to_read]
   claim if succeeds { has_met_no_damage() }
@@ -247,7 +247,15 @@ pub fn search(path: Path, query: Query) -> List<Found> {
     any open_to_read(_) returned store {
       every files: Files {
         if store.is_read_from(files) {
-          searches.is_answer(result, store.segments, store.pages, store.corrections, files, query)
+          if literal == query {
+            store.has_answer(result, files, query)
+          } else {
+            any first: List<Found>, second: List<Found> {
+              store.has_answer(first, files, query)
+                and store.has_answer(second, files, literal)
+                and searches.is_best_of(result, first, second)
+            }
+          }
         }
       }
     }
@@ -257,7 +265,14 @@ pub fn search(path: Path, query: Query) -> List<Found> {
 
   folder = find(path, io.Folder.open_to_read)
   store = open_to_read(folder)
-  searches.search(store.segments, store.pages, store.corrections, query)
+  found = searches.search(store.segments, store.pages, store.corrections, query)
+  if literal == query { return found }
+
+  searches.best_of(found, searches.search(store.segments, store.pages, store.corrections, literal))
+}
+
+spec fn Store.has_answer(self, found: [Found], files: Files, query: Query) -> Bool {
+  searches.is_answer(found, @segments, @pages, @corrections, files, query)
 }
 
 pub data Guess { term: Text, posting: Posting }

@@ -29,12 +29,26 @@ fn is_punctuation(c: Char) -> Bool { c is not 'a'..='z' and unicode.is_punctuati
 
 fn without_punctuation(word: Str) -> Str { unicode.trim_where(word, is_punctuation) }
 
+pub const soft_hyphen = "\u{ad}"
+const other_hyphens: List<Text> = ["¬", soft_hyphen, "\u{2010}"]
+
 // Returns the term for a word, which ignores its case and the punctuation around it. A word that's
-// all punctuation, such as "&", is kept whole, and a broken one keeps its closing hyphen. Accents
-// are kept too, for `show`.
+// all punctuation, such as "&", is kept whole, and a broken one ends in "-", whichever hyphen it
+// had. Accents are kept too, for `show`.
 //
 // Terms are saved, so a change here makes words in existing stores impossible to find.
 pub fn term(word: Str) -> Text {
+  for hyphen in other_hyphens {
+    stem = word.strip_suffix(hyphen) else continue
+    usual = literal_term("{stem}-")
+    if is_broken(usual) { return usual }
+  }
+
+  literal_term(word)
+}
+
+// The term if only "-" broke a word, which is what earlier builds saved.
+fn literal_term(word: Str) -> Text {
   bare = without_punctuation(word)
   key = unicode.name_key(if bare.is_empty() { word } else { bare }).replace("’", "'")
   (_, closing) = unicode.split_suffix_where(word, is_punctuation)
@@ -189,6 +203,11 @@ pub spec fn holds_any(term: Str, sought: [Text]) -> Bool {
 
 pub fn parse_phrase(typed: Str) -> List<Text> {
   unicode.words(typed).flat_map(word => divide(term(word)))
+}
+
+// Returns the words that earlier builds searched for. They differ where one ends in a soft hyphen.
+pub fn parse_literal_phrase(typed: Str) -> List<Text> {
+  unicode.words(typed).flat_map(word => divide(literal_term(word)))
 }
 
 pub fn has_control_character(text: Str) -> Bool {

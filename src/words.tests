@@ -96,10 +96,10 @@ test "a term keeps a closing hyphen that's the only punctuation after its last w
   expect not is_broken(term(each("-", "--", "&-", "—-", "well-known", "\u{2adc}-", "\u{1d160}-")))
 }
 
-const other_hyphens = ['¬', '\u{ad}', '\u{2010}']
+const hyphen_chars = ['¬', '\u{ad}', '\u{2010}']
 
 test "another hyphen makes the term that \"-\" would, wherever that would be broken" (stem: Text) {
-  hyphen = each(other_hyphens)
+  hyphen = each(hyphen_chars)
   for word in unicode.words("{stem} a{stem} {stem}a a—{stem}") {
     usual = term("{word}-")
     if is_broken(usual) {
@@ -113,7 +113,7 @@ test "another hyphen makes the term that \"-\" would, wherever that would be bro
 test "no character breaks a word but those four" {
   for code in 0..0x110000 {
     c = Char.of(u32(code)) else continue
-    expect is_broken(term("har{c}")) == (c == '-' or other_hyphens.has(c))
+    expect is_broken(term("har{c}")) == (c == '-' or hyphen_chars.has(c))
   }
 }
 
