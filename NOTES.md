@@ -1,13 +1,10 @@
 # Notes
 
 ## Open questions about the spec
-- Should U+0345, the Greek iota subscript, be an accent when it's on one of a to z? It's a combining
-  mark, but ignoring case makes it the letter "ι", and stores have saved it so. Dropping it from a
-  phrase would lose pages that were found (rule 7), so it stays a letter.
-- Can a line's end come between a letter and its accent? I took it that it can't: a mark that begins
-  a second half is on no letter, so it counts. Earlier builds found "q-" and such a half by the
-  whole word, if the letter and mark had no single character. Rule 8 now leaves no way to type that,
-  so rule 7 doesn't hold for it, though each half is still found.
+- May "har" find a guess that was printed as "har", a soft hyphen and a full stop? I let it, though
+  it didn't before. That guess has the same term as an earlier build saved for a closing soft hyphen.
+  Typing that hyphen has to find those (rule 7), and is the same as typing "har-" or "har". It isn't
+  broken, so "harvest" doesn't find it.
 
 ## Rules that must always hold
 1. A phrase matches only along one connected reading, also inside guesses with dashes. The words of
@@ -24,7 +21,8 @@
    disk or another volunteer's command leaves each change whole or absent.
 6. A damaged file is reported. It never gives a wrong answer, and is never merged into a new file.
 7. A store that an earlier build wrote still opens, and every page that a search of it found is
-   still found, with at least the score that it had.
+   still found, with at least the score that it had. The one exception is a word that was joined
+   across a mark that begins a guess, as below.
 8. Two phrases that differ only in their accents get the same pages, scores and lines.
 9. Only the accent is ignored, and never its letter, so "fête" finds neither "fate" nor "fte".
 10. A search that begins while a change is waiting its turn answers after that change.
@@ -48,6 +46,9 @@
   Any other line is refused, with the page's present last line, which is 0 if it has none.
 - An accent is any combining mark on one of a to z, once case is ignored. So "İ" is "i". Any other
   letter keeps its marks, so "ǿ" isn't "ø", and so do digits and signs.
+- U+0345, the Greek iota subscript, is the letter "ι", and never an accent.
+- A mark that begins a guess is on no letter, so it counts. "q-" and a second half that begins with a
+  circumflex are each found, but not by the whole word.
 - A curly apostrophe equals a straight one, and a word that's all punctuation, such as "&", is a
   word. `show` prints words in the form that they're saved in, which has their accents.
 - Between dashes, a piece that's only punctuation is dropped, so "fair—&—on" is "fair on". A dash

@@ -134,8 +134,12 @@ a second. So merge now and then.
 
 ## Stores from earlier builds
 
-These need no rescan or merge before accents are ignored or phrases cross their lines. But those
-from before phrases crossed lines have two limits:
+These need no rescan or merge before accents are ignored or phrases cross their lines. But a guess
+that an earlier build stored isn't joined if it ended in "¬", a soft hyphen or "‐". "har vest" finds
+it and "harvest" doesn't, even after a merge, until you correct it to "har-". A soft hyphen that's
+typed still finds what it did, as well as what "-" would.
+
+Stores from before phrases crossed lines have two more limits:
 
 - They didn't keep closing hyphens, so none of their guesses is broken, and "harvest" doesn't find
   what was printed as "har-" and "vest". A merge can't mend that. Correct "har" to "har-".
@@ -229,7 +233,7 @@ half-saved file is told by its name alone.
 - Encoding the log, writing each part of a file and finding it again, and opening a store from those
   parts.
 - That a store from an earlier build still opens, and that what a search of it found is still found.
-  Seven are kept in src/golden, one with about 400 letters, signs and punctuation marks.
+  Eight are kept in src/golden, one with about 400 letters, signs and punctuation marks.
 - That a change is whole or absent, and lasts once it has succeeded. Kills, power cuts, failing
   disks and two or three commands at once are simulated.
 - That a restore leaves both folders sound. One is made before each file operation of every command

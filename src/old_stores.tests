@@ -206,6 +206,21 @@ test "a phrase with soft hyphens still finds what it did in an old store" with s
   })
 }
 
+test "an old guess that ends in a soft hyphen is found without it, but isn't joined"
+    with scenarios {
+  with_soft_hyphens(() => {
+    hyphen = each("", "-", "¬", "\u{ad}")
+    expect output("search s har{hyphen} vest fair fete") == ""
+    expect output("search s har{hyphen} vest fair fe te") == "400\tp1\tlines 1-3\n"
+    expect output("search s --same-line the har{hyphen}") == "180\tp1\tline 1\n"
+    expect output("search s per to{hyphen}") == "140\tp1\tlines 6-7\n"
+    for word in ["harvest", "supper", "on", "whist"] { expect output("search s {word}") == "" }
+
+    _ = output("correct s p1 1 4 har¬ 8")
+    expect output("search s harvest") == "80\tp1\tlines 1-2\n"
+  })
+}
+
 test "whatever fails, bringing an old store up to date changes no answer" with scenarios {
   set_time_limit(120s)
   scenarios.run(main.main, autostart: false, () => {

@@ -5,7 +5,7 @@
 // A word may also be joined from two halves across a line's end, and then has the lower score.
 import ./bounds { Bounds, have_same_lines }
 import ./postings { LineNumber, PageId, Posting }
-import ./words { Position, Score, second_half }
+import ./words { Position, Score, second_half, soft_hyphen }
 
 part proofs/phrases
 
@@ -14,6 +14,14 @@ pub data Guesses { words: List<Text>, is_broken: Bool = false, postings: List<Po
 
 pub spec fn Guesses.is_of(self, term: Str) -> Bool {
   @words == words.divide(term) and @is_broken == words.is_broken(term)
+}
+
+// Whether the word at this index is `wanted`. Earlier builds saved a guess's closing soft hyphen as
+// part of its last word, which is found without it too.
+fn Guesses.has_word(self, at: Int, wanted: Str) -> Bool {
+  word = @words.get(at) else return false
+  word == wanted
+    or (at == @words.size - 1 and not @is_broken and word.strip_suffix(soft_hyphen) == wanted)
 }
 
 // A boundary between guesses, where one posting can connect to another.
@@ -78,7 +86,7 @@ spec fn spells(lists: [Guesses], bounds: Bounds, first: Pick, last: Pick, word: 
   first.is_in(lists)
     and last.is_in(lists)
     and if first == last {
-      lists[last.list].words[last.word] == word
+      lists[last.list].has_word(last.word, word)
     } else {
       lists[first.list].is_broken
         and first.ends_guess(lists)
@@ -186,8 +194,8 @@ fn whole_word_readings(
 
   var readings = List<Reading>()
   for list, guesses in lists {
-    for word, text in guesses.words {
-      if text != wanted { continue }
+    for word in 0..guesses.words.size {
+      if not guesses.has_word(word, wanted) { continue }
 
       for at, posting in guesses.postings {
         invariant every done: Pick {
@@ -436,10 +444,12 @@ spec fn has_joined(lists: [Guesses], bounds: Bounds, page: Int, word: Text) -> B
 spec fn has_pair(lists: [Guesses], page: Int, left: Text, right: Text) -> Bool {
   any list in lists, first in list.postings {
     first.page == page
-      and ((any at in 1..list.words.size { list.words[at - 1] == left and list.words[at] == right })
+      and ((any at in 1..list.words.size {
+        list.has_word(at - 1, left) and list.has_word(at, right)
+      })
         or any next in lists, second in next.postings {
-          list.words.last() == left
-            and next.words.first() == right
+          list.has_word(list.words.size - 1, left)
+            and next.has_word(0, right)
             and second.page == page
             and not first.span().overlaps(second.span())
         })
@@ -457,7 +467,7 @@ pub data Candidates { sought: List<Text>, lists: List<Guesses>, bounds: Bounds }
 
 // Whether `b` has all that a reading of the phrase through `a` could use.
 pub spec fn are_among(a: Candidates, b: Candidates, phrase: [Text]) -> Bool {
-  (every word in phrase { b.sought.has(word) })
+  words.has_spellings(b.sought, phrase)
     and (every list in a.lists, posting in list.postings {
       if any word in list.words { b.sought.has(word) } {
         has_guess(b.lists, list.words, list.is_broken, posting)

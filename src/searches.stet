@@ -154,7 +154,7 @@ spec fn is_enough(
   files: Files,
   query: Query,
 ) -> Bool {
-  (every word in query.phrase { sought.has(word) })
+  words.has_spellings(sought, query.phrase)
     and (query.same_line or every term: Text, posting: Posting {
       if is_visible(sources, corrections, files, term, posting)
           and words.first_half(term) is some(half) {
@@ -204,8 +204,9 @@ fn sought_words(sources: [Segment], corrected: Overlays, query: Query) -> List<T
     }
   }
 
-  if query.same_line { return query.phrase }
-  words.with_halves(query.phrase, first_halves(sources, corrected))
+  spellings = words.with_soft_hyphens(query.phrase)
+  if query.same_line { return spellings }
+  words.with_halves(query.phrase, first_halves(sources, corrected)) + spellings
 }
 
 pub spec fn have_distinct_names(pages: [Page]) -> Bool {

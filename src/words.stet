@@ -169,6 +169,17 @@ pub fn second_half(word: Str, first: Str) -> Str? {
   if second.is_empty() { none } else { second }
 }
 
+// Returns a phrase's words, and each of them with a soft hyphen after it.
+pub fn with_soft_hyphens(phrase: [Text]) -> List<Text> {
+  claim has_spellings(result, phrase)
+
+  phrase + phrase.map(word => word + soft_hyphen)
+}
+
+pub spec fn has_spellings(sought: [Text], phrase: [Text]) -> Bool {
+  every word in phrase { sought.has(word) and sought.has(word + soft_hyphen) }
+}
+
 // Whether `sought` has both halves of each of the phrase's words that `first` could begin.
 pub spec fn has_halves(sought: [Text], phrase: [Text], first: Text) -> Bool {
   every word in phrase {
