@@ -239,7 +239,7 @@ fn rank(hits: Map<PageId, Hit>, pages: [Page]) -> List<Found> {
 }
 
 // Whether `found` has each page of two answers once, with a hit of theirs that has its best score.
-pub spec fn is_best_of(found: [Found], first: [Found], second: [Found]) -> Bool {
+spec fn is_best_of(found: [Found], first: [Found], second: [Found]) -> Bool {
   is_ranked(found)
     and (every i, a in found {
       every j, b in found { i == j or a.page != b.page }
@@ -249,7 +249,7 @@ pub spec fn is_best_of(found: [Found], first: [Found], second: [Found]) -> Bool 
     and has_no_worse(found, second)
 }
 
-pub fn best_of(first: [Found], second: [Found]) -> List<Found> {
+fn best_of(first: [Found], second: [Found]) -> List<Found> {
   claim is_best_of(result, first, second)
 
   var hits = Map<Text, Hit>()
@@ -309,7 +309,7 @@ pub spec fn is_answer(
   }
 }
 
-pub fn search(
+fn search(
   sources: [Segment],
   pages: [Page],
   corrections: [Correction],
@@ -337,6 +337,47 @@ pub fn search(
   }
 
   found
+}
+
+// Whether `found` answers two readings of a phrase, which are nearly always the same.
+pub spec fn answers_both(
+  found: [Found],
+  sources: [Segment],
+  pages: [Page],
+  corrections: [Correction],
+  files: Files,
+  query: Query,
+  literal: Query,
+) -> Bool {
+  opaque
+  if literal == query {
+    return is_answer(found, sources, pages, corrections, files, query)
+  }
+
+  any first: List<Found>, second: List<Found> {
+    is_best_of(found, first, second)
+      and is_answer(first, sources, pages, corrections, files, query)
+      and is_answer(second, sources, pages, corrections, files, literal)
+  }
+}
+
+pub fn search_both(
+  sources: [Segment],
+  pages: [Page],
+  corrections: [Correction],
+  query: Query,
+  literal: Query,
+) -> List<Found> {
+  claim if succeeds { Extent.read never failed }
+  claim every files: Files {
+    if succeeds and reads_agree(files) and segments.are_sound(sources, files) {
+      answers_both(result, sources, pages, corrections, files, query, literal)
+    }
+  }
+
+  found = search(sources, pages, corrections, query)
+  if literal == query { return found }
+  best_of(found, search(sources, pages, corrections, literal))
 }
 
 // Whichever words were sought, no guess was left out that a reading could use.

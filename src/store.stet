@@ -247,15 +247,9 @@ pub fn search(path: Path, query: Query, literal: Query) -> List<Found> {
     any open_to_read(_) returned store {
       every files: Files {
         if store.is_read_from(files) {
-          if literal == query {
-            store.has_answer(result, files, query)
-          } else {
-            any first: List<Found>, second: List<Found> {
-              store.has_answer(first, files, query)
-                and store.has_answer(second, files, literal)
-                and searches.is_best_of(result, first, second)
-            }
-          }
+          searches.answers_both(
+            result, store.segments, store.pages, store.corrections, files, query, literal,
+          )
         }
       }
     }
@@ -265,14 +259,7 @@ pub fn search(path: Path, query: Query, literal: Query) -> List<Found> {
 
   folder = find(path, io.Folder.open_to_read)
   store = open_to_read(folder)
-  found = searches.search(store.segments, store.pages, store.corrections, query)
-  if literal == query { return found }
-
-  searches.best_of(found, searches.search(store.segments, store.pages, store.corrections, literal))
-}
-
-spec fn Store.has_answer(self, found: [Found], files: Files, query: Query) -> Bool {
-  searches.is_answer(found, @segments, @pages, @corrections, files, query)
+  searches.search_both(store.segments, store.pages, store.corrections, query, literal)
 }
 
 pub data Guess { term: Text, posting: Posting }
