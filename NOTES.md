@@ -68,6 +68,7 @@
   together go in any order.
 - A command stays with the folder that it first opened, even while it waits its turn. `add` opens it
   once it has read the scan file. If that folder is removed meanwhile, the command may exit with 3.
+- A store's path may be a symbolic link, but none of its files may. That's reported with exit code 3.
 - A folder that has a segment or a log, and no manifest, is reported as missing that file, with exit
   code 3. `init` won't write over it.
 - In a store's folder, the names from `segment-1` up to the next segment's are the store's own. A

@@ -162,6 +162,8 @@ These are proved:
   its best one, and no other page. It looks in every segment, inside guesses with dashes, across
   line ends and through broken words. Pages come best first, and those that tie are in the order of
   their names.
+- A phrase with a closing soft hyphen gets two such searches, for "-" and as earlier builds read it.
+  It returns just the pages that either finds, once each and best first, with the better score.
 - Two rival guesses for the same spot never count as neighbors.
 - A match leaves a line only where a visible guess is at its very end, and another is at the very
   start of the next line of that page.
@@ -187,7 +189,7 @@ These are proved:
 Those proofs leave out four things:
 
 - Words. They take as given how a phrase or a guess divides into words, that case and accents are
-  ignored, and which guesses are broken.
+  ignored, which guesses are broken, and that a guess's closing soft hyphen needn't be typed.
 - Files. They suppose that what a command means to store is what it writes, and what later commands
   read back. They suppose too that earlier builds wrote their segments properly. That a segment's
   terms are in order, as a search needs, is checked each time one is written, before it's saved.
@@ -230,6 +232,8 @@ half-saved file is told by its name alone.
   with another on a century of issues.
 - That accents don't count in a phrase or a guess, and that no letter is lost with them. Every Unicode
   character is tried after an accented letter, and both models' guesses and phrases have accents.
+- That the other three hyphens are read as "-". Every Unicode character is tried at a word's end, and
+  both models' scans have all four.
 - Encoding the log, writing each part of a file and finding it again, and opening a store from those
   parts.
 - That a store from an earlier build still opens, and that what a search of it found is still found.

@@ -1,5 +1,7 @@
 # Reviews
 
+Bugs 1 to 3 below have since been fixed, and so have the gaps about hard links and other hyphens.
+
 ## 2027-01-08, at 9d9e3ee
 
 I found two bugs, both when a store is restored from a backup while a command is running. README.md

@@ -67,7 +67,8 @@ claim before io.Folder.open_to_read(_) { has_opened_no_folder() }
 claim before io.Folder.open_to_edit(_) { has_opened_no_folder() }
 claim before io.Folder.open_or_create(_) { has_opened_no_folder() }
 
-// Nor is a file ever changed in place, since a copy of the store may share it by a hard link.
+// None of these takes a path below that folder. None changes a file in place either, since a copy
+// of the store may share it by a hard link.
 claim never uses files except [
   read_scans,
   io.Folder.open_to_read,

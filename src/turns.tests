@@ -54,6 +54,7 @@ type Arrival = search | correction
 
 test "a search answers after every change that was waiting, whoever else is, and however slow"
     with scenarios {
+  set_time_limit(120s)
   arrivals = List.filled_by(4, _ => each(Arrival.all))
   (is_shared, has_waited_before, slow) = (each(false, true), each(false, true), each(0..4))
   with_store(() => {

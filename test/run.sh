@@ -26,6 +26,23 @@ printf '110\tp1\tline 1\n' | diff - out
 
 expect_exit 0 "$PROGRAM" check store/.
 
+# A hard-linked backup is restored while a correction waits its turn, and is then corrected too.
+expect_exit 0 "$PROGRAM" correct store p1 1 0 village 8
+cp -al store backup
+exec 9< store
+flock 9
+"$PROGRAM" correct store p1 1 8 home 13 9<&- &
+until ls store | grep -q queue; do kill -0 $!; done
+mv store old
+mv backup store
+expect_exit 0 "$PROGRAM" correct store p1 1 8 hall 13
+flock -u 9
+wait $!
+expect_exit 0 "$PROGRAM" search old village home
+printf '200\tp1\tline 1\n' | diff - out
+expect_exit 0 "$PROGRAM" search store village hall
+printf '200\tp1\tline 1\n' | diff - out
+
 expect_exit 2 "$PROGRAM" correct store p1 1 8 "$(printf 'f\352te')" 13
 expect_text err UTF-8
 
