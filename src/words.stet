@@ -38,6 +38,8 @@ const other_hyphens: List<Text> = ["¬", soft_hyphen, "\u{2010}"]
 //
 // Terms are saved, so a change here makes words in existing stores impossible to find.
 pub fn term(word: Str) -> Text {
+  if word.is_ascii() { return literal_term(word) }  // This only saves time.
+
   for hyphen in other_hyphens {
     stem = word.strip_suffix(hyphen) else continue
     usual = literal_term("{stem}-")
