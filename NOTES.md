@@ -1,10 +1,7 @@
 # Notes
 
 ## Open questions about the spec
-- May "har" find a guess that was printed as "har", a soft hyphen and a full stop? I let it, though
-  it didn't before. That guess has the same term as an earlier build saved for a closing soft hyphen.
-  Typing that hyphen has to find those (rule 7), and is the same as typing "har-" or "har". It isn't
-  broken, so "harvest" doesn't find it.
+There are none.
 
 ## Rules that must always hold
 1. A phrase matches only along one connected reading, also inside guesses with dashes. The words of
@@ -39,6 +36,8 @@
   too, so "20°-" isn't broken. Nor is a word that's all punctuation, such as "&-".
 - A phrase with a word that ends in a soft hyphen is also read as earlier builds read it, with that
   hyphen as part of the word. Each page gets the better of the two (rule 7).
+- "har" finds a guess that was printed as "har", a soft hyphen and a full stop, since that has the term
+  that earlier builds saved for a closing soft hyphen. It isn't broken, so "harvest" doesn't find it.
 - A guess that a correction overlaps only in part is hidden whole. It stays hidden even if that
   correction is itself corrected, and there's no undo.
 - `correct` and `erase` may name any line up to the page's last, even one that the scan skipped.
