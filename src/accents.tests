@@ -1,20 +1,6 @@
 // Runs the real main on words whose accents aren't those that are typed.
-import server/scenarios { run_command }
-import ./main
-
-fn output(arguments: Str, input: Str = "") -> Text {
-  outcome = run_command(arguments, input: input)
-  expect outcome.exit_code == 0 and outcome.stderr == ""
-  outcome.stdout
-}
-
-fn with_scan(scan: Str, scene: fn()) {
-  scenarios.run(main.main, autostart: false, () => {
-    _ = output("init s")
-    _ = output("add s -", scan)
-    scene()
-  })
-}
+import server/scenarios
+import ./helpers { output, with_scan }
 
 const fetes = """
   page p1

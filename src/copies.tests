@@ -3,25 +3,7 @@ import file_details
 import io
 import tasks
 import server/scenarios { main_host, read_file_bytes, run_command, start_command, wait, write_file }
-import ./main
-
-fn output(arguments: Str) -> Text {
-  outcome = run_command(arguments)
-  expect outcome.exit_code == 0 and outcome.stderr == ""
-  outcome.stdout
-}
-
-// Runs a scene where the store s has a page and an unmerged correction.
-fn with_store(scene: fn()) {
-  scenarios.run(main.main, autostart: false, () => {
-    for page in ["p1", "p2", "p3"] {
-      write_file(page, "page {page}\nline 1\npath 90 0 harvist 8 pair 13\n")
-    }
-
-    for command in ["init s", "add s p1", "correct s p1 1 0 harvest 8"] { _ = output(command) }
-    scene()
-  })
-}
+import ./helpers { hold_store, output, with_corrected_page }
 
 fn link_copy(from: Str, to: Str) {
   main_host().run_function(() => {
@@ -37,7 +19,7 @@ fn link_copy(from: Str, to: Str) {
 }
 
 test "a store and its linked copy each keep their own corrections" with scenarios {
-  with_store(() => {
+  with_corrected_page(() => {
     link_copy("s", "c")
     _ = output("correct s p1 1 8 fair 13")
     _ = output("correct c p1 1 8 home 13")
@@ -59,7 +41,7 @@ test "a store and its linked copy end up as unlinked ones do, even if they're ch
     with scenarios {
   set_time_limit(120s)
   (in_store, in_copy) = (some_change("p2"), some_change("p3"))
-  with_store(() => {
+  with_corrected_page(() => {
     expected = [("x", in_store), ("y", in_copy)].map(((apart, (command, rest))) => {
       for name in ["manifest", "overlays", "segment-1"] {
         write_file("{apart}/{name}", read_file_bytes("s/{name}") else panic("the store has this"))
@@ -77,8 +59,8 @@ test "a store and its linked copy end up as unlinked ones do, even if they're ch
 }
 
 test "a change that's waiting for a store holds up no search of its linked copy" with scenarios {
-  with_store(() => {
-    _held = main_host().run_function(() => io.lock("s/") catch e { panic("{e}") })
+  with_corrected_page(() => {
+    _held = hold_store()
     _ = start_command("correct s p1 1 8 fair 13")
     wait(1s)
     link_copy("s", "c")

@@ -3,7 +3,7 @@
 import server/scenarios {
   CommandResult, main_host, read_file_bytes, remove_file, run_command, write_file,
 }
-import ./main
+import ./helpers { output, refused, with_scan }
 
 // The three terms have lists of one size, which is too long for two to share a block.
 fn long_scan() -> Text {
@@ -11,15 +11,11 @@ fn long_scan() -> Text {
   "page long\n{lines.join("")}"
 }
 
-fn with_store(scene: fn()) {
-  scenarios.run(main.main, autostart: false, () => {
-    write_file("long", long_scan())
-    write_file("short", "page short\nline 1\npath 70 0 ant 3 bee 6 cow 9")
+fn with_long_page(scene: fn()) {
+  with_scan(long_scan(), () => {
+    _ = output("add s -", "page short\nline 1\npath 70 0 ant 3 bee 6 cow 9")
+    _ = output("erase s long 1 0 3")
     write_file("new", "page new\nline 1\npath 90 0 ant 3 bee 6 cow 9")
-    for command in ["init s", "add s long", "add s short", "erase s long 1 0 3"] {
-      expect run_command(command).exit_code == 0
-    }
-
     scene()
   })
 }
@@ -68,7 +64,7 @@ const commands: List<Text> = [
 test "every command reports a damaged manifest, log or directory, and changes nothing"
     with scenarios {
   path = "s/{each("manifest", "overlays", "segment-1", "segment-2")}"
-  with_store(() => {
+  with_long_page(() => {
     sound = contents(path)
     flip(path, 100)
     for command in commands { expect_report(command, path) }
@@ -80,7 +76,7 @@ test "every command reports a damaged manifest, log or directory, and changes no
 
 test "a damaged block is reported by the commands that read it, and by no others" with scenarios {
   place = each(Place.all)
-  with_store(() => {
+  with_long_page(() => {
     readers = [
       ("search s ant", place.terms.contains("ant")),
       ("search s bee", place.terms.contains("bee")),
@@ -109,7 +105,7 @@ test "a damaged block is reported by the commands that read it, and by no others
 test "a change beside a damaged block neither hides the damage nor is spoiled by it"
     with scenarios {
   place = each(Place.all)
-  with_store(() => {
+  with_long_page(() => {
     flip(place.file, place.percent)
     for command in ["add s new", "correct s long 2 3 wasp 6", "erase s short 1 6 9"] {
       expect run_command(command).exit_code == 0
@@ -126,7 +122,7 @@ test "a change beside a damaged block neither hides the damage nor is spoiled by
 
 test "no command carries on, or changes anything, once a file is missing" with scenarios {
   path = "s/{each("manifest", "overlays", "segment-1", "segment-2")}"
-  with_store(() => {
+  with_long_page(() => {
     remove_file(path)
     before = all_files()
     expected = CommandResult {
@@ -135,8 +131,7 @@ test "no command carries on, or changes anything, once a file is missing" with s
     }
 
     for command in commands { expect run_command(command) == expected }
-    expect run_command("init s")
-      == CommandResult { exit_code: 1, stderr: "gazette: \"s\" isn't empty\n" }
+    expect run_command("init s") == refused("\"s\" isn't empty")
     expect all_files() == before
   })
 }
@@ -144,7 +139,7 @@ test "no command carries on, or changes anything, once a file is missing" with s
 test "a folder is a damaged store for as long as any of a store's files is left" with scenarios {
   names = ["manifest", "segment-1", "segment-2", "overlays"]
   lost = names.filter(_ => each(true, false))
-  with_store(() => {
+  with_long_page(() => {
     for name in lost { remove_file("s/{name}") }
     for name in ["notes", "segment-01", "segment-9/notes"] { write_file("s/{name}", "mine") }
 

@@ -1,26 +1,11 @@
 // Runs the real main on phrases and words that go from one line to the next.
-import server/scenarios { run_command }
-import ./main
+import server/scenarios
+import ./helpers { output, with_scan }
 
-fn output(arguments: Str, input: Str = "") -> Text {
-  outcome = run_command(arguments, input: input)
-  expect outcome.exit_code == 0 and outcome.stderr == ""
-  outcome.stdout
-}
-
-// Runs a scene where the store s has these rows of a scan file.
-fn with_scan(rows: [Str], scene: fn()) {
-  scenarios.run(main.main, autostart: false, () => {
-    _ = output("init s")
-    _ = output("add s -", rows.join("\n"))
-    scene()
-  })
-}
-
-// The same, for a page p whose lines have one path each.
+// Runs a scene where the store has a page p, whose lines have one path each.
 fn with_paths(paths: [Str], scene: fn()) {
   lines = List.filled_by(paths.size, at => "line {at + 1}\npath {paths[at]}\n").join("")
-  with_scan(["page p", lines], scene)
+  with_scan("page p\n{lines}", scene)
 }
 
 test "a phrase runs over any number of lines, unless it's kept to one" with scenarios {
@@ -50,7 +35,7 @@ test "a skipped line, an empty one, a page's end and a longer rival each stop a 
     "path 1 0 x 9\nline 2",
     "line 2\npath 1 0 x 5",
   )
-  with_scan(["page p", "line 1", "path 90 0 harvest 8", between, "path 90 1 fair 5"], () => {
+  with_scan("page p\nline 1\npath 90 0 harvest 8\n{between}\npath 90 1 fair 5", () => {
     expect output("search s harvest fair") == ""
   })
 }
@@ -91,13 +76,10 @@ test "of readings that tie, the one given begins first, and then ends first" wit
 
 test "a phrase runs on at the highest line and position" with scenarios {
   top = Int.max_value()
-  with_scan(
-    ["page p", "line {top - 1}", "path 1 0 a {top}", "line {top}", "path 2 0 b {top}"],
-    () => {
-      expect output("search s a b") == "3\tp\tlines {top - 1}-{top}\n"
-      expect output("search s b a") == ""
-    },
-  )
+  with_scan("page p\nline {top - 1}\npath 1 0 a {top}\nline {top}\npath 2 0 b {top}", () => {
+    expect output("search s a b") == "3\tp\tlines {top - 1}-{top}\n"
+    expect output("search s b a") == ""
+  })
 }
 
 const columns = """
@@ -132,7 +114,7 @@ const columns = """
   """
 
 test "phrases and broken words are found in narrow columns" with scenarios {
-  with_scan([columns], () => {
+  with_scan(columns, () => {
     expect output("search s harvest fair saturday at") == "285\tp2\tlines 4-6\n"
     _ = output("erase s p3 1 8 13")
     _ = output("merge s")
@@ -188,7 +170,7 @@ test "a word has two halves at most" with scenarios {
 test "the best first half depends on the second's score" with scenarios {
   (second, best) = each((100, 110), (20, 80))
   rivals = "path 10 0 the 4\npath 100 4 har- 9\npath 60 0 the 5\npath 30 5 har- 9"
-  with_scan(["page p", "line 1", rivals, "line 2", "path {second} 0 vest 4"], () => {
+  with_scan("page p\nline 1\n{rivals}\nline 2\npath {second} 0 vest 4", () => {
     expect output("search s the harvest") == "{best}\tp\tlines 1-2\n"
   })
 }

@@ -3,6 +3,7 @@ import codec
 import server/scenarios {
   CommandResult, read_file, read_file_bytes, run_command, start_command, write_file,
 }
+import ./helpers { output, refused, with_scan }
 
 const september = """
   page sep-1
@@ -21,28 +22,16 @@ const october = """
   path 70 0 harvest 8 fair 13
   """
 
-// Runs a command that has to succeed, and returns what it printed.
-fn output(arguments: Str) -> Text {
-  outcome = run_command(arguments)
-  expect outcome.exit_code == 0 and outcome.stderr == ""
-  outcome.stdout
-}
-
-fn refused(message: Str) -> CommandResult {
-  CommandResult { exit_code: 1, stderr: "gazette: {message}\n" }
-}
-
-// Runs a test's commands on a machine where the store s has September's pages.
-fn with_store(scene: fn()) {
-  scenarios.run(main, autostart: false, files: [("sep", september), ("oct", october)], () => {
-    expect output("init s") == ""
-    expect output("add s sep") == "added 2 pages\n"
+// Runs a scene where the store has September's pages, and the scan file oct is ready to be added.
+fn with_september(scene: fn()) {
+  with_scan(september, () => {
+    write_file("oct", october)
     scene()
   })
 }
 
 test "pages are ranked by their best reading, across segments" with scenarios {
-  with_store(() => {
+  with_september(() => {
     expect run_command("add s -", input: october) == CommandResult { stdout: "added 1 page\n" }
     expect output("search s Harvest Fair")
       == "180\tsep-1\tline 1\n140\toct-1\tline 2\n60\tsep-2\tline 3\n"
@@ -50,7 +39,7 @@ test "pages are ranked by their best reading, across segments" with scenarios {
 }
 
 test "a phrase follows connected alternatives, and never rivals" with scenarios {
-  with_store(() => {
+  with_september(() => {
     expect output("search s 'the harv est pair'") == "225\tsep-1\tline 1\n"
     expect output(
       "search s {each("fair pair", "harvest est", "harv harvest", "harv fair", "fete")}"
@@ -76,16 +65,8 @@ const dashed = """
   page p4
   """
 
-fn with_dashed_store(scene: fn()) {
-  scenarios.run(main, autostart: false, files: [("a.scan", dashed)], () => {
-    expect output("init s") == ""
-    expect output("add s a.scan") == "added 4 pages\n"
-    scene()
-  })
-}
-
 test "the words beside a dash are found, in a scan or a correction" with scenarios {
-  with_dashed_store(() => {
+  with_scan(dashed, () => {
     expect output("search s harvest fair") == "180\tp1\tline 1\n160\tp2\tline 4\n"
     expect output("search s on saturday") == "190\tp3\tline 2\n180\tp1\tline 1\n160\tp2\tline 4\n"
     expect output("search s harvest fair on saturday") == "360\tp1\tline 1\n320\tp2\tline 4\n"
@@ -99,7 +80,7 @@ test "the words beside a dash are found, in a scan or a correction" with scenari
 }
 
 test "a phrase skips none of a guess's words, and never crosses to a rival's" with scenarios {
-  with_dashed_store(() => {
+  with_scan(dashed, () => {
     for phrase in ["harvest on", "fair saturday", "a in", "on fair", "pair on", "on pair"] {
       expect output("search s {phrase}") == ""
     }
@@ -107,7 +88,7 @@ test "a phrase skips none of a guess's words, and never crosses to a rival's" wi
 }
 
 test "a guess with dashes is shown, counted and hidden as one" with scenarios {
-  with_dashed_store(() => {
+  with_scan(dashed, () => {
     expect output("show s p1").contains("path 90 8 fair.—on 17\npath 60 8 pair.—in 17\n")
     expect output("check s") == "sound: 4 pages, 15 guesses, 1 segment, 0 unmerged corrections\n"
     _ = output("erase s p2 5 14 15")
@@ -116,7 +97,7 @@ test "a guess with dashes is shown, counted and hidden as one" with scenarios {
 }
 
 test "a broken guess is shown and counted apart, and is still a word of its own" with scenarios {
-  with_store(() => {
+  with_september(() => {
     expect run_command(
       "add s -",
       input: "page p\nline 1\npath 50 0 har 4\npath 60 0 Har- 4",
@@ -132,7 +113,7 @@ test "a broken guess is shown and counted apart, and is still a word of its own"
 }
 
 test "a correction replaces every guess that it overlaps, and joins its neighbors" with scenarios {
-  with_store(() => {
+  with_september(() => {
     expect output("correct s sep-1 1 4 Village 10 May 12") == ""
     expect output("search s the village may fair") == "380\tsep-1\tline 1\n"
     expect output("search s harvest") == "30\tsep-2\tline 3\n"
@@ -141,7 +122,7 @@ test "a correction replaces every guess that it overlaps, and joins its neighbor
 }
 
 test "an erasure leaves a gap, which a later correction can fill" with scenarios {
-  with_store(() => {
+  with_september(() => {
     expect output("erase s sep-2 3 9 10") == ""
     expect output("search s {each("fair again", "harvest again")}") == ""
     expect output("correct s sep-2 3 '8 home 13'") == ""
@@ -150,7 +131,7 @@ test "an erasure leaves a gap, which a later correction can fill" with scenarios
 }
 
 test "a correction that makes no sense is refused" with scenarios {
-  with_store(() => {
+  with_september(() => {
     expect run_command("correct s sep-9 1 0 a 1") == refused("there's no page sep-9")
     expect run_command("correct s sep-2 5 0 a 1") == refused("page sep-2 ends at line 3")
     expect run_command("correct s sep-2 3 0 a b 1").exit_code == 1
@@ -164,7 +145,7 @@ test "a correction that makes no sense is refused" with scenarios {
 test "missed lines are added one at a time, and never by an erasure" with scenarios {
   (page, last) = each(("blank", 0), ("sep-2", 3))
   merges_often = each(false, true)
-  with_store(() => {
+  with_september(() => {
     expect run_command("add s -", input: "page blank").exit_code == 0
     for line in last + 1..=last + 2 {
       too_far = refused("page {page} ends at line {line - 1}")
@@ -183,7 +164,7 @@ test "missed lines are added one at a time, and never by an erasure" with scenar
 
 test "an added line still counts once its words are erased" with scenarios {
   is_merged = each(false, true)
-  with_store(() => {
+  with_september(() => {
     _ = output("correct s sep-2 4 0 faint 6")
     _ = output("erase s sep-2 4 0 6")
     _ = output("correct s sep-2 1 0 notices 8")
@@ -196,7 +177,7 @@ test "an added line still counts once its words are erased" with scenarios {
 
 test "the highest line number can be added, and then corrected" with scenarios {
   highest = Int.max_value()
-  with_store(() => {
+  with_september(() => {
     expect run_command("add s -", input: "page long\nline {highest - 1}").exit_code == 0
     for word in ["foot", "end"] {
       expect output("correct s long {highest} 0 {word} 1") == ""
@@ -206,7 +187,7 @@ test "the highest line number can be added, and then corrected" with scenarios {
 }
 
 test "a correction that isn't UTF-8 is refused, and hides nothing" with scenarios {
-  with_store(() => {
+  with_september(() => {
     latin_1 = system.decode_file_name(['f', 0xea, 't', 'e'])
     expect run_command("correct s sep-1 1 12 {latin_1} 17").exit_code == 2
     expect output("search s harvest pair") == "145\tsep-1\tline 1\n"
@@ -225,7 +206,7 @@ table Piece | hex: Str {
 test "an argument means what the same bytes do in a scan file" with scenarios {
   raw = codec.from_hex(each(Piece.all).hex + each(Piece.all).hex) else panic("the pieces are hex")
   typed = system.decode_file_name(raw)
-  with_store(() => {
+  with_september(() => {
     scan = concat(["page ", raw, "\nline 1\npath 10 0 ", raw, " 1"])
     is_text = run_command("add s -", input: scan).exit_code == 0
     expect is_text == (raw.utf8() is not none)
@@ -246,7 +227,7 @@ test "an argument means what the same bytes do in a scan file" with scenarios {
 }
 
 test "a merge changes no search, and removes only the files that it replaced" with scenarios {
-  with_store(() => {
+  with_september(() => {
     phrases = ["harvest", "harvest fair", "the village", "village pair", "harv", "again", "zoo"]
     _ = output("add s oct")
     _ = output("correct s sep-1 1 4 village 12")
@@ -270,7 +251,7 @@ test "a merge changes no search, and removes only the files that it replaced" wi
 
 test "a merge leaves people's own files and folders, however they're named" with scenarios {
   path = "s/{each("segment-1923", "segment-001", "segment-1923/notes", ".partial-tree-of-a/notes")}"
-  with_store(() => {
+  with_september(() => {
     _ = output("add s oct")
     write_file(path, "mine")
     expect output("merge s") == ""
@@ -282,7 +263,7 @@ test "a merge leaves people's own files and folders, however they're named" with
 test "of all that's named like a segment, a merge removes just the files that it could have made"
     with scenarios {
   is_folder = each(false, true)
-  with_store(() => {
+  with_september(() => {
     _ = output("add s oct")
     _ = output("merge s")
 
@@ -300,7 +281,7 @@ test "of all that's named like a segment, a merge removes just the files that it
 }
 
 test "a merge folds corrections into a lone segment, and then has nothing to do" with scenarios {
-  with_store(() => {
+  with_september(() => {
     _ = output("correct s sep-1 1 4 village 12")
     for _ in 0..2 {
       _ = output("merge s")
@@ -313,7 +294,7 @@ test "a merge folds corrections into a lone segment, and then has nothing to do"
 }
 
 test "a store with no pages, or with no guesses left, can be merged and added to" with scenarios {
-  with_store(() => {
+  with_september(() => {
     _ = output("init t")
     _ = output("merge t")
     expect output("search t fair") == ""
@@ -330,14 +311,14 @@ test "a store with no pages, or with no guesses left, can be merged and added to
 }
 
 test "show finds a page whose line count is that of a page in an earlier segment" with scenarios {
-  with_store(() => {
+  with_september(() => {
     expect run_command("add s -", input: "page nov-1\nline 1\npath 60 0 bonfire 8").exit_code == 0
     expect output("show s nov-1") == "page nov-1\nline 1\npath 60 0 bonfire 8\n"
   })
 }
 
 test "show lists what's visible on a page, and check counts it" with scenarios {
-  with_store(() => {
+  with_september(() => {
     _ = output("add s oct")
     _ = output("correct s sep-1 1 0 Our 4")
     _ = output("correct s oct-1 1 0 October 8")
@@ -364,7 +345,7 @@ test "show lists what's visible on a page, and check counts it" with scenarios {
 
 test "show gives a line's start and end where its visible guesses fall short" with scenarios {
   merges_often = each(false, true)
-  with_store(() => {
+  with_september(() => {
     _ = output("add s oct")
     for (change, rows) in [
       ("erase s oct-1 2 13 99", "path 70 0 harvest 8\npath 70 8 fair 13\n"),
@@ -385,7 +366,7 @@ test "show gives a line's start and end where its visible guesses fall short" wi
 }
 
 test "a scan file with a mistake or a known page adds nothing" with scenarios {
-  with_store(() => {
+  with_september(() => {
     expect run_command("add s -", input: "{october}\npath 5 3 x 2")
       == refused("row 4: positions have to rise, but 3 is followed by 2")
     expect run_command("add s -", input: "{october}\npage sep-2")
@@ -396,7 +377,7 @@ test "a scan file with a mistake or a known page adds nothing" with scenarios {
 }
 
 test "a known page is refused wherever it is, in the scan file or in the store" with scenarios {
-  with_store(() => {
+  with_september(() => {
     _ = output("add s oct")
     before = output("check s")
     for known in ["sep-1", "sep-2", "oct-1"] {
@@ -412,7 +393,7 @@ test "a known page is refused wherever it is, in the scan file or in the store" 
 }
 
 test "a page's name has to be given exactly" with scenarios {
-  with_store(() => {
+  with_september(() => {
     name = each("SEP-1", "sep", "sep-10")
     expect run_command("show s {name}") == refused("there's no page {name}")
     expect run_command("add s -", input: "page {name}")
@@ -423,7 +404,7 @@ test "a page's name has to be given exactly" with scenarios {
 
 test "a store's path may be spelled in any of the usual ways" with scenarios {
   path = each("t/", "./t", "t/.", "t/./", "t//")
-  with_store(() => {
+  with_september(() => {
     expect output("init {path}") == ""
     expect output("add {path} oct") == "added 1 page\n"
     expect output("correct {path} oct-1 2 8 home 13") == ""
@@ -434,7 +415,7 @@ test "a store's path may be spelled in any of the usual ways" with scenarios {
 }
 
 test "other mistakes have their messages and exit codes" with scenarios {
-  with_store(() => {
+  with_september(() => {
     expect run_command("init s") == refused("\"s\" isn't empty")
     expect run_command("add t oct") == refused("\"t\" isn't a store; make one with init")
     expect run_command("search s ' '") == refused("the phrase has no words")
@@ -450,7 +431,7 @@ test "other mistakes have their messages and exit codes" with scenarios {
 }
 
 test "a reader that goes away ends the tool with 141" with scenarios {
-  with_store(() => {
+  with_september(() => {
     process = start_command("search s fair")
     process.close_output()
     expect process.wait_for_exit(1m) == 141

@@ -3,7 +3,7 @@
 // guesses.
 import random
 import server/scenarios { CommandResult, run_command }
-import ./main
+import ./helpers { output, refused, with_no_store }
 
 // `printed` is made by putting accents on `words`, joining them with dashes, and adding a hyphen if
 // it's broken, so the model never has to divide one or take an accent off.
@@ -225,10 +225,6 @@ fn typed_path(edit rng: random.Rng, path: [Guess]) -> Text {
   }))
 }
 
-fn run(arguments: Str, input: Str = "") {
-  expect run_command(arguments, input: input).exit_code == 0
-}
-
 fn Model.add(edit self, edit rng: random.Rng) {
   var scan = ""
   for _ in 0..1 + rng.below(2) {
@@ -247,7 +243,7 @@ fn Model.add(edit self, edit rng: random.Rng) {
     }
   }
 
-  run("add s -", scan)
+  _ = output("add s -", scan)
   @segment_count += 1
 }
 
@@ -265,19 +261,18 @@ fn Model.correct(edit self, edit rng: random.Rng, only_erases: Bool) {
 
   if line == last + 1 and not only_erases { @last_lines[page] = line }
   if line > @last_lines[page] {
-    expect run_command(command)
-      == CommandResult { exit_code: 1, stderr: "gazette: page {page} ends at line {last}\n" }
+    expect run_command(command) == refused("page {page} ends at line {last}")
     return
   }
 
-  run(command)
+  _ = output(command)
   @hide(page, line, start, end)
   @correction_count += 1
   if not only_erases { @keep(path) }
 }
 
 fn Model.merge(edit self) {
-  run("merge s")
+  _ = output("merge s")
   (@segment_count, @correction_count) = (1, 0)
 }
 
@@ -285,9 +280,9 @@ type Step = add | correct | erase | merge
 
 test "search, show and check agree with the model" (steps: [Step; 8], seed: u16) with scenarios {
   set_time_limit(120s)
-  scenarios.run(main.main, autostart: false, () => {
+  with_no_store(() => {
     var model = Model {}, rng = random.new(seed)
-    run("init s")
+    _ = output("init s")
     model.add(edit rng)
     for step in steps {
       match step {

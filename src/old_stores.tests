@@ -4,7 +4,7 @@ import shlex
 import server/scenarios {
   CommandResult, check_all_or_nothing, read_file_bytes, run_command, write_file,
 }
-import ./main
+import ./helpers { output, with_no_store }
 
 const old_files = embed "golden/store-1/"
 const undivided_files = embed "golden/store-2/"
@@ -16,16 +16,10 @@ const files_ignoring_accents = embed "golden/store-7/"
 const files_with_soft_hyphens = embed "golden/store-8/"
 const type_case: [u8] = embed "golden/type-case.scan"
 
-fn output(arguments: Str, input: [u8] = []) -> Text {
-  outcome = run_command(arguments, input: input)
-  expect outcome.exit_code == 0 and outcome.stderr == ""
-  outcome.stdout
-}
-
 // Runs a scene twice, where s is the old store as it was left, and then that store once merged.
 fn with_old_store(scene: fn()) {
   is_merged = each(false, true)
-  scenarios.run(main.main, autostart: false, () => {
+  with_no_store(() => {
     for (name, contents) in old_files { write_file("s/{name}", contents) }
     expect output("check s")
       == "sound: 3 pages, 1,241 guesses, 3 segments, 2 unmerged corrections\n"
@@ -83,7 +77,7 @@ test "every word in an old store is found as it was printed" with scenarios {
 test "the words beside a dash are found in an old store, with or without a merge" with scenarios {
   files = if each(false, true) { divided_files } else { undivided_files }
   is_merged = each(false, true)
-  scenarios.run(main.main, autostart: false, () => {
+  with_no_store(() => {
     for (name, contents) in files { write_file("s/{name}", contents) }
     if is_merged { _ = output("merge s") }
 
@@ -111,7 +105,7 @@ test "an old store's lines run as far as the guesses that it holds, hidden or no
 
 test "a merge with nothing to fold brings an old store up to date, once" with scenarios {
   files = if each(false, true) { files_with_ends } else { files_without_ends }
-  scenarios.run(main.main, autostart: false, () => {
+  with_no_store(() => {
     for (name, contents) in files { write_file("s/{name}", contents) }
     shown = output("show s p1")
     for _ in 0..2 {
@@ -124,7 +118,7 @@ test "a merge with nothing to fold brings an old store up to date, once" with sc
 
 test "phrases cross an old store's lines, with or without a merge" with scenarios {
   is_merged = each(false, true)
-  scenarios.run(main.main, autostart: false, () => {
+  with_no_store(() => {
     for (name, contents) in files_without_ends { write_file("s/{name}", contents) }
     _ = output("erase s p1 4 5 8")
     if is_merged { _ = output("merge s") }
@@ -139,7 +133,7 @@ test "phrases cross an old store's lines, with or without a merge" with scenario
 
 test "none of an old store's guesses is broken, until it's corrected" with scenarios {
   is_merged = each(false, true)
-  scenarios.run(main.main, autostart: false, () => {
+  with_no_store(() => {
     for (name, contents) in files_without_ends { write_file("s/{name}", contents) }
     if is_merged { _ = output("merge s") }
 
@@ -151,7 +145,7 @@ test "none of an old store's guesses is broken, until it's corrected" with scena
 }
 
 test "a store that kept its line ends and closing hyphens still has them" with scenarios {
-  scenarios.run(main.main, autostart: false, () => {
+  with_no_store(() => {
     for (name, contents) in files_with_ends { write_file("s/{name}", contents) }
     expect output("search s harvest fair on saturday") == "320\tp1\tlines 1-3\n"
     expect output("search s next week") == ""
@@ -162,7 +156,7 @@ test "an old store's words are found whatever their accents, with or without a m
     with scenarios {
   files = if each(false, true) { files_ignoring_accents } else { files_listing_accents }
   is_merged = each(false, true)
-  scenarios.run(main.main, autostart: false, () => {
+  with_no_store(() => {
     for (name, contents) in files { write_file("s/{name}", contents) }
     shown = output("show s p1")
     if is_merged { _ = output("merge s") }
@@ -181,7 +175,7 @@ test "an old store's words are found whatever their accents, with or without a m
 
 fn with_soft_hyphens(scene: fn()) {
   is_merged = each(false, true)
-  scenarios.run(main.main, autostart: false, () => {
+  with_no_store(() => {
     for (name, contents) in files_with_soft_hyphens { write_file("s/{name}", contents) }
     if is_merged { _ = output("merge s") }
     scene()
@@ -223,7 +217,7 @@ test "an old guess that ends in a soft hyphen is found without it, but isn't joi
 
 test "whatever fails, bringing an old store up to date changes no answer" with scenarios {
   set_time_limit(120s)
-  scenarios.run(main.main, autostart: false, () => {
+  with_no_store(() => {
     for (name, contents) in files_without_ends { write_file("s/{name}", contents) }
     check_all_or_nothing("merge s", reads: ["check s", "search s harvest fair", "show s p1"])
   })

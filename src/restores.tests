@@ -4,13 +4,7 @@ import server/scenarios {
   CommandResult, main_host, read_file_bytes, run_command, start_command, wait, write_file,
 }
 import sim
-import ./main
-
-fn output(arguments: Str) -> Text {
-  outcome = run_command(arguments)
-  expect outcome.exit_code == 0 and outcome.stderr == ""
-  outcome.stdout
-}
+import ./helpers { hold_store, output, with_corrected_page }
 
 fn files_in(folder: Str) -> Map<Text, List<u8>> {
   paths = main_host().edit_disk(disk => disk.files.keys())
@@ -24,14 +18,8 @@ fn copy_store(from: Str, to: Str) {
   for name, contents in files_in(from) { write_file("{to}/{name}", contents) }
 }
 
-// Runs a scene where the store s has a page and a correction, and so does its backup.
 fn with_backup(scene: fn()) {
-  scenarios.run(main.main, autostart: false, () => {
-    for page in ["p1", "p2", "p3"] {
-      write_file(page, "page {page}\nline 1\npath 90 0 harvist 8 pair 13\n")
-    }
-
-    for command in ["init s", "add s p1", "correct s p1 1 0 harvest 8"] { _ = output(command) }
+  with_corrected_page(() => {
     copy_store("s", "backup")
     scene()
   })
@@ -63,7 +51,7 @@ test "a store that's restored during a merge is sound, with all that the backup 
 
 test "a correction after a restore outlasts a merge that was waiting before it" with scenarios {
   with_backup(() => {
-    reader = main_host().run_function(() => io.lock("s/", shared: true) catch e { panic("{e}") })
+    reader = hold_store(shared: true)
     merge = start_command("merge s")
     wait(1s)
     restore()

@@ -1,22 +1,10 @@
 // Who goes first, when commands have to wait for a store. This runs on a simulated machine.
-import io
 import sim
 import server/scenarios { HostProcess, main_host, run_command, start_command, wait }
-import ./main
+import ./helpers { hold_store, with_scan }
 
-fn with_store(scene: fn()) {
-  scenarios.run(main.main, autostart: false, () => {
-    expect run_command("init s").exit_code == 0
-    scan = "page p1\nline 1\npath 90 0 harvest 8 pair 13\npage q0\npage q1\npage q2\npage q3"
-    expect run_command("add s -", input: scan).exit_code == 0
-    scene()
-  })
-}
-
-// Stands for a merge that's under way, or with `shared` for a slow search.
-fn hold_store(shared: Bool = false) -> io.Lock {
-  main_host().run_function(() => io.lock("s/", shared: shared) catch e { panic("{e}") })
-}
+// Each of the blank pages can take a correction of its own.
+const pages = "page p1\nline 1\npath 90 0 harvest 8 pair 13\npage q0\npage q1\npage q2\npage q3"
 
 // Starts a command, and gives it time to begin waiting.
 fn arrive(command: Str) -> HostProcess {
@@ -39,7 +27,7 @@ fn make_a_change_wait() {
 }
 
 test "a search waits for a correction, though another search was waiting first" with scenarios {
-  with_store(() => {
+  with_scan(pages, () => {
     make_a_change_wait()
     held = hold_store()
     first = arrive("search s harvest")
@@ -57,7 +45,7 @@ test "a search answers after every change that was waiting, whoever else is, and
   set_time_limit(120s)
   arrivals = List.filled_by(4, _ => each(Arrival.all))
   (is_shared, has_waited_before, slow) = (each(false, true), each(false, true), each(0..4))
-  with_store(() => {
+  with_scan(pages, () => {
     if has_waited_before { make_a_change_wait() }
     held = hold_store(shared: is_shared)
     waiting = List.filled_by(4, at => {
@@ -86,7 +74,7 @@ test "a search answers after every change that was waiting, whoever else is, and
 
 test "a search holds up no other search, wherever it's paused" with scenarios {
   operation = each(1..=60)
-  with_store(() => {
+  with_scan(pages, () => {
     make_a_change_wait()
     (_, other) = sim.pause_at_file_operation(
       operation,
@@ -99,7 +87,7 @@ test "a search holds up no other search, wherever it's paused" with scenarios {
 }
 
 test "a change that's killed while it waits holds nobody up" with scenarios {
-  with_store(() => {
+  with_scan(pages, () => {
     _held = hold_store(shared: true)
     correction = arrive("correct s p1 1 8 fair 13")
     search = arrive("search s pair")

@@ -1,0 +1,44 @@
+// What the tests that run the real main on a simulated machine share. Their store is always s.
+import io
+import server/scenarios { CommandResult, main_host, run_command }
+import ./main
+
+// Runs a command that has to succeed, and returns what it printed.
+pub fn output(arguments: Str, input: [u8] = []) -> Text {
+  outcome = run_command(arguments, input: input)
+  expect outcome.exit_code == 0 and outcome.stderr == ""
+  outcome.stdout
+}
+
+pub fn refused(message: Str) -> CommandResult {
+  CommandResult { exit_code: 1, stderr: "gazette: {message}\n" }
+}
+
+pub fn with_no_store(scene: fn()) { scenarios.run(main.main, autostart: false, scene) }
+
+// Runs a scene where the store was made by adding one scan file.
+pub fn with_scan(scan: Str, scene: fn()) {
+  page_count = scan.lines().count(row => row.starts_with("page "))
+  with_no_store(() => {
+    expect output("init s") == ""
+    expect output("add s -", scan) == "added {page_count.with_noun("page", "pages")}\n"
+    scene()
+  })
+}
+
+// Stands for a merge that's under way, or with `shared` for a slow search.
+pub fn hold_store(shared: Bool = false) -> io.Lock {
+  main_host().run_function(() => io.lock("s/", shared: shared) catch e { panic("{e}") })
+}
+
+// Runs a scene where the store has a page and an unmerged correction. The scan files p2 and p3 are
+// ready to be added.
+pub fn with_corrected_page(scene: fn()) {
+  with_scan(misread_page("p1"), () => {
+    for page in ["p2", "p3"] { scenarios.write_file(page, misread_page(page)) }
+    _ = output("correct s p1 1 0 harvest 8")
+    scene()
+  })
+}
+
+fn misread_page(name: Str) -> Text { "page {name}\nline 1\npath 90 0 harvist 8 pair 13\n" }
