@@ -6,7 +6,7 @@ import server/scenarios {
 }
 import ./helpers { output, with_no_store }
 
-const old_files = embed "golden/store-1/"
+const oldest_files = embed "golden/store-1/"
 const undivided_files = embed "golden/store-2/"
 const divided_files = embed "golden/store-3/"
 const files_without_ends = embed "golden/store-4/"
@@ -16,20 +16,32 @@ const files_ignoring_accents = embed "golden/store-7/"
 const files_with_soft_hyphens = embed "golden/store-8/"
 const type_case: [u8] = embed "golden/type-case.scan"
 
-// Runs a scene twice, where s is the old store as it was left, and then that store once merged.
-fn with_old_store(scene: fn()) {
-  is_merged = each(false, true)
+// Runs a scene where s is one of the golden stores, just as it was left.
+fn with_golden(files: [(Str, [u8])], scene: fn()) {
   with_no_store(() => {
-    for (name, contents) in old_files { write_file("s/{name}", contents) }
-    expect output("check s")
-      == "sound: 3 pages, 1,241 guesses, 3 segments, 2 unmerged corrections\n"
+    for (name, contents) in files { write_file("s/{name}", contents) }
+    scene()
+  })
+}
+
+// Runs a scene twice: on a golden store as it was left, and on that store once it's merged.
+fn with_golden_merged_or_not(files: [(Str, [u8])], scene: fn()) {
+  is_merged = each(false, true)
+  with_golden(files, () => {
     if is_merged { _ = output("merge s") }
     scene()
   })
 }
 
+test "the oldest store is sound, and holds what it did" with scenarios {
+  with_golden(oldest_files, () => {
+    expect output("check s")
+      == "sound: 3 pages, 1,241 guesses, 3 segments, 2 unmerged corrections\n"
+  })
+}
+
 test "an old store's scans and corrections are found" with scenarios {
-  with_old_store(() => {
+  with_golden_merged_or_not(oldest_files, () => {
     expect output("search s harvest fair") == "190\t1923-09 p1\tline 1\n160\t1923-10 p1\tline 2\n"
     expect output("search s fair sunday next") == "260\t1923-10 p1\tline 2\n"
     for phrase in ["tickets £5 or 2/6 at St. Mary’s Fête!", "TICKETS 5 or 2/6 at st mary's fête"] {
@@ -41,7 +53,7 @@ test "an old store's scans and corrections are found" with scenarios {
 }
 
 test "an old store takes new pages and corrections" with scenarios {
-  with_old_store(() => {
+  with_golden_merged_or_not(oldest_files, () => {
     _ = output("add s -", "page 1923-11 p1\nline 1\npath 10 0 harvest 8 supper 15")
     _ = output("correct s '1923-10 p1' 2 8 supper 14")
     expect output("search s harvest supper") == "180\t1923-10 p1\tline 2\n20\t1923-11 p1\tline 1\n"
@@ -50,7 +62,7 @@ test "an old store takes new pages and corrections" with scenarios {
 }
 
 test "every word in an old store is found as it was printed" with scenarios {
-  with_old_store(() => {
+  with_golden_merged_or_not(oldest_files, () => {
     paths = type_case.utf8_lossy().lines().filter(row => row.starts_with("path"))
     expect paths.size == 49
     for at, path in paths {
@@ -76,11 +88,7 @@ test "every word in an old store is found as it was printed" with scenarios {
 
 test "the words beside a dash are found in an old store, with or without a merge" with scenarios {
   files = if each(false, true) { divided_files } else { undivided_files }
-  is_merged = each(false, true)
-  with_no_store(() => {
-    for (name, contents) in files { write_file("s/{name}", contents) }
-    if is_merged { _ = output("merge s") }
-
+  with_golden_merged_or_not(files, () => {
     for (phrase, score, line) in [
       ("harvest fair", 180, 1),
       ("on", 90, 1),
@@ -98,15 +106,14 @@ test "the words beside a dash are found in an old store, with or without a merge
 }
 
 test "an old store's lines run as far as the guesses that it holds, hidden or not" with scenarios {
-  with_old_store(() => {
+  with_golden_merged_or_not(oldest_files, () => {
     expect output("show s '1923-09 p1'").contains("line 1\n# from 0 to 17\npath 90 4 harvest 12\n")
   })
 }
 
 test "a merge with nothing to fold brings an old store up to date, once" with scenarios {
   files = if each(false, true) { files_with_ends } else { files_without_ends }
-  with_no_store(() => {
-    for (name, contents) in files { write_file("s/{name}", contents) }
+  with_golden(files, () => {
     shown = output("show s p1")
     for _ in 0..2 {
       _ = output("merge s")
@@ -118,8 +125,7 @@ test "a merge with nothing to fold brings an old store up to date, once" with sc
 
 test "phrases cross an old store's lines, with or without a merge" with scenarios {
   is_merged = each(false, true)
-  with_no_store(() => {
-    for (name, contents) in files_without_ends { write_file("s/{name}", contents) }
+  with_golden(files_without_ends, () => {
     _ = output("erase s p1 4 5 8")
     if is_merged { _ = output("merge s") }
 
@@ -132,11 +138,7 @@ test "phrases cross an old store's lines, with or without a merge" with scenario
 }
 
 test "none of an old store's guesses is broken, until it's corrected" with scenarios {
-  is_merged = each(false, true)
-  with_no_store(() => {
-    for (name, contents) in files_without_ends { write_file("s/{name}", contents) }
-    if is_merged { _ = output("merge s") }
-
+  with_golden_merged_or_not(files_without_ends, () => {
     expect output("search s saturday") == "" and output("search s '&'") == ""
     expect output("search s '&-'") == "60\tp1\tline 4\n"
     _ = output("correct s p1 2 10 Satur- 16")
@@ -145,8 +147,7 @@ test "none of an old store's guesses is broken, until it's corrected" with scena
 }
 
 test "a store that kept its line ends and closing hyphens still has them" with scenarios {
-  with_no_store(() => {
-    for (name, contents) in files_with_ends { write_file("s/{name}", contents) }
+  with_golden(files_with_ends, () => {
     expect output("search s harvest fair on saturday") == "320\tp1\tlines 1-3\n"
     expect output("search s next week") == ""
   })
@@ -156,8 +157,7 @@ test "an old store's words are found whatever their accents, with or without a m
     with scenarios {
   files = if each(false, true) { files_ignoring_accents } else { files_listing_accents }
   is_merged = each(false, true)
-  with_no_store(() => {
-    for (name, contents) in files { write_file("s/{name}", contents) }
+  with_golden(files, () => {
     shown = output("show s p1")
     if is_merged { _ = output("merge s") }
 
@@ -173,17 +173,8 @@ test "an old store's words are found whatever their accents, with or without a m
   })
 }
 
-fn with_soft_hyphens(scene: fn()) {
-  is_merged = each(false, true)
-  with_no_store(() => {
-    for (name, contents) in files_with_soft_hyphens { write_file("s/{name}", contents) }
-    if is_merged { _ = output("merge s") }
-    scene()
-  })
-}
-
 test "a phrase with soft hyphens still finds what it did in an old store" with scenarios {
-  with_soft_hyphens(() => {
+  with_golden_merged_or_not(files_with_soft_hyphens, () => {
     // Each ~ stands for a soft hyphen.
     for (phrase, found) in [
       ("har~", "90\tp1\tline 1"),
@@ -202,7 +193,7 @@ test "a phrase with soft hyphens still finds what it did in an old store" with s
 
 test "an old guess that ends in a soft hyphen is found without it, but isn't joined"
     with scenarios {
-  with_soft_hyphens(() => {
+  with_golden_merged_or_not(files_with_soft_hyphens, () => {
     hyphen = each("", "-", "¬", "\u{ad}")
     expect output("search s har{hyphen} vest fair fete") == ""
     expect output("search s har{hyphen} vest fair fe te") == "400\tp1\tlines 1-3\n"
@@ -217,8 +208,7 @@ test "an old guess that ends in a soft hyphen is found without it, but isn't joi
 
 test "whatever fails, bringing an old store up to date changes no answer" with scenarios {
   set_time_limit(120s)
-  with_no_store(() => {
-    for (name, contents) in files_without_ends { write_file("s/{name}", contents) }
+  with_golden(files_without_ends, () => {
     check_all_or_nothing("merge s", reads: ["check s", "search s harvest fair", "show s p1"])
   })
 }
