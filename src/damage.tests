@@ -1,9 +1,9 @@
 // Runs every command on a store that's damaged in one place, and whose first segment has several
-// blocks. store.tests tries each byte of a smaller store.
+// blocks. The last tests try each byte of a smaller store.
 import server/scenarios {
   CommandResult, main_host, read_file_bytes, remove_file, run_command, write_file,
 }
-import ./helpers { output, refused, with_scan }
+import ./helpers { output, refused, with_scan, with_two_segments }
 
 // The three terms have lists of one size, which is too long for two to share a block.
 fn long_scan() -> Text {
@@ -149,5 +149,44 @@ test "a folder is a damaged store for as long as any of a store's files is left"
       4 => (1, "gazette: \"s\" isn't a store; make one with init\n")
       else => (3, "gazette: \"s/{lost[0]}\": no such file or folder\n")
     }
+  })
+}
+
+test "a file that's changed or cut anywhere is reported, and isn't merged" with scenarios {
+  set_time_limit(120s)
+  path = "s/{each("manifest", "overlays", "segment-1")}"
+  with_two_segments(() => {
+    sound = read_file_bytes(path) else panic("the store has this file")
+    answer = run_command("search s harvest fair")
+    report = CommandResult {
+      exit_code: 3,
+      stderr: "gazette: \"{path}\" is damaged; restore the store from a backup\n",
+    }
+
+    for at in 0..sound.size {
+      var changed = copy sound
+      changed[at] ^= 1
+      for contents in [changed[..], sound[..at]] {
+        write_file(path, contents)
+        for command in ["check s", "merge s", "search s harvest fair"] {
+          expect run_command(command) == report
+        }
+      }
+    }
+
+    write_file(path, sound)
+    expect run_command("search s harvest fair") == answer
+  })
+}
+
+test "a file that's missing or swapped isn't taken for an empty or a sound one" with scenarios {
+  with_two_segments(() => {
+    match each("overlays", "segment-1", "swap") {
+      "swap" => write_file("s/segment-1", read_file_bytes("s/segment-2") else panic("it was added"))
+      name => remove_file("s/{name}")
+    }
+
+    expect run_command("search s fair").exit_code == 3
+    expect run_command("merge s").exit_code == 3
   })
 }

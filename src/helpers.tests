@@ -42,3 +42,30 @@ pub fn with_corrected_page(scene: fn()) {
 }
 
 fn misread_page(name: Str) -> Text { "page {name}\nline 1\npath 90 0 harvist 8 pair 13\n" }
+
+pub fn fair_page(page: Str) -> Text {
+  "page {page}\nline 1\npath 80 0 harvest 8 fair 13\npath 30 8 pair 13\n"
+}
+
+// Runs a scene where the store has two segments and one correction. The scan file three is ready to
+// be added.
+pub fn with_two_segments(scene: fn()) {
+  with_scan(fair_page("p1"), () => {
+    _ = output("add s -", fair_page("p2"))
+    _ = output("correct s p2 1 0 village 8")
+    scenarios.write_file("three", fair_page("p3"))
+    scene()
+  })
+}
+
+// What to compare, to tell whether two such stores are the same.
+pub const reads: List<Text> = ["check s", "search s fair", "show s p1", "show s p2"]
+
+// One of each kind of change to that store, and a search.
+pub table Command | arguments: Str {
+  add             | "add s three"
+  correct         | "correct s p1 1 8 home 13"
+  erase           | "erase s p1 1 7 9"
+  merge           | "merge s"
+  search          | "search s harvest fair"
+}
