@@ -69,3 +69,28 @@ pub table Command | arguments: Str {
   merge           | "merge s"
   search          | "search s harvest fair"
 }
+
+const september = """
+  page sep-1
+  line 1
+  path 90 0 The 4 harvest 12 fair 17
+  path 40 4 harv 8 est 12
+  path 55 12 pair 17
+  page sep-2
+  line 3
+  path 30 0 harvest 8 fair, 13 again 19
+  """
+
+pub const october = """
+  page oct-1
+  line 2
+  path 70 0 harvest 8 fair 13
+  """
+
+// Runs a scene where the store has September's pages, and the scan file oct is ready to be added.
+pub fn with_september(scene: fn()) {
+  with_scan(september, () => {
+    scenarios.write_file("oct", october)
+    scene()
+  })
+}

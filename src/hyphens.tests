@@ -1,6 +1,6 @@
-// Runs the real main on words that are broken with "¬", a soft hyphen or U+2010.
-import server/scenarios
-import ./helpers { output, with_scan }
+// Runs the real main on words that are broken with "-", "¬", a soft hyphen or U+2010.
+import server/scenarios { run_command }
+import ./helpers { output, with_scan, with_september }
 
 const harvests = """
   page p1
@@ -54,5 +54,21 @@ test "any hyphen breaks a word, in a scan, a correction or a phrase" with scenar
     expect output("merge s") == ""
     expect output("search s har-vest")
       == "90\tp4\tlines 1-2\n80\tp1\tlines 1-2\n70\tp2\tlines 1-2\n60\tp3\tlines 4-5\n"
+  })
+}
+
+test "a broken guess is shown and counted apart, and is still a word of its own" with scenarios {
+  with_september(() => {
+    expect run_command(
+      "add s -",
+      input: "page p\nline 1\npath 50 0 har 4\npath 60 0 Har- 4",
+    ).exit_code == 0
+    _ = output("correct s p 1 4 vest- 9")
+    expect output("show s p")
+      == "page p\nline 1\npath 60 0 har- 4\npath 50 0 har 4\npath 100 4 vest- 9\n"
+    expect output("check s").contains("12 guesses")
+    for phrase in ["har vest", "har- vest-"] {
+      expect output("search s {phrase}") == "160\tp\tline 1\n"
+    }
   })
 }
