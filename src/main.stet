@@ -150,10 +150,10 @@ fn read_scans(source: Path?) -> scans.Batch {
   parser.finish()
 }
 
-fn add(folder: Path, source: Path?) -> Text {
+fn add(store_path: Path, source: Path?) -> Text {
   batch = read_scans(source)
   page_count = batch.pages.size
-  store.add(folder, batch)
+  store.add(store_path, batch)
   "added {page_count.with_noun("page", "pages")}\n"
 }
 
@@ -162,16 +162,17 @@ fn describe_lines(hit: Hit) -> Text {
   "lines {hit.first_line}-{hit.last_line}"
 }
 
-fn search(folder: Path, typed: Str, same_line: Bool) -> Text {
+fn search(store_path: Path, typed: Str, same_line: Bool) -> Text {
   query = Query { phrase: words.parse_phrase(typed), same_line }
-  pages = store.search(folder, query, Query { ..query, phrase: words.parse_literal_phrase(typed) })
+  pages =
+    store.search(store_path, query, Query { ..query, phrase: words.parse_literal_phrase(typed) })
   pages.map(found => "{found.hit.score}\t{found.page}\t{describe_lines(found.hit)}\n").join("")
 }
 
 // The output is in the form of a scan file, with a path for each guess.
-fn show(folder: Path, page: Str) -> Text {
+fn show(store_path: Path, page: Str) -> Text {
   var text = "page {page}\n"
-  for line in store.page_lines(folder, page) {
+  for line in store.page_lines(store_path, page) {
     span = line.span
     text.add("line {span.line}\n")
     has_both_ends = line.guesses.any(guess => guess.posting.start == span.start)
@@ -186,8 +187,8 @@ fn show(folder: Path, page: Str) -> Text {
   text
 }
 
-fn check(folder: Path) -> Text {
-  summary = store.check(folder)
+fn check(store_path: Path) -> Text {
+  summary = store.check(store_path)
   counts = [
     summary.pages.with_noun("page", "pages"),
     summary.guesses.with_noun("guess", "guesses"),
@@ -197,7 +198,7 @@ fn check(folder: Path) -> Text {
   "sound: {counts.join(", ")}\n"
 }
 
-fn correct(folder: Path, page: Str, line: LineNumber, path_text: Str) {
+fn correct(store_path: Path, page: Str, line: LineNumber, path_text: Str) {
   // It hides nothing beyond its own words.
   claim before store.correct(_, on_page, on_line, start, end, new_words) {
     on_page == page
@@ -207,16 +208,16 @@ fn correct(folder: Path, page: Str, line: LineNumber, path_text: Str) {
   }
 
   path = words.parse_path(unicode.words(path_text))
-  store.correct(folder, page, line, path[0].start, path[path.size - 1].end, path)
+  store.correct(store_path, page, line, path[0].start, path[path.size - 1].end, path)
 }
 
-fn erase(folder: Path, page: Str, line: LineNumber, start: Position, end: Position) {
+fn erase(store_path: Path, page: Str, line: LineNumber, start: Position, end: Position) {
   claim before store.correct(_, on_page, on_line, from, to, new_words) {
     on_page == page and (on_line, from, to) == (line, start, end) and new_words.is_empty()
   }
 
   if end <= start { fail BadPath.not_rising(start, end) }
-  store.correct(folder, page, line, start, end, [])
+  store.correct(store_path, page, line, start, end, [])
 }
 
 // Returns what to print. That's left until the store is unlocked, so that a pager holds nobody up.
@@ -232,16 +233,17 @@ fn run(command: Command) -> Text {
   }
 
   match command {
-    :init(folder) => store.create(folder.path())
-    :add(folder, source) => return add(folder.path(), source.path())
-    :search(folder, phrase, options) =>
-      return search(folder.path(), arguments.join(phrase), options.same_line)
-    :show(folder, page) => return show(folder.path(), page.typed)
-    :correct(folder, page, line, path) =>
-      correct(folder.path(), page.typed, line, arguments.join(path))
-    :erase(folder, page, line, start, end) => erase(folder.path(), page.typed, line, start, end)
-    :merge(folder) => store.merge(folder.path())
-    :check(folder) => return check(folder.path())
+    :init(store_path) => store.create(store_path.path())
+    :add(store_path, source) => return add(store_path.path(), source.path())
+    :search(store_path, phrase, options) =>
+      return search(store_path.path(), arguments.join(phrase), options.same_line)
+    :show(store_path, page) => return show(store_path.path(), page.typed)
+    :correct(store_path, page, line, path) =>
+      correct(store_path.path(), page.typed, line, arguments.join(path))
+    :erase(store_path, page, line, start, end) =>
+      erase(store_path.path(), page.typed, line, start, end)
+    :merge(store_path) => store.merge(store_path.path())
+    :check(store_path) => return check(store_path.path())
   }
 
   ""

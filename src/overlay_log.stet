@@ -1,5 +1,6 @@
-// The file that corrections are appended to. The manifest has the extent of the committed ones, so
-// there's no guessing whether its end was torn by a crash or damaged later.
+// The file that has the corrections since the last merge. It's saved whole each time it gains one,
+// and the manifest then commits that by recording its extent. So after a crash it may end with a
+// correction that was never committed, which is ignored.
 import bytes
 import crc
 import io

@@ -235,14 +235,14 @@ fn keep_half(edit halves: Map<Text, Waiting>, second: Str, first: Posting, befor
   keep_best(edit by_score, first.score, before)
 }
 
-// Returns the first halves of a word, by the second half that each needs.
-fn first_halves(
+// Returns the readings that go on by a first half of this word, by the second half that each needs.
+fn waiting_halves(
   so_far: Frontier?,
   lists: [Guesses],
   bounds: Bounds,
   wanted: Str,
 ) -> Map<Text, Waiting> {
-  claim are_first_halves(result, so_far, lists, bounds, wanted)
+  claim are_waiting_halves(result, so_far, lists, bounds, wanted)
 
   var halves = Map<Text, Waiting>()
   for list, guesses in lists {
@@ -310,7 +310,7 @@ fn extend_readings(
 ) -> List<Reading> {
   claim are_extensions(result, so_far, lists, bounds, wanted)
 
-  halves = first_halves(so_far, lists, bounds, wanted)
+  halves = waiting_halves(so_far, lists, bounds, wanted)
   joined = joined_word_readings(halves, lists, bounds)
   proof halves_are_joined(joined, halves, so_far, lists, bounds, wanted)
   var readings = whole_word_readings(so_far, lists, bounds, wanted)

@@ -175,7 +175,7 @@ spec fn has_visible_halves(
 }
 
 // Returns the first half of each visible broken word, and perhaps of some hidden ones.
-fn first_halves(sources: [Segment], corrected: Overlays) -> List<Text> {
+fn read_halves(sources: [Segment], corrected: Overlays) -> List<Text> {
   claim if succeeds { Extent.read never failed }
   claim every files: Files {
     if succeeds and reads_agree(files) and segments.are_sound(sources, files) {
@@ -206,7 +206,7 @@ fn sought_words(sources: [Segment], corrected: Overlays, query: Query) -> List<T
 
   spellings = words.with_soft_hyphens(query.phrase)
   if query.same_line { return spellings }
-  words.with_halves(query.phrase, first_halves(sources, corrected)) + spellings
+  words.with_halves(query.phrase, read_halves(sources, corrected)) + spellings
 }
 
 pub spec fn have_distinct_names(pages: [Page]) -> Bool {

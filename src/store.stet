@@ -31,8 +31,8 @@ pub type Refusal =
 pub Refusal is Shown {
   fn text(self) -> LogLine {
     match self {
-      :not_empty(folder) => "{folder} isn't empty"
-      :not_a_store(folder) => "{folder} isn't a store; make one with init"
+      :not_empty(path) => "{path} isn't empty"
+      :not_a_store(path) => "{path} isn't a store; make one with init"
       :page_exists(name) => "page {name} is already in the store"
       :no_such_page(name) => "there's no page {name}"
       :no_such_line(page) => "page {page.name} ends at line {page.line_count}"

@@ -207,7 +207,7 @@ spec fn keeps_half(
   }
 }
 
-spec fn are_first_halves(
+spec fn are_waiting_halves(
   halves: Map<Text, Waiting>,
   so_far: Frontier?,
   lists: [Guesses],
@@ -276,7 +276,7 @@ proof fn halves_are_joined(
   bounds: Bounds,
   wanted: Str,
 ) {
-  require are_first_halves(halves, so_far, lists, bounds, wanted)
+  require are_waiting_halves(halves, so_far, lists, bounds, wanted)
   require are_joined_words(joined, halves, lists, bounds)
 
   claim every reading in joined {
