@@ -41,34 +41,9 @@ Search is cli.Cli
 const exit_refused = 1
 const exit_storage_failed = 3
 
-// These are the only ways to change a file, so the rules below cover any command that's added.
-claim never uses files except [
-  files.read,
-  locks.to_read,
-  locks.to_change,
-  io.Folder.open_to_edit,
-  io.Folder.open_or_create,
-  io.Folder.sync,
-  io.Folder.remove,
-  Manifest.save,
-  segments.write,
-  overlay_log.append,
-]
-
-// A command opens just one folder, and names no other path but a scan file's. So its lock and all
-// its files are in the same folder, whatever takes that one's place meanwhile.
-spec fn has_opened_no_folder() -> Bool {
-  io.Folder.open_to_read never called
-    and io.Folder.open_to_edit never called
-    and io.Folder.open_or_create never called
-}
-
-claim before io.Folder.open_to_read(_) { has_opened_no_folder() }
-claim before io.Folder.open_to_edit(_) { has_opened_no_folder() }
-claim before io.Folder.open_or_create(_) { has_opened_no_folder() }
-
-// None of these takes a path below that folder. None changes a file in place either, since a copy
-// of the store may share it by a hard link.
+// These are the only calls that reach a file, so the rules below cover any command that's added.
+// None takes a path below a store's folder. None changes a file in place either, since a copy of
+// the store may share it by a hard link.
 claim never uses files except [
   read_scans,
   io.Folder.open_to_read,
@@ -88,6 +63,35 @@ claim never uses files except [
   io.File.lock,
   io.File.read_exact,
 ]
+
+// Only three functions save a file, and the only other files that are made are the queue's.
+claim never uses io.Folder.save except [Manifest.save, overlay_log.append]
+claim never uses io.Folder.save_with except [segments.write]
+claim never uses io.Folder.open_to_write except [locks.to_change]
+
+// A store's bytes are only read through the two functions that test their checksums.
+claim never uses io.Folder.read except [manifests.load]
+claim never uses io.File.read_exact except [Extent.read]
+
+// Only two functions take locks.
+claim never uses io.Folder.lock except [locks.to_read, locks.to_change]
+claim never uses io.File.lock except [locks.to_read, locks.to_change]
+
+// A file is opened or asked about only to read it, to see that it's there, or to queue.
+claim never uses io.Folder.open except [Extent.read, locks.to_read]
+claim never uses io.Folder.stat except [io.Folder.exists, locks.to_read, locks.to_change]
+
+// A command opens just one folder, and names no other path but a scan file's. So its lock and all
+// its files are in the same folder, whatever takes that one's place meanwhile.
+spec fn has_opened_no_folder() -> Bool {
+  io.Folder.open_to_read never called
+    and io.Folder.open_to_edit never called
+    and io.Folder.open_or_create never called
+}
+
+claim before io.Folder.open_to_read(_) { has_opened_no_folder() }
+claim before io.Folder.open_to_edit(_) { has_opened_no_folder() }
+claim before io.Folder.open_or_create(_) { has_opened_no_folder() }
 
 spec fn has_locked_alone() -> Bool { locks.to_change returned _ and locks.to_read never called }
 
@@ -115,25 +119,7 @@ claim before Manifest.save(_, _) {
 // Nothing is removed while a new segment is still waiting to be committed.
 claim before io.Folder.remove(_, _, _) { segments.write never called or Manifest.save returned _ }
 
-// A store's bytes are only read through the two functions that test their checksums.
-claim never uses files.read except [
-  Extent.read,
-  manifests.load,
-  read_scans,
-  io.Folder.open_to_read,
-  io.Folder.exists,
-  io.Folder.list,
-  locks.to_read,
-  locks.to_change,
-  io.Folder.open_to_edit,
-  io.Folder.open_or_create,
-  io.Folder.sync,
-  io.Folder.remove,
-  Manifest.save,
-  segments.write,
-  overlay_log.append,
-]
-
+// Once a checksum has failed, nothing is committed or removed.
 claim before Manifest.save(_, _) { has_met_no_damage() }
 claim before io.Folder.remove(_, _, _) { has_met_no_damage() }
 
@@ -141,6 +127,8 @@ claim before io.Folder.remove(_, _, _) { has_met_no_damage() }
 type BadRow { number: Int, message: Text }
 
 fn read_scans(source: Path?) -> scans.Batch {
+  claim never uses files except [files.read]
+
   var parser = scans.Parser(), number = 0
   io.reader_or_stdin(source).each_line(row => {
     number += 1
