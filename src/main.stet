@@ -14,7 +14,8 @@ import ./scans
 import ./searches { Query }
 import ./segments
 import ./store { has_met_no_damage }
-import ./words { BadPath, Position }
+import ./word_paths { BadPath }
+import ./words { Position }
 
 // Searches scanned pages through every reading of their words.
 type Command =
@@ -195,7 +196,7 @@ fn correct(store_path: Path, page: Str, line: LineNumber, path_text: Str) {
       and (any word in new_words { word.end == end })
   }
 
-  path = words.parse_path(unicode.words(path_text))
+  path = word_paths.parse_path(unicode.words(path_text))
   store.correct(store_path, page, line, path[0].start, path[path.size - 1].end, path)
 }
 

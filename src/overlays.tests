@@ -1,3 +1,5 @@
+import ./word_paths
+
 fn guess(start: Int, end: Int, score: Int = 50, line: LineNumber = 1) -> Posting {
   Posting { page: 0, line, start, end, score }
 }
@@ -7,7 +9,7 @@ fn erasure(start: Int, end: Int) -> Correction {
 }
 
 fn replacement(path: Str) -> Correction {
-  path_words = words.parse_path(path.words().list())
+  path_words = word_paths.parse_path(path.words().list())
   span = erasure(path_words[0].start, path_words[path_words.size - 1].end).span
   Correction { span, words: path_words }
 }

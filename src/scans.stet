@@ -6,6 +6,7 @@
 //     path 35 0 harv 5 est 8
 import unicode
 import ./postings { LineNumber, Posting, Span }
+import ./word_paths
 import ./words { Score, Word }
 
 pub data Page { name: Text, line_count: Int }
@@ -59,7 +60,7 @@ pub fn Parser.finish(take self) -> Batch {
 }
 
 fn Parser.begin_page(edit self, name: Str) {
-  if name.is_empty() or words.has_control_character(name) { fail BadScan.bad_page_name }
+  if name.is_empty() or word_paths.has_control_character(name) { fail BadScan.bad_page_name }
   if not @names.add(name) { fail BadScan.repeated_page }
   @end_line()
   @batch.pages.push(Page { name, line_count: 0 })
@@ -69,7 +70,7 @@ fn Parser.begin_line(edit self, fields: [Str]) {
   @end_line()
   edit page = @batch.pages.last() else fail BadScan.line_outside_page
   [field] = fields else fail BadScan.bad_line_number
-  number = words.whole_number(field) else fail BadScan.bad_line_number
+  number = word_paths.whole_number(field) else fail BadScan.bad_line_number
   if number <= page.line_count { fail BadScan.bad_line_number }
   page.line_count = number
 }
@@ -79,9 +80,9 @@ fn Parser.current_line(self) -> LineNumber? { LineNumber.of((try @batch.pages.la
 fn Parser.add_path(edit self, fields: [Str]) {
   if @current_line() is none { fail BadScan.path_outside_line }
   number =
-    words.whole_number(fields.first() else fail BadScan.bad_score) else fail BadScan.bad_score
+    word_paths.whole_number(fields.first() else fail BadScan.bad_score) else fail BadScan.bad_score
   score = Score.of(number) else fail BadScan.bad_score
-  for word in words.parse_path(fields[1..]) {
+  for word in word_paths.parse_path(fields[1..]) {
     edit best = @guesses.get_or_insert(word, score)
     best = max(best, score)
   }

@@ -49,5 +49,5 @@ test "each mistake is named" {
   expect parse(
     "page a\nline 1\npath {each("", "101 0 x 1", "-1 0 x 1", "0.5 0 x 1")}"
   ) fails BadScan.bad_score
-  expect parse("page a\nline 1\npath 5 1 x 0") fails words.BadPath.not_rising(1, 0)
+  expect parse("page a\nline 1\npath 5 1 x 0") fails word_paths.BadPath.not_rising(1, 0)
 }
