@@ -4,6 +4,7 @@
 //
 // A word may also be joined from two halves across a line's end, and then has the lower score.
 import ./bounds { Bounds, have_same_lines }
+import ./lookups
 import ./postings { LineNumber, PageId, Posting }
 import ./words { Position, Score, second_half, soft_hyphen }
 
@@ -467,7 +468,7 @@ pub data Candidates { sought: List<Text>, lists: List<Guesses>, bounds: Bounds }
 
 // Whether `b` has all that a reading of the phrase through `a` could use.
 pub spec fn are_among(a: Candidates, b: Candidates, phrase: [Text]) -> Bool {
-  words.has_spellings(b.sought, phrase)
+  lookups.has_spellings(b.sought, phrase)
     and (every list in a.lists, posting in list.postings {
       if any word in list.words { b.sought.has(word) } {
         has_guess(b.lists, list.words, list.is_broken, posting)
@@ -476,7 +477,7 @@ pub spec fn are_among(a: Candidates, b: Candidates, phrase: [Text]) -> Bool {
     and (a.bounds.is_empty()
       or (have_same_lines(a.bounds, b.bounds) and every list in a.lists {
         if list.is_broken and not list.postings.is_empty() and list.words.last() is some(first) {
-          words.has_halves(b.sought, phrase, first)
+          lookups.has_halves(b.sought, phrase, first)
         }
       }))
 }

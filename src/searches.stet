@@ -2,6 +2,7 @@
 import ./bounds { Bounds }
 import ./extents { Extent }
 import ./lines
+import ./lookups
 import ./merges
 import ./overlays { Correction, Overlays }
 import ./phrases { Candidates, Guesses, Hit }
@@ -30,7 +31,8 @@ spec fn are_visible(
     }
   })
     and every term: Text, posting: Posting {
-      if words.holds_any(term, sought) and is_visible(sources, corrections, files, term, posting) {
+      if lookups.holds_any(term, sought)
+          and is_visible(sources, corrections, files, term, posting) {
         phrases.has_guess(lists, words.divide(term), words.is_broken(term), posting)
       }
     }
@@ -64,7 +66,7 @@ fn sealed_lists(sources: [Segment], lookup: Lookup) -> Map<Text, List<Posting>> 
     if succeeds and reads_agree(files) and segments.are_sound(sources, files) {
       every term: Text, posting: Posting {
         is_listed(result, term, posting)
-          == (words.holds_any(term, lookup.sought)
+          == (lookups.holds_any(term, lookup.sought)
             and segments.is_sealed(sources, files, term, posting))
       }
     }
@@ -124,7 +126,7 @@ fn visible_guesses(sources: [Segment], corrected: Overlays, sought: [Text]) -> L
   added = corrected.terms()
   for at, term in added {
     invariant every done in added[..at] {
-      if words.holds_any(done, sought) { sealed.has(done) }
+      if lookups.holds_any(done, sought) { sealed.has(done) }
     }
 
     invariant every other: Text, posting: Posting {
@@ -137,7 +139,7 @@ fn visible_guesses(sources: [Segment], corrected: Overlays, sought: [Text]) -> L
   prove every files: Files, term: Text, posting: Posting {
     if reads_agree(files)
         and segments.are_sound(sources, files)
-        and words.holds_any(term, sought)
+        and lookups.holds_any(term, sought)
         and is_visible(sources, corrected.corrections, files, term, posting) {
       sealed.has(term)
     }
@@ -154,11 +156,11 @@ spec fn is_enough(
   files: Files,
   query: Query,
 ) -> Bool {
-  words.has_spellings(sought, query.phrase)
+  lookups.has_spellings(sought, query.phrase)
     and (query.same_line or every term: Text, posting: Posting {
       if is_visible(sources, corrections, files, term, posting)
           and words.first_half(term) is some(half) {
-        words.has_halves(sought, query.phrase, half)
+        lookups.has_halves(sought, query.phrase, half)
       }
     })
 }
@@ -204,9 +206,9 @@ fn sought_words(sources: [Segment], corrected: Overlays, query: Query) -> List<T
     }
   }
 
-  spellings = words.with_soft_hyphens(query.phrase)
+  spellings = lookups.with_soft_hyphens(query.phrase)
   if query.same_line { return spellings }
-  words.with_halves(query.phrase, read_halves(sources, corrected)) + spellings
+  lookups.with_halves(query.phrase, read_halves(sources, corrected)) + spellings
 }
 
 pub spec fn have_distinct_names(pages: [Page]) -> Bool {

@@ -11,6 +11,7 @@ import crc
 import io
 import ./bounds { Bounds, Mark }
 import ./extents { Damaged, Extent }
+import ./lookups
 import ./postings { PageId, Posting, Span }
 import ./scans { Page }
 import ./words
@@ -418,7 +419,7 @@ pub fn Lookup.new(sought: [Text]) -> Lookup {
 }
 
 pub fn Lookup.wants(self, term: Str) -> Bool {
-  claim result == words.holds_any(term, @sought)
+  claim result == lookups.holds_any(term, @sought)
 
   // It's faster not to copy a plain term.
   if words.is_plain(term) {
@@ -450,7 +451,7 @@ pub fn Segment.lists_for(self, lookup: Lookup) -> List<TermList> {
     if succeeds and reads_agree(files) and @is_sound(files) {
       every term: Text, posting: Posting {
         has_posting(result, term, posting)
-          == (words.holds_any(term, lookup.sought)
+          == (lookups.holds_any(term, lookup.sought)
             and has_posting(files.of(self).lists, term, posting))
       }
     }
@@ -464,7 +465,7 @@ pub fn Segment.lists_for(self, lookup: Lookup) -> List<TermList> {
         every list: TermList {
           found.has(list)
             == (contents.lists[..contents.starts[index]].has(list)
-              and words.holds_any(list.term, lookup.sought))
+              and lookups.holds_any(list.term, lookup.sought))
         }
       }
     }

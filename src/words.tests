@@ -142,8 +142,3 @@ test "a closing hyphen changes none of the words before it" (ending: Text) {
     if not is_all_punctuation(word) { expect divide(term("{word}-")) == divide(term(word)) }
   }
 }
-
-test "only the halves that could make one of a phrase's words are sought" {
-  expect with_halves(["harvest", "well-known"], ["har", "well", "harvest", "vest", "har"])
-    == ["harvest", "well-known", "har", "vest", "well", "known"]
-}
