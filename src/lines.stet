@@ -1,10 +1,10 @@
-// Which of a page's lines a correction may name, and how corrections add and lengthen lines.
+// Which of a page's lines a correction may name, and where a store's lines start and end.
 import ./bounds { Bounds, Mark }
 import ./extents { Extent }
 import ./overlays { Correction }
-import ./postings { LineNumber, PageId, Span }
+import ./postings { LineNumber, PageId, Posting, Span }
 import ./scans { Page }
-import ./segments { Files, Segment, reads_agree }
+import ./segments { Files, Segment, any_posting_reaches, reads_agree }
 import ./words { Word }
 
 // Only the line just after the last can be added, and only by writing words on it.
@@ -77,6 +77,54 @@ fn cover_words(edit known: Bounds, corrections: [Correction]) {
   }
 }
 
+fn cover_spans(edit known: Bounds, spans: [Span]) {
+  claim every mark: Mark {
+    known.reaches(mark) == ((old known).reaches(mark) or bounds.any_reaches(spans, mark))
+  }
+
+  for span in spans { known.cover(span) }
+}
+
+fn cover_postings(edit known: Bounds, list: [Posting]) {
+  claim every mark: Mark {
+    known.reaches(mark)
+      == ((old known).reaches(mark) or any posting in list { bounds.reaches(posting.span(), mark) })
+  }
+
+  for posting in list { known.cover(posting.span()) }
+}
+
+// Adds a segment's lines to `known`. If an earlier build wrote it, that takes reading every list.
+fn cover_segment(edit known: Bounds, segment: Segment) {
+  claim if succeeds { Extent.read never failed }
+  claim every files: Files {
+    if succeeds and reads_agree(files) and segment.is_sound(files) {
+      every mark: Mark {
+        known.reaches(mark) == ((old known).reaches(mark) or files.of(segment).reaches(mark))
+      }
+    }
+  }
+
+  if segment.read_lines() is some(spans) {
+    cover_spans(edit known, spans)
+    return
+  }
+
+  var cursor = segment.cursor()
+  while cursor.next() is some(list) {
+    invariant every files: Files {
+      if reads_agree(files) and segment.is_sound(files) {
+        cursor.is_sound(files) and every mark: Mark {
+          (known.reaches(mark) or any_posting_reaches(cursor.remaining(files), mark))
+            == ((old known).reaches(mark) or any_posting_reaches(files.of(segment).lists, mark))
+        }
+      }
+    }
+
+    cover_postings(edit known, list.postings)
+  }
+}
+
 pub fn read_bounds(sources: [Segment], corrections: [Correction]) -> Bounds {
   claim if succeeds { Extent.read never failed }
   claim every files: Files {
@@ -93,17 +141,28 @@ pub fn read_bounds(sources: [Segment], corrections: [Correction]) -> Bounds {
       }
     }
 
-    segment.cover_lines(edit known, only_page: none)
+    cover_segment(edit known, segment)
   }
 
   cover_words(edit known, corrections)
   known
 }
 
-// Returns each line of one of a segment's pages that has ever had a guess, in order.
+// Returns each line of one of a segment's pages that has ever had a guess, in order. This is far
+// quicker than working out every page's.
 pub fn read_page_bounds(segment: Segment, corrections: [Correction], page: PageId) -> List<Span> {
+  claim if succeeds { Extent.read never failed }
+
   var known = Bounds()
-  segment.cover_lines(edit known, only_page: page)
+  if segment.read_lines() is some(spans) {
+    cover_spans(edit known, spans.filter(span => span.page == page))
+  } else {
+    var cursor = segment.cursor()
+    while cursor.next() is some(list) {
+      cover_postings(edit known, list.postings.filter(posting => posting.page == page))
+    }
+  }
+
   cover_words(edit known, corrections.filter(made => made.span.page == page))
   known.spans().sorted_by(span => span.line)
 }
