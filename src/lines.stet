@@ -5,6 +5,7 @@ import ./overlays { Correction }
 import ./postings { LineNumber, PageId, Posting, Span }
 import ./scans { Page }
 import ./segments { Files, Segment, any_posting_reaches, reads_agree }
+import ./snapshots { Snapshot }
 import ./words { Word }
 
 // Only the line just after the last can be added, and only by writing words on it.
@@ -44,25 +45,18 @@ spec fn any_word_reaches(corrections: [Correction], mark: Mark) -> Bool {
   }
 }
 
-// A line runs just as far as it was sealed or a correction's word goes, hidden or not.
-pub spec fn is_reached(
-  sources: [Segment],
-  corrections: [Correction],
-  files: Files,
-  mark: Mark,
-) -> Bool {
-  any_word_reaches(corrections, mark) or any segment in sources { files.of(segment).reaches(mark) }
+spec fn any_segment_reaches(sources: [Segment], files: Files, mark: Mark) -> Bool {
+  any segment in sources { files.of(segment).reaches(mark) }
 }
 
-pub spec fn are_bounds(
-  known: Bounds,
-  sources: [Segment],
-  corrections: [Correction],
-  files: Files,
-) -> Bool {
-  every mark: Mark {
-    known.reaches(mark) == is_reached(sources, corrections, files, mark)
-  }
+// A line runs just as far as it was sealed or a correction's word goes, hidden or not.
+pub spec fn is_reached(snapshot: Snapshot, files: Files, mark: Mark) -> Bool {
+  any_segment_reaches(snapshot.segments, files, mark)
+    or any_word_reaches(snapshot.corrections, mark)
+}
+
+pub spec fn are_bounds(known: Bounds, snapshot: Snapshot, files: Files) -> Bool {
+  every mark: Mark { known.reaches(mark) == is_reached(snapshot, files, mark) }
 }
 
 fn cover_words(edit known: Bounds, corrections: [Correction]) {
@@ -125,44 +119,47 @@ fn cover_segment(edit known: Bounds, segment: Segment) {
   }
 }
 
-pub fn read_bounds(sources: [Segment], corrections: [Correction]) -> Bounds {
+pub fn read_bounds(snapshot: Snapshot) -> Bounds {
   claim if succeeds { Extent.read never failed }
   claim every files: Files {
-    if succeeds and reads_agree(files) and segments.are_sound(sources, files) {
-      are_bounds(result, sources, corrections, files)
-    }
+    if succeeds and snapshot.is_read_from(files) { are_bounds(result, snapshot, files) }
   }
 
   var known = Bounds()
-  for at, segment in sources {
+  for at, segment in snapshot.segments {
     invariant every files: Files {
-      if reads_agree(files) and segments.are_sound(sources, files) {
-        are_bounds(known, sources[..at], [], files)
+      if snapshot.is_read_from(files) {
+        every mark: Mark {
+          known.reaches(mark) == any_segment_reaches(snapshot.segments[..at], files, mark)
+        }
       }
     }
 
     cover_segment(edit known, segment)
   }
 
-  cover_words(edit known, corrections)
+  cover_words(edit known, snapshot.corrections)
   known
 }
 
-// Returns each line of one of a segment's pages that has ever had a guess, in order. This is far
-// quicker than working out every page's.
-pub fn read_page_bounds(segment: Segment, corrections: [Correction], page: PageId) -> List<Span> {
+// Returns each line of one page that has ever had a guess, in order. This is far quicker than
+// working out every page's.
+pub fn read_page_bounds(snapshot: Snapshot, page: PageId) -> List<Span> {
   claim if succeeds { Extent.read never failed }
 
   var known = Bounds()
-  if segment.read_lines() is some(spans) {
-    cover_spans(edit known, spans.filter(span => span.page == page))
-  } else {
+  for segment in snapshot.segments {
+    if segment.read_lines() is some(spans) {
+      cover_spans(edit known, spans.filter(span => span.page == page))
+      continue
+    }
+
     var cursor = segment.cursor()
     while cursor.next() is some(list) {
       cover_postings(edit known, list.postings.filter(posting => posting.page == page))
     }
   }
 
-  cover_words(edit known, corrections.filter(made => made.span.page == page))
+  cover_words(edit known, snapshot.corrections.filter(made => made.span.page == page))
   known.spans().sorted_by(span => span.line)
 }

@@ -3,13 +3,10 @@ import io
 import ./bounds { Mark }
 import ./extents { Extent }
 import ./lines
-import ./overlays { Correction, Overlays }
+import ./overlays { Overlays }
 import ./postings { Posting }
-import ./scans { Page }
-import ./segments {
-  Contents, Cursor, Files, Saved, Segment, TermList, Writer, has_posting, reads_agree,
-}
-import ./visibility { is_visible }
+import ./segments { Contents, Cursor, Files, Saved, TermList, Writer, has_posting, reads_agree }
+import ./snapshots { Snapshot }
 
 part proofs/merges
 
@@ -39,37 +36,38 @@ pub spec fn Merge.owes(self, files: Files, term: Str, posting: Posting) -> Bool 
     or (overlays.adds(@overlays.corrections, term, posting) and @has_head(term))
 }
 
-pub fn Merge.new(sources: [Segment], take corrected: Overlays) -> Merge {
+pub fn Merge.new(snapshot: Snapshot) -> Merge {
   claim every files: Files {
-    if succeeds and reads_agree(files) and segments.are_sound(sources, files) {
+    if succeeds and snapshot.is_read_from(files) {
       result.is_sound(files) and every term: Text, posting: Posting {
-        result.owes(files, term, posting)
-          == is_visible(sources, corrected.corrections, files, term, posting)
+        result.owes(files, term, posting) == snapshot.is_visible(files, term, posting)
       }
     }
   }
 
+  corrected = Overlays.of(snapshot.corrections)
   heads =
     corrected.terms().map(term => Head { list: TermList { term, postings: [] }, cursor: none })
   var merge = Merge {
     overlays: corrected,
-    cursors: sources.map(segment => segment.cursor()),
+    cursors: snapshot.segments.map(segment => segment.cursor()),
     heads: Heap.of(heads, comes_first),
   }
 
-  for cursor in 0..sources.size {
-    invariant identical(merge.overlays, old corrected), merge.cursors.size == sources.size
+  for cursor in 0..snapshot.segments.size {
+    invariant merge.overlays.corrections == snapshot.corrections
+    invariant merge.cursors.size == snapshot.segments.size
     invariant every term: Text, posting: Posting {
       if overlays.adds(merge.overlays.corrections, term, posting) { merge.has_head(term) }
     }
 
     invariant every files: Files {
-      if reads_agree(files) and segments.are_sound(sources, files) {
+      if snapshot.is_read_from(files) {
         merge.has_sound_parts(files)
           and (every started in 0..cursor { merge.is_led(files, started) })
           and every term: Text, posting: Posting {
             merge.has_sealed(files, term, posting)
-              == segments.is_sealed(sources, files, term, posting)
+              == segments.is_sealed(snapshot.segments, files, term, posting)
           }
       }
     }
@@ -187,51 +185,36 @@ pub fn Merge.next(edit self) -> TermList? {
   }
 }
 
-// Whether `merged` has just the postings that are visible in these segments and corrections.
-pub spec fn is_merged(
-  merged: [TermList],
-  sources: [Segment],
-  corrections: [Correction],
-  files: Files,
-) -> Bool {
+// Whether `merged` has just the postings that are visible in the snapshot.
+pub spec fn is_merged(merged: [TermList], snapshot: Snapshot, files: Files) -> Bool {
   every term: Text, posting: Posting {
-    has_posting(merged, term, posting) == is_visible(sources, corrections, files, term, posting)
+    has_posting(merged, term, posting) == snapshot.is_visible(files, term, posting)
   }
 }
 
-// Whether each line of `merged` starts and ends where it does in these segments and corrections.
-pub spec fn keeps_lines(
-  merged: Contents,
-  sources: [Segment],
-  corrections: [Correction],
-  files: Files,
-) -> Bool {
+// Whether each line of `merged` starts and ends where it does in the snapshot.
+pub spec fn keeps_lines(merged: Contents, snapshot: Snapshot, files: Files) -> Bool {
   merged.lines is not none and every mark: Mark {
-    merged.reaches(mark) == lines.is_reached(sources, corrections, files, mark)
+    merged.reaches(mark) == lines.is_reached(snapshot, files, mark)
   }
 }
 
-fn push_merged(
-  edit writer: Writer,
-  add: fn([u8]) fails io.Error,
-  sources: [Segment],
-  corrections: [Correction],
-) {
+fn push_merged(edit writer: Writer, add: fn([u8]) fails io.Error, snapshot: Snapshot) {
   claim if succeeds { Extent.read never failed }
 
   spec was_empty = (old writer).contents.lists.is_empty()
   claim every files: Files {
-    if succeeds and was_empty and reads_agree(files) and segments.are_sound(sources, files) {
-      is_merged(writer.contents.lists, sources, corrections, files)
+    if succeeds and was_empty and snapshot.is_read_from(files) {
+      is_merged(writer.contents.lists, snapshot, files)
     }
   }
 
-  var lists = Merge(sources, Overlays.of(corrections))
+  var lists = Merge(snapshot)
   while lists.next() is some(list) {
     invariant every files: Files {
-      if was_empty and reads_agree(files) and segments.are_sound(sources, files) {
+      if was_empty and snapshot.is_read_from(files) {
         lists.is_sound(files) and every term: Text, posting: Posting {
-          is_visible(sources, corrections, files, term, posting)
+          snapshot.is_visible(files, term, posting)
             == (has_posting(writer.contents.lists, term, posting)
               or lists.owes(files, term, posting))
         }
@@ -242,31 +225,25 @@ fn push_merged(
   }
 }
 
-// Saves one segment that can take the place of these segments and corrections.
-pub fn write(
-  folder: io.Folder,
-  name: Str,
-  pages: [Page],
-  sources: [Segment],
-  corrections: [Correction],
-) -> Saved {
+// Saves one segment that can take the place of the snapshot's segments and corrections.
+pub fn write(folder: io.Folder, name: Str, snapshot: Snapshot) -> Saved {
   claim if succeeds { Extent.read never failed }
-  claim if succeeds { result.pages == pages }
+  claim if succeeds { result.pages == snapshot.pages }
   claim every files: Files {
-    if succeeds and reads_agree(files) and segments.are_sound(sources, files) {
-      is_merged(result.contents.lists, sources, corrections, files)
-        and keeps_lines(result.contents, sources, corrections, files)
+    if succeeds and snapshot.is_read_from(files) {
+      is_merged(result.contents.lists, snapshot, files)
+        and keeps_lines(result.contents, snapshot, files)
     }
   }
 
   // The halves are listed afresh, but damage to the old lists still has to be reported.
-  for segment in sources { _ = segment.read_halves() }
+  for segment in snapshot.segments { _ = segment.read_halves() }
 
   segments.write(
     folder,
     name,
-    pages,
-    lines.read_bounds(sources, corrections).spans(),
-    (edit writer, add) => push_merged(edit writer, add, sources, corrections),
+    snapshot.pages,
+    lines.read_bounds(snapshot).spans(),
+    (edit writer, add) => push_merged(edit writer, add, snapshot),
   )
 }

@@ -1,15 +1,15 @@
-// Answers a search from a store's segments, pages and corrections.
+// Answers a search from a snapshot of a store.
 import ./bounds { Bounds }
 import ./extents { Extent }
 import ./lines
 import ./lookups
 import ./merges
-import ./overlays { Correction, Overlays }
+import ./overlays { Overlays }
 import ./phrases { Candidates, Guesses, Hit }
 import ./postings { PageId, Posting }
 import ./scans { Page }
-import ./segments { Files, Lookup, Saved, Segment, TermList, reads_agree }
-import ./visibility { is_visible }
+import ./segments { Files, Lookup, Saved, TermList }
+import ./snapshots { Snapshot }
 import ./words
 
 part searches/answers, proofs/searches
@@ -37,20 +37,20 @@ fn gather(edit by_term: Map<Text, List<Posting>>, take lists: List<TermList>) {
 }
 
 // Returns the sealed postings of each term that holds a sought word.
-fn sealed_lists(sources: [Segment], lookup: Lookup) -> Map<Text, List<Posting>> {
+fn sealed_lists(snapshot: Snapshot, lookup: Lookup) -> Map<Text, List<Posting>> {
   claim if succeeds { Extent.read never failed }
   claim every files: Files {
-    if succeeds and reads_agree(files) and segments.are_sound(sources, files) {
+    if succeeds and snapshot.is_read_from(files) {
       every term: Text, posting: Posting {
         is_listed(result, term, posting)
           == (lookups.holds_any(term, lookup.sought)
-            and segments.is_sealed(sources, files, term, posting))
+            and segments.is_sealed(snapshot.segments, files, term, posting))
       }
     }
   }
 
   var sealed = Map<Text, List<Posting>>()
-  for segment in sources { gather(edit sealed, segment.lists_for(lookup)) }
+  for segment in snapshot.segments { gather(edit sealed, segment.lists_for(lookup)) }
 
   sealed
 }
@@ -80,15 +80,15 @@ fn corrected_guesses(take sealed: Map<Text, List<Posting>>, corrected: Overlays)
   lists
 }
 
-fn visible_guesses(sources: [Segment], corrected: Overlays, sought: [Text]) -> List<Guesses> {
+fn visible_guesses(snapshot: Snapshot, corrected: Overlays, sought: [Text]) -> List<Guesses> {
+  proved require corrected.corrections == snapshot.corrections
+
   claim every files: Files {
-    if succeeds and reads_agree(files) and segments.are_sound(sources, files) {
-      are_visible(result, sources, corrected.corrections, files, sought)
-    }
+    if succeeds and snapshot.is_read_from(files) { are_visible(result, snapshot, files, sought) }
   }
 
   lookup = Lookup(sought)
-  var sealed = sealed_lists(sources, lookup)
+  var sealed = sealed_lists(snapshot, lookup)
   spec before = sealed
   added = corrected.terms()
   for at, term in added {
@@ -104,10 +104,9 @@ fn visible_guesses(sources: [Segment], corrected: Overlays, sought: [Text]) -> L
   }
 
   prove every files: Files, term: Text, posting: Posting {
-    if reads_agree(files)
-        and segments.are_sound(sources, files)
+    if snapshot.is_read_from(files)
         and lookups.holds_any(term, sought)
-        and is_visible(sources, corrected.corrections, files, term, posting) {
+        and snapshot.is_visible(files, term, posting) {
       sealed.has(term)
     }
   }
@@ -116,19 +115,24 @@ fn visible_guesses(sources: [Segment], corrected: Overlays, sought: [Text]) -> L
 }
 
 // Returns the first half of each visible broken word, and perhaps of some hidden ones.
-fn read_halves(sources: [Segment], corrected: Overlays) -> List<Text> {
+fn read_halves(snapshot: Snapshot, corrected: Overlays) -> List<Text> {
+  proved require corrected.corrections == snapshot.corrections
+
   claim if succeeds { Extent.read never failed }
   claim every files: Files {
-    if succeeds and reads_agree(files) and segments.are_sound(sources, files) {
-      has_visible_halves(result, sources, corrected.corrections, files)
-    }
+    if succeeds and snapshot.is_read_from(files) { has_visible_halves(result, snapshot, files) }
   }
 
   var halves = corrected.terms().filter_map(term => words.first_half(term))
-  for at, segment in sources {
+  for at, segment in snapshot.segments {
     invariant every files: Files {
-      if reads_agree(files) and segments.are_sound(sources, files) {
-        has_visible_halves(halves, sources[..at], corrected.corrections, files)
+      if snapshot.is_read_from(files) {
+        every term: Text, posting: Posting {
+          if overlays.adds(snapshot.corrections, term, posting)
+              or segments.is_sealed(snapshot.segments[..at], files, term, posting) {
+            segments.has_half(halves, term)
+          }
+        }
       }
     }
 
@@ -138,16 +142,16 @@ fn read_halves(sources: [Segment], corrected: Overlays) -> List<Text> {
   halves
 }
 
-fn sought_words(sources: [Segment], corrected: Overlays, query: Query) -> List<Text> {
+fn sought_words(snapshot: Snapshot, corrected: Overlays, query: Query) -> List<Text> {
+  proved require corrected.corrections == snapshot.corrections
+
   claim every files: Files {
-    if succeeds and reads_agree(files) and segments.are_sound(sources, files) {
-      is_enough(result, sources, corrected.corrections, files, query)
-    }
+    if succeeds and snapshot.is_read_from(files) { is_enough(result, snapshot, files, query) }
   }
 
   spellings = lookups.with_soft_hyphens(query.phrase)
   if query.same_line { return spellings }
-  lookups.with_halves(query.phrase, read_halves(sources, corrected)) + spellings
+  lookups.with_halves(query.phrase, read_halves(snapshot, corrected)) + spellings
 }
 
 fn rank(hits: Map<PageId, Hit>, pages: [Page]) -> List<Found> {
@@ -177,51 +181,36 @@ fn best_of(first: [Found], second: [Found]) -> List<Found> {
     .sorted_by(found => (-found.hit.score, found.page[..]))
 }
 
-fn search(
-  sources: [Segment],
-  pages: [Page],
-  corrections: [Correction],
-  query: Query,
-) -> List<Found> {
+fn search(snapshot: Snapshot, query: Query) -> List<Found> {
   require not query.phrase.is_empty()
 
   claim every files: Files {
-    if succeeds and reads_agree(files) and segments.are_sound(sources, files) {
-      is_answer(result, sources, pages, corrections, files, query)
-    }
+    if succeeds and snapshot.is_read_from(files) { is_answer(result, snapshot, files, query) }
   }
 
-  known = if query.same_line { Bounds() } else { lines.read_bounds(sources, corrections) }
-  corrected = Overlays.of(corrections)
-  sought = sought_words(sources, corrected, query)
-  lists = visible_guesses(sources, corrected, sought)
-  found = rank(phrases.find(lists, known, query.phrase), pages)
+  known = if query.same_line { Bounds() } else { lines.read_bounds(snapshot) }
+  corrected = Overlays.of(snapshot.corrections)
+  sought = sought_words(snapshot, corrected, query)
+  lists = visible_guesses(snapshot, corrected, sought)
+  found = rank(phrases.find(lists, known, query.phrase), snapshot.pages)
   spec candidates = Candidates { sought, lists, bounds: known }
-  prove has_best_readings(found, pages, candidates, query.phrase)
+  prove has_best_readings(found, snapshot.pages, candidates, query.phrase)
   prove every files: Files {
-    if reads_agree(files) and segments.are_sound(sources, files) {
-      are_candidates(candidates, sources, corrections, files, query)
-    }
+    if snapshot.is_read_from(files) { are_candidates(candidates, snapshot, files, query) }
   }
 
   found
 }
 
-pub fn search_both(
-  sources: [Segment],
-  pages: [Page],
-  corrections: [Correction],
-  query: Query,
-  literal: Query,
-) -> List<Found> {
+pub fn search_both(snapshot: Snapshot, query: Query, literal: Query) -> List<Found> {
   claim if succeeds { Extent.read never failed }
   claim every files: Files {
-    if succeeds and reads_agree(files) and segments.are_sound(sources, files) {
-      answers_both(result, sources, pages, corrections, files, query, literal)
+    if succeeds and snapshot.is_read_from(files) {
+      answers_both(result, snapshot, files, query, literal)
     }
   }
 
-  found = search(sources, pages, corrections, query)
+  found = search(snapshot, query)
   if literal == query { return found }
-  best_of(found, search(sources, pages, corrections, literal))
+  best_of(found, search(snapshot, literal))
 }

@@ -12,11 +12,12 @@ import ./locks
 import ./manifests { Manifest, SegmentEntry }
 import ./merges { Merge }
 import ./overlay_log
-import ./overlays { Correction, Overlays }
+import ./overlays { Correction }
 import ./postings { LineNumber, PageId, Posting, Span }
 import ./scans { Batch, Page }
 import ./searches { Found, Query }
 import ./segments { Files, Saved, Segment }
+import ./snapshots { Snapshot }
 import ./words { Position, Word }
 
 // A request that was turned down, and changed nothing.
@@ -41,20 +42,7 @@ pub Refusal is Shown {
   }
 }
 
-// `pages` has every segment's pages, indexed by their ids, with the lines that corrections added.
-type Store {
-  lock: io.Lock,
-  manifest: Manifest,
-  segments: List<Segment>,
-  pages: List<Page>,
-  corrections: List<Correction>,
-}
-
-// Whether the store's segments are laid out as they're written, and each block that has been read
-// is the one that `files` has. The claims here suppose that.
-spec fn Store.is_read_from(self, files: Files) -> Bool {
-  segments.are_sound(@segments, files) and segments.reads_agree(files)
-}
+type Store { lock: io.Lock, manifest: Manifest, snapshot: Snapshot }
 
 pub spec fn has_met_no_damage() -> Bool { Extent.read never failed and manifests.load never failed }
 
@@ -79,7 +67,8 @@ fn sealed_pages(sources: [Segment]) -> List<Page> {
 
 fn open(folder: io.Folder, take_lock: fn(io.Folder) -> io.Lock fails io.Error) -> Store {
   claim if succeeds {
-    lines.are_extended(result.pages, sealed_pages(result.segments), result.corrections)
+    snapshot = result.snapshot
+    lines.are_extended(snapshot.pages, sealed_pages(snapshot.segments), snapshot.corrections)
   }
 
   lock = take_lock(folder)
@@ -89,7 +78,7 @@ fn open(folder: io.Folder, take_lock: fn(io.Folder) -> io.Lock fails io.Error) -
   )
   corrections = overlay_log.read(folder, manifest.log)
   pages = lines.extended(sealed_pages(opened), corrections)
-  Store { lock, manifest, segments: opened, pages, corrections }
+  Store { lock, manifest, snapshot: Snapshot { segments: opened, pages, corrections } }
 }
 
 fn open_to_read(folder: io.Folder) -> Store { open(folder, locks.to_read) }
@@ -118,7 +107,7 @@ fn Store.next_entry(self, saved: Saved) -> SegmentEntry {
 }
 
 fn Store.page_id(self, name: Str) -> PageId {
-  @pages.find_where(page => page.name == name) else fail Refusal.no_such_page(name)
+  @snapshot.pages.find_where(page => page.name == name) else fail Refusal.no_such_page(name)
 }
 
 pub fn create(path: Path) {
@@ -156,10 +145,10 @@ pub fn add(path: Path, take batch: Batch) {
           and store.manifest.segments.is_prefix_of(manifest.segments)
           and store.is_new_entry(manifest.segments[manifest.segments.size - 1], name, saved)
           and saved.pages == batch.pages
-          and batches.is_sealed_in(saved.contents.lists, batch.lists, store.pages.size)
+          and batches.is_sealed_in(saved.contents.lists, batch.lists, store.snapshot.pages.size)
           and saved.contents.lines is some(sealed)
-          and batches.are_renumbered(sealed, batch.lines, store.pages.size)
-          and every page in batch.pages, known in store.pages { page.name != known.name }
+          and batches.are_renumbered(sealed, batch.lines, store.snapshot.pages.size)
+          and every page in batch.pages, known in store.snapshot.pages { page.name != known.name }
       }
     }
   }
@@ -168,14 +157,14 @@ pub fn add(path: Path, take batch: Batch) {
 
   folder = find(path, io.Folder.open_to_edit)
   var store = open_to_change(folder)
-  known = Set.of(store.pages.map(page => page.name))
+  known = Set.of(store.snapshot.pages.map(page => page.name))
   if batch.pages.first_where(page => known.has(page.name)) is some(page) {
     fail Refusal.page_exists(page.name)
   }
 
   if batch.pages.is_empty() { return }
 
-  saved = batches.write(folder, store.next_segment_name(), batch, store.pages.size)
+  saved = batches.write(folder, store.next_segment_name(), batch, store.snapshot.pages.size)
   store.manifest.segments.push(store.next_entry(saved))
   store.manifest.save(folder)
 }
@@ -200,7 +189,7 @@ pub fn correct(
         span = correction.span
         manifest == Manifest { segments: store.manifest.segments, log }
           and committed == store.manifest.log
-          and store.pages.get(span.page)?.name == page_name
+          and store.snapshot.pages.get(span.page)?.name == page_name
           and (span.line, span.start, span.end) == (line, start, end)
           and correction.words == new_words
       }
@@ -213,7 +202,7 @@ pub fn correct(
   // A page never gains more than one line, and gains none by an erasure.
   claim before overlay_log.append(_, _, correction) {
     any open_to_change(_) returned store {
-      store.pages.get(correction.span.page) is some(page)
+      store.snapshot.pages.get(correction.span.page) is some(page)
         and correction.span.line <= page.line_count + min(correction.words.size, 1)
     }
   }
@@ -222,14 +211,14 @@ pub fn correct(
   claim if fails Refusal.no_such_line(page) {
     page.name == page_name
       and line > page.line_count + min(new_words.size, 1)
-      and any open_to_change(_) returned store { store.pages.has(page) }
+      and any open_to_change(_) returned store { store.snapshot.pages.has(page) }
   }
 
   folder = find(path, io.Folder.open_to_edit)
   var store = open_to_change(folder)
   page = store.page_id(page_name)
-  if not lines.may_correct(store.pages[page], line, new_words) {
-    fail Refusal.no_such_line(store.pages[page])
+  if not lines.may_correct(store.snapshot.pages[page], line, new_words) {
+    fail Refusal.no_such_line(store.snapshot.pages[page])
   }
 
   correction = Correction { span: Span { page, line, start, end }, words: new_words }
@@ -246,10 +235,8 @@ pub fn search(path: Path, query: Query, literal: Query) -> List<Found> {
   claim if succeeds {
     any open_to_read(_) returned store {
       every files: Files {
-        if store.is_read_from(files) {
-          searches.answers_both(
-            result, store.segments, store.pages, store.corrections, files, query, literal,
-          )
+        if store.snapshot.is_read_from(files) {
+          searches.answers_both(result, store.snapshot, files, query, literal)
         }
       }
     }
@@ -259,7 +246,7 @@ pub fn search(path: Path, query: Query, literal: Query) -> List<Found> {
 
   folder = find(path, io.Folder.open_to_read)
   store = open_to_read(folder)
-  searches.search_both(store.segments, store.pages, store.corrections, query, literal)
+  searches.search_both(store.snapshot, query, literal)
 }
 
 pub data Guess { term: Text, posting: Posting }
@@ -274,14 +261,12 @@ pub fn page_lines(path: Path, page_name: Str) -> List<Line> {
   claim if succeeds { has_met_no_damage() }
 
   folder = find(path, io.Folder.open_to_read)
-  store = open_to_read(folder)
+  var store = open_to_read(folder)
   page = store.page_id(page_name)
-  at = store.segments.find_where(segment => segment.pages.any(sealed => sealed.name == page_name))
-    else panic("each page came from a segment")
+  store.snapshot.narrow_to(page)
 
-  spans = lines.read_page_bounds(store.segments[at], store.corrections, page)
-  var found = Map.of(spans, span => (span.line, Line { span }))
-  var lists = Merge(store.segments[at..at + 1], Overlays.of(store.corrections))
+  spans = lines.read_page_bounds(store.snapshot, page)
+  var found = Map.of(spans, span => (span.line, Line { span })), lists = Merge(store.snapshot)
   while lists.next() is some(list) {
     for posting in list.postings {
       if posting.page != page { continue }
@@ -307,18 +292,18 @@ pub fn check(path: Path) -> Summary {
 
   folder = find(path, io.Folder.open_to_read)
   store = open_to_read(folder)
-  var lists = Merge(store.segments, Overlays.of(store.corrections)), guess_count = 0
+  var lists = Merge(store.snapshot), guess_count = 0
   while lists.next() is some(list) { guess_count += list.postings.size }
-  for segment in store.segments {
+  for segment in store.snapshot.segments {
     _ = segment.read_lines()
     _ = segment.read_halves()
   }
 
   Summary {
-    pages: store.pages.size,
+    pages: store.snapshot.pages.size,
     guesses: guess_count,
-    segments: store.segments.size,
-    corrections: store.corrections.size,
+    segments: store.snapshot.segments.size,
+    corrections: store.snapshot.corrections.size,
   }
 }
 
@@ -329,15 +314,15 @@ pub fn merge(path: Path) {
   // The new manifest lists just a segment that has the store's pages, lines and visible postings.
   claim before Manifest.save(manifest, _) {
     any open_to_change(_) returned store {
-      any merges.write(_, name, _, _, _) returned saved {
+      any merges.write(_, name, _) returned saved {
         manifest.segments.size == 1
           and store.is_new_entry(manifest.segments[0], name, saved)
           and manifest.log.size == 0
-          and saved.pages == store.pages
+          and saved.pages == store.snapshot.pages
           and every files: Files {
-            if store.is_read_from(files) {
-              merges.is_merged(saved.contents.lists, store.segments, store.corrections, files)
-                and merges.keeps_lines(saved.contents, store.segments, store.corrections, files)
+            if store.snapshot.is_read_from(files) {
+              merges.is_merged(saved.contents.lists, store.snapshot, files)
+                and merges.keeps_lines(saved.contents, store.snapshot, files)
             }
           }
       }
@@ -354,23 +339,19 @@ pub fn merge(path: Path) {
   // It's skipped only if there's nothing to fold or bring up to date.
   claim if succeeds {
     Manifest.save returned _ or every open_to_change(_) returned store {
-      store.segments.size <= 1
-        and store.corrections.is_empty()
-        and every segment in store.segments { segment.is_up_to_date() }
+      store.snapshot.segments.size <= 1
+        and store.snapshot.corrections.is_empty()
+        and every segment in store.snapshot.segments { segment.is_up_to_date() }
     }
   }
 
   folder = find(path, io.Folder.open_to_edit)
   var store = open_to_change(folder)
-  is_up_to_date = store.segments.all(segment => segment.is_up_to_date())
-  if store.segments.size > 1 or not store.corrections.is_empty() or not is_up_to_date {
-    saved = merges.write(
-      folder,
-      store.next_segment_name(),
-      store.pages,
-      store.segments,
-      store.corrections,
-    )
+  is_up_to_date = store.snapshot.segments.all(segment => segment.is_up_to_date())
+  if store.snapshot.segments.size > 1
+      or not store.snapshot.corrections.is_empty()
+      or not is_up_to_date {
+    saved = merges.write(folder, store.next_segment_name(), store.snapshot)
     store.manifest = Manifest { segments: [store.next_entry(saved)], log: extents.empty }
     store.manifest.save(folder)
   }

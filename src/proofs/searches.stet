@@ -15,14 +15,9 @@ spec fn survives(
     or overlays.adds(corrected.corrections, term, posting)
 }
 
-spec fn has_visible_halves(
-  halves: [Text],
-  sources: [Segment],
-  corrections: [Correction],
-  files: Files,
-) -> Bool {
+spec fn has_visible_halves(halves: [Text], snapshot: Snapshot, files: Files) -> Bool {
   every term: Text, posting: Posting {
-    if is_visible(sources, corrections, files, term, posting) { segments.has_half(halves, term) }
+    if snapshot.is_visible(files, term, posting) { segments.has_half(halves, term) }
   }
 }
 
@@ -30,15 +25,14 @@ spec fn has_visible_halves(
 proof fn candidates_agree(
   a: Candidates,
   b: Candidates,
-  sources: [Segment],
-  corrections: [Correction],
+  snapshot: Snapshot,
   files: Files,
   a_query: Query,
   b_query: Query,
 ) {
   require a_query.phrase == b_query.phrase, a_query.same_line or not b_query.same_line
-  require are_candidates(a, sources, corrections, files, a_query)
-  require are_candidates(b, sources, corrections, files, b_query)
+  require are_candidates(a, snapshot, files, a_query)
+  require are_candidates(b, snapshot, files, b_query)
 
   claim phrases.are_among(a, b, a_query.phrase)
 
@@ -48,46 +42,46 @@ proof fn candidates_agree(
 // A search of the merged segment alone returns just what it did before: the same pages, with the
 // same scores and lines, in the same order.
 pub proof fn merging_changes_no_search(
-  sources: [Segment],
-  pages: [Page],
-  corrections: [Correction],
+  snapshot: Snapshot,
   files: Files,
   saved: Saved,
-  merged: Segment,
+  later: Snapshot,
   later_files: Files,
   query: Query,
   before: [Found],
   after: [Found],
 ) {
-  require have_distinct_names(pages)
+  require have_distinct_names(snapshot.pages)
 
   // This is what `merges.write` claims.
-  require saved.pages == pages, merges.is_merged(saved.contents.lists, sources, corrections, files)
-  require merges.keeps_lines(saved.contents, sources, corrections, files)
-  require merged.is_read_back(saved, later_files)
+  require saved.pages == snapshot.pages, merges.is_merged(saved.contents.lists, snapshot, files)
+  require merges.keeps_lines(saved.contents, snapshot, files)
+
+  // The store then has just that segment.
+  require later.segments.size == 1, later.segments[0].is_read_back(saved, later_files)
+  require later.pages == later.segments[0].pages, later.corrections.is_empty()
 
   // This is what `search` claims, of the store before and after.
-  require is_answer(before, sources, pages, corrections, files, query)
-  require is_answer(after, [merged], merged.pages, [], later_files, query)
+  require is_answer(before, snapshot, files, query)
+  require is_answer(after, later, later_files, query)
 
   claim after == before
 
   // The same postings are visible, so the same readings are best, and those have only one order.
   prove every term: Text, posting: Posting {
-    is_visible([merged], [], later_files, term, posting)
-      == is_visible(sources, corrections, files, term, posting)
+    later.is_visible(later_files, term, posting) == snapshot.is_visible(files, term, posting)
   }
 
   prove every a: Candidates, b: Candidates {
-    if are_candidates(a, sources, corrections, files, query)
-        and are_candidates(b, [merged], [], later_files, query)
-        and has_best_readings(before, pages, a, query.phrase)
-        and has_best_readings(after, pages, b, query.phrase) {
+    if are_candidates(a, snapshot, files, query)
+        and are_candidates(b, later, later_files, query)
+        and has_best_readings(before, snapshot.pages, a, query.phrase)
+        and has_best_readings(after, snapshot.pages, b, query.phrase) {
       every entry: Found { before.has(entry) == after.has(entry) }
     }
   } by {
-    candidates_agree(a, b, sources, corrections, files, query, query)
-    candidates_agree(b, a, sources, corrections, files, query, query)
+    candidates_agree(a, b, snapshot, files, query, query)
+    candidates_agree(b, a, snapshot, files, query, query)
     phrases.same_best(a, b, query.phrase)
   }
 
@@ -96,9 +90,7 @@ pub proof fn merging_changes_no_search(
 
 // Each page that's found with `same_line` is also found without it, with at least that score.
 pub proof fn running_on_loses_no_page(
-  sources: [Segment],
-  pages: [Page],
-  corrections: [Correction],
+  snapshot: Snapshot,
   files: Files,
   narrow: Query,
   wide: Query,
@@ -106,20 +98,20 @@ pub proof fn running_on_loses_no_page(
   across_lines: [Found],
 ) {
   require narrow.phrase == wide.phrase, narrow.same_line
-  require is_answer(within_lines, sources, pages, corrections, files, narrow)
-  require is_answer(across_lines, sources, pages, corrections, files, wide)
+  require is_answer(within_lines, snapshot, files, narrow)
+  require is_answer(across_lines, snapshot, files, wide)
 
   claim has_no_worse(across_lines, within_lines)
 
   prove every a: Candidates, b: Candidates {
-    if are_candidates(a, sources, corrections, files, narrow)
-        and are_candidates(b, sources, corrections, files, wide)
-        and has_best_readings(within_lines, pages, a, wide.phrase)
-        and has_best_readings(across_lines, pages, b, wide.phrase) {
+    if are_candidates(a, snapshot, files, narrow)
+        and are_candidates(b, snapshot, files, wide)
+        and has_best_readings(within_lines, snapshot.pages, a, wide.phrase)
+        and has_best_readings(across_lines, snapshot.pages, b, wide.phrase) {
       has_no_worse(across_lines, within_lines)
     }
   } by {
-    finds_no_worse(a, b, pages, wide.phrase, within_lines, across_lines)
+    finds_no_worse(a, b, snapshot.pages, wide.phrase, within_lines, across_lines)
   }
 }
 

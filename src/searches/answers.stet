@@ -2,56 +2,36 @@
 part of searches
 
 // Whether `lists` have only visible guesses, and all those that hold a sought word.
-spec fn are_visible(
-  lists: [Guesses],
-  sources: [Segment],
-  corrections: [Correction],
-  files: Files,
-  sought: [Text],
-) -> Bool {
+spec fn are_visible(lists: [Guesses], snapshot: Snapshot, files: Files, sought: [Text]) -> Bool {
   (every list in lists, posting in list.postings {
     any term: Text {
-      list.is_of(term) and is_visible(sources, corrections, files, term, posting)
+      list.is_of(term) and snapshot.is_visible(files, term, posting)
     }
   })
     and every term: Text, posting: Posting {
-      if lookups.holds_any(term, sought)
-          and is_visible(sources, corrections, files, term, posting) {
+      if lookups.holds_any(term, sought) and snapshot.is_visible(files, term, posting) {
         phrases.has_guess(lists, words.divide(term), words.is_broken(term), posting)
       }
     }
 }
 
 // Whether `sought` has the phrase's words, and the halves of each that a visible guess could begin.
-spec fn is_enough(
-  sought: [Text],
-  sources: [Segment],
-  corrections: [Correction],
-  files: Files,
-  query: Query,
-) -> Bool {
+spec fn is_enough(sought: [Text], snapshot: Snapshot, files: Files, query: Query) -> Bool {
   lookups.has_spellings(sought, query.phrase)
     and (query.same_line or every term: Text, posting: Posting {
-      if is_visible(sources, corrections, files, term, posting)
-          and words.first_half(term) is some(half) {
+      if snapshot.is_visible(files, term, posting) and words.first_half(term) is some(half) {
         lookups.has_halves(sought, query.phrase, half)
       }
     })
 }
 
-spec fn are_candidates(
-  chosen: Candidates,
-  sources: [Segment],
-  corrections: [Correction],
-  files: Files,
-  query: Query,
-) -> Bool {
-  is_enough(chosen.sought, sources, corrections, files, query)
-    and are_visible(chosen.lists, sources, corrections, files, chosen.sought)
+spec fn are_candidates(chosen: Candidates, snapshot: Snapshot, files: Files, query: Query) -> Bool {
+  is_enough(chosen.sought, snapshot, files, query)
+    and are_visible(chosen.lists, snapshot, files, chosen.sought)
     and if query.same_line {
       chosen.bounds.is_empty()
     } else {
-      lines.are_bounds(chosen.bounds, sources, corrections, files)
+      lines.are_bounds(chosen.bounds, snapshot, files)
     }
 }
 
@@ -98,38 +78,27 @@ spec fn is_best_of(found: [Found], first: [Found], second: [Found]) -> Bool {
 }
 
 // Whether `found` is what this search has to return.
-pub spec fn is_answer(
-  found: [Found],
-  sources: [Segment],
-  pages: [Page],
-  corrections: [Correction],
-  files: Files,
-  query: Query,
-) -> Bool {
-  (if have_distinct_names(pages) { is_ranked(found) }) and any candidates: Candidates {
-    are_candidates(candidates, sources, corrections, files, query)
-      and has_best_readings(found, pages, candidates, query.phrase)
+pub spec fn is_answer(found: [Found], snapshot: Snapshot, files: Files, query: Query) -> Bool {
+  (if have_distinct_names(snapshot.pages) { is_ranked(found) }) and any candidates: Candidates {
+    are_candidates(candidates, snapshot, files, query)
+      and has_best_readings(found, snapshot.pages, candidates, query.phrase)
   }
 }
 
 // Whether `found` answers two readings of a phrase, which are nearly always the same.
 pub spec fn answers_both(
   found: [Found],
-  sources: [Segment],
-  pages: [Page],
-  corrections: [Correction],
+  snapshot: Snapshot,
   files: Files,
   query: Query,
   literal: Query,
 ) -> Bool {
   opaque
-  if literal == query {
-    return is_answer(found, sources, pages, corrections, files, query)
-  }
+  if literal == query { return is_answer(found, snapshot, files, query) }
 
   any first: List<Found>, second: List<Found> {
     is_best_of(found, first, second)
-      and is_answer(first, sources, pages, corrections, files, query)
-      and is_answer(second, sources, pages, corrections, files, literal)
+      and is_answer(first, snapshot, files, query)
+      and is_answer(second, snapshot, files, literal)
   }
 }

@@ -114,10 +114,6 @@ pub spec fn Segment.is_read_back(self, saved: Saved, files: Files) -> Bool {
   @pages == saved.pages and @blocks == saved.blocks and files.of(self) == saved.contents
 }
 
-pub spec fn are_sound(all: [Segment], files: Files) -> Bool {
-  every segment in all { segment.is_sound(files) }
-}
-
 pub spec fn is_sealed(all: [Segment], files: Files, term: Str, posting: Posting) -> Bool {
   any segment in all { has_posting(files.of(segment).lists, term, posting) }
 }
