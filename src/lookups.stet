@@ -1,20 +1,9 @@
 // Which words a search looks up, so as to get every guess that a reading could use.
-import ./words { divide, second_half, soft_hyphen }
+import ./words { divide, second_half }
 
 // Whether a term holds any of these words.
 pub spec fn holds_any(term: Str, sought: [Text]) -> Bool {
   any word in divide(term) { sought.has(word) }
-}
-
-// Returns a phrase's words, and each of them with a soft hyphen after it.
-pub fn with_soft_hyphens(phrase: [Text]) -> List<Text> {
-  claim has_spellings(result, phrase)
-
-  phrase + phrase.map(word => word + soft_hyphen)
-}
-
-pub spec fn has_spellings(sought: [Text], phrase: [Text]) -> Bool {
-  every word in phrase { sought.has(word) and sought.has(word + soft_hyphen) }
 }
 
 // Whether `sought` has both halves of each of the phrase's words that `first` could begin.

@@ -13,6 +13,7 @@ import ./postings { LineNumber }
 import ./scans
 import ./searches { Query }
 import ./segments
+import ./spellings
 import ./store { has_met_no_damage }
 import ./word_paths { BadPath }
 import ./words { Position }
@@ -152,9 +153,7 @@ fn describe_lines(hit: Hit) -> Text {
 }
 
 fn search(store_path: Path, typed: Str, same_line: Bool) -> Text {
-  query = Query { phrase: words.parse_phrase(typed), same_line }
-  pages =
-    store.search(store_path, query, Query { ..query, phrase: words.parse_literal_phrase(typed) })
+  pages = store.search(store_path, Query { spellings: spellings.of_phrase(typed), same_line })
   pages.map(found => "{found.hit.score}\t{found.page}\t{describe_lines(found.hit)}\n").join("")
 }
 

@@ -6,7 +6,8 @@
 import ./bounds { Bounds, have_same_lines }
 import ./lookups
 import ./postings { LineNumber, PageId, Posting }
-import ./words { Position, Score, second_half, soft_hyphen }
+import ./spellings
+import ./words { Position, Score, second_half }
 
 part proofs/phrases
 
@@ -17,12 +18,11 @@ pub spec fn Guesses.is_of(self, term: Str) -> Bool {
   @words == words.divide(term) and @is_broken == words.is_broken(term)
 }
 
-// Whether the word at this index is `wanted`. Earlier builds saved a guess's closing soft hyphen as
-// part of its last word, which is found without it too.
+// Whether the word at this index is `wanted`, in either spelling.
 fn Guesses.has_word(self, at: Int, wanted: Str) -> Bool {
   word = @words.get(at) else return false
   word == wanted
-    or (at == @words.size - 1 and not @is_broken and word.strip_suffix(soft_hyphen) == wanted)
+    or (at == @words.size - 1 and not @is_broken and spellings.is_earlier(word, wanted))
 }
 
 // A boundary between guesses, where one posting can connect to another.
@@ -56,12 +56,12 @@ fn end_of_line_before(bounds: Bounds, next: Posting) -> Point? {
 // A reading's score, and the lines that it begins and ends on.
 pub data Hit { score: Int, first_line: LineNumber, last_line: LineNumber }
 
-pub fn Hit.beats(self, other: Hit) -> Bool {
+fn Hit.beats(self, other: Hit) -> Bool {
   if @score != other.score { return @score > other.score }
   (@first_line, @last_line) < (other.first_line, other.last_line)
 }
 
-spec fn Hit.is_at_least(self, other: Hit) -> Bool {
+pub spec fn Hit.is_at_least(self, other: Hit) -> Bool {
   @score >= other.score
     and if @score == other.score {
       @first_line <= other.first_line
@@ -357,6 +357,15 @@ fn best_of_each_page(readings: [Reading]) -> Map<PageId, Hit> {
   hits
 }
 
+// Gives each page the better of its hits in `best` and in `more`.
+pub fn keep_bests(edit best: Map<PageId, Hit>, more: Map<PageId, Hit>) {
+  claim every page, hit in best { (old best).get(page) == hit or more.get(page) == hit }
+  claim every page, hit in old best { best.get(page) is some(kept) and kept.is_at_least(hit) }
+  claim every page, hit in more { best.get(page) is some(kept) and kept.is_at_least(hit) }
+
+  for page, hit in more { keep_best(edit best, page, hit) }
+}
+
 // Whether `hit` is a reading of the whole phrase on this page.
 pub spec fn has_hit(lists: [Guesses], bounds: Bounds, phrase: [Text], page: Int, hit: Hit) -> Bool {
   any reading: Reading {
@@ -468,7 +477,7 @@ pub data Candidates { sought: List<Text>, lists: List<Guesses>, bounds: Bounds }
 
 // Whether `b` has all that a reading of the phrase through `a` could use.
 pub spec fn are_among(a: Candidates, b: Candidates, phrase: [Text]) -> Bool {
-  lookups.has_spellings(b.sought, phrase)
+  spellings.are_among(b.sought, phrase)
     and (every list in a.lists, posting in list.postings {
       if any word in list.words { b.sought.has(word) } {
         has_guess(b.lists, list.words, list.is_broken, posting)

@@ -1,5 +1,5 @@
 // Answers a search from a snapshot of a store.
-import ./bounds { Bounds }
+import ./bounds { Bounds, Mark }
 import ./extents { Extent }
 import ./lines
 import ./lookups
@@ -10,12 +10,14 @@ import ./postings { PageId, Posting }
 import ./scans { Page }
 import ./segments { Files, Lookup, Saved, TermList }
 import ./snapshots { Snapshot }
+import ./spellings
 import ./words
 
 part searches/answers, proofs/searches
 
-// With `same_line`, neither the phrase nor any of its words may cross a line's end.
-pub data Query { phrase: List<Text>, same_line: Bool }
+// `spellings` has the phrase's words, in each of its spellings. With `same_line`, neither the
+// phrase nor any of its words may cross a line's end.
+pub data Query { spellings: List<List<Text>>, same_line: Bool }
 
 pub data Found { page: Text, hit: Hit }
 
@@ -142,24 +144,27 @@ fn read_halves(snapshot: Snapshot, corrected: Overlays) -> List<Text> {
   halves
 }
 
-fn sought_words(snapshot: Snapshot, corrected: Overlays, query: Query) -> List<Text> {
+fn sought_words(
+  snapshot: Snapshot,
+  corrected: Overlays,
+  phrase: [Text],
+  same_line: Bool,
+) -> List<Text> {
   proved require corrected.corrections == snapshot.corrections
 
   claim every files: Files {
-    if succeeds and snapshot.is_read_from(files) { is_enough(result, snapshot, files, query) }
+    if succeeds and snapshot.is_read_from(files) {
+      is_enough(result, snapshot, files, phrase, same_line)
+    }
   }
 
-  spellings = lookups.with_soft_hyphens(query.phrase)
-  if query.same_line { return spellings }
-  lookups.with_halves(query.phrase, read_halves(snapshot, corrected)) + spellings
+  whole_words = spellings.of_words(phrase)
+  if same_line { return whole_words }
+  lookups.with_halves(phrase, read_halves(snapshot, corrected)) + whole_words
 }
 
 fn rank(hits: Map<PageId, Hit>, pages: [Page]) -> List<Found> {
-  claim every found: Found {
-    result.has(found)
-      == any id, page in pages { page.name == found.page and hits.get(id) == found.hit }
-  }
-
+  claim has_just(result, hits, pages)
   claim if have_distinct_names(pages) { is_ranked(result) }
 
   hits
@@ -167,50 +172,36 @@ fn rank(hits: Map<PageId, Hit>, pages: [Page]) -> List<Found> {
     .sorted_by(found => (-found.hit.score, found.page[..]))
 }
 
-fn best_of(first: [Found], second: [Found]) -> List<Found> {
-  claim is_best_of(result, first, second)
-
-  var hits = Map<Text, Hit>()
-  for found in first + second {
-    edit kept = hits.get_or_insert(found.page, found.hit)
-    if found.hit.beats(kept) { kept = found.hit }
-  }
-
-  hits
-    .map((page, hit) => Found { page, hit })
-    .sorted_by(found => (-found.hit.score, found.page[..]))
-}
-
-fn search(snapshot: Snapshot, query: Query) -> List<Found> {
-  require not query.phrase.is_empty()
-
+// Returns the pages that have these words in a row, best first.
+pub fn search(snapshot: Snapshot, query: Query) -> List<Found> {
+  claim if succeeds { Extent.read never failed }
   claim every files: Files {
     if succeeds and snapshot.is_read_from(files) { is_answer(result, snapshot, files, query) }
   }
 
-  known = if query.same_line { Bounds() } else { lines.read_bounds(snapshot) }
+  same_line = query.same_line
+  known = if same_line { Bounds() } else { lines.read_bounds(snapshot) }
   corrected = Overlays.of(snapshot.corrections)
-  sought = sought_words(snapshot, corrected, query)
-  lists = visible_guesses(snapshot, corrected, sought)
-  found = rank(phrases.find(lists, known, query.phrase), snapshot.pages)
-  spec candidates = Candidates { sought, lists, bounds: known }
-  prove has_best_readings(found, snapshot.pages, candidates, query.phrase)
-  prove every files: Files {
-    if snapshot.is_read_from(files) { are_candidates(candidates, snapshot, files, query) }
-  }
-
-  found
-}
-
-pub fn search_both(snapshot: Snapshot, query: Query, literal: Query) -> List<Found> {
-  claim if succeeds { Extent.read never failed }
-  claim every files: Files {
-    if succeeds and snapshot.is_read_from(files) {
-      answers_both(result, snapshot, files, query, literal)
+  var hits = Map<PageId, Hit>()
+  for at, phrase in query.spellings {
+    invariant every files: Files {
+      if snapshot.is_read_from(files) {
+        are_best_hits(hits, snapshot, files, query.spellings[..at], same_line)
+      }
     }
+
+    sought = sought_words(snapshot, corrected, phrase, same_line)
+    lists = visible_guesses(snapshot, corrected, sought)
+    more = phrases.find(lists, known, phrase)
+    spec chosen = Candidates { sought, lists, bounds: known }
+    prove every files: Files {
+      if snapshot.is_read_from(files) { are_best_hits(more, snapshot, files, [phrase], same_line) }
+    } by {
+      no_hit_is_missed(chosen, snapshot, files, phrase, same_line, same_line)
+    }
+
+    phrases.keep_bests(edit hits, more)
   }
 
-  found = search(snapshot, query)
-  if literal == query { return found }
-  best_of(found, search(snapshot, literal))
+  rank(hits, snapshot.pages)
 }

@@ -227,8 +227,8 @@ pub fn correct(
 }
 
 // Returns the pages that have these words in a row, best first. Ties are in the order of their
-// names. `literal` is the phrase as earlier builds read it, whose pages have to be found too.
-pub fn search(path: Path, query: Query, literal: Query) -> List<Found> {
+// names.
+pub fn search(path: Path, query: Query) -> List<Found> {
   claim before io.Folder.open_to_read(opened) { opened == path }
   claim never uses files except [files.read, locks.to_read]
   claim if succeeds { has_met_no_damage() }
@@ -236,17 +236,17 @@ pub fn search(path: Path, query: Query, literal: Query) -> List<Found> {
     any open_to_read(_) returned store {
       every files: Files {
         if store.snapshot.is_read_from(files) {
-          searches.answers_both(result, store.snapshot, files, query, literal)
+          searches.is_answer(result, store.snapshot, files, query)
         }
       }
     }
   }
 
-  if query.phrase.is_empty() { fail Refusal.empty_phrase }
+  if query.spellings.any(phrase => phrase.is_empty()) { fail Refusal.empty_phrase }
 
   folder = find(path, io.Folder.open_to_read)
   store = open_to_read(folder)
-  searches.search_both(store.snapshot, query, literal)
+  searches.search(store.snapshot, query)
 }
 
 pub data Guess { term: Text, posting: Posting }

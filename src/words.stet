@@ -25,19 +25,19 @@ const other_hyphens: List<Text> = ["¬", soft_hyphen, "\u{2010}"]
 //
 // Terms are saved, so a change here makes words in existing stores impossible to find.
 pub fn term(word: Str) -> Text {
-  if word.is_ascii() { return literal_term(word) }  // This only saves time.
+  if word.is_ascii() { return earlier_term(word) }  // This only saves time.
 
   for hyphen in other_hyphens {
     stem = word.strip_suffix(hyphen) else continue
-    usual = literal_term("{stem}-")
+    usual = earlier_term("{stem}-")
     if is_broken(usual) { return usual }
   }
 
-  literal_term(word)
+  earlier_term(word)
 }
 
-// The term if only "-" broke a word, which is what earlier builds saved.
-fn literal_term(word: Str) -> Text {
+// The term as earlier builds made it, when only "-" broke a word.
+pub fn earlier_term(word: Str) -> Text {
   bare = without_punctuation(word)
   key = unicode.name_key(if bare.is_empty() { word } else { bare }).replace("’", "'")
   (_, closing) = unicode.split_suffix_where(word, is_punctuation)
@@ -160,9 +160,4 @@ pub fn second_half(word: Str, first: Str) -> Str? {
 
 pub fn parse_phrase(typed: Str) -> List<Text> {
   unicode.words(typed).flat_map(word => divide(term(word)))
-}
-
-// Returns the words that earlier builds searched for. They differ where one ends in a soft hyphen.
-pub fn parse_literal_phrase(typed: Str) -> List<Text> {
-  unicode.words(typed).flat_map(word => divide(literal_term(word)))
 }

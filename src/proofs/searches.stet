@@ -22,21 +22,49 @@ spec fn has_visible_halves(halves: [Text], snapshot: Snapshot, files: Files) -> 
 }
 
 // Whichever words were sought, no guess was left out that a reading could use.
+proof fn no_hit_is_missed(
+  chosen: Candidates,
+  snapshot: Snapshot,
+  files: Files,
+  phrase: [Text],
+  narrow: Bool,
+  wide: Bool,
+) {
+  require narrow or not wide, are_candidates(chosen, snapshot, files, phrase, wide)
+
+  claim every page: PageId, hit: Hit {
+    if is_hit(snapshot, files, phrase, narrow, page, hit) {
+      phrases.has_hit(chosen.lists, chosen.bounds, phrase, page, hit)
+    }
+  }
+
+  prove every other: Candidates, page: PageId, hit: Hit {
+    if are_candidates(other, snapshot, files, phrase, narrow)
+        and phrases.has_hit(other.lists, other.bounds, phrase, page, hit) {
+      phrases.has_hit(chosen.lists, chosen.bounds, phrase, page, hit)
+    }
+  } by {
+    candidates_agree(other, chosen, snapshot, files, phrase, narrow, wide)
+    phrases.nothing_is_lost(other, chosen, phrase)
+  }
+}
+
 proof fn candidates_agree(
   a: Candidates,
   b: Candidates,
   snapshot: Snapshot,
   files: Files,
-  a_query: Query,
-  b_query: Query,
+  phrase: [Text],
+  a_same_line: Bool,
+  b_same_line: Bool,
 ) {
-  require a_query.phrase == b_query.phrase, a_query.same_line or not b_query.same_line
-  require are_candidates(a, snapshot, files, a_query)
-  require are_candidates(b, snapshot, files, b_query)
+  require a_same_line or not b_same_line
+  require are_candidates(a, snapshot, files, phrase, a_same_line)
+  require are_candidates(b, snapshot, files, phrase, b_same_line)
 
-  claim phrases.are_among(a, b, a_query.phrase)
+  claim phrases.are_among(a, b, phrase)
 
-  if not a_query.same_line { bounds.same_marks(a.bounds, b.bounds) }
+  if not a_same_line { bounds.same_marks(a.bounds, b.bounds) }
 }
 
 // A search of the merged segment alone returns just what it did before: the same pages, with the
@@ -72,18 +100,28 @@ pub proof fn merging_changes_no_search(
     later.is_visible(later_files, term, posting) == snapshot.is_visible(files, term, posting)
   }
 
-  prove every a: Candidates, b: Candidates {
-    if are_candidates(a, snapshot, files, query)
-        and are_candidates(b, later, later_files, query)
-        and has_best_readings(before, snapshot.pages, a, query.phrase)
-        and has_best_readings(after, snapshot.pages, b, query.phrase) {
-      every entry: Found { before.has(entry) == after.has(entry) }
-    }
-  } by {
-    candidates_agree(a, b, snapshot, files, query, query)
-    candidates_agree(b, a, snapshot, files, query, query)
-    phrases.same_best(a, b, query.phrase)
+  prove every mark: Mark {
+    lines.is_reached(later, later_files, mark) == lines.is_reached(snapshot, files, mark)
   }
+
+  prove every chosen: Candidates, phrase: List<Text> {
+    are_candidates(chosen, later, later_files, phrase, query.same_line)
+      == are_candidates(chosen, snapshot, files, phrase, query.same_line)
+  }
+
+  prove every phrase: List<Text>, page: PageId, hit: Hit {
+    is_hit(later, later_files, phrase, query.same_line, page, hit)
+      == is_hit(snapshot, files, phrase, query.same_line, page, hit)
+  }
+
+  prove every a: Map<PageId, Hit>, b: Map<PageId, Hit>, page: PageId {
+    if are_best_hits(a, snapshot, files, query.spellings, query.same_line)
+        and are_best_hits(b, later, later_files, query.spellings, query.same_line) {
+      a.get(page) == b.get(page)
+    }
+  }
+
+  prove every entry: Found { before.has(entry) == after.has(entry) }
 
   same_members_sorted(before, after, (a, b) => ranks_above(a, b))
 }
@@ -97,21 +135,22 @@ pub proof fn running_on_loses_no_page(
   within_lines: [Found],
   across_lines: [Found],
 ) {
-  require narrow.phrase == wide.phrase, narrow.same_line
+  require narrow.spellings == wide.spellings, narrow.same_line
   require is_answer(within_lines, snapshot, files, narrow)
   require is_answer(across_lines, snapshot, files, wide)
 
   claim has_no_worse(across_lines, within_lines)
 
-  prove every a: Candidates, b: Candidates {
-    if are_candidates(a, snapshot, files, narrow)
-        and are_candidates(b, snapshot, files, wide)
-        and has_best_readings(within_lines, snapshot.pages, a, wide.phrase)
-        and has_best_readings(across_lines, snapshot.pages, b, wide.phrase) {
+  prove every a: Map<PageId, Hit>, b: Map<PageId, Hit> {
+    if are_best_hits(a, snapshot, files, wide.spellings, true)
+        and are_best_hits(b, snapshot, files, wide.spellings, wide.same_line)
+        and has_just(within_lines, a, snapshot.pages)
+        and has_just(across_lines, b, snapshot.pages) {
       has_no_worse(across_lines, within_lines)
     }
   } by {
-    finds_no_worse(a, b, snapshot.pages, wide.phrase, within_lines, across_lines)
+    hits_are_no_worse(a, b, snapshot, files, wide)
+    finds_no_worse(a, b, snapshot.pages, within_lines, across_lines)
   }
 }
 
@@ -123,23 +162,48 @@ spec fn has_no_worse(found: [Found], others: [Found]) -> Bool {
   }
 }
 
+spec fn has_no_worse_hits(hits: Map<PageId, Hit>, others: Map<PageId, Hit>) -> Bool {
+  every page, other in others { hits.get(page) is some(hit) and hit.score >= other.score }
+}
+
+proof fn hits_are_no_worse(
+  within_lines: Map<PageId, Hit>,
+  hits: Map<PageId, Hit>,
+  snapshot: Snapshot,
+  files: Files,
+  query: Query,
+) {
+  require are_best_hits(within_lines, snapshot, files, query.spellings, true)
+  require are_best_hits(hits, snapshot, files, query.spellings, query.same_line)
+
+  claim has_no_worse_hits(hits, within_lines)
+
+  prove every phrase: List<Text>, chosen: Candidates, page: PageId, hit: Hit {
+    if are_candidates(chosen, snapshot, files, phrase, query.same_line)
+        and is_hit(snapshot, files, phrase, true, page, hit) {
+      is_hit(snapshot, files, phrase, query.same_line, page, hit)
+    }
+  } by {
+    no_hit_is_missed(chosen, snapshot, files, phrase, true, query.same_line)
+  }
+}
+
 proof fn finds_no_worse(
-  a: Candidates,
-  b: Candidates,
+  a: Map<PageId, Hit>,
+  b: Map<PageId, Hit>,
   pages: [Page],
-  phrase: [Text],
   in_a: [Found],
   in_b: [Found],
 ) {
-  require phrases.are_among(a, b, phrase)
-  require has_best_readings(in_a, pages, a, phrase), has_best_readings(in_b, pages, b, phrase)
+  require has_no_worse_hits(b, a), has_just(in_a, a, pages), has_just(in_b, b, pages)
 
   claim has_no_worse(in_b, in_a)
 
-  phrases.nothing_is_lost(a, b, phrase)
-  prove every id in 0..pages.size, hit: Hit {
-    if phrases.is_best(b.lists, b.bounds, phrase, id, hit) {
-      in_b.has(Found { page: pages[id].name, hit })
+  prove every other in in_a, id in 0..pages.size {
+    if pages[id].name == other.page and a.get(id) == other.hit {
+      b.get(id) is some(hit)
+        and hit.score >= other.hit.score
+        and in_b.has(Found { page: other.page, hit })
     }
   }
 }

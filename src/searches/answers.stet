@@ -16,22 +16,73 @@ spec fn are_visible(lists: [Guesses], snapshot: Snapshot, files: Files, sought: 
 }
 
 // Whether `sought` has the phrase's words, and the halves of each that a visible guess could begin.
-spec fn is_enough(sought: [Text], snapshot: Snapshot, files: Files, query: Query) -> Bool {
-  lookups.has_spellings(sought, query.phrase)
-    and (query.same_line or every term: Text, posting: Posting {
+spec fn is_enough(
+  sought: [Text],
+  snapshot: Snapshot,
+  files: Files,
+  phrase: [Text],
+  same_line: Bool,
+) -> Bool {
+  spellings.are_among(sought, phrase)
+    and (same_line or every term: Text, posting: Posting {
       if snapshot.is_visible(files, term, posting) and words.first_half(term) is some(half) {
-        lookups.has_halves(sought, query.phrase, half)
+        lookups.has_halves(sought, phrase, half)
       }
     })
 }
 
-spec fn are_candidates(chosen: Candidates, snapshot: Snapshot, files: Files, query: Query) -> Bool {
-  is_enough(chosen.sought, snapshot, files, query)
+// Whether `chosen` has only the snapshot's guesses and lines, and all that the phrase could use.
+spec fn are_candidates(
+  chosen: Candidates,
+  snapshot: Snapshot,
+  files: Files,
+  phrase: [Text],
+  same_line: Bool,
+) -> Bool {
+  is_enough(chosen.sought, snapshot, files, phrase, same_line)
     and are_visible(chosen.lists, snapshot, files, chosen.sought)
-    and if query.same_line {
+    and if same_line {
       chosen.bounds.is_empty()
     } else {
       lines.are_bounds(chosen.bounds, snapshot, files)
+    }
+}
+
+// Whether `hit` is a reading on this page, of the phrase in one spelling.
+spec fn is_hit(
+  snapshot: Snapshot,
+  files: Files,
+  phrase: [Text],
+  same_line: Bool,
+  page: PageId,
+  hit: Hit,
+) -> Bool {
+  any chosen: Candidates {
+    are_candidates(chosen, snapshot, files, phrase, same_line)
+      and phrases.has_hit(chosen.lists, chosen.bounds, phrase, page, hit)
+  }
+}
+
+// Whether `hits` has each page that has a reading of any of the spellings, with the best of those.
+// Each spelling has to have some candidates, or else `is_hit` would be true of nothing.
+spec fn are_best_hits(
+  hits: Map<PageId, Hit>,
+  snapshot: Snapshot,
+  files: Files,
+  spelled: [List<Text>],
+  same_line: Bool,
+) -> Bool {
+  opaque
+  (every page, hit in hits {
+    any phrase in spelled { is_hit(snapshot, files, phrase, same_line, page, hit) }
+  })
+    and every phrase in spelled {
+      (any chosen: Candidates { are_candidates(chosen, snapshot, files, phrase, same_line) })
+        and every page: PageId, hit: Hit {
+          if is_hit(snapshot, files, phrase, same_line, page, hit) {
+            hits.get(page) is some(best) and best.is_at_least(hit)
+          }
+        }
     }
 }
 
@@ -51,54 +102,18 @@ spec fn is_ranked(found: [Found]) -> Bool {
   }
 }
 
-// Whether `found` has each page that has a reading through these lists, with its best one.
-spec fn has_best_readings(
-  found: [Found],
-  pages: [Page],
-  candidates: Candidates,
-  phrase: [Text],
-) -> Bool {
-  phrases.has_bests(candidates.lists, candidates.bounds, phrase) and every entry: Found {
-    found.has(entry) == any id, page in pages {
-      page.name == entry.page
-        and phrases.is_best(candidates.lists, candidates.bounds, phrase, id, entry.hit)
-    }
+// Whether `found` has just these hits, by their pages' names.
+spec fn has_just(found: [Found], hits: Map<PageId, Hit>, pages: [Page]) -> Bool {
+  every entry: Found {
+    found.has(entry)
+      == any id, page in pages { page.name == entry.page and hits.get(id) == entry.hit }
   }
-}
-
-// Whether `found` has each page of two answers once, with a hit of theirs that has its best score.
-spec fn is_best_of(found: [Found], first: [Found], second: [Found]) -> Bool {
-  is_ranked(found)
-    and (every i, a in found {
-      every j, b in found { i == j or a.page != b.page }
-    })
-    and (every entry in found { first.has(entry) or second.has(entry) })
-    and has_no_worse(found, first)
-    and has_no_worse(found, second)
 }
 
 // Whether `found` is what this search has to return.
 pub spec fn is_answer(found: [Found], snapshot: Snapshot, files: Files, query: Query) -> Bool {
-  (if have_distinct_names(snapshot.pages) { is_ranked(found) }) and any candidates: Candidates {
-    are_candidates(candidates, snapshot, files, query)
-      and has_best_readings(found, snapshot.pages, candidates, query.phrase)
-  }
-}
-
-// Whether `found` answers two readings of a phrase, which are nearly always the same.
-pub spec fn answers_both(
-  found: [Found],
-  snapshot: Snapshot,
-  files: Files,
-  query: Query,
-  literal: Query,
-) -> Bool {
-  opaque
-  if literal == query { return is_answer(found, snapshot, files, query) }
-
-  any first: List<Found>, second: List<Found> {
-    is_best_of(found, first, second)
-      and is_answer(first, snapshot, files, query)
-      and is_answer(second, snapshot, files, literal)
+  (if have_distinct_names(snapshot.pages) { is_ranked(found) }) and any hits: Map<PageId, Hit> {
+    are_best_hits(hits, snapshot, files, query.spellings, query.same_line)
+      and has_just(found, hits, snapshot.pages)
   }
 }
