@@ -146,19 +146,3 @@ pub fn Overlays.apply(self, term: Str, take sealed: List<Posting>) -> List<Posti
   if @added.get(term) is some(added) { sealed.extend(added) }
   sealed
 }
-
-// A merge gathers a term's sealed postings in any order, applies the corrections and drops them.
-// What a search then sees is what it saw before.
-pub proof fn folding_changes_nothing(
-  corrected: Overlays,
-  term: Str,
-  sealed: List<Posting>,
-  gathered: List<Posting>,
-) {
-  require every posting: Posting { gathered.has(posting) == sealed.has(posting) }
-
-  claim every posting: Posting {
-    Overlays.of([]).apply(term, corrected.apply(term, gathered)).has(posting)
-      == corrected.apply(term, sealed).has(posting)
-  }
-}

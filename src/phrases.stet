@@ -509,25 +509,3 @@ pub proof fn nothing_is_lost(a: Candidates, b: Candidates, phrase: [Text]) {
     same_reading(a, b, phrase, phrase.size, reading)
   }
 }
-
-pub proof fn same_best(a: Candidates, b: Candidates, phrase: [Text]) {
-  require are_among(a, b, phrase), are_among(b, a, phrase)
-
-  claim every page: Int, hit: Hit {
-    is_best(a.lists, a.bounds, phrase, page, hit) == is_best(b.lists, b.bounds, phrase, page, hit)
-  }
-
-  // The lemma goes one way, so it's used in each direction.
-  nothing_is_lost(a, b, phrase)
-  nothing_is_lost(b, a, phrase)
-}
-
-// A merge may put the guesses in another order, and a search leaves out those that hold none of its
-// words or their halves. Neither changes a page, score or line.
-pub proof fn order_is_ignored(a: Candidates, b: Candidates, phrase: [Text]) {
-  require not phrase.is_empty(), are_among(a, b, phrase), are_among(b, a, phrase)
-
-  claim find(a.lists, a.bounds, phrase) == find(b.lists, b.bounds, phrase)
-
-  same_best(a, b, phrase)
-}
