@@ -357,13 +357,28 @@ fn best_of_each_page(readings: [Reading]) -> Map<PageId, Hit> {
   hits
 }
 
-// Gives each page the better of its hits in `best` and in `more`.
-pub fn keep_bests(edit best: Map<PageId, Hit>, more: Map<PageId, Hit>) {
-  claim every page, hit in best { (old best).get(page) == hit or more.get(page) == hit }
-  claim every page, hit in old best { best.get(page) is some(kept) and kept.is_at_least(hit) }
-  claim every page, hit in more { best.get(page) is some(kept) and kept.is_at_least(hit) }
+// Whether `best` has each page of `a` or `b`, with the better of its hits there.
+pub spec fn has_better_of(
+  best: Map<PageId, Hit>,
+  a: Map<PageId, Hit>,
+  b: Map<PageId, Hit>,
+) -> Bool {
+  (every page, hit in best { a.get(page) == hit or b.get(page) == hit })
+    and (every page, hit in a { best.get(page) is some(kept) and kept.is_at_least(hit) })
+    and every page, hit in b { best.get(page) is some(kept) and kept.is_at_least(hit) }
+}
 
-  for page, hit in more { keep_best(edit best, page, hit) }
+pub fn keep_bests(edit best: Map<PageId, Hit>, more: Map<PageId, Hit>) {
+  claim has_better_of(best, old best, more)
+
+  for page, hit in more {
+    invariant every done, kept in best { (old best).get(done) == kept or more.get(done) == kept }
+    invariant every done, other in more {
+      _rest.has(done) or (best.get(done) is some(kept) and kept.is_at_least(other))
+    }
+
+    keep_best(edit best, page, hit)
+  }
 }
 
 // Whether `hit` is a reading of the whole phrase on this page.

@@ -163,6 +163,39 @@ fn sought_words(
   lookups.with_halves(phrase, read_halves(snapshot, corrected)) + whole_words
 }
 
+// Returns each page's best reading of one spelling of a phrase.
+fn best_hits(
+  snapshot: Snapshot,
+  corrected: Overlays,
+  known: Bounds,
+  phrase: [Text],
+  same_line: Bool,
+) -> Map<PageId, Hit> {
+  proved require corrected.corrections == snapshot.corrections
+
+  claim every files: Files {
+    if succeeds
+        and snapshot.is_read_from(files)
+        and are_crossable_lines(known, snapshot, files, same_line) {
+      are_best_hits(result, snapshot, files, [phrase], same_line)
+    }
+  }
+
+  sought = sought_words(snapshot, corrected, phrase, same_line)
+  lists = visible_guesses(snapshot, corrected, sought)
+  spec chosen = Candidates { sought, lists, bounds: known }
+  prove every files: Files {
+    if snapshot.is_read_from(files) and are_crossable_lines(known, snapshot, files, same_line) {
+      are_candidates(chosen, snapshot, files, phrase, same_line)
+        and has_every_hit(chosen, snapshot, files, phrase, same_line)
+    }
+  } by {
+    no_hit_is_missed(chosen, snapshot, files, phrase, same_line, same_line)
+  }
+
+  phrases.find(lists, known, phrase)
+}
+
 fn rank(hits: Map<PageId, Hit>, pages: [Page]) -> List<Found> {
   claim has_just(result, hits, pages)
   claim if have_distinct_names(pages) { is_ranked(result) }
@@ -190,17 +223,18 @@ pub fn search(snapshot: Snapshot, query: Query) -> List<Found> {
       }
     }
 
-    sought = sought_words(snapshot, corrected, phrase, same_line)
-    lists = visible_guesses(snapshot, corrected, sought)
-    more = phrases.find(lists, known, phrase)
-    spec chosen = Candidates { sought, lists, bounds: known }
-    prove every files: Files {
-      if snapshot.is_read_from(files) { are_best_hits(more, snapshot, files, [phrase], same_line) }
-    } by {
-      no_hit_is_missed(chosen, snapshot, files, phrase, same_line, same_line)
-    }
-
+    more = best_hits(snapshot, corrected, known, phrase, same_line)
+    spec before = hits
     phrases.keep_bests(edit hits, more)
+
+    // This step saves a long search.
+    prove every files: Files {
+      if snapshot.is_read_from(files) {
+        are_best_hits(hits, snapshot, files, query.spellings[..at + 1], same_line)
+      }
+    } by {
+      one_more_spelling(before, more, hits, snapshot, files, query, at)
+    }
   }
 
   rank(hits, snapshot.pages)

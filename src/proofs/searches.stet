@@ -21,6 +21,20 @@ spec fn has_visible_halves(halves: [Text], snapshot: Snapshot, files: Files) -> 
   }
 }
 
+spec fn has_every_hit(
+  chosen: Candidates,
+  snapshot: Snapshot,
+  files: Files,
+  phrase: [Text],
+  same_line: Bool,
+) -> Bool {
+  every page: PageId, hit: Hit {
+    if is_hit(snapshot, files, phrase, same_line, page, hit) {
+      phrases.has_hit(chosen.lists, chosen.bounds, phrase, page, hit)
+    }
+  }
+}
+
 // Whichever words were sought, no guess was left out that a reading could use.
 proof fn no_hit_is_missed(
   chosen: Candidates,
@@ -32,11 +46,7 @@ proof fn no_hit_is_missed(
 ) {
   require narrow or not wide, are_candidates(chosen, snapshot, files, phrase, wide)
 
-  claim every page: PageId, hit: Hit {
-    if is_hit(snapshot, files, phrase, narrow, page, hit) {
-      phrases.has_hit(chosen.lists, chosen.bounds, phrase, page, hit)
-    }
-  }
+  claim has_every_hit(chosen, snapshot, files, phrase, narrow)
 
   prove every other: Candidates, page: PageId, hit: Hit {
     if are_candidates(other, snapshot, files, phrase, narrow)
@@ -65,6 +75,22 @@ proof fn candidates_agree(
   claim phrases.are_among(a, b, phrase)
 
   if not a_same_line { bounds.same_marks(a.bounds, b.bounds) }
+}
+
+proof fn one_more_spelling(
+  before: Map<PageId, Hit>,
+  more: Map<PageId, Hit>,
+  after: Map<PageId, Hit>,
+  snapshot: Snapshot,
+  files: Files,
+  query: Query,
+  at: Int,
+) {
+  require 0 <= at < query.spellings.size, phrases.has_better_of(after, before, more)
+  require are_best_hits(before, snapshot, files, query.spellings[..at], query.same_line)
+  require are_best_hits(more, snapshot, files, [query.spellings[at]], query.same_line)
+
+  claim are_best_hits(after, snapshot, files, query.spellings[..at + 1], query.same_line)
 }
 
 // A search of the merged segment alone returns just what it did before: the same pages, with the

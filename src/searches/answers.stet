@@ -31,6 +31,16 @@ spec fn is_enough(
     })
 }
 
+// Whether `known` has just the lines that a phrase may run on between.
+spec fn are_crossable_lines(
+  known: Bounds,
+  snapshot: Snapshot,
+  files: Files,
+  same_line: Bool,
+) -> Bool {
+  if same_line { known.is_empty() } else { lines.are_bounds(known, snapshot, files) }
+}
+
 // Whether `chosen` has only the snapshot's guesses and lines, and all that the phrase could use.
 spec fn are_candidates(
   chosen: Candidates,
@@ -41,11 +51,7 @@ spec fn are_candidates(
 ) -> Bool {
   is_enough(chosen.sought, snapshot, files, phrase, same_line)
     and are_visible(chosen.lists, snapshot, files, chosen.sought)
-    and if same_line {
-      chosen.bounds.is_empty()
-    } else {
-      lines.are_bounds(chosen.bounds, snapshot, files)
-    }
+    and are_crossable_lines(chosen.bounds, snapshot, files, same_line)
 }
 
 // Whether `hit` is a reading on this page, of the phrase in one spelling.
